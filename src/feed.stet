@@ -1,0 +1,65 @@
+// An importer's input, which may be a finished file or a pipe that stays open for months.
+import io
+import tasks
+import ./position { Position }
+
+// A batch is this much input, or what a pipe has brought within this time.
+const batch_bytes = 1 << 20
+const batch_time = 200ms
+
+const byte_order_mark = "\u{feff}"
+
+pub type Feed {
+  reader: io.Reader,
+  line_number: Int = 0,
+  pub readonly rejected: Int = 0,
+  pub readonly has_ended: Bool = false,
+}
+
+pub fn Feed.open(file: Path?) -> Feed { Feed { reader: io.reader_or_stdin(file) } }
+
+// Returns the next positions, of which a quiet pipe has none. A bad line is reported and skipped.
+pub fn Feed.next_batch(edit self) -> List<Position> {
+  is_pipe = @reader.size() is none
+  wanted = @reader.buffered().size + batch_bytes
+  time_limit = if is_pipe { batch_time } else { forever }
+  @has_ended = tasks.limit_waits(time_limit, () => @reader.fill(wanted) < wanted) catch e {
+    if not is_pipe or e.reason is not :busy | :canceled { fail e }
+    false
+  }
+
+  var batch = List<Position>()
+  while @reader.buffered().find('\n') is some(end) {
+    @take_line(end, edit batch)
+    @reader.skip(1)
+  }
+
+  if @has_ended and not @reader.buffered().is_empty() {
+    if is_pipe {
+      // If the station died as it wrote 13.25, then 13.2 would pass for a position.
+      @line_number += 1
+      @reject("the input ended in the middle of a line")
+    } else {
+      @take_line(@reader.buffered().size, edit batch)
+    }
+  }
+
+  batch
+}
+
+fn Feed.take_line(edit self, size: Size, edit batch: List<Position>) {
+  @line_number += 1
+  line = @reader.buffered()[..size]
+  parsed = position.parse(line.strip_prefix(byte_order_mark) else line) catch problem {
+    @reject(problem.message)
+    none
+  }
+
+  if parsed is some(found) { batch.push(found) }
+  @reader.skip(size)
+}
+
+fn Feed.reject(edit self, why: LogLine) {
+  Log.line("midflight: line {@line_number}: {why}")
+  @rejected += 1
+}

@@ -1,0 +1,104 @@
+// These tests run the real main on a simulated machine.
+import server/scenarios {
+  CommandResult, becomes_true, check_concurrent, read_file, remove_file, run_command, start_command,
+  write_file,
+}
+
+with scenarios
+
+// Stork A1 is in the marsh from 09:10 until it's seen outside at 09:30.
+const flight = """
+  species,bird,time,lat,lon
+  stork,A1,2027-03-01T09:00:00.000Z,25,10
+  stork,A1,2027-03-01T09:10:00.000Z,52,13
+  crane,C1,2027-03-01T09:15:00.000Z,52,13
+  stork,A1,2027-03-01T09:30:00.000Z,25,10
+
+  """
+
+const late = "stork,A1,2027-03-01T09:05:00.000Z,52,13\n"
+
+fn with_tool(scene: fn()) {
+  scenarios.run(main, autostart: false, files: [("flight", flight), ("late", late)], scene)
+}
+
+// Runs a command that has to succeed with no warning, and returns what it prints.
+fn ok(arguments: Str, input: Str = "") -> Text {
+  outcome = run_command(arguments, input: input)
+  expect outcome.stderr == "" and outcome.exit_code == 0
+  outcome.stdout
+}
+
+test "importing the same positions again adds nothing" {
+  with_tool(() => {
+    expect ok("import hub flight") == "4 imported, 0 already known, 0 rejected\n"
+    expect ok("import hub", flight + late + late) == "1 imported, 5 already known, 0 rejected\n"
+    expect read_file("hub/positions.csv") == flight + late
+  })
+}
+
+test "a bad line is reported, and the others are imported" {
+  with_tool(() => {
+    expect run_command("import hub", input: "\u{feff}{flight}stork,A1\n{late}") == CommandResult {
+      exit_code: 1,
+      stdout: "5 imported, 0 already known, 1 rejected\n",
+      stderr: "midflight: line 6: expected species,bird,time,lat,lon\n",
+    }
+  })
+}
+
+test "a last line needs its newline in a pipe, but not in a file" {
+  with_tool(() => {
+    expect run_command("import hub", input: late.trim()).stderr
+      == "midflight: line 1: the input ended in the middle of a line\n"
+    write_file("short", late.trim())
+    expect ok("import hub short") == "1 imported, 0 already known, 0 rejected\n"
+  })
+}
+
+test "a pipe's lines are published while it stays open" {
+  with_tool(() => {
+    station = start_command("import hub")
+    station.type_text(flight + late[..20])
+    expect becomes_true(1s, () => read_file("hub/positions.csv") == flight)
+    station.type_text(late[20..])
+    expect becomes_true(1s, () => read_file("hub/positions.csv") == flight + late)
+    station.close_input()
+    expect station.wait_for_exit(1s) == 0
+  })
+}
+
+test "what a crash leaves beyond the head is cut off" {
+  with_tool(() => {
+    _ = ok("import hub flight")
+    write_file("hub/positions.csv", flight + "stork,A1,2027-03-01T09:40:00Z,52,1")
+    _ = ok("import hub late")
+    expect read_file("hub/positions.csv") == flight + late
+  })
+}
+
+test "a damaged archive is refused and left alone" {
+  with_tool(() => {
+    _ = ok("import hub flight")
+    match each(0..4) {
+      0 => write_file("hub/positions.csv", flight.replace("52", "53"))
+      1 => write_file("hub/positions.csv", flight[..50])
+      2 => write_file("hub/head.json", "")
+      else => remove_file("hub/head.json")
+    }
+
+    before = read_file("hub/positions.csv")
+    expect run_command("import hub late") == CommandResult {
+      exit_code: 1,
+      stderr: "midflight: the archive is damaged: positions.csv doesn't match head.json\n",
+    }
+
+    expect read_file("hub/positions.csv") == before
+  })
+}
+
+test "two imports at once act as if one ran after the other" {
+  with_tool(
+    () => check_concurrent("import hub flight", each("import hub flight", "import hub late"))
+  )
+}
