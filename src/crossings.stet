@@ -2,14 +2,16 @@
 //
 // Live positions, late ones, history and a new area are all the same thing here: a change from one
 // view of the bird's track to another.
+import json { Json }
 import ./area { Area }
 import ./catalog { Entry }
 import ./progress { Progress }
 
 pub type Direction = entered | left
+pub Direction is Json
 
 // What a subscription knows of a species. With no area, every position is outside.
-pub data View { area: Area?, progress: Progress }
+pub data View is Json { area: Area?, progress: Progress }
 
 // Returns whether a position is inside the area, or none if it hasn't been delivered.
 fn View.is_inside(self, entry: Entry) -> Bool? {

@@ -82,12 +82,9 @@ pub spec fn is_taken(before: Progress, after: Progress, taken: Span?) -> Bool {
   }
 }
 
-// Returns whether all of the first `count` positions have been delivered.
-pub fn Progress.is_complete(self, count: Size) -> Bool {
-  require @next_live <= count
-  claim result == every number in 0..count { @has(number) }
+// Returns how many positions of history are still owed.
+pub fn Progress.history_size(self) -> Int {
+  claim result >= 0 and (result == 0) == @owed_history.is_empty()
 
-  prove if @owed_history.first() is some(span) { not @has(span.from) }
-  prove if @next_live < count { not @has(@next_live) }
-  @owed_history.is_empty() and @next_live == count
+  @owed_history.sum(span => span.to - span.from)
 }

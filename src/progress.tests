@@ -17,7 +17,7 @@ test "history and live delivery meet with no gap and no repeat" (steps: List<Ste
       :live(limit) => _ = note(edit delivered, progress.take_live(count, limit))
     }
 
-    expect progress.is_complete(count) == (delivered.size == count)
+    expect delivered.size + progress.history_size() == progress.next_live
   }
 
   while note(edit delivered, progress.take_history(2) else progress.take_live(count, 2)) {}

@@ -1,0 +1,165 @@
+// A subscription: what the researcher asked for, what they've had, and what they get next. All of
+// it is saved as one file, so terms and their boundary take effect together.
+import json { Json }
+import ./area { Area }
+import ./catalog { Catalog }
+import ./crossings { View }
+import ./position { Name }
+import ./progress { Progress, Span }
+
+pub type Count = Size where it >= 1
+
+pub data Terms is Json {
+  species: List<Name>,
+  area: Area,
+  capacity: Count,      // how many messages the inbox may hold
+  message_size: Count,  // how many positions a message may hold
+}
+
+// `sent` is the number of the last message. `views` has what those messages have said of each
+// species. One that's dropped keeps its view, so that taking it up again repeats nothing.
+pub type Subscription { pub readonly terms: Terms, pub readonly sent: Size, views: Map<Name, View> }
+  claim every species in @terms.species { @views.has(species) }
+
+pub Subscription is Json { is_saved = true }
+
+// Why a message is sent. A revision has no positions, and corrects the notices after a change.
+pub type Via = history | live | revision
+pub Via is Json
+
+// One message's worth of work, which takes a species from one view to the next.
+pub data Step { number: Size, via: Via, species: Name, span: Span?, before: View, after: View }
+
+pub fn Subscription.new(terms: Terms, catalog: Catalog) -> Subscription {
+  claim every species: Name, number: Size { not result.has(species, number) }
+
+  var subscription = Subscription { terms: Terms { ..terms, species: [] }, sent: 0, views: Map() }
+  subscription.change(terms, catalog)
+  subscription
+}
+
+// Whether a position has been delivered.
+spec fn Subscription.has(self, species: Name, number: Size) -> Bool {
+  @views.get(species) is some(view) and view.progress.has(number)
+}
+
+// Takes on new terms, with a boundary at the catalog's end.
+pub fn Subscription.change(edit self, terms: Terms, catalog: Catalog) {
+  // No change makes a position count as delivered, or has one delivered again.
+  claim every species: Name, number: Size {
+    @has(species, number) == (old self).has(species, number)
+  }
+
+  claim @sent == old @sent and @terms == terms
+
+  for species in terms.species {
+    edit view = @views.get_or_insert(species, View { area: terms.area, progress: Progress.new() })
+    view.progress.fix_boundary(catalog.count(species))
+  }
+
+  @terms = terms
+}
+
+// Returns the area that a species' notices should be about. A species that's dropped has none.
+fn Terms.area_for(self, species: Name) -> Area? {
+  if @species.has(species) { @area } else { none }
+}
+
+// Returns the next step, and counts it as sent. A revision comes first, so that nothing is judged
+// by an area that's out of date.
+pub fn Subscription.advance(edit self, catalog: Catalog, with_history: Bool) -> Step? {
+  // A step's positions hadn't been delivered before, and no others count as delivered by it.
+  claim every species: Name, number: Size {
+    if result is some(step)
+        and step.species == species
+        and step.span is some(span)
+        and span.has(number) {
+      not (old self).has(species, number) and @has(species, number)
+    } else {
+      @has(species, number) == (old self).has(species, number)
+    }
+  }
+
+  claim if result is some(step) {
+    step.number == @sent == old @sent + 1
+  } else {
+    @sent == old @sent
+  }
+
+  (species, via) = try @next_due(catalog, with_history)
+  edit view = @views.get(species) else panic("what's due has a view")
+  before = copy view
+  span = match via {
+    :history => view.progress.take_history(@terms.message_size)
+    :live => view.progress.take_live(catalog.count(species), @terms.message_size)
+    :revision => {
+      view.area = @terms.area_for(species)
+      none
+    }
+  }
+
+  @sent += 1
+  Step { number: @sent, via, species, span, before, after: view }
+}
+
+fn Subscription.next_due(self, catalog: Catalog, with_history: Bool) -> (Name, Via)? {
+  claim if not with_history { result is not some((_, :history)) }
+
+  for species, view in @views {
+    if view.area != @terms.area_for(species) { return (species, :revision) }
+  }
+
+  // The species take turns, so that a busy one can't keep another out of a small inbox.
+  for turn in 0..@terms.species.size {
+    species = @terms.species[(@sent + turn) % @terms.species.size]
+    progress = @views[species].progress
+    if with_history and not progress.owed_history.is_empty() { return (species, :history) }
+    if progress.next_live < catalog.count(species) { return (species, :live) }
+  }
+
+  none
+}
+
+// What a subscription is still owed: so many positions of each kind, and so many revisions.
+pub data Backlog { history: Int = 0, live: Int = 0, revisions: Int = 0 }
+
+pub fn Backlog.is_empty(self) -> Bool { self == Backlog {} }
+
+// The subscription has had positions that the archive lacks, as after a restore from a backup.
+pub data AheadOfArchive {}
+
+pub AheadOfArchive is Shown {
+  fn text(self) -> LogLine { "it has had positions that the archive lacks" }
+}
+
+// The catalog must have been read after the subscription was.
+pub fn Subscription.backlog(self, catalog: Catalog) -> Backlog {
+  // It never passes for up to date while a position is missing.
+  claim if succeeds and result.is_empty() {
+    every species in @terms.species {
+      every number in 0..catalog.count(species) { @has(species, number) }
+    }
+  }
+
+  var backlog = Backlog {}
+  for species, view in @views {
+    invariant backlog.history >= 0 and backlog.live >= 0
+    invariant if backlog.history == 0 and backlog.live == 0 {
+      every done in @terms.species {
+        _rest.has(done)
+          or (@views[done].progress.owed_history.is_empty()
+            and @views[done].progress.next_live == catalog.count(done))
+      }
+    }
+
+    count = catalog.count(species)
+    if view.progress.next_live > count { fail AheadOfArchive {} }
+    if view.area != @terms.area_for(species) { backlog.revisions += 1 }
+    if @terms.species.has(species) {
+      backlog.history += view.progress.history_size()
+      backlog.live += count - view.progress.next_live
+    }
+  }
+
+  backlog
+}
