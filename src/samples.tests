@@ -20,3 +20,31 @@ pub fn fix_at(minute: Int, place: Place) -> Fix {
 pub fn Sample.position(self) -> Position {
   Position { species: @species.name, bird: @bird.name, fix: fix_at(@minute, @place) }
 }
+
+pub table Region | box: Str      | places: List<Place> {
+  wetland        | "50,10,55,15" | [:marsh, :lake]
+  south          | "20,0,52,13"  | [:marsh, :desert]
+}
+
+// The visits as CSV, worked out slowly from the spec's words, with none of the program's code.
+pub fn model_visits(samples: [Sample], all_species: [Species], region: Region) -> Text {
+  var text = "species,bird,entered,left\n"
+  for species in [Species.crane, Species.stork].filter(species => all_species.has(species)) {
+    for bird in Bird.all {
+      var is_inside = false
+      for minute in 0..=9 {
+        for place in [Place.desert, Place.marsh, Place.lake] {  // A tie goes from south to north.
+          if not samples.has(Sample { species, bird, minute, place }) { continue }
+          if region.places.has(place) == is_inside { continue }
+          is_inside = not is_inside
+          when = "1970-01-01T00:0{minute}:00.000Z"
+          text.add(if is_inside { "{species},{bird},{when}," } else { "{when}\n" })
+        }
+      }
+
+      if is_inside { text.add("\n") }
+    }
+  }
+
+  text
+}

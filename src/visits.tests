@@ -1,0 +1,99 @@
+import ./message { compose }
+import ./position { Position }
+import ./samples { Region, Sample, Species, model_visits }
+import ./subscription { Subscription, Terms }
+
+type Few = Int where 1 <= it <= 4
+data Wish { species: List<Species>, region: Region, message_size: Few }
+type Event = publish(List<Sample>) | change(Wish) | deliver(with_history: Bool)
+
+fn Wish.terms(self) -> Terms {
+  Terms {
+    species: Set.of(@species).keys().map(species => Name(species.name)),
+    area: Area.read(@region.box) else panic("that's an area"),
+    capacity: 1,
+    message_size: @message_size,
+  }
+}
+
+// A hub with one subscription, and what its researcher has received.
+type World {
+  catalog: Catalog,
+  subscription: Subscription,
+  lines: List<Text> = [],
+  received: List<Position> = [],
+}
+
+fn World.new(wish: Wish) -> World {
+  World { catalog: Catalog.new(), subscription: Subscription.new(wish.terms(), Catalog.new()) }
+}
+
+fn World.publish(edit self, samples: [Sample]) {
+  unknown = @catalog.unknown(samples.map(sample => sample.position()))
+  @catalog.add_all(add => for position in unknown { add(position) })
+}
+
+fn World.deliver(edit self, with_history: Bool = true) -> Bool {
+  step = @subscription.advance(@catalog, with_history) else return false
+  sent = compose(step, @catalog.flock(step.species))
+  @lines.push(sent.line())
+  for at in sent.positions {
+    @received.push(Position { species: sent.species, bird: at.bird, fix: at.fix() })
+  }
+
+  true
+}
+
+fn visits_in(lines: [Text]) -> Text {
+  var account = Account.new()
+  for line in lines { account.add(line) }
+  as_csv(account.visits())
+}
+
+test "every position comes once, and the notices add up to a fresh calculation" (
+  first: Wish,
+  events: List<Event>,
+) {
+  var world = World.new(first), wish = first, published = List<Sample>()
+  for event in events {
+    match event {
+      :publish(samples) => {
+        world.publish(samples)
+        published.extend(samples)
+      }
+      :change(next) => {
+        world.subscription.change(next.terms(), world.catalog)
+        wish = next
+      }
+      :deliver(with_history) => _ = world.deliver(with_history)
+    }
+
+    _ = visits_in(world.lines)  // This fails unless entries and departures alternate even now.
+  }
+
+  while world.deliver() {}
+  expect Set.of(world.received).size == world.received.size
+  for sample in published {
+    if wish.species.has(sample.species) { expect world.received.has(sample.position()) }
+  }
+
+  terms = wish.terms()
+  expected = model_visits(published, wish.species, wish.region)
+  expect visits_in(world.lines) == expected
+  expect as_csv(recount(world.catalog, terms.species, terms.area)) == expected
+}
+
+test "an account notices a gap or a stranger, and passes over a copy" {
+  var world = World.new(Wish { species: [:stork], region: :wetland, message_size: 1 })
+  sample = Sample { species: :stork, bird: :a, minute: 5, place: :marsh }
+  world.publish([sample, Sample { ..sample, minute: 2 }])
+  while world.deliver() {}
+  [one, two] = world.lines else panic("two messages were sent")
+
+  expect visits_in([one, one, two, one])
+    == "species,bird,entered,left\nstork,a,1970-01-01T00:02:00.000Z,\n"
+  expect visits_in([two]) fails :missing(1)
+  expect visits_in([one, one.replace("stork", "crane")]) fails :contradiction
+  expect visits_in([one, two.replace("stork", "crane")]) fails :contradiction
+  expect visits_in([one[..40]]) fails :not_a_message
+}
