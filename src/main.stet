@@ -2,7 +2,12 @@
 import cli
 import io
 import ./archive { Archive }
+import ./area { Area }
+import ./courier
 import ./feed { Feed }
+import ./home { Home, Label }
+import ./position { Name }
+import ./subscription { Count, Terms }
 
 // Tells researchers when birds enter or leave an area.
 data Midflight { command: Command }
@@ -10,13 +15,25 @@ data Midflight { command: Command }
 Midflight is cli.Cli { command as "COMMAND" }
 
 type Command =
-  | import_(hub: cli.File, file: cli.File?)  // publish positions, from a file or standard input
+  | import_(hub: cli.File, file: cli.File?)      // publish positions, from a file or standard input
+  | subscribe(hub: cli.File, name: Label, Wish)  // create or change a subscription
+  | catch_up(hub: cli.File, name: Label)         // deliver what an inbox is still owed
 
 Command is cli.Cli { import_ as "import" }
+
+data Wish {
+  species: List<Name>,         // a species to follow; repeat this for each
+  area: Area,                  // south, west, north and east edges, in degrees
+  capacity: Count = 1000,      // how many messages the inbox may hold
+  message_size: Count = 1000,  // how many positions a message may hold
+} where not species.is_empty(), "--species is required"
+
+Wish is cli.Cli { species as "--species NAME", area as "--area S,W,N,E" }
 
 table Exit | code: u8 {
   done     | 0
   failed   | 1
+  behind   | 3
 }
 
 fn import_positions(hub: Path, file: Path?) -> Exit {
@@ -35,9 +52,33 @@ fn import_positions(hub: Path, file: Path?) -> Exit {
   if feed.rejected == 0 { :done } else { :failed }
 }
 
+fn subscribe(path: Path, label: Label, wish: Wish) -> Exit {
+  hub = io.Folder.open_or_create(path)
+  var archive = Archive.load(io.Folder.open_to_read(path))
+  home = Home.create(hub, label)
+  Wish { species, area, capacity, message_size } = wish
+  terms = Terms { species: Set.of(species).keys(), area, capacity, message_size }
+  courier.fix_boundary(home, edit archive, terms)
+  report_outcome(courier.catch_up(home, edit archive))
+}
+
+fn catch_up(hub: Path, label: Label) -> Exit {
+  home = Home.open(io.Folder.open_to_edit(hub), label)
+  var archive = Archive.load(io.Folder.open_to_read(hub))
+  report_outcome(courier.catch_up(home, edit archive))
+}
+
+fn report_outcome(outcome: courier.Outcome) -> Exit {
+  if outcome is :current { return :done }
+  Log.line("midflight: the inbox is full, and gets nothing more until it has room")
+  :behind
+}
+
 fn run(command: Command) -> Exit {
   match command {
     :import_(hub, file) => import_positions(hub.path(), file?.path())
+    :subscribe(hub, label, wish) => subscribe(hub.path(), label, wish)
+    :catch_up(hub, label) => catch_up(hub.path(), label)
   }
 }
 

@@ -1,7 +1,7 @@
 // These tests run the real main on a simulated machine.
 import server/scenarios {
-  CommandResult, becomes_true, check_concurrent, read_file, remove_file, run_command, start_command,
-  write_file,
+  CommandResult, becomes_true, check_concurrent, main_host, read_file, remove_file, run_command,
+  start_command, write_file,
 }
 
 with scenarios
@@ -101,4 +101,57 @@ test "two imports at once act as if one ran after the other" {
   with_tool(
     () => check_concurrent("import hub flight", each("import hub flight", "import hub late"))
   )
+}
+
+const subscribe_ann = "subscribe hub ann --species stork --area 50,10,55,15"
+
+fn inbox_files(label: Str = "ann") -> Text {
+  folder = "hub/subscriptions/{label}/inbox/"
+  paths = main_host().edit_disk(disk => disk.files.keys())
+  paths.filter_map(path => path.strip_prefix(folder)?.trim_chars("0")).sorted().join(" ")
+}
+
+fn message_path(number: Int) -> Text { "hub/subscriptions/ann/inbox/{number.zero_pad(12)}.json" }
+
+test "a new subscription fills in its history" {
+  with_tool(() => {
+    _ = ok("import hub flight")
+    expect ok("{subscribe_ann} --message-size 2") == ""
+    expect inbox_files() == "1.json 2.json"
+
+    at = `{"bird":"A1","time":"2027-03-01T09:30:00.000Z","lat":25.0000000,"lon":10.0000000}`
+    expect read_file(message_path(2))
+      == `{"number":2,"via":"history","species":"stork","area":"50,10,55,15","withdrawn":[],`
+        + "\"notices\":[\{\"event\":\"left\",\"at\":{at}}],\"positions\":[{at}]}\n"
+  })
+}
+
+test "history stops at a full inbox, and goes on once there's room" {
+  with_tool(() => {
+    _ = ok("import hub flight")
+    expect run_command("{subscribe_ann} --message-size 1 --capacity 2") == CommandResult {
+      exit_code: 3,
+      stderr: "midflight: the inbox is full, and gets nothing more until it has room\n",
+    }
+
+    expect inbox_files() == "1.json 2.json BEHIND"
+
+    remove_file(message_path(1))
+    remove_file(message_path(2))
+    _ = ok("catch-up hub ann")
+    expect inbox_files() == "3.json"
+  })
+}
+
+test "a wrong command line makes nothing" {
+  with_tool(() => {
+    arguments = each(
+      "subscribe hub ann --area 50,10,55,15",
+      "subscribe hub ann --species stork --area 55,10,50,15",
+      "subscribe hub ../ann --species stork --area 50,10,55,15",
+      "{subscribe_ann} --capacity 0",
+    )
+    expect run_command(arguments).exit_code == 2
+    expect not main_host().edit_disk(disk => disk.is_folder("hub"))
+  })
 }

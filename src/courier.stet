@@ -1,0 +1,82 @@
+// Moves positions from the archive into one inbox. Importers and subscribers share this code.
+//
+// A message is sent in three steps: it's staged, the subscription is saved, and it's revealed. The
+// save decides. After a crash before it, the staged file is written over, and after a crash past
+// it, the next turn reveals that file. Neither depends on what the researcher has removed
+// meanwhile.
+import ./archive { Archive }
+import ./home { Home, NotSubscribed }
+import ./inbox { Inbox }
+import ./message
+import ./subscription { Subscription, Terms }
+
+// How a turn ended.
+pub type Outcome =
+  | current       // The inbox has had everything, and has room.
+  | owed_history  // It has had all but some history.
+  | full
+  | busy  // Another process has the turn.
+
+// Creates or changes a subscription, with a boundary at the end of the archive. An import that's
+// under way falls on one side of it, a whole batch at a time. If a batch comes after the boundary
+// but its importer looks for subscriptions before this save, the subscriber's first turn delivers
+// it.
+pub fn fix_boundary(home: Home, edit archive: Archive, terms: Terms) {
+  _lock = home.lock(forever) else panic("an endless wait for a lock doesn't give up")
+  archive.refresh()
+  var subscription = home.load() catch NotSubscribed {} { Subscription(terms, archive.catalog) }
+  subscription.change(terms, archive.catalog)
+  home.inbox().mark_behind()
+  home.save(subscription)
+}
+
+// Delivers all that's live. With `with_history` it also delivers history, but just one message of
+// it, so that live positions never wait for a long backfill.
+pub fn take_turn(home: Home, edit archive: Archive, with_history: Bool, wait: Duration) -> Outcome {
+  _lock = home.lock(wait) else return :busy
+  var subscription = home.load()
+  inbox = home.inbox()
+  if inbox.is_staged(subscription.sent) {
+    home.sync()
+    inbox.reveal_staged(subscription.sent)
+  }
+
+  archive.refresh()
+  _ = subscription.backlog(archive.catalog)  // This fails if the two don't belong together.
+
+  var room = subscription.terms.capacity - inbox.unread().size, wants_history = with_history
+  while room > 0 and subscription.advance(archive.catalog, wants_history) is some(step) {
+    // The mark comes first, so that not even a crash can leave an inbox full without it.
+    if room == 1 { inbox.mark_behind() }
+    send(home, inbox, subscription, message.compose(step, archive.catalog.flock(step.species)))
+    room -= 1
+    if step.via is :history { wants_history = false }
+  }
+
+  if room > 0 and subscription.backlog(archive.catalog).is_empty() {
+    if inbox.is_marked_behind() { inbox.unmark() }
+    return :current
+  }
+
+  inbox.mark_behind()
+  if room > 0 { :owed_history } else { :full }
+}
+
+fn send(home: Home, inbox: Inbox, after: Subscription, sent: message.Message) {
+  // A message is on disk before it counts as sent, and counts as sent before anyone can see it.
+  claim before Home.save(_, _) { Inbox.stage(_, sent.number, _) returned _ }
+  claim before Inbox.reveal_staged(_, _) { Home.save(_, after) returned _ }
+  claim if succeeds { Inbox.reveal_staged(_, sent.number) returned _ }
+
+  inbox.stage(sent.number, sent.line())
+  home.save(after)
+  inbox.reveal_staged(sent.number)
+}
+
+// Takes turns until the inbox is up to date or full.
+pub fn catch_up(home: Home, edit archive: Archive) -> Outcome {
+  loop {
+    outcome = take_turn(home, edit archive, with_history: true, wait: forever)
+    if outcome is :current | :full { return outcome }
+  }
+}

@@ -1,0 +1,62 @@
+// A subscription's folder in the hub, which has its file and its inbox. Whoever changes the file or
+// delivers to the inbox holds a lock on this folder, which the system releases if they die.
+import io
+import json
+import ./inbox { Inbox }
+import ./subscription { Subscription }
+
+const homes = "subscriptions"
+const file_name = "subscription.json"
+
+pub type Label = Text where is_label(it), "must be letters, digits, - and _"
+
+fn is_label(text: Str) -> Bool {
+  not text.is_empty() and text.bytes.all(c => c.is_letter() or c.is_digit() or c is '-' | '_')
+}
+
+pub data NotSubscribed {}
+
+pub NotSubscribed is Shown {
+  fn text(self) -> LogLine { "there's no such subscription" }
+}
+
+pub data Unreadable { why: json.Error }
+
+pub Unreadable is Shown {
+  fn text(self) -> LogLine { "subscription.json is damaged: {@why}" }
+}
+
+pub type Home { folder: io.Folder }
+
+pub fn Home.create(hub: io.Folder, label: Label) -> Home {
+  hub.make_folders("{homes}/{label}/inbox")
+  Home.open(hub, label)
+}
+
+pub fn Home.open(hub: io.Folder, label: Label) -> Home {
+  folder = hub.subfolder("{homes}/{label}") catch io.Error { reason: :missing, .. } {
+    fail NotSubscribed {}
+  }
+
+  Home { folder }
+}
+
+pub fn Home.inbox(self) -> Inbox { Inbox(@folder.subfolder("inbox")) }
+
+// Returns none if another process has the lock for all of `wait`.
+pub fn Home.lock(self, wait: Duration) -> io.Lock? {
+  @folder.lock(wait) catch io.Error { reason: :busy, .. } { none }
+}
+
+// This needs no lock, since the file is replaced whole.
+pub fn Home.load(self) -> Subscription {
+  saved = @folder.read(file_name) catch io.Error { reason: :missing, .. } { fail NotSubscribed {} }
+  json.decode_saved<Subscription>(saved) catch why { fail Unreadable { why } }
+}
+
+pub fn Home.save(self, subscription: Subscription) {
+  @folder.save(file_name, "{json.encode(subscription)}\n")
+}
+
+// Makes the file durable, in case its writer was killed before it had.
+pub fn Home.sync(self) { @folder.sync() }
