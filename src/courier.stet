@@ -54,7 +54,15 @@ pub fn take_turn(home: Home, edit archive: Archive, with_history: Bool, wait: Du
   }
 
   if room > 0 and subscription.backlog(archive.catalog).is_empty() {
-    if inbox.is_marked_behind() { inbox.unmark() }
+    if inbox.is_marked_behind() {
+      inbox.unmark()
+
+      // If this process was suspended, an importer may have published more, marked the inbox and
+      // left.
+      archive.refresh()
+      if subscription.has_live_due(archive.catalog) { inbox.mark_behind() }
+    }
+
     return :current
   }
 

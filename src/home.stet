@@ -28,6 +28,11 @@ pub Unreadable is Shown {
 
 pub type Home { folder: io.Folder }
 
+pub fn labels(hub: io.Folder) -> List<Label> {
+  names = hub.list_names(homes) catch io.Error { reason: :missing, .. } { [] }
+  names.filter_map(name => Label.of(name))
+}
+
 pub fn Home.create(hub: io.Folder, label: Label) -> Home {
   hub.make_folders("{homes}/{label}/inbox")
   Home.open(hub, label)

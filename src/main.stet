@@ -7,6 +7,7 @@ import ./courier
 import ./feed { Feed }
 import ./home { Home, Label }
 import ./position { Name }
+import ./rounds { Rounds }
 import ./subscription { Count, Terms }
 
 // Tells researchers when birds enter or leave an area.
@@ -39,15 +40,26 @@ table Exit | code: u8 {
 fn import_positions(hub: Path, file: Path?) -> Exit {
   var feed = Feed.open(file)
   var archive = Archive.load(io.Folder.open_or_create(hub))
+  var rounds = Rounds(io.Folder.open_to_edit(hub))
   var imported = 0, known = 0
   while not feed.has_ended {
     batch = feed.next_batch()
-    if batch.is_empty() { continue }
-    added = archive.publish(batch)
-    imported += added
-    known += batch.size - added
+    if not batch.is_empty() {
+      added = archive.publish(batch)
+      imported += added
+      known += batch.size - added
+    }
+
+    // Even an import of nothing new delivers, since an earlier one may have been killed before it
+    // did.
+    if batch.is_empty() and not feed.has_ended {
+      rounds.retry(edit archive)
+    } else {
+      rounds.deliver_to_all(edit archive)
+    }
   }
 
+  rounds.finish(edit archive)
   Console.print("{imported} imported, {known} already known, {feed.rejected} rejected")
   if feed.rejected == 0 { :done } else { :failed }
 }

@@ -1,7 +1,9 @@
 // These tests run the real main on a simulated machine.
+import io
+import tasks
 import server/scenarios {
   CommandResult, becomes_true, check_concurrent, main_host, read_file, remove_file, run_command,
-  start_command, write_file,
+  start_command, wait, write_file,
 }
 
 with scenarios
@@ -153,5 +155,117 @@ test "a wrong command line makes nothing" {
     )
     expect run_command(arguments).exit_code == 2
     expect not main_host().edit_disk(disk => disk.is_folder("hub"))
+  })
+}
+
+const subscribe_bo = "subscribe hub bo --species stork --species crane --area 50,10,55,15"
+
+test "an importer delivers to a subscription that was made while it ran" {
+  with_tool(() => {
+    station = start_command("import hub")
+    station.type_text(flight)
+    wait(1s)
+    _ = ok(subscribe_ann)
+    station.type_text(late)
+    wait(1s)
+
+    expect inbox_files() == "1.json 2.json"
+    expect (read_file(message_path(1)) else "").contains(`"via":"history"`)
+    correction = read_file(message_path(2)) else ""
+    expect correction.contains(`"via":"live"`)
+    expect correction.contains(
+      `"withdrawn":[{"event":"entered","at":{"bird":"A1","time":"2027-03-01T09:10:00.000Z"`
+    )
+    expect correction.contains(
+      `"notices":[{"event":"entered","at":{"bird":"A1","time":"2027-03-01T09:05:00.000Z"`
+    )
+  })
+}
+
+test "a full inbox stops neither the importer nor another inbox, and is refilled when emptied" {
+  with_tool(() => {
+    _ = ok("{subscribe_ann} --message-size 2 --capacity 1")
+    _ = ok(subscribe_bo)
+    station = start_command("import hub")
+    station.type_text(flight)
+    wait(1s)
+    station.type_text(late)
+    wait(1s)
+    expect read_file("hub/positions.csv") == flight + late
+    expect inbox_files("ann") == "1.json BEHIND" and inbox_files("bo") == "1.json 2.json 3.json"
+
+    remove_file(message_path(1))
+    expect becomes_true(1s, () => inbox_files() == "2.json BEHIND")
+    remove_file(message_path(2))
+    expect becomes_true(1s, () => inbox_files() == "")
+
+    station.close_input()
+    expect station.wait_for_exit(1s) == 0
+    expect station.stderr() == "midflight: ann's inbox is full\n"
+  })
+}
+
+test "a broken subscription stops neither the importer nor another inbox" {
+  with_tool(() => {
+    _ = ok(subscribe_ann)
+    _ = ok(subscribe_bo)
+    write_file("hub/subscriptions/ann/subscription.json", "[]")
+    outcome = run_command("import hub late")
+    expect outcome.exit_code == 0
+    expect outcome.stderr.starts_with(
+      "midflight: can't deliver to ann: subscription.json is damaged"
+    )
+    expect inbox_files("ann") == "BEHIND" and inbox_files("bo") == "1.json"
+  })
+}
+
+test "an importer leaves history to the subscriber" {
+  with_tool(() => {
+    _ = ok("import hub flight")
+    expect run_command("{subscribe_ann} --message-size 1 --capacity 2").exit_code == 3
+    remove_file(message_path(1))
+    remove_file(message_path(2))
+    _ = ok("import hub late")
+    expect inbox_files() == "3.json BEHIND"
+    expect (read_file(message_path(3)) else "").contains(`"via":"live"`)
+  })
+}
+
+// Runs `meanwhile` while another process holds Ann's inbox for this long, and does nothing with it.
+fn while_held(time: Duration, meanwhile: concurrent fn()) {
+  _ = tasks.all(
+    () => main_host().run_function(() => {
+      _lock = io.lock("hub/subscriptions/ann/") catch e { panic("{e}") }
+      _ = tasks.sleep(time)
+    }),
+    () => {
+      wait(100ms)
+      meanwhile()
+    },
+  )
+}
+
+test "an importer waits for an inbox that's briefly held" {
+  with_tool(() => {
+    _ = ok(subscribe_ann)
+    while_held(2s, () => _ = ok("import hub late"))
+    expect inbox_files() == "1.json"
+  })
+}
+
+test "an inbox that's held by a stuck process is marked, and left behind" {
+  with_tool(() => {
+    _ = ok(subscribe_ann)
+    _ = ok(subscribe_bo)
+    while_held(1m, () => {
+      station = start_command("import hub late")
+      expect becomes_true(1s, () => inbox_files("bo") == "1.json")
+      expect station.wait_for_exit(6s) == 0
+      expect station.stderr() == "midflight: ann's inbox is held by a stuck process\n"
+    })
+
+    expect inbox_files() == "BEHIND"
+    _ = ok("catch-up hub ann")
+    expect inbox_files() == "1.json"
   })
 }

@@ -102,6 +102,11 @@ pub fn Subscription.advance(edit self, catalog: Catalog, with_history: Bool) -> 
   Step { number: @sent, via, species, span, before, after: view }
 }
 
+// Returns whether there's anything for an importer to deliver.
+pub fn Subscription.has_live_due(self, catalog: Catalog) -> Bool {
+  @next_due(catalog, with_history: false) is not none
+}
+
 fn Subscription.next_due(self, catalog: Catalog, with_history: Bool) -> (Name, Via)? {
   claim if not with_history { result is not some((_, :history)) }
 
