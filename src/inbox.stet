@@ -24,6 +24,29 @@ pub fn Inbox.unread(self) -> List<Size> {
     .sorted()
 }
 
+// Like `unread`, while others may be delivering. A listing can miss a file that appears during it,
+// and yet have a later one. Whatever came before the first listing's last is sure to be in the
+// second.
+pub fn Inbox.unread_without_gaps(self) -> List<Size> {
+  last = @unread().last() else return []
+  @unread().filter(number => number <= last)
+}
+
+pub fn Inbox.read(self, number: Size) -> List<u8> { @folder.read(file_name(number)) }
+
+pub fn Inbox.remove(self, number: Size) { @folder.remove(file_name(number)) }
+
+pub data BeingRead {}
+
+pub BeingRead is Shown {
+  fn text(self) -> LogLine { "another process is reading this inbox" }
+}
+
+// Keeps out other readers, who would each get part of the account. Deliveries go on meanwhile.
+pub fn Inbox.lock_for_reading(self) -> io.Lock {
+  @folder.lock(0s) catch io.Error { reason: :busy, .. } { fail BeingRead {} }
+}
+
 // Writes a message durably, under a hidden name.
 pub fn Inbox.stage(self, number: Size, line: Str) { @folder.save(staged_name(number), line) }
 

@@ -7,8 +7,10 @@ import ./courier
 import ./feed { Feed }
 import ./home { Home, Label }
 import ./position { Name }
+import ./reader
 import ./rounds { Rounds }
 import ./subscription { Count, Terms }
+import ./visits { Account }
 
 // Tells researchers when birds enter or leave an area.
 data Midflight { command: Command }
@@ -19,8 +21,11 @@ type Command =
   | import_(hub: cli.File, file: cli.File?)      // publish positions, from a file or standard input
   | subscribe(hub: cli.File, name: Label, Wish)  // create or change a subscription
   | catch_up(hub: cli.File, name: Label)         // deliver what an inbox is still owed
+  | read_(hub: cli.File, name: Label)            // print and remove messages, until up to date
+  | visits(files: List<cli.File>)                // list the visits that these messages add up to
+  | recount(hub: cli.File, name: Label)          // list the visits afresh, from all the positions
 
-Command is cli.Cli { import_ as "import" }
+Command is cli.Cli { import_ as "import", read_ as "read" }
 
 data Wish {
   species: List<Name>,         // a species to follow; repeat this for each
@@ -86,11 +91,34 @@ fn report_outcome(outcome: courier.Outcome) -> Exit {
   :behind
 }
 
+fn read_inbox(hub: Path, label: Label) -> Exit {
+  reader.read_all(Home.open(io.Folder.open_to_edit(hub), label), io.Folder.open_to_read(hub))
+  :done
+}
+
+fn list_visits(files: [cli.File]) -> Exit {
+  var account = Account.new()
+  if files.is_empty() { io.each_stdin_line(line => account.add(line)) }
+  for file in files { io.reader(file.path()).each_line(line => account.add(line)) }
+  io.write_stdout(visits.as_csv(account.visits()))
+  :done
+}
+
+fn recount(hub: Path, label: Label) -> Exit {
+  terms = Home.open(io.Folder.open_to_read(hub), label).load().terms
+  archive = Archive.load(io.Folder.open_to_read(hub))
+  io.write_stdout(visits.as_csv(visits.recount(archive.catalog, terms.species, terms.area)))
+  :done
+}
+
 fn run(command: Command) -> Exit {
   match command {
     :import_(hub, file) => import_positions(hub.path(), file?.path())
     :subscribe(hub, label, wish) => subscribe(hub.path(), label, wish)
     :catch_up(hub, label) => catch_up(hub.path(), label)
+    :read_(hub, label) => read_inbox(hub.path(), label)
+    :visits(files) => list_visits(files)
+    :recount(hub, label) => recount(hub.path(), label)
   }
 }
 

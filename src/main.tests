@@ -269,3 +269,56 @@ test "an inbox that's held by a stuck process is marked, and left behind" {
     expect inbox_files() == "1.json"
   })
 }
+
+const no_visits = "species,bird,entered,left\n"
+
+fn stork_visit(entered: Str, left: Str) -> Text {
+  "stork,A1,2027-03-01T{entered}:00.000Z,2027-03-01T{left}:00.000Z\n"
+}
+
+test "reading goes on past a full inbox, and a late position corrects the visit" {
+  with_tool(() => {
+    _ = ok("import hub flight")
+    expect run_command("{subscribe_ann} --message-size 1 --capacity 1").exit_code == 3
+    var messages = ok("read hub ann")
+    expect inbox_files() == "" and ok("read hub ann") == ""
+    expect ok("visits", messages) == no_visits + stork_visit("09:10", "09:30")
+
+    expect run_command("import hub late").exit_code == 0
+    messages += ok("read hub ann")
+    expect ok("visits", messages) == no_visits + stork_visit("09:05", "09:30")
+    expect ok("recount hub ann") == ok("visits", messages)
+  })
+}
+
+test "a new area corrects the visits, and repeats no position" {
+  with_tool(() => {
+    _ = ok("import hub flight")
+    _ = ok(subscribe_ann)
+    _ = ok("subscribe hub ann --species stork --area 20,0,30,20")
+    expect (read_file(message_path(2)) else "").ends_with("\"positions\":[]}\n")
+    expect ok("visits {message_path(1)} {message_path(2)}")
+      == no_visits + stork_visit("09:00", "09:10") + "stork,A1,2027-03-01T09:30:00.000Z,\n"
+    expect run_command("visits {message_path(2)}")
+      == CommandResult { exit_code: 1, stderr: "midflight: message 1 is missing\n" }
+  })
+}
+
+test "a message that couldn't be printed stays in the inbox" {
+  with_tool(() => {
+    _ = ok("import hub flight")
+    _ = ok(subscribe_ann)
+    researcher = start_command("read hub ann")
+    researcher.close_output()
+    expect researcher.wait_for_exit(1m) == 1
+    expect inbox_files() == "1.json"
+  })
+}
+
+test "a subscription that doesn't exist is named as such" {
+  with_tool(() => {
+    _ = ok("import hub flight")
+    expect run_command("{each("read", "catch-up", "recount")} hub ann")
+      == CommandResult { exit_code: 1, stderr: "midflight: there's no such subscription\n" }
+  })
+}

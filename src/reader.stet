@@ -1,0 +1,50 @@
+// The researcher's side of an inbox: prints its messages, removes them and fetches more.
+import io
+import ./archive { Archive }
+import ./courier
+import ./home { Home }
+import ./inbox { Inbox }
+
+// Returns once all that the subscription is owed has been printed.
+pub fn read_all(home: Home, take hub: io.Folder) {
+  inbox = home.inbox()
+  _lock = inbox.lock_for_reading()
+  _ = print_unread(inbox)  // What's already here can be read even if the archive can't.
+  var archive = Archive.load(hub)
+  read_until_current(home, inbox, edit archive)
+}
+
+fn read_until_current(home: Home, inbox: Inbox, edit archive: Archive) {
+  loop {
+    outcome = courier.take_turn(
+      home,
+      edit archive,
+      with_history: true,
+      wait: forever,
+    ) catch io.Error(e) {
+      // If the inbox has filled its disk, reading makes room.
+      if e.reason is :full and print_unread(inbox) > 0 { continue }
+      fail e
+    }
+
+    _ = print_unread(inbox)
+    if outcome is :current { return }
+  }
+}
+
+// Returns how many messages there were.
+fn print_unread(inbox: Inbox) -> Size {
+  numbers = inbox.unread_without_gaps()
+  for number in numbers { print_and_remove(inbox, number) }
+  numbers.size
+}
+
+fn print_and_remove(inbox: Inbox, number: Size) {
+  // A message isn't removed until it has been written out.
+  claim before Inbox.remove(_, removed) {
+    any Inbox.read(_, seen) returned line { seen == removed and io.write_stdout(line) returned _ }
+  }
+
+  io.write_stdout(inbox.read(number))
+  inbox.remove(number)
+}
