@@ -5,10 +5,11 @@ import ./archive { Archive }
 import ./area { Area }
 import ./courier
 import ./feed { Feed }
-import ./home { Home, Label }
+import ./home { Home, Label, NotSubscribed }
 import ./position { Name }
 import ./reader
 import ./rounds { Rounds }
+import ./status { Status }
 import ./subscription { Count, Terms }
 import ./visits { Account }
 
@@ -22,6 +23,7 @@ type Command =
   | subscribe(hub: cli.File, name: Label, Wish)  // create or change a subscription
   | catch_up(hub: cli.File, name: Label)         // deliver what an inbox is still owed
   | read_(hub: cli.File, name: Label)            // print and remove messages, until up to date
+  | status(hub: cli.File)                        // say how far behind each subscription is
   | visits(files: List<cli.File>)                // list the visits that these messages add up to
   | recount(hub: cli.File, name: Label)          // list the visits afresh, from all the positions
 
@@ -96,6 +98,25 @@ fn read_inbox(hub: Path, label: Label) -> Exit {
   :done
 }
 
+fn print_status(path: Path) -> Exit {
+  hub = io.Folder.open_to_read(path)
+  var archive = Archive.load(io.Folder.open_to_read(path))
+  var exit = Exit.done
+  for label in home.labels(hub) {
+    status = Status.of(Home.open(hub, label), edit archive) catch e {
+      if e is NotSubscribed(_) { continue }
+      Console.print("{label}: BROKEN, {e}")
+      exit = :failed
+      continue
+    }
+
+    Console.print("{label}: {status.line()}")
+    if status.is_behind() and exit is :done { exit = :behind }
+  }
+
+  exit
+}
+
 fn list_visits(files: [cli.File]) -> Exit {
   var account = Account.new()
   if files.is_empty() { io.each_stdin_line(line => account.add(line)) }
@@ -117,6 +138,7 @@ fn run(command: Command) -> Exit {
     :subscribe(hub, label, wish) => subscribe(hub.path(), label, wish)
     :catch_up(hub, label) => catch_up(hub.path(), label)
     :read_(hub, label) => read_inbox(hub.path(), label)
+    :status(hub) => print_status(hub.path())
     :visits(files) => list_visits(files)
     :recount(hub, label) => recount(hub.path(), label)
   }

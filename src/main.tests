@@ -216,6 +216,10 @@ test "a broken subscription stops neither the importer nor another inbox" {
       "midflight: can't deliver to ann: subscription.json is damaged"
     )
     expect inbox_files("ann") == "BEHIND" and inbox_files("bo") == "1.json"
+
+    status = run_command("status hub")
+    expect status.exit_code == 1 and status.stdout.starts_with("ann: BROKEN, subscription.json is")
+    expect status.stdout.ends_with("\nbo: up to date, 1 of 1000 messages unread\n")
   })
 }
 
@@ -320,5 +324,36 @@ test "a subscription that doesn't exist is named as such" {
     _ = ok("import hub flight")
     expect run_command("{each("read", "catch-up", "recount")} hub ann")
       == CommandResult { exit_code: 1, stderr: "midflight: there's no such subscription\n" }
+  })
+}
+
+test "status says what each inbox is owed" {
+  with_tool(() => {
+    _ = ok("import hub flight")
+    _ = ok(subscribe_bo)
+    expect ok("status hub") == "bo: up to date, 2 of 1000 messages unread\n"
+
+    _ = run_command("{subscribe_ann} --message-size 1 --capacity 1")
+    _ = run_command("import hub late")
+    _ = run_command("subscribe hub ann --species stork --area 0,0,1,1 --capacity 1")
+    _ = run_command("import hub", input: late.replace("A1", "A2"))
+    expect run_command("status hub") == CommandResult {
+      exit_code: 3,
+      stdout: "ann: BEHIND, inbox full, 1 of 1 messages unread, 3 positions of history waiting, "
+        + "1 live position waiting, 1 revision waiting\nbo: up to date, 4 of 1000 messages unread\n",
+    }
+  })
+}
+
+test "status answers while a stuck process holds the inbox" {
+  with_tool(() => {
+    _ = ok(subscribe_ann)
+    while_held(1m, () => {
+      station = start_command("import hub late")
+      wait(1s)
+      station.signal(:kill)
+      expect run_command("status hub").stdout
+        == "ann: BEHIND, 0 of 1000 messages unread, 1 live position waiting\n"
+    })
   })
 }
