@@ -46,6 +46,8 @@ pub fn Home.open(hub: io.Folder, label: Label) -> Home {
   Home { folder }
 }
 
+pub fn inbox_path(hub: Path, label: Label) -> Path { "{hub}/subscriptions/{label}/inbox" }
+
 pub fn Home.inbox(self) -> Inbox { Inbox(@folder.subfolder("inbox")) }
 
 // Returns none if another process has the lock for all of `wait`.

@@ -22,7 +22,7 @@ type Command =
   | import_(hub: cli.File, file: cli.File?)      // publish positions, from a file or standard input
   | subscribe(hub: cli.File, name: Label, Wish)  // create or change a subscription
   | catch_up(hub: cli.File, name: Label)         // deliver what an inbox is still owed
-  | read_(hub: cli.File, name: Label)            // print and remove messages, until up to date
+  | read_(hub: cli.File, name: Label, Reading)   // print and remove messages, until up to date
   | status(hub: cli.File)                        // say how far behind each subscription is
   | visits(files: List<cli.File>)                // list the visits that these messages add up to
   | recount(hub: cli.File, name: Label)          // list the visits afresh, from all the positions
@@ -37,6 +37,12 @@ data Wish {
 } where not species.is_empty(), "--species is required"
 
 Wish is cli.Cli { species as "--species NAME", area as "--area S,W,N,E" }
+
+data Reading {
+  follow: Bool,  // keep running, and print each message as it arrives
+}
+
+Reading is cli.Cli { follow as "-f --follow" }
 
 table Exit | code: u8 {
   done     | 0
@@ -93,8 +99,8 @@ fn report_outcome(outcome: courier.Outcome) -> Exit {
   :behind
 }
 
-fn read_inbox(hub: Path, label: Label) -> Exit {
-  reader.read_all(Home.open(io.Folder.open_to_edit(hub), label), io.Folder.open_to_read(hub))
+fn read_inbox(hub: Path, label: Label, reading: Reading) -> Exit {
+  reader.read_all(hub, label, reading.follow)
   :done
 }
 
@@ -137,7 +143,7 @@ fn run(command: Command) -> Exit {
     :import_(hub, file) => import_positions(hub.path(), file?.path())
     :subscribe(hub, label, wish) => subscribe(hub.path(), label, wish)
     :catch_up(hub, label) => catch_up(hub.path(), label)
-    :read_(hub, label) => read_inbox(hub.path(), label)
+    :read_(hub, label, reading) => read_inbox(hub.path(), label, reading)
     :status(hub) => print_status(hub.path())
     :visits(files) => list_visits(files)
     :recount(hub, label) => recount(hub.path(), label)

@@ -357,3 +357,19 @@ test "status answers while a stuck process holds the inbox" {
     })
   })
 }
+
+test "a follower prints each message as it arrives, and keeps other readers out" {
+  with_tool(() => {
+    _ = ok("import hub flight")
+    _ = ok(subscribe_ann)
+    follower = start_command("read hub ann --follow")
+    expect becomes_true(1s, () => follower.stdout().lines().size == 1)
+
+    _ = ok("import hub late")
+    expect becomes_true(1s, () => follower.stdout().lines().size == 2)
+    expect ok("visits", follower.stdout()) == no_visits + stork_visit("09:05", "09:30")
+    expect run_command("read hub ann").stderr
+      == "midflight: another process is reading this inbox\n"
+    follower.signal(:term)
+  })
+}

@@ -1,17 +1,30 @@
 // The researcher's side of an inbox: prints its messages, removes them and fetches more.
+import file_watch
 import io
+import tasks
 import ./archive { Archive }
 import ./courier
-import ./home { Home }
+import ./home { Home, Label }
 import ./inbox { Inbox }
 
-// Returns once all that the subscription is owed has been printed.
-pub fn read_all(home: Home, take hub: io.Folder) {
-  inbox = home.inbox()
+// A follower also looks this often, in case an importer was killed before it had delivered.
+const look_interval = 5s
+
+// Returns once all that the subscription is owed has been printed, unless it `follows`.
+pub fn read_all(hub: Path, label: Label, follows: Bool) {
+  subscribed = Home.open(io.Folder.open_to_edit(hub), label)
+  inbox = subscribed.inbox()
   _lock = inbox.lock_for_reading()
   _ = print_unread(inbox)  // What's already here can be read even if the archive can't.
-  var archive = Archive.load(hub)
-  read_until_current(home, inbox, edit archive)
+  var archive = Archive.load(io.Folder.open_to_read(hub))
+  if not follows { return read_until_current(subscribed, inbox, edit archive) }
+
+  // The watch starts before the next listing, so no message can arrive unnoticed in between.
+  var watch = file_watch.watch_tree(home.inbox_path(hub, label), [])
+  loop {
+    read_until_current(subscribed, inbox, edit archive)
+    _ = tasks.limit_waits(look_interval, () => watch.next())
+  }
 }
 
 fn read_until_current(home: Home, inbox: Inbox, edit archive: Archive) {
