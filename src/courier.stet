@@ -5,7 +5,7 @@
 // it, the next turn reveals that file. Neither depends on what the researcher has removed
 // meanwhile.
 import ./archive { Archive }
-import ./home { Home, NotSubscribed }
+import ./home { Home, NotSubscribed, Unreadable }
 import ./inbox { Inbox }
 import ./message
 import ./subscription { Subscription, Terms }
@@ -17,33 +17,47 @@ pub type Outcome =
   | full
   | busy  // Another process has the turn.
 
+// A new subscription numbers its messages from 1, so they'd be mixed up with an ended one's.
+pub data OldMessages {}
+
+pub OldMessages is Shown {
+  fn text(self) -> LogLine { "the inbox still has messages from an earlier subscription" }
+}
+
 // Creates or changes a subscription, with a boundary at the end of the archive. An import that's
 // under way falls on one side of it, a whole batch at a time. If a batch comes after the boundary
 // but its importer looks for subscriptions before this save, the subscriber's first turn delivers
 // it.
 pub fn fix_boundary(home: Home, edit archive: Archive, terms: Terms) {
-  _lock = home.lock(forever) else panic("an endless wait for a lock doesn't give up")
+  _lock = home.lock()
   archive.refresh()
-  var subscription = home.load() catch NotSubscribed {} { Subscription(terms, archive.catalog) }
+  var subscription = home.load() catch NotSubscribed {} {
+    if not home.inbox().unread().is_empty() { fail OldMessages {} }
+    Subscription(terms, archive.catalog)
+  }
+
   subscription.change(terms, archive.catalog)
   home.inbox().mark_behind()
   home.save(subscription)
 }
 
+// Ends a subscription, even one whose file is damaged. The messages in its inbox stay there.
+pub fn unsubscribe(home: Home) {
+  _lock = home.lock()
+  finish_sending(home, home.load()) catch Unreadable { .. } {}
+  home.remove_subscription()
+}
+
 // Delivers all that's live. With `with_history` it also delivers history, but just one message of
 // it, so that live positions never wait for a long backfill.
 pub fn take_turn(home: Home, edit archive: Archive, with_history: Bool, wait: Duration) -> Outcome {
-  _lock = home.lock(wait) else return :busy
+  _lock = home.try_lock(wait) else return :busy
   var subscription = home.load()
-  inbox = home.inbox()
-  if inbox.is_staged(subscription.sent) {
-    home.sync()
-    inbox.reveal_staged(subscription.sent)
-  }
-
+  finish_sending(home, subscription)
   archive.refresh()
   _ = subscription.backlog(archive.catalog)  // This fails if the two don't belong together.
 
+  inbox = home.inbox()
   var room = subscription.terms.capacity - inbox.unread().size, wants_history = with_history
   while room > 0 and subscription.advance(archive.catalog, wants_history) is some(step) {
     // The mark comes first, so that not even a crash can leave an inbox full without it.
@@ -79,6 +93,15 @@ fn send(home: Home, inbox: Inbox, after: Subscription, sent: message.Message) {
   inbox.stage(sent.number, sent.line())
   home.save(after)
   inbox.reveal_staged(sent.number)
+}
+
+// Reveals the last message, if a crash came between its save and that.
+fn finish_sending(home: Home, subscription: Subscription) {
+  inbox = home.inbox()
+  if inbox.is_staged(subscription.sent) {
+    home.sync()
+    inbox.reveal_staged(subscription.sent)
+  }
 }
 
 // Takes turns until the inbox is up to date or full.

@@ -50,8 +50,10 @@ pub fn inbox_path(hub: Path, label: Label) -> Path { "{hub}/subscriptions/{label
 
 pub fn Home.inbox(self) -> Inbox { Inbox(@folder.subfolder("inbox")) }
 
+pub fn Home.lock(self) -> io.Lock { @folder.lock() }
+
 // Returns none if another process has the lock for all of `wait`.
-pub fn Home.lock(self, wait: Duration) -> io.Lock? {
+pub fn Home.try_lock(self, wait: Duration) -> io.Lock? {
   @folder.lock(wait) catch io.Error { reason: :busy, .. } { none }
 }
 
@@ -64,6 +66,8 @@ pub fn Home.load(self) -> Subscription {
 pub fn Home.save(self, subscription: Subscription) {
   @folder.save(file_name, "{json.encode(subscription)}\n")
 }
+
+pub fn Home.remove_subscription(self) { @folder.remove(file_name) }
 
 // Makes the file durable, in case its writer was killed before it had.
 pub fn Home.sync(self) { @folder.sync() }

@@ -21,6 +21,7 @@ Midflight is cli.Cli { command as "COMMAND" }
 type Command =
   | import_(hub: cli.File, file: cli.File?)      // publish positions, from a file or standard input
   | subscribe(hub: cli.File, name: Label, Wish)  // create or change a subscription
+  | unsubscribe(hub: cli.File, name: Label)      // end one, and leave its inbox as it is
   | catch_up(hub: cli.File, name: Label)         // deliver what an inbox is still owed
   | read_(hub: cli.File, name: Label, Reading)   // print and remove messages, until up to date
   | status(hub: cli.File)                        // say how far behind each subscription is
@@ -87,6 +88,11 @@ fn subscribe(path: Path, label: Label, wish: Wish) -> Exit {
   report_outcome(courier.catch_up(home, edit archive))
 }
 
+fn unsubscribe(hub: Path, label: Label) -> Exit {
+  courier.unsubscribe(Home.open(io.Folder.open_to_edit(hub), label))
+  :done
+}
+
 fn catch_up(hub: Path, label: Label) -> Exit {
   home = Home.open(io.Folder.open_to_edit(hub), label)
   var archive = Archive.load(io.Folder.open_to_read(hub))
@@ -142,6 +148,7 @@ fn run(command: Command) -> Exit {
   match command {
     :import_(hub, file) => import_positions(hub.path(), file?.path())
     :subscribe(hub, label, wish) => subscribe(hub.path(), label, wish)
+    :unsubscribe(hub, label) => unsubscribe(hub.path(), label)
     :catch_up(hub, label) => catch_up(hub.path(), label)
     :read_(hub, label, reading) => read_inbox(hub.path(), label, reading)
     :status(hub) => print_status(hub.path())

@@ -322,7 +322,7 @@ test "a message that couldn't be printed stays in the inbox" {
 test "a subscription that doesn't exist is named as such" {
   with_tool(() => {
     _ = ok("import hub flight")
-    expect run_command("{each("read", "catch-up", "recount")} hub ann")
+    expect run_command("{each("read", "catch-up", "recount", "unsubscribe")} hub ann")
       == CommandResult { exit_code: 1, stderr: "midflight: there's no such subscription\n" }
   })
 }
@@ -371,5 +371,31 @@ test "a follower prints each message as it arrives, and keeps other readers out"
     expect run_command("read hub ann").stderr
       == "midflight: another process is reading this inbox\n"
     follower.signal(:term)
+  })
+}
+
+test "an ended subscription gets nothing more, and its name is free once its inbox is empty" {
+  with_tool(() => {
+    _ = ok("import hub flight")
+    _ = ok(subscribe_ann)
+    _ = ok("unsubscribe hub ann")
+    _ = ok("import hub late")
+    expect inbox_files() == "1.json" and ok("status hub") == ""
+    expect run_command(subscribe_ann).stderr
+      == "midflight: the inbox still has messages from an earlier subscription\n"
+
+    remove_file(message_path(1))
+    _ = ok(subscribe_ann)
+    expect ok("visits {message_path(1)}") == no_visits + stork_visit("09:05", "09:30")
+  })
+}
+
+test "a damaged subscription isn't saved over, but can be ended" {
+  with_tool(() => {
+    _ = ok(subscribe_ann)
+    write_file("hub/subscriptions/ann/subscription.json", "[]")
+    expect run_command(subscribe_ann).exit_code == 1
+    _ = ok("unsubscribe hub ann")
+    expect ok("status hub") == ""
   })
 }
