@@ -51,6 +51,19 @@ pub fn unsubscribe(home: Home) {
 // Delivers all that's live. With `with_history` it also delivers history, but just one message of
 // it, so that live positions never wait for a long backfill.
 pub fn take_turn(home: Home, edit archive: Archive, with_history: Bool, wait: Duration) -> Outcome {
+  outcome = deliver(home, edit archive, with_history, wait)
+
+  // A mark here means that more was published meanwhile, perhaps by an importer that gave up
+  // waiting. That gets one more try and no loop, since busy importers could keep a loop going for
+  // ever.
+  if outcome is :current and home.inbox().is_marked_behind() {
+    return deliver(home, edit archive, with_history, wait)
+  }
+
+  outcome
+}
+
+fn deliver(home: Home, edit archive: Archive, with_history: Bool, wait: Duration) -> Outcome {
   _lock = home.try_lock(wait) else return :busy
   var subscription = home.load()
   finish_sending(home, subscription)

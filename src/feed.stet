@@ -11,20 +11,26 @@ const byte_order_mark = "\u{feff}"
 
 pub type Feed {
   reader: io.Reader,
+  is_pipe: Bool,
   line_number: Int = 0,
   pub readonly rejected: Int = 0,
   pub readonly has_ended: Bool = false,
 }
 
-pub fn Feed.open(file: Path?) -> Feed { Feed { reader: io.reader_or_stdin(file) } }
+pub fn Feed.open(file: Path?) -> Feed {
+  reader = io.reader_or_stdin(file)
+
+  // A reader that fails to learn a file's size takes it for a pipe, so ask the disk itself.
+  is_pipe = if file is some(path) { io.stat(path)?.kind != :file } else { reader.size() is none }
+  Feed { reader, is_pipe }
+}
 
 // Returns the next positions, of which a quiet pipe has none. A bad line is reported and skipped.
 pub fn Feed.next_batch(edit self) -> List<Position> {
-  is_pipe = @reader.size() is none
   wanted = @reader.buffered().size + batch_bytes
-  time_limit = if is_pipe { batch_time } else { forever }
+  time_limit = if @is_pipe { batch_time } else { forever }
   @has_ended = tasks.limit_waits(time_limit, () => @reader.fill(wanted) < wanted) catch e {
-    if not is_pipe or e.reason is not :busy | :canceled { fail e }
+    if not @is_pipe or e.reason is not :busy | :canceled { fail e }
     false
   }
 
@@ -35,7 +41,7 @@ pub fn Feed.next_batch(edit self) -> List<Position> {
   }
 
   if @has_ended and not @reader.buffered().is_empty() {
-    if is_pipe {
+    if @is_pipe {
       // If the station died as it wrote 13.25, then 13.2 would pass for a position.
       @line_number += 1
       @reject("the input ended in the middle of a line")

@@ -36,6 +36,9 @@ pub fn Inbox.read(self, number: Size) -> List<u8> { @folder.read(file_name(numbe
 
 pub fn Inbox.remove(self, number: Size) { @folder.remove(file_name(number)) }
 
+// Makes earlier removals durable, in case the process that made them was killed before it had.
+pub fn Inbox.sync(self) { @folder.sync() }
+
 pub data BeingRead {}
 
 pub BeingRead is Shown {

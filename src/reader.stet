@@ -15,6 +15,7 @@ pub fn read_all(hub: Path, label: Label, follows: Bool) {
   subscribed = Home.open(io.Folder.open_to_edit(hub), label)
   inbox = subscribed.inbox()
   _lock = inbox.lock_for_reading()
+  inbox.sync()
   _ = print_unread(inbox)  // What's already here can be read even if the archive can't.
   var archive = Archive.load(io.Folder.open_to_read(hub))
   if not follows { return read_until_current(subscribed, inbox, edit archive) }

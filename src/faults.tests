@@ -1,0 +1,178 @@
+// Several commands at once, and every kill, power cut and disk failure, on a simulated machine.
+// Each test ends with the same audit of what the researcher received.
+import json
+import sim
+import tasks
+import server/scenarios {
+  check_all_or_nothing, check_concurrent, power_loss, read_file, remove_file, run_command,
+  start_command, write_file,
+}
+import ./main
+import ./message { Message }
+import ./position { Position }
+import ./samples { Region, Sample, Species, model_visits }
+
+with scenarios
+
+fn stork(minute: samples.Minute, place: samples.Place) -> Sample {
+  Sample { species: :stork, bird: :a, minute, place }
+}
+
+// Each station's positions fall between the others', so every import corrects a crossing.
+table Station | samples: List<Sample> {
+  early       | [stork(2, :marsh), stork(5, :lake), stork(8, :desert)]
+  north       | [stork(1, :lake), stork(6, :marsh), Sample { ..stork(3, :marsh), species: :crane }]
+  south       | [stork(4, :desert), stork(6, :marsh), stork(9, :marsh)]
+}
+
+const subscribe = "subscribe hub ann --message-size 2 --capacity 2 --species stork"
+const subscribe_wetland = "{subscribe} --area {Region.wetland.box}"
+const change_to_south = "{subscribe} --species crane --area {Region.south.box}"
+
+// Runs a scene in which the early station's positions are already in the archive.
+fn with_history(scene: fn()) {
+  scenarios.run(main.main, autostart: false, () => {
+    for station in Station.all {
+      write_file(station.name, station.samples.map(sample => sample.position().line()).join("\n"))
+    }
+
+    _ = succeed("import hub early")
+    scene()
+  })
+}
+
+// Exit code 3 only says that the inbox is full.
+fn succeed(arguments: Str) -> Text {
+  outcome = run_command(arguments)
+  expect outcome.exit_code == 0 or (outcome.exit_code == 3 and arguments.starts_with("subscribe"))
+  outcome.stdout
+}
+
+// Removes the inbox's messages as a researcher would by hand, with no help from the program. It
+// also checks that the inbox is within its capacity, and that it's marked if it's full.
+fn collect() -> Text {
+  inbox = "hub/subscriptions/ann/inbox"
+  paths = List
+    .filled_by(20, number => "{inbox}/{number.zero_pad(12)}.json")
+    .filter(path => read_file(path) is not none)
+  expect paths.size <= 2
+  if paths.size == 2 { expect read_file("{inbox}/BEHIND") is not none }
+
+  lines = paths.filter_map(path => read_file(path)).join("")
+  for path in paths { remove_file(path) }
+  lines
+}
+
+// Reads what's left, and checks all that was received against the stations' own lists.
+fn audit(earlier: Str, stations: [Station], all_species: [Species], region: Region) {
+  lines = earlier + collect() + succeed("read hub ann")
+  var received = List<Position>()
+  for index, line in lines.lines() {
+    message = json.decode<Message>(line)
+    expect message.number == index + 1
+    for at in message.positions {
+      received.push(Position { species: message.species, bird: at.bird, fix: at.fix() })
+    }
+  }
+
+  published = Set.of(stations.flat_map(station => station.samples)).keys()
+  matching = published.filter(sample => all_species.has(sample.species))
+  expect received.map(position => position.line()).sorted()
+    == matching.map(sample => sample.position().line()).sorted()
+  expect run_command("visits", input: lines).stdout == model_visits(published, all_species, region)
+  expect succeed("status hub") == "ann: up to date, 0 of 2 messages unread\n"
+  expect read_file("hub/subscriptions/ann/inbox/BEHIND") is none
+}
+
+test "a subscription that's made while two stations import gets everything once" {
+  with_history(() => {
+    commands = ["import hub north", subscribe_wetland, "import hub south"]
+    simulate(only: [], () => _ = tasks.map(commands, command => succeed(command)))
+    audit("", Station.all, [:stork], :wetland)
+  })
+}
+
+test "so does one that's changed and read while they import" {
+  with_history(() => {
+    _ = succeed(subscribe_wetland)
+    commands = ["read hub ann", "import hub north", change_to_south, "import hub south"]
+    printed = simulate(only: [], () => tasks.map(commands, command => succeed(command)))
+    audit(printed[0], Station.all, [:stork, :crane], :south)
+  })
+}
+
+// The first command is suspended before each of its file operations in turn, while the second runs
+// from start to end. So the second can't be waiting for the first, and no later command helps out.
+test "wherever a subscription and an import meet, they leave nothing undelivered" {
+  with_history(() => {
+    roomy = "subscribe hub ann --species stork --area {Region.wetland.box}"
+    (first, second) = each(("import hub north", roomy), (roomy, "import hub north"))
+    operation = each(1..=250)
+    (_, meanwhile) = sim.pause_at_file_operation(
+      operation,
+      1m,
+      () => succeed(first),
+      _ => { expect start_command(second).wait_for_exit(10s) == 0 },
+    )
+
+    if operation == 250 { expect meanwhile is none }  // So no operation was left out.
+    if meanwhile is none { return }
+    expect succeed("status hub").starts_with("ann: up to date")
+    expect read_file("hub/subscriptions/ann/inbox/BEHIND") is none
+    expect run_command("visits", input: succeed("read hub ann")).stdout
+      == model_visits(Station.early.samples + Station.north.samples, [:stork], :wetland)
+  })
+}
+
+test "whatever fails in an import, running it again delivers everything once" {
+  with_history(() => {
+    _ = succeed(subscribe_wetland)
+    var received = collect()
+    is_done = simulate(() => run_command("import hub south")).exit_code == 0
+    received += collect()
+    power_loss()
+    if not is_done { _ = succeed("import hub south") }
+    audit(received, [:early, :south], [:stork], :wetland)
+  })
+}
+
+test "whatever fails in a new subscription, making it again delivers everything once" {
+  with_history(() => {
+    _ = simulate(() => run_command(subscribe_wetland))
+    received = collect()
+    _ = succeed("import hub south")
+    _ = succeed(subscribe_wetland)
+    audit(received, [:early, :south], [:stork], :wetland)
+  })
+}
+
+test "whatever fails in a change, making it again delivers everything once" {
+  with_history(() => {
+    _ = succeed(subscribe_wetland)
+    var received = collect()
+    _ = succeed("import hub north")
+    received += collect()
+    _ = simulate(() => run_command(change_to_south))
+    received += collect()
+    _ = succeed(change_to_south)
+    audit(received, [:early, :north], [:stork, :crane], :south)
+  })
+}
+
+test "whatever fails in a read, no message is lost, though one may be printed again" {
+  with_history(() => {
+    _ = succeed(subscribe_wetland)
+    _ = succeed("import hub south")
+    printed = simulate(() => run_command("read hub ann")).stdout + succeed("read hub ann")
+    var lines = printed.lines()
+    lines.dedup()
+    audit(lines.map(line => "{line}\n").join(""), [:early, :south], [:stork], :wetland)
+  })
+}
+
+test "whatever fails in a hub's first import, it's all or nothing" {
+  with_history(() => {
+    _ = succeed("subscribe new ann --species stork --area {Region.wetland.box}")
+    check_all_or_nothing("import new south", reads: ["recount new ann"])
+  })
+}
