@@ -31,7 +31,7 @@ type Command =
 Command is cli.Cli { import_ as "import", read_ as "read" }
 
 data Wish {
-  species: List<Name>,         // a species to follow; repeat this for each
+  species: List<Name>,         // a species to follow
   area: Area,                  // south, west, north and east edges, in degrees
   capacity: Count = 1000,      // how many messages the inbox may hold
   message_size: Count = 1000,  // how many positions a message may hold

@@ -399,3 +399,26 @@ test "a damaged subscription isn't saved over, but can be ended" {
     expect ok("status hub") == ""
   })
 }
+
+test "the largest capacity and message size work" {
+  with_tool(() => {
+    _ = ok("import hub flight")
+    _ = ok("{subscribe_ann} --capacity {Int.max_value()} --message-size {Int.max_value()}")
+    _ = ok("import hub late")
+    expect inbox_files() == "1.json 2.json"
+  })
+}
+
+test "an import that fills the disk with messages still succeeds, and reading makes room" {
+  with_tool(() => {
+    _ = ok("{subscribe_ann} --message-size 1")
+    main_host().edit_disk(disk => disk.free_bytes = 4000)
+    lines = List.filled_by(30, bird => late.replace("A1", "B{bird}")).join("")
+    outcome = run_command("import hub", input: lines)
+    expect outcome.exit_code == 0 and outcome.stderr.contains("can't deliver to ann")
+    expect inbox_files().contains("BEHIND") and run_command("status hub").exit_code == 3
+
+    expect ok("read hub ann").lines().size == 30
+    expect inbox_files() == ""
+  })
+}

@@ -43,7 +43,7 @@ pub fn Progress.fix_boundary(edit self, count: Size) {
 }
 
 // Returns the next history to deliver, at most `limit` positions, and counts it as delivered.
-pub fn Progress.take_history(edit self, limit: Size) -> Span? {
+pub fn Progress.take_history(edit self, limit: Int) -> Span? {
   require limit > 0
   claim is_taken(old self, self, result)
   claim (result is none) == (old @owed_history).is_empty()
@@ -57,7 +57,7 @@ pub fn Progress.take_history(edit self, limit: Size) -> Span? {
 }
 
 // Does the same for the live positions, when the species has `count` in all.
-pub fn Progress.take_live(edit self, count: Size, limit: Size) -> Span? {
+pub fn Progress.take_live(edit self, count: Size, limit: Int) -> Span? {
   require limit > 0
   claim is_taken(old self, self, result)
   claim (result is none) == (count <= old @next_live)
@@ -65,7 +65,7 @@ pub fn Progress.take_live(edit self, count: Size, limit: Size) -> Span? {
   claim @owed_history == old @owed_history
 
   if count <= @next_live { return none }
-  span = Span { from: @next_live, to: min(count, @next_live + limit) }
+  span = Span { from: @next_live, to: @next_live + min(count - @next_live, limit) }
   @next_live = span.to
   span
 }

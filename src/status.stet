@@ -5,7 +5,7 @@ import ./home { Home }
 import ./subscription { Backlog }
 
 // `is_staged` means that the last message counts as sent, but hasn't appeared yet.
-pub type Status { unread: Size, capacity: Size, backlog: Backlog, is_staged: Bool }
+pub type Status { unread: Size, capacity: Int, backlog: Backlog, is_staged: Bool }
 
 pub fn Status.of(home: Home, edit archive: Archive) -> Status {
   subscription = home.load()

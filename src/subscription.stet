@@ -7,7 +7,7 @@ import ./crossings { View }
 import ./position { Name }
 import ./progress { Progress, Span }
 
-pub type Count = Size where it >= 1
+pub type Count = Int where it >= 1
 
 pub data Terms is Json {
   species: List<Name>,
