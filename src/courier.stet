@@ -4,6 +4,7 @@
 // save decides. After a crash before it, the staged file is written over, and after a crash past
 // it, the next turn reveals that file. Neither depends on what the researcher has removed
 // meanwhile.
+import io
 import ./archive { Archive }
 import ./home { Home, NotSubscribed, Unreadable }
 import ./inbox { Inbox }
@@ -41,10 +42,13 @@ pub fn fix_boundary(home: Home, edit archive: Archive, terms: Terms) {
   home.save(subscription)
 }
 
-// Ends a subscription, even one whose file is damaged. The messages in its inbox stay there.
+// Ends a subscription, even if its file is damaged or its inbox is gone. Its messages stay.
 pub fn unsubscribe(home: Home) {
   _lock = home.lock()
-  finish_sending(home, home.load()) catch Unreadable { .. } {}
+  finish_sending(home, home.load()) catch e {
+    if e is not Unreadable(_) | io.Error(io.Error { reason: :missing, .. }) { fail e }
+  }
+
   home.remove_subscription()
 }
 

@@ -422,3 +422,17 @@ test "an import that fills the disk with messages still succeeds, and reading ma
     expect inbox_files() == ""
   })
 }
+
+test "a subscription whose inbox has been removed can be mended or ended" {
+  with_tool(() => {
+    _ = ok(subscribe_ann)
+    main_host()
+      .run_function(() => io.remove("hub/subscriptions/ann/inbox") catch e { panic("{e}") })
+    outcome = run_command("import hub late")
+    expect outcome.exit_code == 0 and outcome.stderr.contains("can't deliver to ann")
+
+    is_mended = each(true, false)
+    _ = ok(if is_mended { subscribe_ann } else { "unsubscribe hub ann" })
+    expect inbox_files() == if is_mended { "1.json" } else { "" }
+  })
+}
