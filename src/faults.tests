@@ -142,6 +142,7 @@ test "whatever fails in a new subscription, making it again delivers everything 
     received = collect()
     _ = succeed("import hub south")
     _ = succeed(subscribe_wetland)
+    power_loss()
     audit(received, [:early, :south], [:stork], :wetland)
   })
 }

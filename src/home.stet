@@ -34,6 +34,9 @@ pub fn labels(hub: io.Folder) -> List<Label> {
 }
 
 pub fn Home.create(hub: io.Folder, label: Label) -> Home {
+  // Each call syncs only its deepest name if that's there already, as it may be after a kill.
+  hub.make_folders(homes)
+  hub.make_folders("{homes}/{label}")
   hub.make_folders("{homes}/{label}/inbox")
   Home.open(hub, label)
 }
