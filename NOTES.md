@@ -14,3 +14,26 @@
 4. My inbox never holds more than I allowed, and when it's full I can see that it has fallen behind.
 5. An import that has reported success is never lost, and importing the same positions again adds nothing.
 6. Killing any process, or cutting the power, breaks none of these.
+
+## Other rules that a user would notice
+- A position is the same as another if its species, bird, time and place all are. Names are compared exactly, including their case.
+- Times are RFC 3339, kept to the microsecond. Degrees are rounded to seven places.
+- A name can't be empty, or have a comma, a quote or a control character. A subscription's name is letters, digits, - and _.
+- An import skips blank lines and headers. It reports a bad line, and imports the others.
+- A pipe's last line is rejected if it has no newline, since it may have been cut short. A file's is accepted.
+- A pipe's lines are published within about 200 ms. A signal ends an importer at once, and loses those that weren't yet.
+- A visit runs from a bird's first position inside the area to its next one outside. Nothing is interpolated, and silence never ends a visit.
+- An area includes its edges. If its west is greater than its east, it spans the 180th meridian.
+- A change states all the terms again, so a capacity or a message size that's left out goes back to 1,000.
+- Dropping a species withdraws its notices. Taking it up again restores them, and delivers only the positions that it missed.
+- A revision is one message for each species, however many notices it corrects.
+- Lowering the capacity removes no message, so the inbox can be over it until it's read.
+- A running importer resumes live delivery to an inbox that has been emptied. It never delivers history.
+- When its input has ended, an importer waits for an inbox that another process holds, but only until that has sent nothing for 5 s. It then marks the inbox BEHIND.
+- An importer that's killed between publishing and delivering leaves no mark on an inbox that has room. `status` shows what's owed, and the next import, `read` or `catch-up` delivers it.
+- Importers take turns at the archive, so one that's suspended as it writes holds up the others. A researcher's process never does.
+- An inbox has one `read` at a time. One that's killed may print its last message again on the next run, and `visits` passes over such a copy.
+- `read` doesn't sync what it prints. To be safe from a power cut, move the message files instead.
+- A new subscription is refused while an ended one's messages are still in the inbox.
+- A damaged archive or subscription file is reported, and never saved over.
+- Everyone who uses a hub is trusted, and has to be able to write in it. Files follow the umask.
