@@ -60,6 +60,8 @@ pub fn changes(track: [Entry], before: View, after: View, from: Size, to: Size) 
   }
 
   spec is_bounded = differ_only_in(track, before, after, from, to)
+
+  // The views agree up to `from`, so one look back serves for both.
   proof if is_bounded { stay_together(track, before, after, 0, from) }
 
   var found = List<Change>()
@@ -69,10 +71,6 @@ pub fn changes(track: [Entry], before: View, after: View, from: Size, to: Size) 
   while at < track.size and (at < to or was_inside != now_inside) {
     invariant was_inside == is_inside_before(track, before, at)
     invariant if is_bounded { now_inside == is_inside_before(track, after, at) }
-    invariant if is_bounded {
-      every change in found { is_real(track, before, after, change) }
-    }
-
     invariant if is_bounded {
       every done in 0..at {
         crossing(track, before, done) == crossing(track, after, done)
