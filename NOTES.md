@@ -1,11 +1,7 @@
 # Notes
 
 ## Open questions about the spec
-- **Which positions match?** All those of a subscribed species, inside the area or not, since only a position outside it shows that a bird has left.
-- **Does a change send history again?** No. "Exactly once" is taken to hold over a subscription's whole life, so a new area corrects the notices and repeats no position.
-- **Who enters and leaves, a species or a bird?** Each tagged bird has visits of its own.
-- **What shape is an area?** A box of latitudes and longitudes.
-- **What if one bird has two positions at the same time?** Both are kept, and the more southern, or else the more western, counts as the earlier. So the order of imports never matters.
+None.
 
 ## Rules that must always hold
 1. I get every position of my species exactly once, whenever I subscribed and whatever I changed since.
@@ -16,6 +12,10 @@
 6. Killing any process, or cutting the power, breaks none of these.
 
 ## Other rules that a user would notice
+- Every position of a subscribed species matches, inside the area or not, since only a position outside it shows that a bird has left.
+- A change never sends history again. "Exactly once" holds over a subscription's whole life, so a new area corrects the notices and repeats no position.
+- Each tagged bird has visits of its own.
+- If a bird has two positions at the same time, both are kept, and the more southern, or else the more western, counts as the earlier. So the order of imports never matters.
 - A position is the same as another if its species, bird, time and place all are. Names are compared exactly, including their case.
 - Times are RFC 3339, kept to the microsecond. Degrees are rounded to seven places.
 - A name can't be empty, or have a comma, a quote or a control character. A subscription's name is letters, digits, - and _.
@@ -23,7 +23,7 @@
 - A pipe's last line is rejected if it has no newline, since it may have been cut short. A file's is accepted.
 - A pipe's lines are published within about 200 ms. A signal ends an importer at once, and loses those that weren't yet.
 - A visit runs from a bird's first position inside the area to its next one outside. Nothing is interpolated, and silence never ends a visit.
-- An area includes its edges. If its west is greater than its east, it spans the 180th meridian.
+- An area is a box of latitudes and longitudes, and includes its edges. If its west is greater than its east, it spans the 180th meridian.
 - A change states all the terms again, so a capacity or a message size that's left out goes back to 1,000.
 - Dropping a species withdraws its notices. Taking it up again restores them, and delivers only the positions that it missed.
 - A revision is one message for each species, however many notices it corrects.
