@@ -1,6 +1,7 @@
 // What `visits` makes of the files that interrupted reads leave.
 import server/scenarios { CommandResult, run_command, write_file }
 import ./main
+import ./samples { Region, Sample, model_visits }
 
 with scenarios
 
@@ -83,5 +84,123 @@ test "a cut-off start doesn't hide that a message is missing" {
   with_tool(() => {
     expect visits_of(["{start_of_two}{two}\n"])
       == CommandResult { exit_code: 1, stderr: "midflight: message 1 is missing\n" }
+  })
+}
+
+// Gives the birds tags with what could mislead a parser: braces, an escape and long characters.
+fn with_odd_tags(csv: Str) -> Text { csv.replace(",a,", `,a{é\,`).replace(",b,", `,b}🐦{,`) }
+
+// Returns the lines that a read prints of these positions, and the visits that they should give.
+fn account_of(samples: [Sample]) -> (List<List<u8>>, CommandResult) {
+  csv = with_odd_tags(samples.map(sample => "{sample.position().line()}\n").join(""))
+  expect run_command("import hub", input: csv).exit_code == 0
+  terms = "--species stork --species crane --area {Region.wetland.box} --message-size 2"
+  expect run_command("subscribe hub ann {terms}").exit_code == 0
+  (
+    run_command("read hub ann").stdout.bytes.split_inclusive('\n').map(line => copy line),
+    CommandResult { stdout: with_odd_tags(model_visits(samples, [:stork, :crane], :wetland)) },
+  )
+}
+
+type Few = Int where 0 <= it <= 2
+type Offset = Int where 0 <= it <= 500
+
+// A read prints and removes some messages, and stops when it has written so much of the next, or
+// all but so much.
+data Stop { removed: Few, offset: Offset, is_from_end: Bool, then_new_file: Bool }
+
+test "wherever reads are stopped, and however often, a finished one gives the right visits" (
+  samples: List<Sample>,
+  stops: List<Stop>,
+) {
+  with_tool(() => {
+    (lines, expected) = account_of(samples)
+    var unread = lines[..], files = List<List<u8>>(), file = List<u8>()
+    for stop in stops {
+      if stop.removed >= unread.size { continue }
+      for line in unread[..stop.removed] { file.extend(line) }
+      unread = unread[stop.removed..]
+      offset = stop.offset % (unread[0].size + 1)
+      file.extend(unread[0][..if stop.is_from_end { unread[0].size - offset } else { offset }])
+      if stop.then_new_file { files.push(replace(edit file, [])) }
+    }
+
+    for line in unread { file.extend(line) }
+    files.push(file)
+    expect visits_of(files.map(contents => contents[..])) == expected
+  })
+}
+
+test "a cut may fall at any byte, and so may the next one" {
+  with_tool(() => {
+    sample = Sample { species: :stork, bird: :a, minute: 1, place: :marsh }
+    ([line], expected) = account_of([sample, Sample { ..sample, bird: :b }])
+      else panic("one message has room for both")
+    for size in 1..line.size {
+      (start, other) = (line[..size], line[..line.size - size])
+      expect visits_of([concat([start, line])]) == expected
+      expect visits_of([start, line]) == expected
+      expect visits_of([concat([start, other, start, line])]) == expected
+      expect visits_of([concat([other, start]), start, concat([other, line])]) == expected
+      if size < line.size - 1 { expect visits_of([line, start]) == not_whole }
+    }
+  })
+}
+
+// What a file might be made of. `opening` ends where a brace comes next in the message too.
+table Piece | text: Text {
+  brace     | "\{"
+  opening   | cut(two, "[")
+  remainder | two.trim_prefix(cut(two, "["))
+  stranger  | cut(two, "[").replace("white", "black")
+  first     | one
+  second    | two
+  newline   | "\n"
+  next_file | "|"
+}
+
+// The ticket's rule, by trying every way to divide the text.
+fn model_is_starts(text: Str, message: Str) -> Bool {
+  for size in 1..=text.size {
+    if not message.starts_with(text[..size]) { return false }
+    if model_is_starts(text[size..], message) { return true }
+  }
+
+  text.is_empty()
+}
+
+// Returns the files' messages, one to a line, as far as the first line that has to be refused.
+fn model_messages(files: [Str]) -> Text {
+  var messages = "", waiting = List<Str>()
+  for line in files.flat_map(file => file.split_inclusive('\n')) {
+    text = line.trim_suffix("\n")
+    whole = [one, two, two.replace("white", "black")].filter(message => {
+      text.strip_suffix(message) is some(front)
+        and model_is_starts(front, message)
+        and waiting.all(earlier => model_is_starts(earlier, message))
+    })
+
+    if whole is [message] {
+      messages.add("{message}\n")
+      waiting.clear()
+    } else {
+      waiting.push(line)
+      if line.ends_with("\n") { break }
+    }
+  }
+
+  if waiting.is_empty() { messages } else { "{messages}broken\n" }
+}
+
+test "nothing is passed over but the starts of the message that comes next" {
+  pieces = [each(Piece.all), each(Piece.all)]
+  with_tool(() => {
+    for third in Piece.all {
+      for ending in ["", "{two}\n", "|{two}\n"] {
+        text = "{one}\n{pieces[0].text}{pieces[1].text}{third.text}{ending}"
+        files = text.split('|').list()
+        expect visits_of(files.map(file => file.bytes)) == visits_of([model_messages(files)])
+      }
+    }
   })
 }
