@@ -1,7 +1,7 @@
 #!/usr/bin/env python3
 # Real reads of 144,000 positions are stopped as they write, by signals and by a limit on the file's
 # size. A finished read is then added to what they wrote.
-import random, resource, signal, subprocess, sys
+import os, random, resource, select, signal, subprocess, sys, time
 
 sys.dont_write_bytecode = True
 from flights import PROGRAM, fly, run, visits, write_csv
@@ -17,11 +17,19 @@ run("subscribe", "hub", "ann", "--species", "stork", "--species", "crane", "--ar
 
 
 def stop_by_signal(file):
-    """A message is larger than the pipe, so the read is usually in the middle of a write."""
-    with subprocess.Popen(READ, stdout=subprocess.PIPE, pipesize=4096) as reader:
-        file.write(reader.stdout.read(rng.randint(1, 200_000)))
+    """Signals a read once it has filled its pipe, as it would behind a slow compressor."""
+    out, into = os.pipe()
+    with open(out, "rb") as pipe, subprocess.Popen(READ, stdout=into) as reader:
+        file.write(pipe.read(rng.randint(1, 100_000)))
+        while select.select([], [into], [], 0)[1]:
+            assert reader.poll() is None
+            time.sleep(0.01)
         reader.send_signal(rng.choice([signal.SIGINT, signal.SIGTERM, signal.SIGKILL]))
-        file.write(reader.stdout.read())
+        reader.wait()
+        os.close(into)
+        rest = pipe.read()
+    file.write(rest)
+    return not rest.endswith(b"\n")
 
 
 def stop_by_limit(file):
@@ -34,10 +42,15 @@ def stop_by_limit(file):
 
 
 names = [f"{day}.jsonl" for day in range(10)]
+cut_by_signal = 0
 for name in names:
     for _ in range(4):
         with open(name, "ab") as file:
-            rng.choice([stop_by_signal, stop_by_limit])(file)
+            if rng.random() < 0.5:
+                cut_by_signal += stop_by_signal(file)
+            else:
+                stop_by_limit(file)
+assert cut_by_signal > 0
 
 with open(names[-1], "ab") as file:
     stop_by_limit(file)
