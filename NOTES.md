@@ -10,6 +10,8 @@ None.
 4. My inbox never holds more than I allowed, and when it's full I can see that it has fallen behind.
 5. An import that has reported success is never lost, and importing the same positions again adds nothing.
 6. Killing any process, or cutting the power, breaks none of these.
+7. Wherever my `read` is stopped as it writes, and however often, adding a finished read to what it wrote gives the same visits as a fresh calculation.
+8. `visits` never lists visits from an account in which it can see that a message is missing or incomplete.
 
 ## Other rules that a user would notice
 - Every position of a subscribed species matches, inside the area or not, since only a position outside it shows that a bird has left.
@@ -33,7 +35,9 @@ None.
 - An importer that's killed between publishing and delivering leaves no mark on an inbox that has room. `status` shows what's owed, and the next import, `read` or `catch-up` delivers it.
 - Importers take turns at the archive, so one that's suspended as it writes holds up the others. A researcher's process never does.
 - An inbox has one `read` at a time. One that's killed may print its last message again on the next run, and `visits` passes over such a copy.
-- `read` doesn't sync what it prints. To be safe from a power cut, move the message files instead.
+- An empty file, or one that has only more cut-off starts, may come between a cut-off start and its message, but a newline may not. `visits` never puts a message together from parts in two files.
+- A whole message at the end of a file counts without its newline, whatever comes next.
+- `read` removes a message once it has written it, and doesn't sync. So a power cut, or the death of a program that it pipes into, can lose messages. To be safe from those, move the message files instead.
 - A new subscription is refused while an ended one's messages are still in the inbox.
 - A damaged archive or subscription file is reported, and never saved over.
 - Everyone who uses a hub is trusted, and has to be able to write in it. Files follow the umask.

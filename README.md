@@ -28,11 +28,13 @@ white stork,A1,2027-03-01T09:05:00.000Z,2027-03-01T09:30:00.000Z
 | `read HUB NAME [--follow]` | Prints and removes messages, fetching more until it's up to date. `--follow` then waits for new ones |
 | `catch-up HUB NAME` | Delivers what's owed, after you've emptied an inbox by hand or a command was killed |
 | `status HUB` | Says whether each subscription is behind, and by how much |
-| `visits [FILE…]` | Adds messages up to a list of visits, and fails if one is missing |
+| `visits [FILE…]` | Adds messages up to a list of visits, and fails if one is missing or incomplete |
 | `recount HUB NAME` | Calculates that list afresh, from all the positions |
 | `unsubscribe HUB NAME` | Ends a subscription, and leaves its inbox as it is |
 
 The exit code is 1 for a failure or a rejected line, and 2 for a wrong command line. It's 3 if `subscribe` or `catch-up` stops at a full inbox, or `status` finds one behind. Trouble with an inbox only makes `import` warn.
+
+If a `read` is stopped as it writes, run it again and add to the same file, or start a new one. `visits` passes over any cut-off starts of a message when the whole of that message comes next, on the same line or at the start of the next file. It refuses any other broken line.
 
 ## The hub
 ```
@@ -59,8 +61,10 @@ Each command but `visits` and `unsubscribe` holds the whole archive in memory. A
 - What it's owed never comes to nothing while it lacks a position of one of its species.
 - Given the stretch of a bird's track that has changed, the corrections are exactly the crossings that differ, each once. Finding that stretch, keeping tracks in order and deciding what's inside an area are only tested.
 - Sending a message writes it first, then records it as sent, and only then shows it. `read` removes a message only after printing it.
+- Given some text and the message that follows it, the text counts as cut-off starts exactly when it can be divided into starts of that message. Finding that message, and carrying a cut-off start from one file to the next, are only tested.
 
 ## What's only tested
+- That interrupted reads and a finished one give the right visits, and that other broken lines are refused. src/interrupted.tests cuts messages at every byte, and test/interrupted.py stops real reads.
 - That messages hold the positions that were picked, and that their notices add up to the same visits as a fresh calculation. Generated imports, changes and deliveries are compared with a plain model.
 - All that involves several processes or the disk, including that a full inbox is marked and stops nobody. src/faults.tests races and suspends commands, and tries kills, power cuts and disk failures at their file operations. test/midflight.py kills real processes, and test/large.py uses a million positions.
 

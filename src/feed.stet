@@ -1,13 +1,12 @@
 // An importer's input, which may be a finished file or a pipe that stays open for months.
 import io
 import tasks
+import ./lines { byte_order_mark }
 import ./position { Position }
 
 // A batch is this much input, or what a pipe has brought within this time.
 const batch_bytes = 1 << 20
 const batch_time = 200ms
-
-const byte_order_mark = "\u{feff}"
 
 pub type Feed {
   reader: io.Reader,

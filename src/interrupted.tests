@@ -87,6 +87,14 @@ test "a cut-off start doesn't hide that a message is missing" {
   })
 }
 
+test "a file may still have a byte-order mark or CR LF, and lack its last newline" {
+  with_tool(() => {
+    expect visits_of(["\u{feff}{one}\r\n{one}", "{two}"]) == listed
+    expect visits_of(["\u{feff}{start_of_one}", "\u{feff}\{{one}\r\n{two}\r\n"]) == listed
+    expect visits_of(["\u{feff}", "{one}\n{two}\n"]) == not_whole
+  })
+}
+
 // Gives the birds tags with what could mislead a parser: braces, an escape and long characters.
 fn with_odd_tags(csv: Str) -> Text { csv.replace(",a,", `,a{é\,`).replace(",b,", `,b}🐦{,`) }
 

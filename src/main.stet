@@ -6,6 +6,7 @@ import ./area { Area }
 import ./courier
 import ./feed { Feed }
 import ./home { Home, Label, NotSubscribed }
+import ./lines
 import ./position { Name }
 import ./reader
 import ./rounds { Rounds }
@@ -131,8 +132,11 @@ fn print_status(path: Path) -> Exit {
 
 fn list_visits(files: [cli.File]) -> Exit {
   var account = Account.new()
-  if files.is_empty() { io.each_stdin_line(line => account.add(line)) }
-  for file in files { io.reader(file.path()).each_line(line => account.add(line)) }
+  if files.is_empty() { lines.for_each(io.stdin(), line => account.add(line)) }
+  for file in files {
+    lines.for_each(io.reader(file.path()), line => account.add(line))
+  }
+
   io.write_stdout(visits.as_csv(account.visits()))
   :done
 }

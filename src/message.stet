@@ -28,6 +28,17 @@ pub Message is Json { is_saved = true }
 
 pub fn Message.line(self) -> Text { "{json.encode(self)}\n" }
 
+// Returns the message that `line` ends with, and where it begins. No name has a quote, so the
+// opening of a message never appears inside one that this program wrote.
+pub fn last_in(line: [u8]) -> (Message, Size)? {
+  message = json.decode<Message>(line) catch _ {
+    at = try line.find_last_bytes(`{"number":`)
+    return (json.decode<Message>(line[at..]) catch _ { return none }, at)
+  }
+
+  (message, 0)
+}
+
 pub fn Sighting.fix(self) -> Fix { Fix { time: @time, lat: @lat, lon: @lon } }
 
 fn Sighting.new(bird: Name, fix: Fix) -> Sighting {

@@ -1,11 +1,11 @@
 // Lists of visits, from a subscription's messages or afresh from all the positions. The two share
 // no calculation, so each is a check on the other.
 import crc
-import json
 import time
 import ./area { Area }
 import ./catalog { Catalog }
 import ./crossings { Direction }
+import ./cut_off
 import ./message { Message }
 import ./position { Fix, Name }
 
@@ -40,8 +40,13 @@ pub fn recount(catalog: Catalog, all_species: [Name], area: Area) -> List<Visit>
   visits
 }
 
-// The crossings that a subscription's messages have reported and not withdrawn.
-pub type Account { checksums: List<u32>, crossings: Map<(Name, Name, Fix), Direction> }
+// The crossings that a subscription's messages have reported and not withdrawn. `unfinished` has
+// the broken ends of files, which the next message has to complete.
+pub type Account {
+  checksums: List<u32>,
+  crossings: Map<(Name, Name, Fix), Direction>,
+  unfinished: List<List<u8>> = [],
+}
 
 pub type Break = not_a_message | missing(number: Size) | contradiction
 
@@ -57,11 +62,26 @@ pub Break is Shown {
 
 pub fn Account.new() -> Account { Account { checksums: [], crossings: Map() } }
 
-// Takes in the next message. An exact copy of an earlier one is passed over, since a reader that
-// was killed may have printed it twice.
+// Takes in the next line, with its newline. Only a file's last line may have none.
 pub fn Account.add(edit self, line: [u8]) {
-  message = json.decode<Message>(line) catch _ { fail Break.not_a_message }
-  checksum = crc.crc32(0, line.trim())
+  (last, at) = message.last_in(line) else {
+    // Only a file's last line can be completed by the next file.
+    if line.ends_with("\n") or line.is_empty() { fail Break.not_a_message }
+    @unfinished.push(line)
+    return
+  }
+
+  whole = line[at..].trim()
+  is_completed = cut_off.is_only_starts(line[..at], whole)
+    and @unfinished.all(end => cut_off.is_only_starts(end, whole))
+  if not is_completed { fail Break.not_a_message }
+  @unfinished.clear()
+  @apply(last, crc.crc32(0, whole))
+}
+
+// An exact copy of an earlier message is passed over, since a reader that was killed may have
+// printed it twice.
+fn Account.apply(edit self, message: Message, checksum: u32) {
   expected = @checksums.size + 1
   if message.number > expected { fail Break.missing(expected) }
   if message.number < expected {
@@ -84,6 +104,8 @@ pub fn Account.add(edit self, line: [u8]) {
 
 // Pairs each entry with the departure after it, in the same order as `recount`.
 pub fn Account.visits(self) -> List<Visit> {
+  if not @unfinished.is_empty() { fail Break.not_a_message }
+
   var visits = List<Visit>()
   for key in @crossings.keys().sorted() {
     (species, bird, fix) = key
