@@ -1,7 +1,7 @@
 # Notes
 
 ## Open questions about the spec
-None.
+- Does rule 6 reach past a pipe? `read` removes a message once a pipe, a socket or a terminal has taken it, and can't know when the program at the other end has saved it. So with `read | gzip`, a power cut or gzip's death can lose messages. For now a message counts as received at that point. To be safe, read into a file, or move the message files.
 
 ## Rules that must always hold
 1. I get every position of my species exactly once, whenever I subscribed and whatever I changed since.
@@ -37,7 +37,7 @@ None.
 - An inbox has one `read` at a time. One that's killed may print its last message again on the next run, and `visits` passes over such a copy.
 - An empty file, or one that has only more cut-off starts, may come between a cut-off start and its message, but a newline may not. `visits` never puts a message together from parts in two files.
 - A whole message at the end of a file counts without its newline, whatever comes next.
-- `read` removes a message once it has written it, and doesn't sync. So a power cut, or the death of a program that it pipes into, can lose messages. To be safe from those, move the message files instead.
+- `read` into a file syncs it after each message, before removing that message. If it can't open or sync the file, it fails, and the message stays. It doesn't sync a new file's folder, and relies on the file system to save the name with the file, as ext4, XFS and Btrfs do.
 - A new subscription is refused while an ended one's messages are still in the inbox.
 - A damaged archive or subscription file is reported, and never saved over.
 - Everyone who uses a hub is trusted, and has to be able to write in it. Files follow the umask.

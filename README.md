@@ -34,7 +34,7 @@ white stork,A1,2027-03-01T09:05:00.000Z,2027-03-01T09:30:00.000Z
 
 The exit code is 1 for a failure or a rejected line, and 2 for a wrong command line. It's 3 if `subscribe` or `catch-up` stops at a full inbox, or `status` finds one behind. Trouble with an inbox only makes `import` warn.
 
-If a `read` is stopped as it writes, run it again and add to the same file, or start a new one. `visits` passes over any cut-off starts of a message when the whole of that message comes next, on the same line or at the start of the next file. It refuses any other broken line.
+If a `read` is stopped as it writes, run it again and add to the same file, or start a new one. `visits` passes over any cut-off starts of a message when the whole of that message comes next, on the same line or at the start of the next file. It refuses any other broken line. Read straight into a file if you can, since `read` syncs that before it removes a message, and can't do so for a pipe.
 
 ## The hub
 ```
@@ -60,7 +60,7 @@ Each command but `visits` and `unsubscribe` holds the whole archive in memory. A
 - A subscription never picks a position that it has already had, and counts none as delivered but those that it picked. Changing its terms makes it neither skip nor repeat one.
 - What it's owed never comes to nothing while it lacks a position of one of its species.
 - Given the stretch of a bird's track that has changed, the corrections are exactly the crossings that differ, each once. Finding that stretch, keeping tracks in order and deciding what's inside an area are only tested.
-- Sending a message writes it first, then records it as sent, and only then shows it. `read` removes a message only after printing it.
+- Sending a message writes it first, then records it as sent, and only then shows it. `read` removes a message only after printing it and, if that was to a file, syncing the file.
 - Given some text and the message that follows it, the text counts as cut-off starts exactly when it can be divided into starts of that message. Finding that message, and carrying a cut-off start from one file to the next, are only tested.
 
 ## What's only tested

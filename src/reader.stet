@@ -6,6 +6,7 @@ import ./archive { Archive }
 import ./courier
 import ./home { Home, Label }
 import ./inbox { Inbox }
+import ./output { Output }
 
 // A follower also looks this often, in case an importer was killed before it had delivered.
 const look_interval = 5s
@@ -16,19 +17,22 @@ pub fn read_all(hub: Path, label: Label, follows: Bool) {
   inbox = subscribed.inbox()
   _lock = inbox.lock_for_reading()
   inbox.sync()
-  _ = print_unread(inbox)  // What's already here can be read even if the archive can't.
+  output = Output.open()
+  _ = print_unread(inbox, output)  // What's already here can be read even if the archive can't.
   var archive = Archive.load(io.Folder.open_to_read(hub))
-  if not follows { return read_until_current(subscribed, inbox, edit archive) }
+  if not follows {
+    return read_until_current(subscribed, inbox, output, edit archive)
+  }
 
   // The watch starts before the next listing, so no message can arrive unnoticed in between.
   var watch = file_watch.watch_tree(home.inbox_path(hub, label), [])
   loop {
-    read_until_current(subscribed, inbox, edit archive)
+    read_until_current(subscribed, inbox, output, edit archive)
     _ = tasks.limit_waits(look_interval, () => watch.next())
   }
 }
 
-fn read_until_current(home: Home, inbox: Inbox, edit archive: Archive) {
+fn read_until_current(home: Home, inbox: Inbox, output: Output, edit archive: Archive) {
   loop {
     outcome = courier.take_turn(
       home,
@@ -37,28 +41,33 @@ fn read_until_current(home: Home, inbox: Inbox, edit archive: Archive) {
       wait: forever,
     ) catch io.Error(e) {
       // If the inbox has filled its disk, reading makes room.
-      if e.reason is :full and print_unread(inbox) > 0 { continue }
+      if e.reason is :full and print_unread(inbox, output) > 0 { continue }
       fail e
     }
 
-    _ = print_unread(inbox)
+    _ = print_unread(inbox, output)
     if outcome is :current { return }
   }
 }
 
 // Returns how many messages there were.
-fn print_unread(inbox: Inbox) -> Size {
+fn print_unread(inbox: Inbox, output: Output) -> Size {
   numbers = inbox.unread_without_gaps()
-  for number in numbers { print_and_remove(inbox, number) }
+  for number in numbers { print_and_remove(inbox, output, number) }
   numbers.size
 }
 
-fn print_and_remove(inbox: Inbox, number: Size) {
+fn print_and_remove(inbox: Inbox, output: Output, number: Size) {
   // A message isn't removed until it has been written out.
   claim before Inbox.remove(_, removed) {
     any Inbox.read(_, seen) returned line { seen == removed and io.write_stdout(line) returned _ }
   }
 
-  io.write_stdout(inbox.read(number))
+  // Nor, if it was written to a file, until that has been synced since.
+  claim before Inbox.remove(_, _) {
+    output.file is none or after io.write_stdout(_) returned _ { io.File.sync returned _ }
+  }
+
+  output.print(inbox.read(number))
   inbox.remove(number)
 }

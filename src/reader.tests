@@ -1,0 +1,80 @@
+// A read into a file, on a disk that loses power or fails. A scene can't redirect standard output.
+import file_details
+import system { FakeDisk }
+import ./area { Area }
+import ./message
+import ./position { Position }
+import ./samples { fix_at }
+import ./subscription { Terms }
+
+// Does what the shell's `>> ann.jsonl` does, which syncs nothing.
+data Redirected {}
+
+Redirected is Stdout {
+  fn write(self, _data: [u8]) { panic("a read's output isn't buffered") }
+  fn flush(self) -> Stdout.flush { :done }
+
+  fn write_unbuffered(self, data: [u8], _more_ms: Int) -> Stdout.write_unbuffered {
+    io.open_to_write("ann.jsonl", create: false).add(data) catch _ { return :failed(:full) }
+    :done
+  }
+}
+
+with Fs, Disk, FileInfo, FileControl = FakeDisk.new()
+
+// Gives Ann three messages, of which her inbox has room for two.
+fn set_up() {
+  var archive = Archive.load(io.Folder.open_or_create("hub"))
+  _ = archive.publish(List.filled_by(3, at => Position {
+    species: "stork",
+    bird: "a",
+    fix: fix_at(at, :marsh),
+  }))
+
+  ann = Home.create(io.Folder.open_to_edit("hub"), "ann")
+  area = Area { south: 50, west: 10, north: 55, east: 15 }
+  terms = Terms { species: ["stork"], area, capacity: 2, message_size: 1 }
+  courier.fix_boundary(ann, edit archive, terms)
+  expect courier.catch_up(ann, edit archive) is :full
+
+  io.save("ann.jsonl", "")
+  io.make_folders("/dev")
+  file_details.make_symlink("/here/ann.jsonl", "/dev/stdout")
+}
+
+fn read_into_file() {
+  with Stdout = Redirected {} { read_all("hub", "ann", follows: false) }
+}
+
+fn numbers_in_file() -> List<Size> {
+  var numbers = io.read("ann.jsonl").split('\n').filter_map(line => message.last_in(line)?.0.number)
+  numbers.dedup()
+  numbers
+}
+
+test "wherever the power fails in a read into a file, no message is lost" {
+  set_up()
+  changes = each(0..=40)
+  Disk.power_loss_after = changes
+  is_finished = {
+    read_into_file()
+    true
+  } catch _ {
+    false
+  }
+
+  if changes == 40 { expect is_finished }  // So no change was left out.
+  Disk.restart(each(0..6))
+
+  read_into_file()
+  expect numbers_in_file() == [1, 2, 3]
+}
+
+test "a message whose file couldn't be synced stays in the inbox" {
+  set_up()
+  inbox = Home.open(io.Folder.open_to_edit("hub"), "ann").inbox()
+  output = Output.open()
+  Disk.failing_syncs = 1
+  with Stdout = Redirected {} { expect print_unread(inbox, output) fails io.Error { .. } }
+  expect inbox.unread() == [1, 2]
+}

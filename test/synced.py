@@ -1,0 +1,46 @@
+#!/usr/bin/env python3
+# A real read works with any kind of standard output, and syncs a file before it removes a message.
+import os, re, shutil, socket, subprocess, sys, tempfile
+
+sys.dont_write_bytecode = True
+from flights import PROGRAM, audit, fly, run, write_csv
+
+WETLAND = "51.5,12.5,52.5,13.5"
+positions = fly(birds=1, fixes_each=3, seed=1)
+write_csv("history", positions)
+run("import", "hub", "history")
+
+
+def read(name, output, under=()):
+    run("subscribe", "hub", name, "--species", "stork", "--area", WETLAND, "--message-size", "1")
+    done = subprocess.run([*under, PROGRAM, "read", "hub", name], stdout=output, stderr=subprocess.PIPE)
+    assert (done.returncode, done.stderr) == (0, b""), (name, done)
+    assert os.listdir(f"hub/subscriptions/{name}/inbox") == []
+
+
+read("null", subprocess.DEVNULL)
+
+with tempfile.TemporaryFile("w+", dir=".") as file:
+    read("unnamed", file)
+    file.seek(0)
+    audit("unnamed", file.read(), positions, ["stork"], WETLAND)
+
+ours, theirs = socket.socketpair()
+with theirs:
+    read("socket", theirs)
+audit("socket", ours.makefile().read(), positions, ["stork"], WETLAND)
+
+if not shutil.which("strace") or subprocess.run(["strace", "-o", "calls", "true"]).returncode != 0:
+    with open(os.environ["SKIP_FILE"], "w") as file:
+        file.write("strace doesn't run here, so the order of a read's system calls wasn't checked")
+    sys.exit()
+
+with open("ann.jsonl", "a") as file:
+    read("ann", file, under=["strace", "-f", "-y", "-o", "calls"])
+audit("ann", open("ann.jsonl").read(), positions, ["stork"], WETLAND)
+
+steps = re.findall(
+    r'(write)v?\(\d+<[^>]*/ann\.jsonl>|(sync)\(\d+<[^>]*/ann\.jsonl>|(unlink)\w*\(.*\d{12}\.json"',
+    open("calls").read(),
+)
+assert ["".join(step) for step in steps] == ["write", "sync", "unlink"] * 3, steps
