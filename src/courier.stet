@@ -30,6 +30,9 @@ pub OldMessages is Shown {
 // but its importer looks for subscriptions before this save, the subscriber's first turn delivers
 // it.
 pub fn fix_boundary(home: Home, edit archive: Archive, terms: Terms) {
+  // New terms may leave the inbox full or lacking something, so it's marked before they're saved.
+  claim before Home.save(_, _) { Inbox.mark_behind returned _ }
+
   _lock = home.lock()
   archive.refresh()
   var subscription = home.load() catch NotSubscribed {} {
@@ -68,6 +71,26 @@ pub fn take_turn(home: Home, edit archive: Archive, with_history: Bool, wait: Du
 }
 
 fn deliver(home: Home, edit archive: Archive, with_history: Bool, wait: Duration) -> Outcome {
+  // A message is sent only if there's room for it, and if it takes the last place, only after the
+  // inbox has been marked.
+  claim before send(_, _, _, _) { has_room_for(1) }
+  claim before send(_, _, _, _) { has_room_for(2) or is_marked() }
+
+  // The mark comes off only an inbox that has room and is owed nothing, and no message follows.
+  claim before send(_, _, _, _) { Inbox.unmark never called }
+  claim before Inbox.unmark(_) {
+    has_room_for(1) and last Subscription.backlog returned owed and owed.is_empty()
+  }
+
+  // An inbox that's full, or is owed history, is left marked and reported.
+  claim if succeeds and result is not :busy { (result is :full) == not has_room_for(1) }
+  claim if succeeds and result is :full | :owed_history { is_marked() }
+
+  // The inbox is counted once, while others are kept out and no earlier message is still hidden.
+  claim Inbox.unread.calls.size <= 1
+  claim before Home.load(_) { Home.try_lock returned some(_) }
+  claim before Inbox.unread(_) { finish_sending returned _ }
+
   _lock = home.try_lock(wait) else return :busy
   var subscription = home.load()
   finish_sending(home, subscription)
@@ -77,6 +100,10 @@ fn deliver(home: Home, edit archive: Archive, with_history: Bool, wait: Duration
   inbox = home.inbox()
   var room = subscription.terms.capacity - inbox.unread().size, wants_history = with_history
   while room > 0 and subscription.advance(archive.catalog, wants_history) is some(step) {
+    invariant last Home.load returned saved
+      and last Inbox.unread returned found
+      and found.size + send.calls.size + room == saved.terms.capacity
+
     // The mark comes first, so that not even a crash can leave an inbox full without it.
     if room == 1 { inbox.mark_behind() }
     send(home, inbox, subscription, message.compose(step, archive.catalog.flock(step.species)))
@@ -101,11 +128,21 @@ fn deliver(home: Home, edit archive: Archive, with_history: Bool, wait: Duration
   if room > 0 { :owed_history } else { :full }
 }
 
+// Whether the saved capacity allows so many more messages than this turn has found and sent.
+spec fn has_room_for(more: Int) -> Bool {
+  last Home.load returned saved
+    and last Inbox.unread returned found
+    and found.size + send.calls.size + more <= saved.terms.capacity
+}
+
+spec fn is_marked() -> Bool { Inbox.mark_behind returned _ and Inbox.unmark never called }
+
 fn send(home: Home, inbox: Inbox, after: Subscription, sent: message.Message) {
   // A message is on disk before it counts as sent, and counts as sent before anyone can see it.
   claim before Home.save(_, _) { Inbox.stage(_, sent.number, _) returned _ }
   claim before Inbox.reveal_staged(_, _) { Home.save(_, after) returned _ }
   claim if succeeds { Inbox.reveal_staged(_, sent.number) returned _ }
+  claim Inbox.reveal_staged.calls.size <= 1
 
   inbox.stage(sent.number, sent.line())
   home.save(after)

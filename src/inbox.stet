@@ -62,6 +62,10 @@ pub fn Inbox.reveal_staged(self, number: Size) {
 pub fn Inbox.is_marked_behind(self) -> Bool { @folder.exists(marker) }
 
 pub fn Inbox.mark_behind(self) {
+  claim if succeeds {
+    io.Folder.exists(_, marker) returned true or io.Folder.open_to_write(_, marker) returned _
+  }
+
   if not @is_marked_behind() { _ = @folder.open_to_write(marker) }
 }
 

@@ -6,6 +6,7 @@ import ./area { Area }
 import ./courier
 import ./feed { Feed }
 import ./home { Home, Label, NotSubscribed }
+import ./inbox { Inbox }
 import ./lines
 import ./position { Name }
 import ./reader
@@ -13,6 +14,12 @@ import ./rounds { Rounds }
 import ./status { Status }
 import ./subscription { Count, Terms }
 import ./visits { Account }
+
+// No command can go around the functions whose claims protect an inbox.
+claim never uses Inbox.reveal_staged except [courier.send, courier.finish_sending]
+claim never uses courier.send except [courier.deliver]
+claim never uses Inbox.unmark except [courier.deliver]
+claim never uses Inbox.remove except [reader.print_and_remove]
 
 // Tells researchers when birds enter or leave an area.
 data Midflight { command: Command }
