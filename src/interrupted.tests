@@ -212,3 +212,33 @@ test "nothing is passed over but the starts of the message that comes next" {
     }
   })
 }
+
+test "whole messages in any order are listed only if none comes before its turn" {
+  with_tool(() => {
+    sample = Sample { species: :stork, bird: :a, minute: 1, place: :marsh }
+
+    // The second message has no notices, so only its number shows that it's missing.
+    samples = List.filled_by(5, at => {
+      Sample { ..sample, minute: at, place: if at < 4 { :marsh } else { :desert } }
+    })
+
+    (lines, _) = account_of(samples)
+    expect lines.size == 3
+    numbers = [each(1..=3), each(1..=3), each(1..=3), each(1..=3)]
+    outcome = visits_of([numbers.flat_map(number => copy lines[number - 1])])
+
+    var highest = 0
+    for number in numbers {
+      if number > highest + 1 {
+        missing = "midflight: message {highest + 1} is missing\n"
+        expect outcome == CommandResult { exit_code: 1, stderr: missing }
+        return
+      }
+
+      highest = max(highest, number)
+    }
+
+    expected = model_visits(samples.first_items(2 * highest), [:stork], :wetland)
+    expect outcome == CommandResult { stdout: with_odd_tags(expected) }
+  })
+}

@@ -138,6 +138,9 @@ fn print_status(path: Path) -> Exit {
 }
 
 fn list_visits(files: [cli.File]) -> Exit {
+  // Nothing is listed once a line has been refused, or unless the whole account holds together.
+  claim before io.write_stdout(_) { Account.add never failed and Account.visits returned _ }
+
   var account = Account.new()
   if files.is_empty() { lines.for_each(io.stdin(), line => account.add(line)) }
   for file in files {

@@ -12,6 +12,11 @@ pub data Sighting is Json { bird: Name, time: Moment, lat: Latitude, lon: Longit
 // A crossing, at the first position on the new side of the area's edge.
 pub data Notice is Json { event: Direction, at: Sighting }
 
+// Whether no two of the notices are at the same position.
+pub spec fn has_no_repeats(notices: [Notice]) -> Bool {
+  every j in 0..notices.size, i in 0..j { notices[i].at != notices[j].at }
+}
+
 // `withdrawn` takes back notices from earlier messages, and applies before `notices` does. A
 // species that has been dropped has no area.
 pub data Message {

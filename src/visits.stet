@@ -6,7 +6,7 @@ import ./area { Area }
 import ./catalog { Catalog }
 import ./crossings { Direction }
 import ./cut_off
-import ./message { Message }
+import ./message { Message, Notice, has_no_repeats }
 import ./position { Fix, Name }
 
 // A visit lasts from a bird's first position inside the area to its next one outside.
@@ -41,11 +41,32 @@ pub fn recount(catalog: Catalog, all_species: [Name], area: Area) -> List<Visit>
 }
 
 // The crossings that a subscription's messages have reported and not withdrawn. `unfinished` has
-// the broken ends of files, which the next message has to complete.
+// the broken ends of files, which the next message has to complete. `taken` has the messages that
+// have been taken in.
 pub type Account {
   checksums: List<u32>,
   crossings: Map<(Name, Name, Fix), Direction>,
   unfinished: List<List<u8>> = [],
+  pub readonly taken: ProofOnly<List<Message>> = proof_only([]),
+}
+  // Each number is taken in once and in order, and none is skipped.
+  claim every index, message in @taken { message.number == index + 1 }
+  claim @checksums.size == @taken.size
+
+// Whether a notice about a species has been given, and not withdrawn.
+pub spec fn Account.has(self, species: Name, notice: Notice) -> Bool {
+  @crossings.get((species, notice.at.bird, notice.at.fix())) == notice.event
+}
+
+// Whether a message withdraws only notices that stand, and gives only ones whose place is free.
+pub spec fn Account.fits(self, message: Message) -> Bool {
+  message.withdrawn.all(notice => @has(message.species, notice))
+    and has_no_repeats(message.withdrawn)
+    and has_no_repeats(message.notices)
+    and every notice in message.notices, event: Direction {
+      standing = Notice { ..notice, event }
+      not @has(message.species, standing) or message.withdrawn.has(standing)
+    }
 }
 
 pub type Break = not_a_message | missing(number: Size) | contradiction
@@ -64,6 +85,24 @@ pub fn Account.new() -> Account { Account { checksums: [], crossings: Map() } }
 
 // Takes in the next line, with its newline. Only a file's last line may have none.
 pub fn Account.add(edit self, line: [u8]) {
+  // A line that has no message is refused, or else kept until one completes it.
+  claim if succeeds and message.last_in(line) is none {
+    not line.ends_with("\n") and @unfinished == old @unfinished + [line] and @taken == old @taken
+  }
+
+  // A message is never passed over unless its number has been taken in, and other text never is
+  // unless it's only starts of that message.
+  claim if succeeds and message.last_in(line) is some((found, start)) {
+    @taken == if found.number > old @taken.size { old @taken + [found] } else { old @taken }
+      and cut_off.is_only_starts(line[..start], line[start..].trim())
+      and every end in old @unfinished { cut_off.is_only_starts(end, line[start..].trim()) }
+  }
+
+  // A line that's just a message, with nothing broken before it, is judged as that message.
+  claim if message.last_in(line) is some((found, 0)) and (old @unfinished).is_empty() {
+    Account.apply(_, found, _) called
+  }
+
   (last, at) = message.last_in(line) else {
     // Only a file's last line can be completed by the next file.
     if line.ends_with("\n") or line.is_empty() { fail Break.not_a_message }
@@ -82,6 +121,36 @@ pub fn Account.add(edit self, line: [u8]) {
 // An exact copy of an earlier message is passed over, since a reader that was killed may have
 // printed it twice.
 fn Account.apply(edit self, message: Message, checksum: u32) {
+  spec next = old @taken.size + 1
+
+  // Only the next message changes anything. A later one shows a gap, and an earlier one has to
+  // match the first that had its number.
+  claim if message.number != next { identical(self, old self) }
+  claim if message.number > next { fails :missing(number) and number == next }
+  claim if message.number < next {
+    succeeds == (old @checksums.get(message.number - 1) == checksum)
+  }
+
+  claim if message.number == next {
+    @taken == old @taken + [message] and @checksums == old @checksums + [checksum]
+  }
+
+  // It takes back what it withdraws, adds its notices and touches no others.
+  claim if message.number == next and succeeds {
+    every species: Name, notice: Notice {
+      @has(species, notice)
+        == if species == message.species {
+          message.notices.has(notice)
+            or ((old self).has(species, notice) and not message.withdrawn.has(notice))
+        } else {
+          (old self).has(species, notice)
+        }
+    }
+  }
+
+  claim if message.number == next and (old self).fits(message) { succeeds }
+  claim @unfinished == old @unfinished
+
   expected = @checksums.size + 1
   if message.number > expected { fail Break.missing(expected) }
   if message.number < expected {
@@ -90,13 +159,31 @@ fn Account.apply(edit self, message: Message, checksum: u32) {
   }
 
   @checksums.push(checksum)
-  for notice in message.withdrawn {
+  @taken = proof_only(@taken + [message])
+  for done, notice in message.withdrawn {
+    invariant every species: Name, other: Notice {
+      @has(species, other)
+        == ((old self).has(species, other)
+          and not (species == message.species and message.withdrawn[..done].has(other)))
+    }
+
     key = (message.species, notice.at.bird, notice.at.fix())
     if @crossings.swap_remove(key) != notice.event { fail Break.contradiction }
   }
 
-  for notice in message.notices {
+  spec kept = self
+  for done, notice in message.notices {
+    invariant every species: Name, other: Notice {
+      @has(species, other)
+        == (kept.has(species, other)
+          or (species == message.species and message.notices[..done].has(other)))
+    }
+
     key = (message.species, notice.at.bird, notice.at.fix())
+    prove if @crossings.get(key) is some(event) {
+      @has(message.species, Notice { ..notice, event })
+    }
+
     if @crossings.has(key) { fail Break.contradiction }
     @crossings[key] = notice.event
   }
@@ -104,6 +191,8 @@ fn Account.apply(edit self, message: Message, checksum: u32) {
 
 // Pairs each entry with the departure after it, in the same order as `recount`.
 pub fn Account.visits(self) -> List<Visit> {
+  claim if not @unfinished.is_empty() { fails :not_a_message }
+
   if not @unfinished.is_empty() { fail Break.not_a_message }
 
   var visits = List<Visit>()
