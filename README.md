@@ -62,6 +62,7 @@ Each command but `visits` and `unsubscribe` holds the whole archive in memory. A
 - Given the stretch of a bird's track that has changed, the corrections are exactly the crossings that differ, each once. Finding that stretch, keeping tracks in order and deciding what's inside an area are only tested.
 - Sending a message writes it first, then records it as sent, and only then shows it. `read` removes a message only after printing it and, if that was to a file, syncing the file.
 - A message is sent only if the inbox, as it was listed in that turn, has room for it, and BEHIND is put there before the message that fills it. BEHIND comes off only an inbox that has room and was owed nothing.
+- An importer tries every subscription that it lists, never blocks on an inbox's lock, and isn't stopped by an error from one.
 - `visits` takes in each message number once and in order, and skips none. It lists nothing after a gap, a broken line or a cut-off start that's never completed.
 - Given some text and the message that follows it, the text counts as cut-off starts exactly when it can be divided into starts of that message. Finding that message, and carrying a cut-off start from one file to the next, are only tested.
 

@@ -223,6 +223,21 @@ test "a broken subscription stops neither the importer nor another inbox" {
   })
 }
 
+test "nor does one whose count of messages is damaged" {
+  with_tool(() => {
+    _ = ok(subscribe_ann)
+    _ = ok(subscribe_bo)
+    path = "hub/subscriptions/ann/subscription.json"
+    write_file(path, (read_file(path) else "").replace(`"sent":0`, "\"sent\":{1 << 56}"))
+    expect run_command("import hub late") == CommandResult {
+      stdout: "1 imported, 0 already known, 0 rejected\n",
+      stderr: "midflight: can't deliver to ann: its messages have run out of numbers\n",
+    }
+
+    expect inbox_files("ann") == "BEHIND" and inbox_files("bo") == "1.json"
+  })
+}
+
 test "an importer leaves history to the subscriber" {
   with_tool(() => {
     _ = ok("import hub flight")

@@ -19,6 +19,11 @@ pub fn Rounds.new(take hub: io.Folder) -> Rounds { Rounds { hub, pending: Map() 
 
 // Call this after publishing, and not before, or a subscription that's made in between is missed.
 pub fn Rounds.deliver_to_all(edit self, edit archive: Archive) {
+  // Every subscription that's listed gets its turn, whatever happened to those before it.
+  claim if succeeds {
+    last home.labels returned all and every label in all { Rounds.deliver(_, _, label) called }
+  }
+
   for label in home.labels(@hub) { @deliver(edit archive, label) }
 }
 
@@ -36,7 +41,12 @@ pub fn Rounds.finish(edit self, edit archive: Archive) {
   }
 }
 
-fn Rounds.deliver(edit self, edit archive: Archive, label: Label) {
+// Only a damaged archive stops the importer.
+fn Rounds.deliver(edit self, edit archive: Archive, label: Label) fails Damaged {
+  // It never waits for an inbox's lock.
+  claim before Home.try_lock(_, wait) { wait == 0s }
+  claim never uses io.Folder.lock except [Home.try_lock]
+
   before = @pending.swap_remove(label)
   now = attempt(Home.open(@hub, label), edit archive, before) catch e {
     match e {

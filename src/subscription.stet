@@ -65,12 +65,20 @@ fn Terms.area_for(self, species: Name) -> Area? {
   if @species.has(species) { @area } else { none }
 }
 
+// Only a damaged file counts so many messages. It mustn't panic an importer that others rely on.
+pub data OutOfNumbers {}
+
+pub OutOfNumbers is Shown {
+  fn text(self) -> LogLine { "its messages have run out of numbers" }
+}
+
 // Returns the next step, and counts it as sent. A revision comes first, so that nothing is judged
 // by an area that's out of date.
 pub fn Subscription.advance(edit self, catalog: Catalog, with_history: Bool) -> Step? {
   // A step's positions hadn't been delivered before, and no others count as delivered by it.
   claim every species: Name, number: Size {
-    if result is some(step)
+    if succeeds
+        and result is some(step)
         and step.species == species
         and step.span is some(span)
         and span.has(number) {
@@ -80,13 +88,16 @@ pub fn Subscription.advance(edit self, catalog: Catalog, with_history: Bool) -> 
     }
   }
 
-  claim if result is some(step) {
+  claim if succeeds and result is some(step) {
     step.number == @sent == old @sent + 1
   } else {
     @sent == old @sent
   }
 
+  claim if fails { Size.of(old @sent + 1) is none }
+
   (species, via) = try @next_due(catalog, with_history)
+  @sent = Size.of(@sent + 1) else fail OutOfNumbers {}
   edit view = @views.get(species) else panic("what's due has a view")
   before = copy view
   span = match via {
@@ -98,7 +109,6 @@ pub fn Subscription.advance(edit self, catalog: Catalog, with_history: Bool) -> 
     }
   }
 
-  @sent += 1
   Step { number: @sent, via, species, span, before, after: view }
 }
 
