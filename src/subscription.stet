@@ -5,7 +5,7 @@ import ./area { Area }
 import ./catalog { Catalog }
 import ./crossings { View }
 import ./position { Name }
-import ./progress { Progress, Span }
+import ./progress { Progress, Span, is_taken }
 
 pub type Count = Int where it >= 1
 
@@ -28,7 +28,18 @@ pub type Via = history | live | revision
 pub Via is Json
 
 // One message's worth of work, which takes a species from one view to the next.
-pub data Step { number: Size, via: Via, species: Name, span: Span?, before: View, after: View }
+pub type Step {
+  pub readonly number: Size,
+  pub readonly via: Via,
+  pub readonly species: Name,
+  pub readonly span: Span?,
+  pub readonly before: View,
+  pub readonly after: View,
+}
+  // The views differ by exactly the span's positions, or if it's a revision, by the area alone.
+  claim is_taken(@before.progress, @after.progress, @span)
+  claim (@span is none) == (@via is :revision)
+  claim (@span is none) == (@before.area != @after.area)
 
 pub fn Subscription.new(terms: Terms, catalog: Catalog) -> Subscription {
   claim every species: Name, number: Size { not result.has(species, number) }
@@ -72,6 +83,19 @@ pub OutOfNumbers is Shown {
   fn text(self) -> LogLine { "its messages have run out of numbers" }
 }
 
+// Whether every notice is about the right area, and every position of the species has been
+// delivered. Without `with_history`, it's about just the live positions.
+pub spec fn Subscription.has_had_all(self, catalog: Catalog, with_history: Bool) -> Bool {
+  (every species, view in @views { view.area == @terms.area_for(species) })
+    and every species in @terms.species {
+      is_up_to_date(@views[species].progress, catalog.count(species), with_history)
+    }
+}
+
+spec fn is_up_to_date(progress: Progress, count: Int, with_history: Bool) -> Bool {
+  progress.next_live >= count and (not with_history or progress.owed_history.is_empty())
+}
+
 // Returns the next step, and counts it as sent. A revision comes first, so that nothing is judged
 // by an area that's out of date.
 pub fn Subscription.advance(edit self, catalog: Catalog, with_history: Bool) -> Step? {
@@ -94,6 +118,31 @@ pub fn Subscription.advance(edit self, catalog: Catalog, with_history: Bool) -> 
     @sent == old @sent
   }
 
+  // A step leads from what had been said of its species to what has now, and changes nothing else.
+  claim @terms == old @terms
+  claim every species: Name {
+    if succeeds and result is some(step) and step.species == species {
+      (old @views).get(species) == step.before and @views.get(species) == step.after
+    } else {
+      @views.get(species) == (old @views).get(species)
+    }
+  }
+
+  // It's about the area that was asked for, and has only positions that exist and were asked for.
+  claim if succeeds and result is some(step) {
+    step.after.area == @terms.area_for(step.species)
+      and if step.span is some(span) {
+        @terms.species.has(step.species)
+          and span.to - span.from <= @terms.message_size
+          and span.to <= max(step.before.progress.next_live, catalog.count(step.species))
+      }
+  }
+
+  // There's a step whenever anything is owed.
+  claim if succeeds {
+    (result is none) == (old self).has_had_all(catalog, with_history)
+  }
+
   claim if fails { Size.of(old @sent + 1) is none }
 
   (species, via) = try @next_due(catalog, with_history)
@@ -114,25 +163,58 @@ pub fn Subscription.advance(edit self, catalog: Catalog, with_history: Bool) -> 
 
 // Returns whether there's anything for an importer to deliver.
 pub fn Subscription.has_live_due(self, catalog: Catalog) -> Bool {
+  claim result == not @has_had_all(catalog, with_history: false)
+
   @next_due(catalog, with_history: false) is not none
 }
 
 fn Subscription.next_due(self, catalog: Catalog, with_history: Bool) -> (Name, Via)? {
   claim if not with_history { result is not some((_, :history)) }
+  claim (result is none) == @has_had_all(catalog, with_history)
+  claim if result is some((species, via)) {
+    @views.get(species) is some(view)
+      and if via is :revision {
+        view.area != @terms.area_for(species)
+      } else {
+        view.area == @terms.area
+          and @terms.species.has(species)
+          and if via is :history {
+            not view.progress.owed_history.is_empty()
+          } else {
+            view.progress.next_live < catalog.count(species)
+          }
+      }
+  }
 
   for species, view in @views {
+    invariant every done, seen in @views { _rest.has(done) or seen.area == @terms.area_for(done) }
+
     if view.area != @terms.area_for(species) { return (species, :revision) }
   }
 
   // The species take turns, so that a busy one can't keep another out of a small inbox.
-  for turn in 0..@terms.species.size {
-    species = @terms.species[(@sent + turn) % @terms.species.size]
+  count = @terms.species.size
+  for turn in 0..count {
+    invariant every at, done in @terms.species {
+      (at - @sent % count + if at < @sent % count { count } else { 0 }) >= turn
+        or is_up_to_date(@views[done].progress, catalog.count(done), with_history)
+    }
+
+    proof wraps_once(@sent, turn, count)
+    species = @terms.species[(@sent + turn) % count]
     progress = @views[species].progress
     if with_history and not progress.owed_history.is_empty() { return (species, :history) }
     if progress.next_live < catalog.count(species) { return (species, :live) }
   }
 
   none
+}
+
+proof fn wraps_once(start: Size, turn: Size, count: Size) {
+  require turn < count
+
+  spec unwrapped = start % count + turn
+  claim (start + turn) % count == if unwrapped < count { unwrapped } else { unwrapped - count }
 }
 
 // What a subscription is still owed: so many positions of each kind, and so many revisions.
@@ -154,6 +236,11 @@ pub fn Subscription.backlog(self, catalog: Catalog) -> Backlog {
     every species in @terms.species {
       every number in 0..catalog.count(species) { @has(species, number) }
     }
+  }
+
+  // It's empty just when no step is left to take.
+  claim if succeeds {
+    result.is_empty() == @has_had_all(catalog, with_history: true)
   }
 
   var backlog = Backlog {}
