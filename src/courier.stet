@@ -86,6 +86,19 @@ fn deliver(home: Home, edit archive: Archive, with_history: Bool, wait: Duration
   claim if succeeds and result is not :busy { (result is :full) == not has_room_for(1) }
   claim if succeeds and result is :full | :owed_history { is_marked() }
 
+  // Each step is sent as its own message, with the subscription that counts it, before the next.
+  claim before Subscription.advance(_, _, _) { Subscription.advance.calls.size == send.calls.size }
+  claim before send(_, _, after, sent) {
+    last Subscription.advance(advanced, catalog, _) returned some(step)
+      and identical(advanced, after)
+      and sent == message.compose(step, catalog.flock(step.species))
+  }
+
+  // It's reported as up to date only if nothing is owed.
+  claim if succeeds and result is :current {
+    last Subscription.backlog returned owed and owed.is_empty()
+  }
+
   // The inbox is counted once, while others are kept out and no earlier message is still hidden.
   claim Inbox.unread.calls.size <= 1
   claim before Home.load(_) { Home.try_lock returned some(_) }
@@ -139,7 +152,7 @@ spec fn is_marked() -> Bool { Inbox.mark_behind returned _ and Inbox.unmark neve
 
 fn send(home: Home, inbox: Inbox, after: Subscription, sent: message.Message) {
   // A message is on disk before it counts as sent, and counts as sent before anyone can see it.
-  claim before Home.save(_, _) { Inbox.stage(_, sent.number, _) returned _ }
+  claim before Home.save(_, _) { Inbox.stage(_, sent.number, sent.line()) returned _ }
   claim before Inbox.reveal_staged(_, _) { Home.save(_, after) returned _ }
   claim if succeeds { Inbox.reveal_staged(_, sent.number) returned _ }
   claim Inbox.reveal_staged.calls.size <= 1
