@@ -52,11 +52,7 @@ pub fn Archive.refresh(edit self) {
   lines = log.read_exact(@head.bytes, head.bytes - @head.bytes) else fail Damaged {}
   if crc.crc32(@head.checksum, lines) != head.checksum { fail Damaged {} }
 
-  @catalog.add_all(
-    add => for line in lines.split('\n') {
-      if (position.parse(line) catch _ { fail Damaged {} }) is some(found) { add(found) }
-    }
-  )
+  @catalog.add_lines(lines) catch _ { fail Damaged {} }
   @head = head
 }
 
@@ -96,7 +92,7 @@ pub fn Archive.publish(edit self, positions: [Position]) -> Size {
   @hub.save(head_name, json.encode(head))
   _ = take log
 
-  @catalog.add_all(add => for each_position in unknown { add(each_position) })
+  @catalog.add_all(unknown)
   @head = head
   unknown.size
 }

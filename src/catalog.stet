@@ -15,10 +15,45 @@ pub type Flock {
   pub readonly arrivals: List<Arrival> = [],
   pub readonly tracks: List<Track> = [],
   track_of_bird: Map<Text, Size> = Map(),
-  unsorted_tracks: Set<Size> = Set(),  // This is empty except during `Catalog.add_all`.
+  unsorted_tracks: Set<Size> = Set(),  // This is empty except while positions are added.
+}
+  // Each bird has one track.
+  claim every index, track in @tracks { @track_of_bird.get(track.bird) == index }
+  claim every bird, index in @track_of_bird { index < @tracks.size and @tracks[index].bird == bird }
+  // The tracks have just the positions that have arrived, each with its own number.
+  claim every number, arrival in @arrivals {
+    arrival.track < @tracks.size
+      and @tracks[arrival.track].entries.has(Entry { fix: arrival.fix, number })
+  }
+  claim every index, track in @tracks {
+    every entry in track.entries {
+      @arrivals.get(entry.number) == Arrival { track: index, fix: entry.fix }
+    }
+  }
+  claim every index, track in @tracks { @unsorted_tracks.has(index) or is_rising(track.entries) }
+
+// Whether the entries are in order of time, with no fix twice.
+pub spec fn is_rising(entries: [Entry]) -> Bool {
+  every j in 0..entries.size, i in 0..j { entries[i].fix < entries[j].fix }
+}
+
+pub spec fn Flock.is_sorted(self) -> Bool {
+  every track in @tracks { is_rising(track.entries) }
+}
+
+pub spec fn Flock.has(self, bird: Name, fix: Fix) -> Bool {
+  any arrival in @arrivals { @tracks[arrival.track].bird == bird and arrival.fix == fix }
+}
+
+// Whether `later` has all these positions, under the same numbers.
+pub spec fn Flock.is_start_of(self, later: Flock) -> Bool {
+  @arrivals.is_prefix_of(later.arrivals)
+    and @tracks.size <= later.tracks.size
+    and every index, track in @tracks { later.tracks[index].bird == track.bird }
 }
 
 pub type Catalog { flocks: Map<Text, Flock> = Map() }
+  claim every _, flock in @flocks { flock.is_sorted() }
 
 const no_birds = Flock {}
 
@@ -31,36 +66,123 @@ pub fn Catalog.count(self, species: Str) -> Size { @flock(species).arrivals.size
 
 // Returns the positions that aren't here yet, each only once, in the order given.
 pub fn Catalog.unknown(self, positions: [Position]) -> List<Position> {
+  claim every position: Position {
+    result.has(position) == (positions.has(position) and not @has(position))
+  }
+
+  claim every j in 0..result.size, i in 0..j { result[i] != result[j] }
+
   Set.of(positions).filter(position => not @has(position)).keys()
 }
 
 fn Catalog.has(self, position: Position) -> Bool {
+  claim result == @flock(position.species).has(position.bird, position.fix)
+
   flock = @flock(position.species)
   track = flock.tracks[flock.track_of_bird.get(position.bird) else return false]
   track.entries.get(track.index_of(position.fix))?.fix == position.fix
 }
 
 // Returns where a fix is in `entries`, or where it would go.
-pub fn Track.index_of(self, fix: Fix) -> Size { @entries.partition_point(entry => entry.fix < fix) }
+pub fn Track.index_of(self, fix: Fix) -> Size {
+  claim result <= @entries.size
+  claim if is_rising(@entries) {
+    every at, entry in @entries { (at < result) == (entry.fix < fix) }
+  }
 
-// Adds the positions that `fill` passes on, which must be unknown. A track is sorted just once,
-// however many of its positions come late.
-pub fn Catalog.add_all<E>(edit self, fill: fn(fn(Position)) fails E) {
-  fill(position => @flocks.get_or_insert_by(position.species, () => Flock {}).add(position))
-  for _, edit flock in @flocks { flock.sort_tracks() }
+  @entries.partition_point(entry => entry.fix < fix)
+}
+
+// Whether no position has been lost, changed or given another number in `later`.
+pub spec fn Catalog.is_start_of(self, later: Catalog) -> Bool { have_grown(@flocks, later.flocks) }
+
+spec fn have_grown(before: Map<Text, Flock>, after: Map<Text, Flock>) -> Bool {
+  every species, flock in before {
+    after.get(species) is some(later) and flock.is_start_of(later)
+  }
+}
+
+// Adds positions, which must be unknown. A track is sorted just once, however many of them are
+// late.
+pub fn Catalog.add_all(edit self, positions: [Position]) {
+  claim (old self).is_start_of(self)
+  claim every added in positions { @flock(added.species).has(added.bird, added.fix) }
+
+  for done, position in positions {
+    invariant have_grown(old @flocks, @flocks)
+    invariant every added in positions[..done] {
+      @flocks.get(added.species) is some(flock) and flock.has(added.bird, added.fix)
+    }
+
+    add(edit @flocks, position)
+  }
+
+  sort_flocks(edit @flocks)
+}
+
+// Does the same for lines of CSV, without holding them all as positions first.
+pub fn Catalog.add_lines(edit self, lines: [u8]) {
+  claim (old self).is_start_of(self)
+
+  for line in lines.split('\n') {
+    invariant have_grown(old @flocks, @flocks)
+
+    parsed = position.parse(line) catch problem {
+      sort_flocks(edit @flocks)
+      fail problem
+    }
+
+    if parsed is some(found) { add(edit @flocks, found) }
+  }
+
+  sort_flocks(edit @flocks)
+}
+
+fn add(edit flocks: Map<Text, Flock>, added: Position) {
+  claim have_grown(old flocks, flocks)
+  claim flocks.get(added.species) is some(flock) and flock.has(added.bird, added.fix)
+
+  flocks.get_or_insert_by(added.species, () => Flock {}).add(added)
+}
+
+fn sort_flocks(edit flocks: Map<Text, Flock>) {
+  claim every _, flock in flocks { flock.is_sorted() }
+  claim have_grown(old flocks, flocks)
+
+  for _, edit flock in flocks { flock.sort_tracks() }
 }
 
 fn Flock.add(edit self, position: Position) {
+  // The position gets the next number.
+  claim (old self).is_start_of(self) and @arrivals.size == old @arrivals.size + 1
+  claim @arrivals.last() is some(added)
+    and @tracks[added.track].bird == position.bird
+    and added.fix == position.fix
+
   index = @track_of_bird.get_or_insert(position.bird, @tracks.size)
   if index == @tracks.size { @tracks.push(Track { bird: position.bird }) }
 
   edit entries = @tracks[index].entries
-  if entries.last() is some(last) and position.fix < last.fix { @unsorted_tracks.add(index) }
+  if entries.last() is some(last) and position.fix <= last.fix { @unsorted_tracks.add(index) }
   entries.push(Entry { fix: position.fix, number: @arrivals.size })
   @arrivals.push(Arrival { track: index, fix: position.fix })
 }
 
 fn Flock.sort_tracks(edit self) {
-  for index in @unsorted_tracks { @tracks[index].entries.sort_by(entry => entry.fix) }
+  claim @is_sorted() and (old self).is_start_of(self) and @arrivals == old @arrivals
+
+  for index in @unsorted_tracks { sort_entries(edit @tracks[index].entries) }
   @unsorted_tracks.clear()
+}
+
+fn sort_entries(edit entries: List<Entry>) {
+  claim is_rising(entries)
+  claim every entry: Entry { entries.has(entry) == (old entries).has(entry) }
+
+  entries.sort_by(entry => entry.fix)
+  for at in 1..entries.size {
+    invariant every j in 0..min(at, entries.size), i in 0..j { entries[i].fix < entries[j].fix }
+
+    if entries[at - 1].fix == entries[at].fix { panic("only unknown positions are added") }
+  }
 }

@@ -2,12 +2,18 @@ import ./samples { Sample, Species }
 
 test "each position is kept once, numbered as it came and sorted by time" (
   batches: List<List<Sample>>,
+  as_lines: Bool,
 ) {
   var catalog = Catalog.new(), model = List<Position>()
   for batch in batches {
     positions = batch.map(sample => sample.position())
     unknown = catalog.unknown(positions)
-    catalog.add_all(add => for position in unknown { add(position) })
+    if as_lines {
+      catalog.add_lines(unknown.map(position => "{position.line()}\n").join(""))
+    } else {
+      catalog.add_all(unknown)
+    }
+
     for position in positions { model.push_unique(position) }
   }
 

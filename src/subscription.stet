@@ -254,6 +254,14 @@ pub fn Subscription.backlog(self, catalog: Catalog) -> Backlog {
       }
     }
 
+    invariant backlog.revisions >= 0
+    invariant backlog.is_empty() == every done, seen in @views {
+      _rest.has(done)
+        or (seen.area == @terms.area_for(done)
+          and (not @terms.species.has(done)
+            or is_up_to_date(seen.progress, catalog.count(done), true)))
+    }
+
     count = catalog.count(species)
     if view.progress.next_live > count { fail AheadOfArchive {} }
     if view.area != @terms.area_for(species) { backlog.revisions += 1 }

@@ -6,11 +6,11 @@ const storks = Terms { species: ["stork"], area: wetland, capacity: 9, message_s
 
 fn Catalog.grow(edit self, species: Name, more: Int) {
   first = @count(species)
-  @add_all(
-    add => for minute in first..first + more {
-      add(Position { species, bird: "a", fix: fix_at(minute, :marsh) })
-    }
-  )
+  @add_all(List.filled_by(more, at => Position {
+    species,
+    bird: "a",
+    fix: fix_at(first + at, :marsh),
+  }))
 }
 
 // Takes every step that's due, and describes them.

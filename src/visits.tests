@@ -30,7 +30,7 @@ fn World.new(wish: Wish) -> World {
 
 fn World.publish(edit self, samples: [Sample]) {
   unknown = @catalog.unknown(samples.map(sample => sample.position()))
-  @catalog.add_all(add => for position in unknown { add(position) })
+  @catalog.add_all(unknown)
 }
 
 fn World.deliver(edit self, with_history: Bool = true) -> Bool {
