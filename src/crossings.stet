@@ -2,9 +2,11 @@
 //
 // Live positions, late ones, history and a new area are all the same thing here: a change from one
 // view of the bird's track to another.
+part proofs/crossings
+
 import json { Json }
 import ./area { Area }
-import ./catalog { Entry }
+import ./catalog { Arrival, Entry, Flock }
 import ./progress { Progress }
 
 pub type Direction = entered | left
@@ -19,20 +21,48 @@ fn View.is_inside(self, entry: Entry) -> Bool? {
   @area is some(area) and area.contains(entry.fix)
 }
 
+// The spec's definition of a crossing, which knows nothing of tracks, of their order or of how the
+// positions were delivered. `arrivals` is all of a species' positions, by their numbers.
+pub spec fn crossing_at(arrivals: [Arrival], view: View, number: Size) -> Direction? {
+  require number < arrivals.size
+
+  is_inside = try view.is_inside(Entry { fix: arrivals[number].fix, number })
+  if is_inside == comes_from_inside(arrivals, view, number) { return none }
+  if is_inside { :entered } else { :left }
+}
+
+// Whether the bird's last delivered position before this one is inside the area.
+spec fn comes_from_inside(arrivals: [Arrival], view: View, number: Size) -> Bool {
+  require number < arrivals.size
+
+  any last, earlier in arrivals {
+    precedes(earlier, arrivals[number])
+      and view.is_inside(Entry { fix: earlier.fix, number: last }) == true
+      and every other, between in arrivals {
+        not (view.progress.has(other)
+          and precedes(earlier, between)
+          and precedes(between, arrivals[number]))
+      }
+  }
+}
+
+spec fn precedes(a: Arrival, b: Arrival) -> Bool { a.track == b.track and a.fix < b.fix }
+
 // Whether the bird is inside just before `track[at]`. It starts outside.
 spec fn is_inside_before(track: [Entry], view: View, at: Int) -> Bool {
   if at <= 0 or at > track.size { return false }
   view.is_inside(track[at - 1]) else is_inside_before(track, view, at - 1)
 }
 
-// The definition of a crossing: a delivered position on the other side from the one before it.
+// The same along a track, where a crossing is a delivered position on the other side from the one
+// before it.
 pub spec fn crossing(track: [Entry], view: View, at: Int) -> Direction? {
   was_inside = is_inside_before(track, view, at)
   is_inside = is_inside_before(track, view, at + 1)
   if was_inside == is_inside { none } else if is_inside { :entered } else { :left }
 }
 
-spec fn differ_only_in(track: [Entry], before: View, after: View, from: Int, to: Int) -> Bool {
+pub spec fn differ_only_in(track: [Entry], before: View, after: View, from: Int, to: Int) -> Bool {
   every at in 0..track.size {
     from <= at < to or before.is_inside(track[at]) == after.is_inside(track[at])
   }
