@@ -3,7 +3,7 @@ import json { Json }
 import ./area { Area }
 import ./catalog { Arrival, Flock }
 import ./corrections
-import ./crossings { Direction }
+import ./crossings { Direction, View, crossing_at }
 import ./position { Fix, Latitude, Longitude, Name }
 import ./subscription { Step, Via }
 
@@ -51,11 +51,64 @@ fn Sighting.new(flock: Flock, arrival: Arrival) -> Sighting {
   Sighting { bird: flock.tracks[arrival.track].bird, time: fix.time, lat: fix.lat, lon: fix.lon }
 }
 
+// Whether this is one of the species' positions, and has that number.
+pub spec fn Sighting.is_at(self, flock: Flock, number: Int) -> Bool {
+  flock.arrivals.get(number) is some(arrival)
+    and @bird == flock.tracks[arrival.track].bird
+    and @time == arrival.fix.time
+    and @lat == arrival.fix.lat
+    and @lon == arrival.fix.lon
+}
+
+// Whether a notice tells of a real crossing, going by the positions and the area of this view.
+pub spec fn Notice.is_true(self, flock: Flock, view: View) -> Bool {
+  any number in 0..flock.arrivals.size {
+    @at.is_at(flock, number) and crossing_at(flock.arrivals, view, number) == @event
+  }
+}
+
+// Whether `notices` has each notice that's true in one view and not in the other, once, and no
+// more.
+pub spec fn is_difference(notices: [Notice], flock: Flock, view: View, other: View) -> Bool {
+  has_no_repeats(notices) and every notice: Notice {
+    notices.has(notice) == (notice.is_true(flock, view) and not notice.is_true(flock, other))
+  }
+}
+
 pub fn compose(step: Step, flock: Flock) -> Message {
   proved require flock.is_sorted()
+  claim result.number == step.number and result.via == step.via
+  claim result.species == step.species and result.area == step.after.area
+
+  // It holds exactly its span's positions, in order.
+  claim if step.span is some(span) {
+    result.positions.size == span.to - span.from
+      and every index, position in result.positions { position.is_at(flock, span.from + index) }
+  } else {
+    result.positions.is_empty()
+  }
+
+  // It withdraws just the notices that are no longer true, and gives just those that now are.
+  claim is_difference(result.withdrawn, flock, step.before, step.after)
+  claim is_difference(result.notices, flock, step.after, step.before)
 
   var withdrawn = List<Notice>(), notices = List<Notice>()
-  for change in corrections.of(step, flock) {
+  changes = corrections.of(step, flock)
+  proof sightings_are_unique(flock)
+  for done, change in changes {
+    invariant has_no_repeats(withdrawn) and has_no_repeats(notices)
+    invariant every notice: Notice {
+      withdrawn.has(notice) == any earlier in changes[..done] {
+        notice.at.is_at(flock, earlier.at) and earlier.was == notice.event
+      }
+    }
+
+    invariant every notice: Notice {
+      notices.has(notice) == any earlier in changes[..done] {
+        notice.at.is_at(flock, earlier.at) and earlier.now == notice.event
+      }
+    }
+
     at = Sighting(flock, flock.arrivals[change.at])
     if change.was is some(event) { withdrawn.push(Notice { event, at }) }
     if change.now is some(event) { notices.push(Notice { event, at }) }
@@ -65,4 +118,14 @@ pub fn compose(step: Step, flock: Flock) -> Message {
   positions = arrivals.map(arrival => Sighting(flock, arrival))
   Step { number, via, species, after, .. } = step
   Message { number, via, species, area: after.area, withdrawn, notices, positions }
+}
+
+// No two numbers stand for the same bird at the same time and place.
+pub proof fn sightings_are_unique(flock: Flock) {
+  require flock.is_sorted()
+  claim every sighting: Sighting {
+    every a in 0..flock.arrivals.size, b in 0..a {
+      not (sighting.is_at(flock, a) and sighting.is_at(flock, b))
+    }
+  }
 }
