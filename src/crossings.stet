@@ -21,6 +21,11 @@ fn View.is_inside(self, entry: Entry) -> Bool? {
   @area is some(area) and area.contains(entry.fix)
 }
 
+// Whether two views have the same area and positions, though their boundaries may differ.
+pub spec fn View.is_like(self, other: View) -> Bool {
+  @area == other.area and every number: Size { @progress.has(number) == other.progress.has(number) }
+}
+
 // The spec's definition of a crossing, which knows nothing of tracks, of their order or of how the
 // positions were delivered. `arrivals` is all of a species' positions, by their numbers.
 pub spec fn crossing_at(arrivals: [Arrival], view: View, number: Size) -> Direction? {

@@ -49,6 +49,9 @@ pub fn Subscription.new(terms: Terms, catalog: Catalog) -> Subscription {
   subscription
 }
 
+// What the messages have said of a species, if it has ever been subscribed to.
+pub spec fn Subscription.view(self, species: Name) -> View? { @views.get(species) }
+
 // Whether a position has been delivered.
 spec fn Subscription.has(self, species: Name, number: Size) -> Bool {
   @views.get(species) is some(view) and view.progress.has(number)

@@ -120,7 +120,7 @@ pub fn Account.add(edit self, line: [u8]) {
 
 // An exact copy of an earlier message is passed over, since a reader that was killed may have
 // printed it twice.
-fn Account.apply(edit self, message: Message, checksum: u32) {
+pub fn Account.apply(edit self, message: Message, checksum: u32) {
   spec next = old @taken.size + 1
 
   // Only the next message changes anything. A later one shows a gap, and an earlier one has to
