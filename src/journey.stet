@@ -2,16 +2,18 @@
 // code. The program doesn't use this module, which only joins the others' claims together.
 //
 // Files and JSON are left out: a message goes straight from `compose` to the account.
-import ./catalog { Catalog, Flock }
+part proofs/journey
+
+import ./catalog { Catalog, Entry, Flock }
 import ./crossings { View }
 import ./message { Message, Notice, Sighting }
-import ./position { Name, Position }
+import ./position { Fix, Name, Position }
 import ./subscription { Subscription, Terms }
-import ./visits { Account }
+import ./visits { Account, Visit }
 
 // These claims hold after any imports, changes and deliveries, in any order.
 pub type Journey { catalog: Catalog, subscription: Subscription, account: Account }
-  claim @account.taken.size == @subscription.sent
+  claim @account.taken.size == @subscription.sent and @account.is_whole()
   claim every species: Name {
     if @subscription.view(species) is some(view) {
       view.progress.next_live <= @catalog.count(species)
@@ -56,6 +58,35 @@ pub proof fn has_each_position_once(journey: Journey, species: Name, sighting: S
       and journey.is_owed_nothing()
       and journey.subscription.terms.species.has(species) {
     times == 1
+  }
+}
+
+// Once nothing is owed, the account lists every real visit by a subscribed species, and no other.
+pub proof fn lists_the_real_visits(journey: Journey) {
+  require journey.is_owed_nothing()
+
+  spec terms = journey.subscription.terms
+  claim every visit: Visit {
+    journey.account.visits().has(visit)
+      == (terms.species.has(visit.species)
+        and visit.is_real(journey.catalog.flock(visit.species), terms.area))
+  }
+
+  prove every species: Name, bird: Name, fix: Fix {
+    (journey.account.crossing(species, bird, fix) == :left)
+      == any entered: Fix { journey.account.pairs(species, bird, entered, fix) }
+  } by {
+    traces_each_bird(journey, species, bird)
+    visits.pairs_are_stays(journey.account, species, bird, journey.track(species, bird), terms.area)
+  }
+
+  prove journey.account.alternates()
+  prove every visit: Visit {
+    journey.account.tells_of(visit)
+      == (terms.species.has(visit.species)
+        and visit.is_real(journey.catalog.flock(visit.species), terms.area))
+  } by {
+    tells_of_real_visits(journey, visit)
   }
 }
 
@@ -110,42 +141,4 @@ pub fn Journey.deliver(edit self, with_history: Bool, checksum: u32) {
   }
 
   @account.apply(sent, checksum)
-}
-
-proof fn growth_changes_nothing(before: Catalog, after: Catalog) {
-  require before.is_start_of(after)
-  claim every species: Name { before.flock(species).is_start_of(after.flock(species)) }
-  claim every species: Name, view: View, notice: Notice {
-    if view.progress.next_live <= before.count(species) {
-      notice.is_true(after.flock(species), view) == notice.is_true(before.flock(species), view)
-    }
-  } by {
-    notice_stays(before.flock(species), after.flock(species), view, notice)
-  }
-}
-
-proof fn notice_stays(before: Flock, after: Flock, view: View, notice: Notice) {
-  require before.is_start_of(after) and view.progress.next_live <= before.arrivals.size
-  claim notice.is_true(after, view) == notice.is_true(before, view)
-
-  prove every number in 0..after.arrivals.size {
-    crossings.crossing_at(after.arrivals, view, number)
-      == if number < before.arrivals.size {
-        crossings.crossing_at(before.arrivals, view, number)
-      } else {
-        none
-      }
-  } by {
-    crossings.later_arrivals_change_nothing(before.arrivals, after.arrivals, view, number)
-  }
-}
-
-proof fn like_views_agree(flock: Flock, a: View, b: View, notice: Notice) {
-  require a.is_like(b)
-  claim notice.is_true(flock, a) == notice.is_true(flock, b)
-
-  prove every number in 0..flock.arrivals.size {
-    crossings.crossing_at(flock.arrivals, a, number)
-      == crossings.crossing_at(flock.arrivals, b, number)
-  }
 }

@@ -1,9 +1,11 @@
 // Lists of visits, from a subscription's messages or afresh from all the positions. The two share
 // no calculation, so each is a check on the other.
+part proofs/visits
+
 import crc
 import time
 import ./area { Area }
-import ./catalog { Catalog }
+import ./catalog { Catalog, Entry, Flock, Track }
 import ./crossings { Direction }
 import ./cut_off
 import ./message { Message, Notice, has_no_repeats }
@@ -11,6 +13,31 @@ import ./position { Fix, Name }
 
 // A visit lasts from a bird's first position inside the area to its next one outside.
 pub data Visit { species: Name, bird: Name, entered: Moment, left: Moment? }
+
+// The definition of a visit, from all the positions and with no word of crossings or messages.
+pub spec fn Visit.is_real(self, flock: Flock, area: Area) -> Bool {
+  any track in flock.tracks { track.bird == @bird and @is_stay_on(track.entries, area) }
+}
+
+pub spec fn Visit.is_stay_on(self, track: [Entry], area: Area) -> Bool {
+  any to in 0..=track.size, from in 0..to {
+    is_stay(track, area, from, to)
+      and @entered == track[from].fix.time
+      and @left == track.get(to)?.fix.time
+  }
+}
+
+// Whether `track[from..to]` is all inside the area, and the positions on either side of it aren't.
+pub spec fn is_stay(track: [Entry], area: Area, from: Int, to: Int) -> Bool {
+  from < to
+    and (every at in from..to { is_inside(track, area, at) })
+    and not is_inside(track, area, from - 1)
+    and not is_inside(track, area, to)
+}
+
+spec fn is_inside(track: [Entry], area: Area, at: Int) -> Bool {
+  track.get(at) is some(entry) and area.contains(entry.fix)
+}
 
 pub fn as_csv(visits: [Visit]) -> Text {
   var text = "species,bird,entered,left\n"
@@ -189,25 +216,93 @@ pub fn Account.apply(edit self, message: Message, checksum: u32) {
   }
 }
 
+pub spec fn Account.is_whole(self) -> Bool { @unfinished.is_empty() }
+
+pub spec fn Account.crossing(self, species: Name, bird: Name, fix: Fix) -> Direction? {
+  @crossings.get((species, bird, fix))
+}
+
+// Whether a bird entered at `entered`, and `next` is its next crossing, or none if it has no more.
+pub spec fn Account.pairs(self, species: Name, bird: Name, entered: Fix, next: Fix?) -> Bool {
+  @crossing(species, bird, entered) == :entered
+    and (if next is some(end) { entered < end and @crossing(species, bird, end) is not none })
+    and every fix: Fix {
+      if entered < fix and @crossing(species, bird, fix) is not none {
+        next is some(end) and end <= fix
+      }
+    }
+}
+
+pub spec fn Account.tells_of(self, visit: Visit) -> Bool {
+  any entered: Fix, left: Fix? {
+    @pairs(visit.species, visit.bird, entered, left)
+      and visit.entered == entered.time
+      and visit.left == left?.time
+  }
+}
+
+// Whether the departures are just the crossings that come next after an entry.
+pub spec fn Account.alternates(self) -> Bool {
+  every species: Name, bird: Name, fix: Fix {
+    (@crossing(species, bird, fix) == :left)
+      == any entered: Fix { @pairs(species, bird, entered, fix) }
+  }
+}
+
 // Pairs each entry with the departure after it, in the same order as `recount`.
 pub fn Account.visits(self) -> List<Visit> {
-  claim if not @unfinished.is_empty() { fails :not_a_message }
+  claim if not @is_whole() { fails :not_a_message }
+  claim if @is_whole() and @alternates() { succeeds }
+  claim if succeeds {
+    every visit: Visit { result.has(visit) == @tells_of(visit) }
+  }
 
   if not @unfinished.is_empty() { fail Break.not_a_message }
 
   var visits = List<Visit>()
-  for key in @crossings.keys().sorted() {
+  keys = @crossings.keys().sorted()
+  prove @lists(keys)
+  proof pairs_are_neighbors(self, keys)
+  proof if @alternates() { alternates_in_order(self, keys) }
+  spec var starts = List<Int>()
+  for done, key in keys {
+    invariant starts.size == visits.size
+    invariant every index, start in starts {
+      0 <= start < done
+        and @is_entry(keys, start)
+        and visits[index] == visit_at(keys[..done], start)
+    }
+
+    invariant every at in 0..done { not @is_entry(keys, at) or starts.has(at) }
+    invariant every j in 0..starts.size, i in 0..j { starts[i] < starts[j] }
+    invariant done == 0
+      or (starts.last() is some(start)
+        and if @is_entry(keys, done - 1) {
+          start == done - 1
+        } else {
+          start == done - 2 and is_followed(keys, start)
+        })
+
     (species, bird, fix) = key
-    is_inside = visits.last() is some(last)
+    is_open = visits.last() is some(last)
       and last.species == species
       and last.bird == bird
       and last.left is none
-    match (@crossings[key], is_inside) {
+    match (@crossings[key], is_open) {
       (:entered, false) => visits.push(Visit { species, bird, entered: fix.time, left: none })
       (:left, true) => visits[visits.size - 1].left = fix.time
       else => fail Break.contradiction
     }
+
+    spec starts = if @is_entry(keys, done) { starts + [done] } else { starts }
   }
+
+  prove every visit: Visit {
+    visits.has(visit)
+      == any at in 0..keys.size { @is_entry(keys, at) and visit == visit_at(keys, at) }
+  }
+
+  proof tells_in_order(self, keys)
 
   visits
 }

@@ -1,0 +1,105 @@
+// Lemmas about a subscription's life.
+part of journey
+
+proof fn growth_changes_nothing(before: Catalog, after: Catalog) {
+  require before.is_start_of(after)
+  claim every species: Name { before.flock(species).is_start_of(after.flock(species)) }
+  claim every species: Name, view: View, notice: Notice {
+    if view.progress.next_live <= before.count(species) {
+      notice.is_true(after.flock(species), view) == notice.is_true(before.flock(species), view)
+    }
+  } by {
+    notice_stays(before.flock(species), after.flock(species), view, notice)
+  }
+}
+
+proof fn notice_stays(before: Flock, after: Flock, view: View, notice: Notice) {
+  require before.is_start_of(after) and view.progress.next_live <= before.arrivals.size
+  claim notice.is_true(after, view) == notice.is_true(before, view)
+
+  prove every number in 0..after.arrivals.size {
+    crossings.crossing_at(after.arrivals, view, number)
+      == if number < before.arrivals.size {
+        crossings.crossing_at(before.arrivals, view, number)
+      } else {
+        none
+      }
+  } by {
+    crossings.later_arrivals_change_nothing(before.arrivals, after.arrivals, view, number)
+  }
+}
+
+proof fn like_views_agree(flock: Flock, a: View, b: View, notice: Notice) {
+  require a.is_like(b)
+  claim notice.is_true(flock, a) == notice.is_true(flock, b)
+
+  prove every number in 0..flock.arrivals.size {
+    crossings.crossing_at(flock.arrivals, a, number)
+      == crossings.crossing_at(flock.arrivals, b, number)
+  }
+}
+
+// A bird's positions in order, or none if its species isn't subscribed to.
+spec fn Journey.track(self, species: Name, bird: Name) -> [Entry] {
+  tracks = @catalog.flock(species).tracks
+  index = tracks.find_where(track => track.bird == bird) else return []
+  if @subscription.terms.species.has(species) { tracks[index].entries } else { [] }
+}
+
+proof fn traces_each_bird(journey: Journey, species: Name, bird: Name) {
+  require journey.is_owed_nothing()
+
+  spec track = journey.track(species, bird)
+  spec area = journey.subscription.terms.area
+  claim journey.account.traces(species, bird, track, area)
+
+  flock = journey.catalog.flock(species)
+  prove every fix: Fix {
+    if journey.account.crossing(species, bird, fix) is some(event) {
+      journey.account.has(species, Notice { event, at: sighting_of(bird, fix) })
+    }
+  }
+
+  if journey.subscription.terms.species.has(species)
+      and journey.subscription.view(species) is some(view)
+      and flock.tracks.find_where(each_track => each_track.bird == bird) is some(index) {
+    prove every entry in track { view.progress.has(entry.number) }
+    prove every at, entry in track {
+      crossings.crossing_at(flock.arrivals, view, entry.number) == visits.edge(track, area, at)
+    } by {
+      crossings.track_has_the_crossings(flock, view, index, at)
+    }
+
+    message.sightings_are_unique(flock)
+    prove every at, entry in track {
+      journey.account.crossing(species, bird, entry.fix) == visits.edge(track, area, at)
+    } by {
+      sighting = sighting_of(bird, entry.fix)
+      prove sighting.is_at(flock, entry.number)
+      prove journey.account.has(species, Notice { event: :entered, at: sighting })
+        == (visits.edge(track, area, at) == :entered)
+      prove journey.account.has(species, Notice { event: :left, at: sighting })
+        == (visits.edge(track, area, at) == :left)
+    }
+  }
+}
+
+spec fn sighting_of(bird: Name, fix: Fix) -> Sighting {
+  Sighting { bird, time: fix.time, lat: fix.lat, lon: fix.lon }
+}
+
+proof fn tells_of_real_visits(journey: Journey, visit: Visit) {
+  require journey.is_owed_nothing()
+
+  spec terms = journey.subscription.terms
+  spec flock = journey.catalog.flock(visit.species)
+  claim journey.account.tells_of(visit)
+    == (terms.species.has(visit.species) and visit.is_real(flock, terms.area))
+
+  track = journey.track(visit.species, visit.bird)
+  traces_each_bird(journey, visit.species, visit.bird)
+  visits.tells_of_stays(journey.account, visit, track, terms.area)
+  prove every other in flock.tracks {
+    if terms.species.has(visit.species) and other.bird == visit.bird { other.entries == track }
+  }
+}

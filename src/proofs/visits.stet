@@ -1,0 +1,226 @@
+// Why pairing an account's crossings in order gives the real visits.
+part of visits
+
+type Key = (Name, Name, Fix)
+
+// Whether `keys` has just this account's crossings, in order.
+spec fn Account.lists(self, keys: [Key]) -> Bool {
+  (every key: Key { keys.has(key) == @crossings.has(key) })
+    and every j in 0..keys.size, i in 0..j { keys[i] < keys[j] }
+}
+
+spec fn Account.is_entry(self, keys: [Key], at: Int) -> Bool {
+  keys.get(at) is some(key) and @crossings.get(key) == :entered
+}
+
+// Whether the crossing after `keys[at]` is the same bird's.
+spec fn is_followed(keys: [Key], at: Int) -> Bool {
+  0 <= at < keys.size - 1 and keys[at].0 == keys[at + 1].0 and keys[at].1 == keys[at + 1].1
+}
+
+spec fn next_fix(keys: [Key], at: Int) -> Fix? {
+  if is_followed(keys, at) { keys[at + 1].2 } else { none }
+}
+
+spec fn visit_at(keys: [Key], at: Int) -> Visit {
+  require 0 <= at < keys.size
+
+  (species, bird, fix) = keys[at]
+  Visit { species, bird, entered: fix.time, left: next_fix(keys, at)?.time }
+}
+
+proof fn pairs_are_neighbors(account: Account, keys: [Key]) {
+  require account.lists(keys)
+  claim every at, key in keys {
+    every next: Fix? {
+      account.pairs(key.0, key.1, key.2, next)
+        == (account.is_entry(keys, at) and next == next_fix(keys, at))
+    }
+  } by {
+    pairs_with_neighbor(account, keys, at)
+  }
+}
+
+proof fn pairs_with_neighbor(account: Account, keys: [Key], at: Size) {
+  require account.lists(keys) and at < keys.size
+
+  spec key = keys[at]
+  claim every next: Fix? {
+    account.pairs(key.0, key.1, key.2, next)
+      == (account.is_entry(keys, at) and next == next_fix(keys, at))
+  }
+
+  prove if next_fix(keys, at) is some(end) {
+    key.2 < end and account.crossing(key.0, key.1, end) is not none
+  }
+
+  prove every fix: Fix {
+    if key.2 < fix and account.crossing(key.0, key.1, fix) is not none {
+      next_fix(keys, at) is some(end) and end <= fix
+    }
+  } by {
+    prove keys.has((key.0, key.1, fix))
+  }
+}
+
+proof fn alternates_in_order(account: Account, keys: [Key]) {
+  require account.lists(keys) and account.alternates()
+  claim every at in 0..keys.size {
+    account.is_entry(keys, at) != (account.is_entry(keys, at - 1) and is_followed(keys, at - 1))
+  } by {
+    pairs_are_neighbors(account, keys)
+    spec key = keys[at]
+    prove (account.crossing(key.0, key.1, key.2) == :left) == not account.is_entry(keys, at)
+    prove if account.is_entry(keys, at - 1) and is_followed(keys, at - 1) {
+      account.pairs(key.0, key.1, keys[at - 1].2, key.2)
+    }
+
+    prove every entered: Fix {
+      if account.pairs(key.0, key.1, entered, key.2) {
+        account.is_entry(keys, at - 1) and is_followed(keys, at - 1)
+      }
+    } by {
+      prove keys.has((key.0, key.1, entered))
+    }
+  }
+}
+
+proof fn tells_in_order(account: Account, keys: [Key]) {
+  require account.lists(keys)
+  claim every visit: Visit {
+    account.tells_of(visit)
+      == any at in 0..keys.size { account.is_entry(keys, at) and visit == visit_at(keys, at) }
+  }
+
+  pairs_are_neighbors(account, keys)
+  prove every at, key in keys {
+    if account.is_entry(keys, at) {
+      account.pairs(key.0, key.1, key.2, next_fix(keys, at))
+        and account.tells_of(visit_at(keys, at))
+    }
+  }
+
+  prove every species: Name, bird: Name, entered: Fix, left: Fix? {
+    if account.pairs(species, bird, entered, left) {
+      any at in 0..keys.size {
+        account.is_entry(keys, at)
+          and keys[at] == (species, bird, entered)
+          and left == next_fix(keys, at)
+      }
+    }
+  } by {
+    prove keys.has((species, bird, entered))
+  }
+}
+
+// Whether an account has, of one bird, just the crossings along this track.
+pub spec fn Account.traces(self, species: Name, bird: Name, track: [Entry], area: Area) -> Bool {
+  catalog.is_rising(track)
+    and (every at, entry in track { @crossing(species, bird, entry.fix) == edge(track, area, at) })
+    and every fix: Fix {
+      @crossing(species, bird, fix) is none or any entry in track { entry.fix == fix }
+    }
+}
+
+pub spec fn edge(track: [Entry], area: Area, at: Int) -> Direction? {
+  if is_inside(track, area, at) == is_inside(track, area, at - 1) { return none }
+  if is_inside(track, area, at) { :entered } else { :left }
+}
+
+proof fn stays_on_its_side(track: [Entry], area: Area, from: Size, to: Size) {
+  require every at in from + 1..to { edge(track, area, at) is none }
+  claim every at in from..to { is_inside(track, area, at) == is_inside(track, area, from) }
+
+  if from + 1 < to { stays_on_its_side(track, area, from, to - 1) }
+}
+
+spec fn start_of_stay(track: [Entry], area: Area, at: Int) -> Int {
+  decreases max(at, 0)
+  claim if is_inside(track, area, at) {
+    0 <= result <= at
+      and not is_inside(track, area, result - 1)
+      and every each_at in result..=at { is_inside(track, area, each_at) }
+  }
+
+  if at > 0 and is_inside(track, area, at - 1) { start_of_stay(track, area, at - 1) } else { at }
+}
+
+proof fn pair_is_a_stay(
+  account: Account,
+  species: Name,
+  bird: Name,
+  track: [Entry],
+  area: Area,
+  from: Size,
+  to: Size,
+) {
+  require account.traces(species, bird, track, area) and from < track.size and to <= track.size
+
+  spec is_pair = account.pairs(species, bird, track[from].fix, track.get(to)?.fix)
+  claim is_pair == is_stay(track, area, from, to)
+
+  if is_pair {
+    prove from < to
+    prove every at in from + 1..to { edge(track, area, at) is none } by {
+      prove account.crossing(species, bird, track[at].fix) is none
+    }
+
+    stays_on_its_side(track, area, from, to)
+    prove is_stay(track, area, from, to)
+  }
+}
+
+pub proof fn pairs_are_stays(
+  account: Account,
+  species: Name,
+  bird: Name,
+  track: [Entry],
+  area: Area,
+) {
+  require account.traces(species, bird, track, area)
+  claim every entered: Fix, left: Fix? {
+    account.pairs(species, bird, entered, left) == any to in 0..=track.size, from in 0..to {
+      is_stay(track, area, from, to) and entered == track[from].fix and left == track.get(to)?.fix
+    }
+  }
+
+  claim every fix: Fix {
+    (account.crossing(species, bird, fix) == :left)
+      == any entered: Fix { account.pairs(species, bird, entered, fix) }
+  }
+
+  prove every from in 0..track.size, to in 0..=track.size {
+    account.pairs(species, bird, track[from].fix, track.get(to)?.fix)
+      == is_stay(track, area, from, to)
+  } by {
+    pair_is_a_stay(account, species, bird, track, area, from, to)
+  }
+
+  prove every from in 0..track.size {
+    account.pairs(species, bird, track[from].fix, none) == is_stay(track, area, from, track.size)
+  } by {
+    pair_is_a_stay(account, species, bird, track, area, from, track.size)
+  }
+
+  prove every to, entry in track {
+    if edge(track, area, to) == :left {
+      account.pairs(species, bird, track[start_of_stay(track, area, to - 1)].fix, entry.fix)
+    }
+  } by {
+    pair_is_a_stay(account, species, bird, track, area, start_of_stay(track, area, to - 1), to)
+  }
+}
+
+pub proof fn tells_of_stays(account: Account, visit: Visit, track: [Entry], area: Area) {
+  require account.traces(visit.species, visit.bird, track, area)
+  claim account.tells_of(visit) == visit.is_stay_on(track, area)
+
+  pairs_are_stays(account, visit.species, visit.bird, track, area)
+  prove every to in 0..=track.size, from in 0..to {
+    if is_stay(track, area, from, to) {
+      account.pairs(visit.species, visit.bird, track[from].fix, track.get(to)?.fix)
+    }
+  } by {
+    pair_is_a_stay(account, visit.species, visit.bird, track, area, from, to)
+  }
+}
