@@ -28,6 +28,12 @@ pub Area is FromText {
 }
 
 pub fn Area.contains(self, fix: Fix) -> Bool {
+  // Going east from the west edge, an inside position comes no later than the east edge.
+  spec far_edge = if @west <= @east { @east } else { @east + 360 }
+  claim result
+    == (@south <= fix.lat <= @north
+      and any lon in [fix.lon - 360, fix.lon, fix.lon + 360] { @west <= lon <= far_edge })
+
   // 180 and -180 are the same meridian.
   @south <= fix.lat <= @north
     and (@spans(fix.lon) or (fix.lon == 180 and @spans(-180)) or (fix.lon == -180 and @spans(180)))

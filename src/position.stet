@@ -14,6 +14,13 @@ pub type Name = Text where is_name(it), "must be a name with no comma, quote or 
 pub data Fix { time: Moment, lat: Latitude, lon: Longitude }
 pub Fix is Ordered
 
+// The order comes from that of the fields, so this keeps them from being rearranged.
+claim every a: Fix, b: Fix {
+  (a < b)
+    == (a.time < b.time
+      or (a.time == b.time and (a.lat < b.lat or (a.lat == b.lat and a.lon < b.lon))))
+}
+
 pub data Position { species: Name, bird: Name, fix: Fix }
 
 pub table Problem | message: LogLine {

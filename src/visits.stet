@@ -51,19 +51,76 @@ pub fn as_csv(visits: [Visit]) -> Text {
 
 // Calculates the visits afresh, in order of species, bird and time.
 pub fn recount(catalog: Catalog, all_species: [Name], area: Area) -> List<Visit> {
+  claim every visit: Visit {
+    result.has(visit)
+      == (all_species.has(visit.species) and visit.is_real(catalog.flock(visit.species), area))
+  }
+
   var visits = List<Visit>()
-  for species in all_species {
-    for track in catalog.flock(species).tracks {
-      for run in track.entries.chunks_by(entry => area.contains(entry.fix)) {
-        if not area.contains(run[0].fix) { continue }
-        next = track.entries.get(track.index_of(run[0].fix) + run.size)
-        visit = Visit { species, bird: track.bird, entered: run[0].fix.time, left: next?.fix.time }
-        visits.push(visit)
+  for done, species in all_species {
+    invariant every visit: Visit {
+      visits.has(visit)
+        == (all_species[..done].has(visit.species)
+          and visit.is_real(catalog.flock(visit.species), area))
+    }
+
+    spec earlier = visits
+    tracks = catalog.flock(species).tracks
+    for index, track in tracks {
+      invariant every visit: Visit {
+        visits.has(visit)
+          == (earlier.has(visit)
+            or (visit.species == species and any other in tracks[..index] {
+              other.bird == visit.bird and visit.is_stay_on(other.entries, area)
+            }))
       }
+
+      visits.append(visits_along(species, track, area))
     }
   }
 
   visits.sort_by(visit => (visit.species[..], visit.bird[..]))
+  visits
+}
+
+fn visits_along(species: Name, track: Track, area: Area) -> List<Visit> {
+  claim every visit: Visit {
+    result.has(visit)
+      == (visit.species == species
+        and visit.bird == track.bird
+        and visit.is_stay_on(track.entries, area))
+  }
+
+  entries = track.entries
+  var visits = List<Visit>(), from = 0
+  for to in 0..entries.size + 1 {
+    invariant 0 <= from <= to and not is_inside(entries, area, from - 1)
+    invariant every at in from..to { is_inside(entries, area, at) }
+    invariant every visit: Visit {
+      visits.has(visit)
+        == (visit.species == species
+          and visit.bird == track.bird
+          and any end in 0..to, start in 0..end {
+            is_stay(entries, area, start, end)
+              and visit.entered == entries[start].fix.time
+              and visit.left == entries.get(end)?.fix.time
+          })
+    }
+
+    next = entries.get(to)
+    if next is some(entry) and area.contains(entry.fix) { continue }
+    if from < to {
+      visits.push(Visit {
+        species,
+        bird: track.bird,
+        entered: entries[from].fix.time,
+        left: next?.fix.time,
+      })
+    }
+
+    from = to + 1
+  }
+
   visits
 }
 
