@@ -38,6 +38,9 @@ pub fn Archive.load(take hub: io.Folder) -> Archive {
 
 // Takes in what other processes have published since the last look.
 pub fn Archive.refresh(edit self) {
+  claim (old @catalog).is_start_of(@catalog)
+  claim before Catalog.add_lines(_, _) { io.Folder.sync returned _ }
+
   head = read_head(@hub)
   if head == @head { return }
   if head.bytes < @head.bytes { fail Damaged {} }
@@ -70,10 +73,34 @@ fn read_head(hub: io.Folder) -> Head {
 // Adds the positions that the archive lacks, all or none of them, and returns how many those were.
 // They're durable when this returns.
 pub fn Archive.publish(edit self, positions: [Position]) -> Size {
+  claim (old @catalog).is_start_of(@catalog)
+  claim if succeeds {
+    every given in positions { @catalog.holds(given) }
+  }
+
+  // Importing the same positions again adds nothing.
+  claim if every given in positions { (old @catalog).holds(given) } {
+    io.Appender.add never called and (fails or result == 0)
+  }
+
+  // Lines are durable before a head counts them, and a head counts them before they're delivered or
+  // reported.
+  claim before io.Folder.save(_, _, _, _) {
+    after io.Appender.add(_, _) returned _ { io.Appender.sync returned _ }
+  }
+
+  claim before Catalog.add_all(_, _) {
+    io.Appender.add returned _
+      and after io.Appender.add(_, _) returned _ { io.Folder.save(_, head_name) returned _ }
+  }
+
   @refresh()  // Most of the reading is done here, so that other importers needn't wait for it.
 
   var log = @hub.open_appender(log_name)
+  spec glimpsed = @catalog
   @refresh()
+  spec found = @catalog
+  proof catalog.growth_goes_on(old @catalog, glimpsed, found)
   unknown = @catalog.unknown(positions)
   if unknown.is_empty() { return 0 }
 
@@ -93,6 +120,7 @@ pub fn Archive.publish(edit self, positions: [Position]) -> Size {
   _ = take log
 
   @catalog.add_all(unknown)
+  proof catalog.growth_goes_on(old @catalog, found, @catalog)
   @head = head
   unknown.size
 }

@@ -64,10 +64,16 @@ pub fn Catalog.flock(self, species: Str) -> read Flock { @flocks.get(species) el
 // Returns how many positions a species has, which is also the number that its next one will get.
 pub fn Catalog.count(self, species: Str) -> Size { @flock(species).arrivals.size }
 
+pub spec fn Catalog.holds(self, position: Position) -> Bool { hold(@flocks, position) }
+
+spec fn hold(flocks: Map<Text, Flock>, position: Position) -> Bool {
+  flocks.get(position.species) is some(flock) and flock.has(position.bird, position.fix)
+}
+
 // Returns the positions that aren't here yet, each only once, in the order given.
 pub fn Catalog.unknown(self, positions: [Position]) -> List<Position> {
   claim every position: Position {
-    result.has(position) == (positions.has(position) and not @has(position))
+    result.has(position) == (positions.has(position) and not @holds(position))
   }
 
   claim every j in 0..result.size, i in 0..j { result[i] != result[j] }
@@ -76,7 +82,7 @@ pub fn Catalog.unknown(self, positions: [Position]) -> List<Position> {
 }
 
 fn Catalog.has(self, position: Position) -> Bool {
-  claim result == @flock(position.species).has(position.bird, position.fix)
+  claim result == @holds(position)
 
   flock = @flock(position.species)
   track = flock.tracks[flock.track_of_bird.get(position.bird) else return false]
@@ -102,16 +108,24 @@ spec fn have_grown(before: Map<Text, Flock>, after: Map<Text, Flock>) -> Bool {
   }
 }
 
+pub proof fn growth_goes_on(first: Catalog, second: Catalog, third: Catalog) {
+  require first.is_start_of(second) and second.is_start_of(third)
+  claim first.is_start_of(third)
+  claim every kept: Position { not first.holds(kept) or third.holds(kept) }
+}
+
 // Adds positions, which must be unknown. A track is sorted just once, however many of them are
 // late.
 pub fn Catalog.add_all(edit self, positions: [Position]) {
   claim (old self).is_start_of(self)
-  claim every added in positions { @flock(added.species).has(added.bird, added.fix) }
+  claim every added: Position {
+    @holds(added) == ((old self).holds(added) or positions.has(added))
+  }
 
   for done, position in positions {
     invariant have_grown(old @flocks, @flocks)
-    invariant every added in positions[..done] {
-      @flocks.get(added.species) is some(flock) and flock.has(added.bird, added.fix)
+    invariant every added: Position {
+      hold(@flocks, added) == (hold(old @flocks, added) or positions[..done].has(added))
     }
 
     add(edit @flocks, position)
@@ -140,7 +154,9 @@ pub fn Catalog.add_lines(edit self, lines: [u8]) {
 
 fn add(edit flocks: Map<Text, Flock>, added: Position) {
   claim have_grown(old flocks, flocks)
-  claim flocks.get(added.species) is some(flock) and flock.has(added.bird, added.fix)
+  claim every other: Position {
+    hold(flocks, other) == (hold(old flocks, other) or other == added)
+  }
 
   flocks.get_or_insert_by(added.species, () => Flock {}).add(added)
 }
@@ -148,6 +164,7 @@ fn add(edit flocks: Map<Text, Flock>, added: Position) {
 fn sort_flocks(edit flocks: Map<Text, Flock>) {
   claim every _, flock in flocks { flock.is_sorted() }
   claim have_grown(old flocks, flocks)
+  claim every kept: Position { hold(flocks, kept) == hold(old flocks, kept) }
 
   for _, edit flock in flocks { flock.sort_tracks() }
 }

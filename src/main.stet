@@ -60,6 +60,13 @@ table Exit | code: u8 {
 }
 
 fn import_positions(hub: Path, file: Path?) -> Exit {
+  // It reports nothing until every batch has been published.
+  claim before Console.print(_) {
+    after Feed.next_batch(_) returned batch {
+      batch.is_empty() or Archive.publish(_, batch) returned _
+    }
+  }
+
   var feed = Feed.open(file)
   var archive = Archive.load(io.Folder.open_or_create(hub))
   var rounds = Rounds(io.Folder.open_to_edit(hub))
