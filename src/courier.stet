@@ -48,6 +48,7 @@ pub fn fix_boundary(home: Home, edit archive: Archive, terms: Terms) {
 // Ends a subscription, even if its file is damaged or its inbox is gone. Its messages stay.
 pub fn unsubscribe(home: Home) {
   _lock = home.lock()
+  home.sync()  // An earlier try may have removed the file, and been stopped before it had synced.
   finish_sending(home, home.load()) catch e {
     if e is not Unreadable(_) | io.Error(io.Error { reason: :missing, .. }) { fail e }
   }

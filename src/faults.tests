@@ -177,3 +177,14 @@ test "whatever fails in a hub's first import, it's all or nothing" {
     check_all_or_nothing("import new south", reads: ["recount new ann"])
   })
 }
+
+test "whatever fails as a subscription is ended, ending it again leaves its messages" {
+  with_history(() => {
+    _ = succeed(subscribe_wetland)
+    _ = simulate(() => run_command("unsubscribe hub ann"))
+    _ = run_command("unsubscribe hub ann")  // It fails if the first had got far enough.
+    expect succeed("status hub") == ""
+    expect run_command("visits", input: collect()).stdout
+      == model_visits(Station.early.samples, [:stork], :wetland)
+  })
+}

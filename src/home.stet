@@ -72,5 +72,5 @@ pub fn Home.save(self, subscription: Subscription) {
 
 pub fn Home.remove_subscription(self) { @folder.remove(file_name) }
 
-// Makes the file durable, in case its writer was killed before it had.
+// Makes the last save or removal durable, in case its process was killed before it had.
 pub fn Home.sync(self) { @folder.sync() }
