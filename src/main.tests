@@ -451,3 +451,85 @@ test "a subscription whose inbox has been removed can be mended or ended" {
     expect inbox_files() == if is_mended { "1.json" } else { "" }
   })
 }
+
+test "a lower capacity removes no message, and nothing more comes until there's room" {
+  with_tool(() => {
+    _ = ok("import hub flight")
+    _ = ok("{subscribe_ann} --message-size 1")
+    expect run_command("{subscribe_ann} --capacity 2").exit_code == 3
+    expect inbox_files() == "1.json 2.json 3.json BEHIND"
+
+    remove_file(message_path(1))
+    expect run_command("import hub late").stderr == "midflight: ann's inbox is full\n"
+    expect inbox_files() == "2.json 3.json BEHIND"
+
+    remove_file(message_path(2))
+    expect run_command("catch-up hub ann").exit_code == 3
+    expect inbox_files() == "3.json 4.json BEHIND"
+  })
+}
+
+test "other files in an inbox take no room, and aren't read" {
+  with_tool(() => {
+    _ = ok("{subscribe_ann} --capacity 2")
+    for name in ["7.json", "notes"] { write_file("hub/subscriptions/ann/inbox/{name}", "mine\n") }
+    _ = ok("import hub late")
+    expect ok("read hub ann").lines().size == 1
+    expect inbox_files() == "7.json notes"
+  })
+}
+
+test "a message that a crash left hidden is reported, and takes its place in the inbox" {
+  with_tool(() => {
+    _ = ok("{subscribe_ann} --capacity 1")
+    _ = run_command("import hub late")
+    write_file(
+      "hub/subscriptions/ann/inbox/.000000000001.staged",
+      read_file(message_path(1)) else panic("it was delivered"),
+    )
+    remove_file(message_path(1))
+    expect run_command("status hub") == CommandResult {
+      exit_code: 3,
+      stdout: "ann: BEHIND, 0 of 1 messages unread, a message on its way\n",
+    }
+
+    expect run_command("import hub flight").stderr == "midflight: ann's inbox is full\n"
+    expect inbox_files() == "1.json BEHIND"
+  })
+}
+
+test "an importer that stays open warns once of a stuck inbox, and delivers when it's free" {
+  with_tool(() => {
+    _ = ok(subscribe_ann)
+    station = start_command("import hub")
+    while_held(20s, () => {
+      station.type_text(late)
+      wait(15s)
+      expect inbox_files() == "BEHIND"
+    })
+
+    expect becomes_true(1s, () => inbox_files() == "1.json")
+    station.close_input()
+    expect station.wait_for_exit(1s) == 0
+    expect station.stderr() == "midflight: ann's inbox is held by a stuck process\n"
+  })
+}
+
+test "an archive that goes back to an older head is noticed, and nothing is delivered from it" {
+  with_tool(() => {
+    _ = ok("import hub flight")
+    older = read_file("hub/head.json") else panic("it was saved")
+    _ = run_command("{subscribe_ann} --capacity 2")
+    station = start_command("import hub")
+    station.type_text(late)
+    wait(1s)
+
+    write_file("hub/head.json", older)
+    expect station.wait_for_exit(1s) == 1
+    expect station.stderr().ends_with("positions.csv doesn't match head.json\n")
+    expect run_command("catch-up hub ann") == CommandResult {
+      exit_code: 1,
+      stderr: "midflight: it has had positions that the archive lacks\n",
+    }
+  })
+}

@@ -1,3 +1,4 @@
+import json
 import ./message { compose }
 import ./position { Position }
 import ./samples { Region, Sample, Species, model_visits }
@@ -35,6 +36,9 @@ fn World.publish(edit self, samples: [Sample]) {
 
 fn World.deliver(edit self, with_history: Bool = true) -> Bool {
   step = @subscription.advance(@catalog, with_history) else return false
+
+  // Each command finds the subscription as the last one saved it.
+  @subscription = json.decode_saved<Subscription>(json.encode(@subscription))
   sent = compose(step, @catalog.flock(step.species))
   @lines.push(sent.line())
   for at in sent.positions {
@@ -96,4 +100,18 @@ test "an account notices a gap or a stranger, and passes over a copy" {
   expect visits_in([one, one.replace("stork", "crane")]) fails :contradiction
   expect visits_in([one, two.replace("stork", "crane")]) fails :contradiction
   expect visits_in([one[..40]]) fails :not_a_message
+}
+
+test "an account refuses a notice that stands already, and crossings that don't alternate" {
+  var world = World.new(Wish { species: [:stork], region: :wetland, message_size: 1 })
+  sample = Sample { species: :stork, bird: :a, minute: 2, place: :marsh }
+  world.publish([sample, Sample { ..sample, minute: 5, place: :desert }])
+  while world.deliver() {}
+  [entry, departure] = world.lines else panic("two messages were sent")
+
+  expect visits_in([entry, entry.replace(`"number":1`, `"number":2`)]) fails :contradiction
+  expect visits_in([entry, departure.replace("left", "entered")]) fails :contradiction
+  expect visits_in([entry.replace("entered", "left")]) fails :contradiction
+  expect visits_in([entry, departure.replace(`"bird":"a"`, `"bird":"b"`)]) fails :contradiction
+  expect visits_in([entry.replace(`"number":1`, `"number":0`)]) fails :contradiction
 }
