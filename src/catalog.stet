@@ -78,7 +78,10 @@ pub fn Catalog.unknown(self, positions: [Position]) -> List<Position> {
 
   claim every j in 0..result.size, i in 0..j { result[i] != result[j] }
 
-  Set.of(positions).filter(position => not @has(position)).keys()
+  distinct = Set.of(positions)
+  lacking = distinct.filter(position => not @has(position))
+  prove every position in distinct { lacking.has(position) or @holds(position) }
+  lacking.keys()
 }
 
 fn Catalog.has(self, position: Position) -> Bool {
@@ -198,8 +201,6 @@ fn sort_entries(edit entries: List<Entry>) {
 
   entries.sort_by(entry => entry.fix)
   for at in 1..entries.size {
-    invariant every j in 0..min(at, entries.size), i in 0..j { entries[i].fix < entries[j].fix }
-
     if entries[at - 1].fix == entries[at].fix { panic("only unknown positions are added") }
   }
 }

@@ -25,7 +25,6 @@ pub fn of(step: Step, flock: Flock) -> List<Change> {
         and any earlier in stretches[..done] { earlier.track == flock.arrivals[change.at].track }
     }
 
-    invariant every j in 0..found.size, i in 0..j { found[i].at != found[j].at }
     invariant every earlier in stretches[..done], number in 0..flock.arrivals.size {
       flock.arrivals[number].track != earlier.track
         or not differs(step, flock, number)
@@ -77,6 +76,7 @@ fn in_stretch(step: Step, flock: Flock, stretch: Stretch) -> List<Change> {
       and crossings.crossing(track, step.after, at)
         == crossing_at(flock.arrivals, step.after, entry.number)
   } by {
+    // `changes` speaks of a track's crossings, which in each view are the spec's.
     crossings.track_has_the_crossings(flock, step.before, stretch.track, at)
     crossings.track_has_the_crossings(flock, step.after, stretch.track, at)
   }

@@ -80,7 +80,6 @@ pub proof fn lists_the_real_visits(journey: Journey) {
     visits.pairs_are_stays(journey.account, species, bird, journey.track(species, bird), terms.area)
   }
 
-  prove journey.account.alternates()
   prove every visit: Visit {
     journey.account.tells_of(visit)
       == (terms.species.has(visit.species)

@@ -190,8 +190,6 @@ fn Subscription.next_due(self, catalog: Catalog, with_history: Bool) -> (Name, V
   }
 
   for species, view in @views {
-    invariant every done, seen in @views { _rest.has(done) or seen.area == @terms.area_for(done) }
-
     if view.area != @terms.area_for(species) { return (species, :revision) }
   }
 

@@ -96,16 +96,6 @@ fn visits_along(species: Name, track: Track, area: Area) -> List<Visit> {
   for to in 0..entries.size + 1 {
     invariant 0 <= from <= to and not is_inside(entries, area, from - 1)
     invariant every at in from..to { is_inside(entries, area, at) }
-    invariant every visit: Visit {
-      visits.has(visit)
-        == (visit.species == species
-          and visit.bird == track.bird
-          and any end in 0..to, start in 0..end {
-            is_stay(entries, area, start, end)
-              and visit.entered == entries[start].fix.time
-              and visit.left == entries.get(end)?.fix.time
-          })
-    }
 
     next = entries.get(to)
     if next is some(entry) and area.contains(entry.fix) { continue }
@@ -273,6 +263,7 @@ pub fn Account.apply(edit self, message: Message, checksum: u32) {
   }
 }
 
+// Whether no broken end of a file is waiting for its message.
 pub spec fn Account.is_whole(self) -> Bool { @unfinished.is_empty() }
 
 pub spec fn Account.crossing(self, species: Name, bird: Name, fix: Fix) -> Direction? {
@@ -290,6 +281,7 @@ pub spec fn Account.pairs(self, species: Name, bird: Name, entered: Fix, next: F
     }
 }
 
+// Whether a visit runs from an entry to that bird's next crossing.
 pub spec fn Account.tells_of(self, visit: Visit) -> Bool {
   any entered: Fix, left: Fix? {
     @pairs(visit.species, visit.bird, entered, left)
@@ -321,6 +313,8 @@ pub fn Account.visits(self) -> List<Visit> {
   prove @lists(keys)
   proof pairs_are_neighbors(self, keys)
   proof if @alternates() { alternates_in_order(self, keys) }
+
+  // Where in `keys` each visit starts.
   spec var starts = List<Int>()
   for done, key in keys {
     invariant starts.size == visits.size

@@ -11,13 +11,6 @@ pub proof fn track_has_the_crossings(flock: Flock, view: View, index: Size, at: 
     and crossing(track, view, at) == crossing_at(flock.arrivals, view, track[at].number)
 
   looks_back(track, view, at)
-  prove if is_inside_before(track, view, at) {
-    comes_from_inside(flock.arrivals, view, track[at].number)
-  }
-
-  prove if comes_from_inside(flock.arrivals, view, track[at].number) {
-    is_inside_before(track, view, at)
-  }
 }
 
 proof fn looks_back(track: [Entry], view: View, at: Size) {
@@ -28,17 +21,4 @@ proof fn looks_back(track: [Entry], view: View, at: Size) {
   }
 
   if at > 0 { looks_back(track, view, at - 1) }
-}
-
-// Positions that haven't been delivered change no crossing.
-pub proof fn later_arrivals_change_nothing(
-  earlier: [Arrival],
-  later: [Arrival],
-  view: View,
-  number: Size,
-) {
-  require earlier.is_prefix_of(later) and view.progress.next_live <= earlier.size
-  require number < later.size
-  claim crossing_at(later, view, number)
-    == if number < earlier.size { crossing_at(earlier, view, number) } else { none }
 }

@@ -1,6 +1,7 @@
 // Lemmas about a subscription's life.
 part of journey
 
+// Positions that haven't been delivered make no notice true or false.
 proof fn growth_changes_nothing(before: Catalog, after: Catalog) {
   require before.is_start_of(after)
   claim every species: Name { before.flock(species).is_start_of(after.flock(species)) }
@@ -16,27 +17,12 @@ proof fn growth_changes_nothing(before: Catalog, after: Catalog) {
 proof fn notice_stays(before: Flock, after: Flock, view: View, notice: Notice) {
   require before.is_start_of(after) and view.progress.next_live <= before.arrivals.size
   claim notice.is_true(after, view) == notice.is_true(before, view)
-
-  prove every number in 0..after.arrivals.size {
-    crossings.crossing_at(after.arrivals, view, number)
-      == if number < before.arrivals.size {
-        crossings.crossing_at(before.arrivals, view, number)
-      } else {
-        none
-      }
-  } by {
-    crossings.later_arrivals_change_nothing(before.arrivals, after.arrivals, view, number)
-  }
 }
 
+// Nor does a new boundary.
 proof fn like_views_agree(flock: Flock, a: View, b: View, notice: Notice) {
   require a.is_like(b)
   claim notice.is_true(flock, a) == notice.is_true(flock, b)
-
-  prove every number in 0..flock.arrivals.size {
-    crossings.crossing_at(flock.arrivals, a, number)
-      == crossings.crossing_at(flock.arrivals, b, number)
-  }
 }
 
 // A bird's positions in order, or none if its species isn't subscribed to.
@@ -46,6 +32,7 @@ spec fn Journey.track(self, species: Name, bird: Name) -> [Entry] {
   if @subscription.terms.species.has(species) { tracks[index].entries } else { [] }
 }
 
+// Once nothing is owed, every position is in view, so the notices follow each whole track.
 proof fn traces_each_bird(journey: Journey, species: Name, bird: Name) {
   require journey.is_owed_nothing()
 
@@ -99,7 +86,4 @@ proof fn tells_of_real_visits(journey: Journey, visit: Visit) {
   track = journey.track(visit.species, visit.bird)
   traces_each_bird(journey, visit.species, visit.bird)
   visits.tells_of_stays(journey.account, visit, track, terms.area)
-  prove every other in flock.tracks {
-    if terms.species.has(visit.species) and other.bird == visit.bird { other.entries == track }
-  }
 }

@@ -36,30 +36,6 @@ proof fn pairs_are_neighbors(account: Account, keys: [Key]) {
       account.pairs(key.0, key.1, key.2, next)
         == (account.is_entry(keys, at) and next == next_fix(keys, at))
     }
-  } by {
-    pairs_with_neighbor(account, keys, at)
-  }
-}
-
-proof fn pairs_with_neighbor(account: Account, keys: [Key], at: Size) {
-  require account.lists(keys) and at < keys.size
-
-  spec key = keys[at]
-  claim every next: Fix? {
-    account.pairs(key.0, key.1, key.2, next)
-      == (account.is_entry(keys, at) and next == next_fix(keys, at))
-  }
-
-  prove if next_fix(keys, at) is some(end) {
-    key.2 < end and account.crossing(key.0, key.1, end) is not none
-  }
-
-  prove every fix: Fix {
-    if key.2 < fix and account.crossing(key.0, key.1, fix) is not none {
-      next_fix(keys, at) is some(end) and end <= fix
-    }
-  } by {
-    prove keys.has((key.0, key.1, fix))
   }
 }
 
@@ -68,7 +44,6 @@ proof fn alternates_in_order(account: Account, keys: [Key]) {
   claim every at in 0..keys.size {
     account.is_entry(keys, at) != (account.is_entry(keys, at - 1) and is_followed(keys, at - 1))
   } by {
-    pairs_are_neighbors(account, keys)
     spec key = keys[at]
     prove (account.crossing(key.0, key.1, key.2) == :left) == not account.is_entry(keys, at)
     prove if account.is_entry(keys, at - 1) and is_followed(keys, at - 1) {
@@ -93,24 +68,6 @@ proof fn tells_in_order(account: Account, keys: [Key]) {
   }
 
   pairs_are_neighbors(account, keys)
-  prove every at, key in keys {
-    if account.is_entry(keys, at) {
-      account.pairs(key.0, key.1, key.2, next_fix(keys, at))
-        and account.tells_of(visit_at(keys, at))
-    }
-  }
-
-  prove every species: Name, bird: Name, entered: Fix, left: Fix? {
-    if account.pairs(species, bird, entered, left) {
-      any at in 0..keys.size {
-        account.is_entry(keys, at)
-          and keys[at] == (species, bird, entered)
-          and left == next_fix(keys, at)
-      }
-    }
-  } by {
-    prove keys.has((species, bird, entered))
-  }
 }
 
 // Whether an account has, of one bird, just the crossings along this track.
@@ -122,6 +79,7 @@ pub spec fn Account.traces(self, species: Name, bird: Name, track: [Entry], area
     }
 }
 
+// The crossing at `track[at]`, when every position is known.
 pub spec fn edge(track: [Entry], area: Area, at: Int) -> Direction? {
   if is_inside(track, area, at) == is_inside(track, area, at - 1) { return none }
   if is_inside(track, area, at) { :entered } else { :left }
@@ -159,17 +117,10 @@ proof fn pair_is_a_stay(
   spec is_pair = account.pairs(species, bird, track[from].fix, track.get(to)?.fix)
   claim is_pair == is_stay(track, area, from, to)
 
-  if is_pair {
-    prove from < to
-    prove every at in from + 1..to { edge(track, area, at) is none } by {
-      prove account.crossing(species, bird, track[at].fix) is none
-    }
-
-    stays_on_its_side(track, area, from, to)
-    prove is_stay(track, area, from, to)
-  }
+  if is_pair { stays_on_its_side(track, area, from, to) }
 }
 
+// An entry and the next crossing mark out a stay, and every departure ends one.
 pub proof fn pairs_are_stays(
   account: Account,
   species: Name,
@@ -198,16 +149,12 @@ pub proof fn pairs_are_stays(
 
   prove every from in 0..track.size {
     account.pairs(species, bird, track[from].fix, none) == is_stay(track, area, from, track.size)
-  } by {
-    pair_is_a_stay(account, species, bird, track, area, from, track.size)
   }
 
   prove every to, entry in track {
     if edge(track, area, to) == :left {
       account.pairs(species, bird, track[start_of_stay(track, area, to - 1)].fix, entry.fix)
     }
-  } by {
-    pair_is_a_stay(account, species, bird, track, area, start_of_stay(track, area, to - 1), to)
   }
 }
 
@@ -220,7 +167,5 @@ pub proof fn tells_of_stays(account: Account, visit: Visit, track: [Entry], area
     if is_stay(track, area, from, to) {
       account.pairs(visit.species, visit.bird, track[from].fix, track.get(to)?.fix)
     }
-  } by {
-    pair_is_a_stay(account, visit.species, visit.bird, track, area, from, to)
   }
 }
