@@ -57,18 +57,31 @@ A subscription's *boundary* is the end of the archive when it's made or changed.
 Each command but `visits` and `unsubscribe` holds the whole archive in memory. A million positions take about 130 MB and 0.2 s to load, and about a second to import.
 
 ## What's proved
-- A subscription never picks a position that it has already had, and counts none as delivered but those that it picked. Changing its terms makes it neither skip nor repeat one.
-- What it's owed never comes to nothing while it lacks a position of one of its species.
-- Given the stretch of a bird's track that has changed, the corrections are exactly the crossings that differ, each once. Finding that stretch, keeping tracks in order and deciding what's inside an area are only tested.
-- Sending a message writes it first, then records it as sent, and only then shows it. `read` removes a message only after printing it and, if that was to a file, syncing the file.
-- A message is sent only if the inbox, as it was listed in that turn, has room for it, and BEHIND is put there before the message that fills it. BEHIND comes off only an inbox that has room and was owed nothing.
-- An importer tries every subscription that it lists, never blocks on an inbox's lock, and isn't stopped by an error from one.
-- `visits` takes in each message number once and in order, and skips none. It lists nothing after a gap, a broken line or a cut-off start that's never completed.
-- Given some text and the message that follows it, the text counts as cut-off starts exactly when it can be divided into starts of that message. Finding that message, and carrying a cut-off start from one file to the next, are only tested.
+**From the positions to the visits.** src/journey.stet runs the program's own code through any imports, changes and deliveries, in any order. It has no files, so it takes one copy of the positions, and hands each message straight to the code behind `visits`.
+- No position arrives twice, and none that wasn't imported. Once nothing is owed, every position of a subscribed species has arrived.
+- There's a message to send whenever something is owed, and it holds exactly the positions that it counts as delivered.
+- After each message, the notices that stand are exactly the crossings among the positions delivered so far. No message contradicts those before it.
+- Once nothing is owed, `visits` finds every real visit and no other, as `recount` always does. That includes what's inside an area, and the order of a bird's positions. The order of the list, and how often a row appears in it, are only tested.
+
+**The order of one command's steps.** These say which calls come before which. What the disk and the locks then do is only tested.
+- An import reports nothing until it has published every batch that it read. It syncs new lines before a head counts them, and writes none if it knew all the positions.
+- An importer tries every subscription that it lists, never blocks on an inbox's lock, and isn't stopped by an error from one. A panic would still stop it.
+- A message is written first, then recorded as sent, and only then shown. None is left out in between.
+- A message is sent only if the inbox, as it was listed in that turn, has room for it, and BEHIND is put there before the message that fills it. BEHIND comes off only an inbox that has room and was owed nothing. Listing the inbox, and showing a message that a crash left hidden, are only tested.
+- `read` removes a message only after printing it and, if that was to a file, syncing the file.
+
+**Reading an account.**
+- `visits` takes in each message number once and in order, and skips none. It lists nothing after a gap, a broken line or a cut-off start that's never completed. Dividing its input into lines, and finding the message in one, are only tested.
+- Given some text and the message that follows it, the text counts as cut-off starts exactly when it can be divided into starts of that message.
 
 ## What's only tested
-- That interrupted reads and a finished one give the right visits, and that other broken lines are refused. src/interrupted.tests cuts messages at every byte, and test/interrupted.py stops real reads.
-- That messages hold the positions that were picked, and that their notices add up to the same visits as a fresh calculation. Generated imports, changes and deliveries are compared with a plain model.
-- All that involves several processes or the disk, including that a full inbox is marked and stops nobody. src/faults.tests races and suspends commands, and tries kills, power cuts and disk failures at their file operations. test/midflight.py kills real processes, and test/large.py uses a million positions.
+- That positions, messages and subscriptions read back as they were written, so that every process gives a position the same number.
+- That deliveries go on until nothing is owed, and what `status` prints. Generated imports, changes and deliveries are compared with a plain model.
+- That interrupted reads and a finished one give the right visits. src/interrupted.tests cuts messages at every byte, and test/interrupted.py stops real reads.
+- All that involves several processes or the disk. src/faults.tests races and suspends commands, and tries kills, power cuts and disk failures at their file operations. src/reader.tests cuts the power during a read into a file, and test/synced.py follows a real one's system calls. test/midflight.py kills real processes, and test/large.py uses a million positions.
 
-The archive's checksum is checked at run time, whenever it's read.
+## What's checked at run time
+- The archive's checksum, whenever it's read.
+- That no position is in the archive twice, whenever it's read. The proofs rely on this, and a command panics if it's false.
+- That a subscription's file is consistent, and hasn't had more positions than the archive has.
+- That a repeated message matches the first, by its CRC-32.
