@@ -99,6 +99,23 @@ test "a damaged archive is refused and left alone" {
   })
 }
 
+test "so is one that's edited while an importer runs" {
+  with_tool(() => {
+    station = start_command("import hub")
+    station.type_text(flight)
+    wait(1s)
+    edited = flight.replace("stork", "white stork")
+    write_file("hub/positions.csv", edited)
+
+    station.type_text(late)
+    station.close_input()
+    expect station.wait_for_exit(1s) == 1
+    expect station.stderr()
+      == "midflight: the archive is damaged: positions.csv doesn't match head.json\n"
+    expect read_file("hub/positions.csv") == edited
+  })
+}
+
 test "two imports at once act as if one ran after the other" {
   with_tool(
     () => check_concurrent("import hub flight", each("import hub flight", "import hub late"))
