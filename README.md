@@ -81,7 +81,7 @@ Each command but `visits` and `unsubscribe` holds the whole archive in memory. A
 - All that involves several processes or the disk. src/faults.tests races and suspends commands, and tries kills, power cuts and disk failures at their file operations. src/reader.tests cuts the power during a read into a file, and test/synced.py follows a real one's system calls. test/midflight.py kills real processes, and test/large.py uses a million positions.
 
 ## What's checked at run time
-- The archive's checksum, whenever it's read.
+- The archive's checksum, whenever it's read, and again before an importer adds to it if the file's size or times show an edit.
 - That no position is in the archive twice, whenever it's read. The proofs rely on this, and a command panics if it's false.
 - That a subscription's file is consistent, and hasn't had more positions than the archive has.
 - That a repeated message matches the first, by its CRC-32.

@@ -27,8 +27,15 @@ pub Damaged is Shown {
   }
 }
 
-// `catalog` has the positions up to `head`.
-pub type Archive { hub: io.Folder, head: Head, pub readonly catalog: Catalog }
+// `catalog` has the positions up to `head`. At the end of this process's last turn at the log, that
+// matched `checked`, and `bookmark` lets the next turn tell whether it has been edited since.
+pub type Archive {
+  hub: io.Folder,
+  head: Head,
+  pub readonly catalog: Catalog,
+  checked: Head = empty_head,
+  bookmark: io.Bookmark? = none,
+}
 
 pub fn Archive.load(take hub: io.Folder) -> Archive {
   var archive = Archive { hub, head: empty_head, catalog: Catalog.new() }
@@ -50,7 +57,7 @@ pub fn Archive.refresh(edit self) {
   // delivered.
   @hub.sync()
 
-  log = @hub.open(log_name)
+  log = @hub.open(log_name) catch io.Error { reason: :missing, .. } { fail Damaged {} }
   if log.size() < head.bytes { fail Damaged {} }
   lines = log.read_exact(@head.bytes, head.bytes - @head.bytes) else fail Damaged {}
   if crc.crc32(@head.checksum, lines) != head.checksum { fail Damaged {} }
@@ -83,6 +90,13 @@ pub fn Archive.publish(edit self, positions: [Position]) -> Size {
     io.Appender.add never called and (fails or result == 0)
   }
 
+  // Nothing is cut off the log, or added to it, until what counts of it has been checked.
+  claim before io.Appender.cut_to(_, size) {
+    last check_log(_, _, head) returned _ and size == head.bytes
+  }
+
+  claim before io.Appender.add(_, _) { io.Appender.cut_to returned _ }
+
   // Lines are durable before a head counts them, and a head counts them before they're delivered or
   // reported.
   claim before io.Folder.save(_, _, _, _) {
@@ -96,13 +110,19 @@ pub fn Archive.publish(edit self, positions: [Position]) -> Size {
 
   @refresh()  // Most of the reading is done here, so that other importers needn't wait for it.
 
-  var log = @hub.open_appender(log_name)
+  var log = @hub.open_appender(log_name, @bookmark.take())
   spec glimpsed = @catalog
   @refresh()
   spec found = @catalog
   proof catalog.growth_goes_on(old @catalog, glimpsed, found)
+
+  // An importer may have been open for months, so what it once read may not be there any more.
+  check_log(log.file, from: if log.change is :other { empty_head } else { @checked }, to: @head)
   unknown = @catalog.unknown(positions)
-  if unknown.is_empty() { return 0 }
+  if unknown.is_empty() {
+    (@checked, @bookmark) = (@head, log.into_bookmark())
+    return 0
+  }
 
   var lines = ""
   if @head == empty_head {
@@ -117,10 +137,20 @@ pub fn Archive.publish(edit self, positions: [Position]) -> Size {
 
   head = Head { bytes: log.size, checksum: crc.crc32(@head.checksum, lines) }
   @hub.save(head_name, json.encode(head))
-  _ = take log
+  (@checked, @bookmark) = (head, log.into_bookmark())
 
   @catalog.add_all(unknown)
   proof catalog.growth_goes_on(old @catalog, found, @catalog)
   @head = head
   unknown.size
+}
+
+// Fails unless the log's bytes lead from one head to the other.
+fn check_log(log: io.File, from: Head, to: Head) {
+  var found = from
+  log.read_with(at: from.bytes, max_bytes: to.bytes - from.bytes, piece => {
+    found = Head { bytes: found.bytes + piece.size, checksum: crc.crc32(found.checksum, piece) }
+  })
+
+  if found != to { fail Damaged {} }
 }

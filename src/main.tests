@@ -82,10 +82,11 @@ test "what a crash leaves beyond the head is cut off" {
 test "a damaged archive is refused and left alone" {
   with_tool(() => {
     _ = ok("import hub flight")
-    match each(0..4) {
+    match each(0..5) {
       0 => write_file("hub/positions.csv", flight.replace("52", "53"))
       1 => write_file("hub/positions.csv", flight[..50])
       2 => write_file("hub/head.json", "")
+      3 => remove_file("hub/positions.csv")
       else => remove_file("hub/head.json")
     }
 
