@@ -49,6 +49,14 @@ test "a bad line is reported, and the others are imported" {
   })
 }
 
+test "a file with quoted names and CR LF is imported" {
+  with_tool(() => {
+    write_file("export", flight.replace("stork", `"stork"`).replace("\n", "\r\n"))
+    expect ok("import hub export") == "4 imported, 0 already known, 0 rejected\n"
+    expect read_file("hub/positions.csv") == flight
+  })
+}
+
 test "a last line needs its newline in a pipe, but not in a file" {
   with_tool(() => {
     expect run_command("import hub", input: late.trim()).stderr
