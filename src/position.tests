@@ -10,6 +10,23 @@ test "each spelling of a position is the same position" {
   expect rewritten(line) == "white stork,A1,2027-03-01T09:00:00.000Z,52.5,-13"
 }
 
+test "a line means the same whichever cells are quoted, and however it ends" (
+  bird: Name,
+  lat: Latitude,
+  lon: Longitude,
+  is_quoted: [Bool; 5],
+) {
+  position = Position { species: "white stork", bird, fix: Fix { time: Moment.epoch(), lat, lon } }
+  for (line, meaning) in [(position.line(), some(position)), ("species,bird,time,lat,lon", none)] {
+    var cells = List<Text>()
+    for at, cell in line.split(',').list() {
+      cells.push(if is_quoted[at] { "\"{cell}\"" } else { cell })
+    }
+
+    for ending in ["", "\r", " ", " \r"] { expect parse(cells.join(",") + ending) == meaning }
+  }
+}
+
 test "blank lines and headers hold no position" {
   line = each("", " \r", "species,bird,time,lat,lon", `"species","bird","time","lat","lon"`)
   expect parse(line) is none
