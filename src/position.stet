@@ -51,7 +51,8 @@ pub fn parse(line: [u8]) -> Position? {
   if text.is_blank() { return none }
   if not text.has('"') { return from_cells(text.split(',').map(cell => cell.trim())) }
 
-  rows = csv.rows(text, ',') catch _ { fail Problem.bad_columns }
+  // A line may still have the CR of its CR LF, which CSV doesn't allow alone.
+  rows = csv.rows(text.trim(), ',') catch _ { fail Problem.bad_columns }
   [cells] = rows else fail Problem.bad_columns
   from_cells(cells.map(cell => cell.trim()))
 }
