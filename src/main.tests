@@ -431,6 +431,29 @@ test "an ended subscription gets nothing more, and its name is free once its inb
   })
 }
 
+test "an ended subscription's follower doesn't get the messages of a new one" {
+  with_tool(() => {
+    _ = ok("import hub flight")
+    _ = ok(subscribe_ann)
+    follower = start_command("read hub ann --follow")
+    wait(1s)
+    _ = ok("unsubscribe hub ann")
+
+    subscribe_anew = "subscribe hub ann --species stork --area 20,0,30,20"
+    too_soon = run_command(subscribe_anew)
+    wait(10s)
+    expect ok("visits", follower.stdout()) == no_visits + stork_visit("09:10", "09:30")
+    expect follower.exit_code() == 1
+    expect too_soon == CommandResult {
+      exit_code: 1,
+      stderr: "midflight: another process is reading this inbox\n",
+    }
+
+    _ = ok(subscribe_anew)
+    expect ok("visits", ok("read hub ann")) == ok("recount hub ann")
+  })
+}
+
 test "a damaged subscription isn't saved over, but can be ended" {
   with_tool(() => {
     _ = ok(subscribe_ann)
