@@ -124,6 +124,31 @@ test "wherever a subscription and an import meet, they leave nothing undelivered
   })
 }
 
+test "wherever a read is when its subscription is ended and made afresh, the two don't mix" {
+  with_history(() => {
+    _ = succeed(subscribe_wetland)
+    subscribe_south = "{subscribe} --area {Region.south.box}"
+    operation = each(1..=150)
+    (reading, was_made) = sim.pause_at_file_operation(
+      operation,
+      2s,
+      () => run_command("read hub ann"),
+      _ => {
+        _ = succeed("unsubscribe hub ann")
+        _ = collect()
+        run_command(subscribe_south).exit_code != 1
+      },
+    )
+
+    if operation == 150 { expect was_made is none }  // So no operation was left out.
+    if not (was_made else return) { _ = succeed(subscribe_south) }
+
+    // A read that had the old subscription's messages leaves all of the new one's to the next.
+    is_old = reading.stdout.contains(Region.wetland.box)
+    audit(if is_old { "" } else { reading.stdout }, [:early], [:stork], :south)
+  })
+}
+
 test "whatever fails in an import, running it again delivers everything once" {
   with_history(() => {
     _ = succeed(subscribe_wetland)
