@@ -38,6 +38,6 @@
 - An empty file, or one that has only more cut-off starts, may come between a cut-off start and its message, but a newline may not. `visits` never puts a message together from parts in two files.
 - A whole message at the end of a file counts without its newline, whatever comes next.
 - `read` into a file syncs it after each message, before removing that message. If it can't open or sync the file, it fails, and the message stays. It doesn't sync a new file's folder, and relies on the file system to save the name with the file, as ext4, XFS and Btrfs do.
-- A new subscription is refused while an ended one's messages are still in the inbox.
+- A new subscription is refused while an ended one's messages are still in the inbox, or its `read` is still running. A follower notices the end within 5 s, and exits with 1.
 - A damaged archive or subscription file is reported, and never saved over.
 - Everyone who uses a hub is trusted, and has to be able to write in it. Files follow the umask.

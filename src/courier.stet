@@ -36,6 +36,8 @@ pub fn fix_boundary(home: Home, edit archive: Archive, terms: Terms) {
   _lock = home.lock()
   archive.refresh()
   var subscription = home.load() catch NotSubscribed {} {
+    // A read of an ended subscription would take the new one's messages for more of its own.
+    _no_reader = home.inbox().lock_for_reading()
     if not home.inbox().unread().is_empty() { fail OldMessages {} }
     Subscription(terms, archive.catalog)
   }
