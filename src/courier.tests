@@ -1,0 +1,47 @@
+// What deliveries cost when an inbox holds a great many messages.
+import system { FakeDisk }
+import ./area { Area }
+import ./position { Position }
+import ./samples { fix_at }
+
+with Fs, Disk, FileInfo, FileControl = FakeDisk.new()
+
+fn publish(edit archive: Archive, minutes: Int) {
+  first = archive.catalog.count("stork")
+  _ = archive.publish(List.filled_by(minutes, at => Position {
+    species: "stork",
+    bird: "a",
+    fix: fix_at(first + at, :marsh),
+  }))
+}
+
+// Subscribes Ann to messages of one position, and puts so many unread ones in her inbox.
+fn subscribe(edit archive: Archive, unread: Size) -> Home {
+  ann = Home.create(io.Folder.open_to_edit("hub"), "ann")
+  area = Area { south: 50, west: 10, north: 55, east: 15 }
+  fix_boundary(ann, edit archive, Terms {
+    species: ["stork"],
+    area,
+    capacity: 1_000_000,
+    message_size: 1,
+  })
+
+  for at in 0..unread {
+    Fs.files["hub/subscriptions/ann/inbox/{(1_000_000 + at).zero_pad(12)}.json"] = []
+  }
+
+  ann
+}
+
+fn names_listed() -> Int {
+  Fs.list.calls.sum(call => if call.result is :ok(names) { names.size } else { 0 })
+}
+
+test "a backfill doesn't list a large inbox again for each message" {
+  var archive = Archive.load(io.Folder.open_or_create("hub"))
+  publish(edit archive, 30)
+  ann = subscribe(edit archive, unread: 10_000)
+  expect catch_up(ann, edit archive) is :current
+  expect ann.load().sent == 30
+  expect 10_000 <= names_listed() <= 50_000
+}
