@@ -2,6 +2,7 @@
 import system { FakeDisk }
 import ./area { Area }
 import ./position { Position }
+import ./rounds { Rounds }
 import ./samples { fix_at }
 
 with Fs, Disk, FileInfo, FileControl = FakeDisk.new()
@@ -44,4 +45,23 @@ test "a backfill doesn't list a large inbox again for each message" {
   expect catch_up(ann, edit archive) is :current
   expect ann.load().sent == 30
   expect 10_000 <= names_listed() <= 50_000
+}
+
+test "whoever delivers and whatever is owed, a message costs no more in a larger inbox" {
+  var archive = Archive.load(io.Folder.open_or_create("hub"))
+  unread = each(0, 900, 8000)
+  publish(edit archive, each(1, 20))
+  ann = subscribe(edit archive, unread)
+  publish(edit archive, each(0, 20))
+  if each(true, false) {
+    var rounds = Rounds(io.Folder.open_to_edit("hub"))
+    rounds.deliver_to_all(edit archive)
+  }
+
+  expect catch_up(ann, edit archive) is :current
+  sent = ann.load().sent
+  expect sent == archive.catalog.count("stork")
+
+  // Each of the two commands has to count the inbox, and the rest is shared among the messages.
+  expect unread <= names_listed() <= 2 * unread + 1100 * sent
 }
