@@ -11,6 +11,9 @@ import ./inbox { Inbox }
 import ./message
 import ./subscription { Subscription, Terms }
 
+// Listing so many of an inbox's files takes about as long as sending one message.
+const files_per_message = 1000
+
 // How a turn ended.
 pub type Outcome =
   | current       // The inbox has had everything, and has room.
@@ -58,8 +61,8 @@ pub fn unsubscribe(home: Home) {
   home.remove_subscription()
 }
 
-// Delivers all that's live. With `with_history` it also delivers history, but just one message of
-// it, so that live positions never wait for a long backfill.
+// Delivers all that's live. With `with_history` it also delivers history, but just enough to be
+// worth listing the inbox for, so that live positions never wait for a long backfill.
 pub fn take_turn(home: Home, edit archive: Archive, with_history: Bool, wait: Duration) -> Outcome {
   outcome = deliver(home, edit archive, with_history, wait)
 
@@ -114,8 +117,10 @@ fn deliver(home: Home, edit archive: Archive, with_history: Bool, wait: Duration
   _ = subscription.backlog(archive.catalog)  // This fails if the two don't belong together.
 
   inbox = home.inbox()
-  var room = subscription.terms.capacity - inbox.unread().size, wants_history = with_history
-  while room > 0 and subscription.advance(archive.catalog, wants_history) is some(step) {
+  unread = inbox.unread().size
+  var room = subscription.terms.capacity - unread
+  var history_left = if with_history { 1 + unread / files_per_message } else { 0 }
+  while room > 0 and subscription.advance(archive.catalog, history_left > 0) is some(step) {
     invariant last Home.load returned saved
       and last Inbox.unread returned found
       and found.size + send.calls.size + room == saved.terms.capacity
@@ -124,7 +129,7 @@ fn deliver(home: Home, edit archive: Archive, with_history: Bool, wait: Duration
     if room == 1 { inbox.mark_behind() }
     send(home, inbox, subscription, message.compose(step, archive.catalog.flock(step.species)))
     room -= 1
-    if step.via is :history { wants_history = false }
+    if step.via is :history { history_left -= 1 }
   }
 
   if room > 0 and subscription.backlog(archive.catalog).is_empty() {

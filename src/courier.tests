@@ -65,3 +65,15 @@ test "whoever delivers and whatever is owed, a message costs no more in a larger
   // Each of the two commands has to count the inbox, and the rest is shared among the messages.
   expect unread <= names_listed() <= 2 * unread + 1100 * sent
 }
+
+test "a turn delivers all that's live, and only a little of a long backfill" {
+  var archive = Archive.load(io.Folder.open_or_create("hub"))
+  publish(edit archive, 20)
+  (unread, history_sent) = each((0, 1), (999, 1), (3000, 4))
+  ann = subscribe(edit archive, unread)
+  publish(edit archive, 5)
+  expect take_turn(ann, edit archive, with_history: true, wait: 0s) is :owed_history
+
+  backlog = ann.load().backlog(archive.catalog)
+  expect backlog.live == 0 and backlog.history == 20 - history_sent
+}
