@@ -67,6 +67,11 @@ fn import_positions(hub: Path, file: Path?) -> Exit {
     }
   }
 
+  // Nor until it has gone round the inboxes since its last batch.
+  claim before Console.print(_) {
+    after Archive.publish(_, _) returned _ { Rounds.deliver_to_all returned _ }
+  }
+
   var feed = Feed.open(file)
   var archive = Archive.load(io.Folder.open_or_create(hub))
   var rounds = Rounds(io.Folder.open_to_edit(hub))
