@@ -1,7 +1,13 @@
 # Notes
 
 ## Open questions about the spec
-- Does rule 6 reach past a pipe? `read` removes a message once a pipe, a socket or a terminal has taken it, and can't know when the program at the other end has saved it. So with `read | gzip`, a power cut or gzip's death can lose messages. For now a message counts as received at that point. To be safe, read into a file, or move the message files.
+- Does rule 6 reach past a pipe? `read` removes a message once a pipe, a socket or a terminal has taken it, and can't know when the program at the other end has saved it. So with `read | gzip`, a power cut or gzip's death can lose messages, and `read | head` loses up to a pipeful without a word. For now a message counts as received at that point. To be safe, read into a file, or move the message files. The alternative is to refuse a pipe unless an option allows it.
+- Should `visits` pass over zeros that a power cut left in the message being written? Some file systems leave them. The next `read` prints that message again, so nothing is lost, but rule 7 then needs the zeros and that first copy removed by hand. For now it's refused, like any broken line that isn't a cut-off start.
+- May `read` have leave to read anywhere, so that it can sync a new output file's folder? For now it relies on the file system to save the name with the file. On one that doesn't, a power cut can lose the whole file.
+- Must a copy of a running hub be safe to restore? Its subscriptions can be newer than its archive. They're reported as broken only until the archive has grown as long again, and then they skip and repeat positions while `status` says that they're up to date. For now the README rules such a copy out. The alternative is to save a checksum of the archive in each subscription.
+- Should a file's last line need its newline, as a pipe's does? If a station is still writing the file, a longitude of 13.25 can be imported as 1, and no position can be taken back. For now it's accepted, since many finished files end that way.
+- Should a header that names other columns stop an import? After `species,bird,time,lon,lat`, only that line is rejected, and the rest are imported for good with latitude and longitude swapped.
+- Should there be a limit on what one subscription may ask for? Importers deliver before they read on, so a large capacity with `--message-size 1` slows them to about 2,000 positions a second. A large enough inbox can also fill the archive's disk, which does stop them. For now there's none.
 
 ## Rules that must always hold
 1. I get every position of my species exactly once, whenever I subscribed and whatever I changed since.

@@ -34,7 +34,7 @@ white stork,A1,2027-03-01T09:05:00.000Z,2027-03-01T09:30:00.000Z
 
 The exit code is 1 for a failure or a rejected line, and 2 for a wrong command line. It's 3 if `subscribe` or `catch-up` stops at a full inbox, or `status` finds one behind. Trouble with an inbox only makes `import` warn.
 
-If a `read` is stopped as it writes, run it again and add to the same file, or start a new one. `visits` passes over any cut-off starts of a message when the whole of that message comes next, on the same line or at the start of the next file. It refuses any other broken line. Read straight into a file if you can, since `read` syncs that before it removes a message, and can't do so for a pipe.
+If a `read` is stopped as it writes, run it again and add to the same file, or start a new one. `visits` passes over any cut-off starts of a message when the whole of that message comes next, on the same line or at the start of the next file. It refuses any other broken line. Read straight into a file if you can, since `read` syncs that before it removes a message. Whatever a pipe has taken is gone from the inbox, so `read | head` loses messages. To get everything again, unsubscribe, empty the inbox, subscribe and read into a new file.
 
 ## The hub
 ```
@@ -43,7 +43,7 @@ subscriptions/ann/subscription.json    Ann's terms, and what she has had
 subscriptions/ann/inbox/000000000001.json …
 subscriptions/ann/inbox/BEHIND         there while the inbox is full, or is known to lack something
 ```
-You may move or remove messages yourself. Leave the rest to the program, including the inbox's hidden files, and back up or restore a hub only as a whole.
+You may move or remove messages yourself. Leave the rest to the program, including the inbox's hidden files. Back up or restore a hub only as a whole, and copy it from a snapshot or while no command is running. A copy that's made during an import can later skip and repeat positions.
 
 A message is one line of JSON, and messages are numbered from 1. `via` is `history`, `live`, or `revision` for the corrections after a change of terms. Take back the notices in `withdrawn`, and then add those in `notices`. This is the late position's message, with line breaks added:
 ```json
@@ -54,7 +54,7 @@ A message is one line of JSON, and messages are numbered from 1. `via` is `histo
 ```
 A subscription's *boundary* is the end of the archive when it's made or changed. Importers deliver what comes after that, and the researcher's own commands what came before. Notices are provisional while BEHIND is there. A full inbox loses nothing, since what it's owed waits in the archive.
 
-Each command but `visits` and `unsubscribe` holds the whole archive in memory. A million positions take about 130 MB and 0.2 s to load, and about a second to import.
+Each command but `visits` and `unsubscribe` holds the whole archive in memory. A million positions take about 130 MB and 0.2 s to load, and about a second to import. Delivering them takes about 2 s if each bird's came in order of time. If they came in random order it takes about 9 s, and grows with the square of their number, to 2 minutes for four million.
 
 ## What's proved
 **From the positions to the visits.** src/journey.stet runs the program's own code through any imports, changes and deliveries, in any order. It has no files, so it takes one copy of the positions, and hands each message straight to the code behind `visits`.
@@ -64,24 +64,26 @@ Each command but `visits` and `unsubscribe` holds the whole archive in memory. A
 - Once nothing is owed, `visits` finds every real visit and no other, as `recount` always does. That includes what's inside an area, and the order of a bird's positions. The order of the list, and how often a row appears in it, are only tested.
 
 **The order of one command's steps.** These say which calls come before which. What the disk and the locks then do is only tested.
-- An import reports nothing until it has published every batch that it read. It syncs new lines before a head counts them, and writes none if it knew all the positions.
-- An importer tries every subscription that it lists, never blocks on an inbox's lock, and isn't stopped by an error from one. A panic would still stop it.
+- An import reports nothing until it has published every batch that it read. It checks the archive before it writes there, syncs new lines before a head counts them, and writes none if it knew all the positions.
+- After its last batch, an importer tries every subscription that it lists. It never blocks on an inbox's lock, and isn't stopped by an error from one. A panic would still stop it.
 - A message is written first, then recorded as sent, and only then shown. None is left out in between.
 - A message is sent only if the inbox, as it was listed in that turn, has room for it, and BEHIND is put there before the message that fills it. BEHIND comes off only an inbox that has room and was owed nothing. Listing the inbox, and showing a message that a crash left hidden, are only tested.
-- `read` removes a message only after printing it and, if that was to a file, syncing the file.
+- `read` removes a message only after printing it and, if /dev/stdout shows that it went to a file, syncing the file.
 
 **Reading an account.**
 - `visits` takes in each message number once and in order, and skips none. It lists nothing after a gap, a broken line or a cut-off start that's never completed. Dividing its input into lines, and finding the message in one, are only tested.
 - Given some text and the message that follows it, the text counts as cut-off starts exactly when it can be divided into starts of that message.
 
 ## What's only tested
+- That a station's lines and the command line are understood, and that the visits are printed as they were found.
 - That positions, messages and subscriptions read back as they were written, so that every process gives a position the same number.
 - That deliveries go on until nothing is owed, and what `status` prints. Generated imports, changes and deliveries are compared with a plain model.
+- That a running importer notices an edit to the archive, and that no `read` mixes an ended subscription's messages with a new one's.
 - That interrupted reads and a finished one give the right visits. src/interrupted.tests cuts messages at every byte, and test/interrupted.py stops real reads.
 - All that involves several processes or the disk. src/faults.tests races and suspends commands, and tries kills, power cuts and disk failures at their file operations. src/reader.tests cuts the power during a read into a file, and test/synced.py follows a real one's system calls. test/midflight.py kills real processes, and test/large.py uses a million positions.
 
 ## What's checked at run time
 - The archive's checksum, whenever it's read, and again before an importer adds to it if the file's size or times show an edit.
 - That no position is in the archive twice, whenever it's read. The proofs rely on this, and a command panics if it's false.
-- That a subscription's file is consistent, and hasn't had more positions than the archive has.
+- That a subscription's file is consistent, and hasn't had more positions than the archive has. That can't show that it belongs with this archive, or that no number in it was changed.
 - That a repeated message matches the first, by its CRC-32.
