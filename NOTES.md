@@ -2,12 +2,9 @@
 
 ## Open questions about the spec
 - Does rule 6 reach past a pipe? `read` removes a message once a pipe, a socket or a terminal has taken it, and can't know when the program at the other end has saved it. So with `read | gzip`, a power cut or gzip's death can lose messages, and `read | head` loses up to a pipeful without a word. For now a message counts as received at that point. To be safe, read into a file, or move the message files. The alternative is to refuse a pipe unless an option allows it.
-- Should `visits` pass over zeros that a power cut left in the message being written? Some file systems leave them. The next `read` prints that message again, so nothing is lost, but rule 7 then needs the zeros and that first copy removed by hand. For now it's refused, like any broken line that isn't a cut-off start.
-- May `read` have leave to read anywhere, so that it can sync a new output file's folder? For now it relies on the file system to save the name with the file. On one that doesn't, a power cut can lose the whole file.
 - Must a copy of a running hub be safe to restore? Its subscriptions can be newer than its archive. They're reported as broken only until the archive has grown as long again, and then they skip and repeat positions while `status` says that they're up to date. For now the README rules such a copy out. The alternative is to save a checksum of the archive in each subscription.
 - Should a file's last line need its newline, as a pipe's does? If a station is still writing the file, a longitude of 13.25 can be imported as 1, and no position can be taken back. For now it's accepted, since many finished files end that way.
 - Should a header that names other columns stop an import? After `species,bird,time,lon,lat`, only that line is rejected, and the rest are imported for good with latitude and longitude swapped.
-- Should there be a limit on what one subscription may ask for? Importers deliver before they read on, so a large capacity with `--message-size 1` slows them to about 2,000 positions a second. A large enough inbox can also fill the archive's disk, which does stop them. For now there's none.
 
 ## Rules that must always hold
 1. I get every position of my species exactly once, whenever I subscribed and whatever I changed since.
@@ -16,7 +13,7 @@
 4. My inbox never holds more than I allowed, and when it's full I can see that it has fallen behind.
 5. An import that has reported success is never lost, and importing the same positions again adds nothing.
 6. Killing any process, or cutting the power, breaks none of these.
-7. Wherever my `read` is stopped as it writes, and however often, adding a finished read to what it wrote gives the same visits as a fresh calculation.
+7. Wherever my `read` is stopped as it writes, and however often, adding a finished read to what it wrote gives the same visits as a fresh calculation. That excludes zeros that a power cut left in the file.
 8. `visits` never lists visits from an account in which it can see that a message is missing or incomplete.
 
 ## Other rules that a user would notice
@@ -29,7 +26,6 @@
 - A name can't be empty, or have a comma, a quote or a control character. A subscription's name is letters, digits, - and _.
 - An import skips blank lines and headers. It reports a bad line, and imports the others.
 - A pipe's last line is rejected if it has no newline, since it may have been cut short. A file's is accepted.
-- A pipe's lines are published within about 200 ms. A signal ends an importer at once, and loses those that weren't yet.
 - A visit runs from a bird's first position inside the area to its next one outside. Nothing is interpolated, and silence never ends a visit.
 - An area is a box of latitudes and longitudes, and includes its edges. If its west is greater than its east, it spans the 180th meridian.
 - A change states all the terms again, so a capacity or a message size that's left out goes back to 1,000.
@@ -38,12 +34,10 @@
 - Lowering the capacity removes no message, so the inbox can be over it until it's read.
 - A running importer resumes live delivery to an inbox that has been emptied. It never delivers history.
 - When its input has ended, an importer waits for an inbox that another process holds, but only until that has sent nothing for 5 s. It then marks the inbox BEHIND.
-- An importer that's killed between publishing and delivering leaves no mark on an inbox that has room. `status` shows what's owed, and the next import, `read` or `catch-up` delivers it.
-- Importers take turns at the archive, so one that's suspended as it writes holds up the others. A researcher's process never does.
 - An inbox has one `read` at a time. One that's killed may print its last message again on the next run, and `visits` passes over such a copy.
 - An empty file, or one that has only more cut-off starts, may come between a cut-off start and its message, but a newline may not. `visits` never puts a message together from parts in two files.
 - A whole message at the end of a file counts without its newline, whatever comes next.
-- `read` into a file syncs it after each message, before removing that message. If it can't open or sync the file, it fails, and the message stays. It doesn't sync a new file's folder, and relies on the file system to save the name with the file, as ext4, XFS and Btrfs do.
+- `read` into a file syncs it after each message, before removing that message. If it can't open or sync the file, it fails, and the message stays.
 - A new subscription is refused while an ended one's messages are still in the inbox, or its `read` is still running. A follower notices the end within 5 s, and exits with 1.
 - A damaged archive or subscription file is reported, and never saved over.
 - Everyone who uses a hub is trusted, and has to be able to write in it. Files follow the umask.

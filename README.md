@@ -54,7 +54,15 @@ A message is one line of JSON, and messages are numbered from 1. `via` is `histo
 ```
 A subscription's *boundary* is the end of the archive when it's made or changed. Importers deliver what comes after that, and the researcher's own commands what came before. Notices are provisional while BEHIND is there. A full inbox loses nothing, since what it's owed waits in the archive.
 
-Each command but `visits` and `unsubscribe` holds the whole archive in memory. A million positions take about 130 MB and 0.2 s to load, and about a second to import. Delivering them takes about 2 s if each bird's came in order of time. If they came in random order it takes about 9 s, and grows with the square of their number, to 2 minutes for four million.
+## Limits
+- Each command but `visits` and `unsubscribe` holds the whole archive in memory. A million positions take about 130 MB and 0.2 s to load, and about a second to import.
+- Delivering them takes about 2 s if each bird's came in order of time. If they came in random order it takes about 9 s, and grows with the square of their number, to 2 minutes for four million.
+- There's no limit on capacity or message size. Importers deliver before they read on, so a large capacity with `--message-size 1` slows them to about 2,000 positions a second. A large enough inbox can fill the archive's disk, which stops them.
+- A pipe's lines are published within about 200 ms. A signal ends an importer at once, and loses those that weren't yet.
+- An importer that's killed between publishing and delivering leaves no BEHIND in an inbox that has room. `status` shows what's owed, and the next import, `read` or `catch-up` delivers it.
+- Importers take turns at the archive, so one that's suspended as it writes holds up the others. A researcher's process never does.
+- `read` doesn't sync a new output file's folder. It relies on the file system to save the name with the file, as ext4, XFS and Btrfs do. On one that doesn't, a power cut can lose the whole file.
+- On some file systems, a power cut leaves zeros in the message that `read` was writing. Nothing is lost, but `visits` refuses the file until it's mended.
 
 ## What's proved
 **From the positions to the visits.** src/journey.stet runs the program's own code through any imports, changes and deliveries, in any order. It has no files, so it takes one copy of the positions, and hands each message straight to the code behind `visits`.
