@@ -582,3 +582,30 @@ test "an archive that goes back to an older head is noticed, and nothing is deli
     }
   })
 }
+
+fn stork_at(time: Str) -> Text { "stork,A1,2027-03-01T{time}:00.000Z,52,13\n" }
+
+test "a subscription that's newer than a restored archive is broken, however long that grows" {
+  with_tool(() => {
+    _ = ok(subscribe_ann)
+    _ = ok("import hub", stork_at("09:10"))
+    older = read_file("hub/head.json") else panic("it was saved")
+    _ = ok("import hub", stork_at("09:20"))
+    write_file("hub/head.json", older)
+
+    for time in ["09:15", "09:20", "09:25"] {
+      expect run_command("import hub", input: stork_at(time)) == CommandResult {
+        stdout: "1 imported, 0 already known, 0 rejected\n",
+        stderr: "midflight: can't deliver to ann: it doesn't match the archive\n",
+      }
+
+      expect run_command("status hub")
+        == CommandResult { exit_code: 1, stdout: "ann: BROKEN, it doesn't match the archive\n" }
+      expect inbox_files() == "1.json 2.json BEHIND"
+    }
+
+    expect ok("recount hub ann") == no_visits + "stork,A1,2027-03-01T09:10:00.000Z,\n"
+    _ = ok("unsubscribe hub ann")
+    expect ok("status hub") == ""
+  })
+}
