@@ -1,0 +1,91 @@
+// Subscriptions that can't be trusted. Each has to be reported and get nothing, whichever command
+// meets it, and no sound one may be taken for such.
+import server/scenarios { CommandResult, main_host, read_file, run_command, write_file }
+import ./main
+import ./samples { Region, Sample, Species, model_visits }
+
+with scenarios
+
+fn with_tool(scene: fn()) { scenarios.run(main.main, autostart: false, scene) }
+
+fn succeed(arguments: Str, input: Str = "") -> Text {
+  outcome = run_command(arguments, input: input)
+  expect outcome.exit_code == 0
+  outcome.stdout
+}
+
+fn publish(samples: [Sample]) {
+  _ = succeed("import hub", samples.map(sample => "{sample.position().line()}\n").join(""))
+}
+
+fn subscribe(all_species: [Species]) -> Text {
+  options = all_species.map(species => "--species {species}").join(" ")
+  "subscribe hub ann {options} --area {Region.wetland.box} --message-size 2"
+}
+
+// Ann's subscription and messages, by their paths.
+fn anns_files() -> List<(Text, Text?)> {
+  paths = main_host().edit_disk(disk => disk.files.keys()).sorted()
+  paths
+    .filter(path => path.starts_with("hub/subscriptions/ann/") and not path.ends_with("BEHIND"))
+    .map(path => (path, read_file(path)))
+}
+
+// Every command that could deliver to Ann has to give this reason, and change nothing of hers.
+fn expect_broken(why: Str) {
+  before = anns_files()
+  for command in [subscribe([:stork]), "catch-up hub ann", "read hub ann", "import hub"] {
+    outcome = run_command(command)
+    expect outcome.exit_code == if command == "import hub" { 0 } else { 1 }
+    expect outcome.stderr.contains(why)
+    expect anns_files() == before
+  }
+
+  status = run_command("status hub")
+  expect status.exit_code == 1 and status.stdout.starts_with("ann: BROKEN, {why}")
+}
+
+// A species' positions, in the order that they were first imported.
+fn numbered(samples: [Sample], species: Species) -> List<Sample> {
+  Set.of(samples.filter(sample => sample.species == species)).keys()
+}
+
+// A backup has `kept` and lacks `lost`. After it's restored, the stations send `resent` of those
+// again, and then `others`.
+data Restore { kept: List<Sample>, lost: List<Sample>, resent: u8, others: List<Sample> }
+
+test "after a restore, a subscription is broken just if its species' positions have changed" (
+  restore: Restore,
+  follows_cranes: Bool,
+  drops_cranes: Bool,
+) {
+  Restore { kept, lost, resent, others } = restore
+  followed: List<Species> = if follows_cranes { [:stork, :crane] } else { [:stork] }
+  last_followed: List<Species> = if drops_cranes { [:stork] } else { followed }
+  with_tool(() => {
+    publish(kept)
+    _ = succeed(subscribe(followed))
+    older = read_file("hub/head.json") else `{"bytes":0,"checksum":0}`
+    publish(lost)
+    _ = succeed(subscribe(last_followed))
+    received = succeed("read hub ann")
+
+    write_file("hub/head.json", older)
+    since = lost[..Int(resent) % (lost.size + 1)] + others
+    publish(since)
+    is_sound = followed.all(species => {
+      numbered(kept + since, species).starts_with(numbered(kept + lost, species))
+    })
+
+    expected = model_visits(kept + since, last_followed, :wetland)
+    expect succeed("recount hub ann") == expected
+    if is_sound {
+      expect succeed("visits", received + succeed("read hub ann")) == expected
+    } else {
+      expect_broken("it doesn't match the archive")
+    }
+
+    _ = succeed("unsubscribe hub ann")
+    expect run_command("status hub") == CommandResult {}
+  })
+}
