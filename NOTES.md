@@ -2,7 +2,6 @@
 
 ## Open questions about the spec
 - Does rule 6 reach past a pipe? `read` removes a message once a pipe, a socket or a terminal has taken it, and can't know when the program at the other end has saved it. So with `read | gzip`, a power cut or gzip's death can lose messages, and `read | head` loses up to a pipeful without a word. For now a message counts as received at that point. To be safe, read into a file, or move the message files. The alternative is to refuse a pipe unless an option allows it.
-- Must a copy of a running hub be safe to restore? Its subscriptions can be newer than its archive. They're reported as broken only until the archive has grown as long again, and then they skip and repeat positions while `status` says that they're up to date. For now the README rules such a copy out. The alternative is to save a checksum of the archive in each subscription.
 - Should a file's last line need its newline, as a pipe's does? If a station is still writing the file, a longitude of 13.25 can be imported as 1, and no position can be taken back. For now it's accepted, since many finished files end that way.
 - Should a header that names other columns stop an import? After `species,bird,time,lon,lat`, only that line is rejected, and the rest are imported for good with latitude and longitude swapped.
 
@@ -15,6 +14,7 @@
 6. Killing any process, or cutting the power, breaks none of these.
 7. Wherever my `read` is stopped as it writes, and however often, adding a finished read to what it wrote gives the same visits as a fresh calculation. That excludes zeros that a power cut left in the file.
 8. `visits` never lists visits from an account in which it can see that a message is missing or incomplete.
+9. A subscription that doesn't belong with the archive is reported and gets nothing. A sound one is never called broken, whatever was killed or was running at the time.
 
 ## Other rules that a user would notice
 - Every position of a subscribed species matches, inside the area or not, since only a position outside it shows that a bird has left.
@@ -39,5 +39,7 @@
 - A whole message at the end of a file counts without its newline, whatever comes next.
 - `read` into a file syncs it after each message, before removing that message. If it can't open or sync the file, it fails, and the message stays.
 - A new subscription is refused while an ended one's messages are still in the inbox, or its `read` is still running. A follower notices the end within 5 s, and exits with 1.
-- A damaged archive or subscription file is reported, and never saved over.
+- A damaged archive or subscription file is reported, and never saved over. Nor is a subscription that doesn't match the archive, so `subscribe` refuses it.
+- A subscription matches if the archive still begins with the positions that it has had or is owed as history, in the same order, for each species that it has ever followed. Other species don't matter, and importing the lost positions again in their first order makes it sound again.
+- `read` prints what's already in a broken subscription's inbox, and then fails. `unsubscribe` doesn't look at the archive, so it shows a last message that a crash left hidden even if the two don't match.
 - Everyone who uses a hub is trusted, and has to be able to write in it. Files follow the umask.

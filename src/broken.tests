@@ -6,6 +6,9 @@ import ./samples { Region, Sample, Species, model_visits }
 
 with scenarios
 
+const head_path = "hub/head.json"
+const subscription_path = "hub/subscriptions/ann/subscription.json"
+
 fn with_tool(scene: fn()) { scenarios.run(main.main, autostart: false, scene) }
 
 fn succeed(arguments: Str, input: Str = "") -> Text {
@@ -65,12 +68,12 @@ test "after a restore, a subscription is broken just if its species' positions h
   with_tool(() => {
     publish(kept)
     _ = succeed(subscribe(followed))
-    older = read_file("hub/head.json") else `{"bytes":0,"checksum":0}`
+    older = read_file(head_path) else `{"bytes":0,"checksum":0}`
     publish(lost)
     _ = succeed(subscribe(last_followed))
     received = succeed("read hub ann")
 
-    write_file("hub/head.json", older)
+    write_file(head_path, older)
     since = lost[..Int(resent) % (lost.size + 1)] + others
     publish(since)
     is_sound = followed.all(species => {
@@ -87,5 +90,58 @@ test "after a restore, a subscription is broken just if its species' positions h
 
     _ = succeed("unsubscribe hub ann")
     expect run_command("status hub") == CommandResult {}
+  })
+}
+
+const stork = "white stork,A1,2027-03-01T09:10:00.000Z,52.4,13.1\n"
+
+// Ann has had `stork`. The first was saved before there were checksums.
+const unsealed = `{"terms":{"species":["white stork"],"area":"50,10,55,15","capacity":1000,`
+  + `"message_size":1000},"sent":1,"views":{"white stork":{"area":"50,10,55,15",`
+  + `"progress":{"next_live":1,"owed_history":[]}}}}`
+
+const sealed = unsealed[..unsealed.size - 1] + `,"position_checksums":{"white stork":2293280533}}`
+
+// Makes a hub with this line in its archive, and this file as Ann's.
+fn make_hub(line: Str, saved: Str) {
+  _ = succeed(subscribe([:stork]))
+  _ = succeed("import hub", line)
+  write_file(subscription_path, saved)
+}
+
+test "a subscription that either release saved is sound, and has checksums after its next save" {
+  with_tool(() => {
+    make_hub(stork, each(unsealed, sealed))
+    expect succeed("status hub").starts_with("ann: up to date")
+    _ = succeed(`subscribe hub ann --species "white stork" --area 50,10,55,15`)
+    expect read_file(subscription_path) == "{sealed}\n"
+  })
+}
+
+test "a delivery protects an old subscription too" {
+  with_tool(() => {
+    make_hub(stork, unsealed)
+    older = read_file(head_path) else panic("it was saved")
+    _ = succeed("import hub", stork.replace("09:10", "09:20"))
+    expect succeed("read hub ann").starts_with(`{"number":2,"via":"live"`)
+    write_file(head_path, older)
+    _ = succeed("import hub", stork.replace("09:10", "09:15"))
+    expect_broken("it doesn't match the archive")
+  })
+}
+
+test "an old subscription that's ahead of the archive is reported, and not saved" {
+  with_tool(() => {
+    make_hub("", unsealed)
+    expect_broken("it doesn't match the archive")
+  })
+}
+
+test "every part of a position counts, and a broken subscription's hidden message stays hidden" {
+  (part, other) = each(("A1", "A2"), (".000Z", ".000001Z"), ("52.4", "52.4000001"), ("13.", "-13."))
+  with_tool(() => {
+    make_hub(stork.replace(part, other), sealed)
+    write_file("hub/subscriptions/ann/inbox/.000000000001.staged", "message 1\n")
+    expect_broken("it doesn't match the archive")
   })
 }

@@ -1,5 +1,6 @@
 // All the positions, in memory. Those of each species are numbered from 0 in the order that they
 // were imported, so every process that reads the archive gives a position the same number.
+import crc
 import ./position { Fix, Name, Position }
 
 pub data Entry { fix: Fix, number: Size }
@@ -10,13 +11,15 @@ pub type Track { pub readonly bird: Name, pub readonly entries: List<Entry> = []
 // A position, with its bird given as an index into the flock's tracks.
 pub data Arrival { track: Size, fix: Fix }
 
-// One species' positions, both by number and by bird.
+// One species' positions, both by number and by bird. `checksums[n]` is of the first n of them.
 pub type Flock {
   pub readonly arrivals: List<Arrival> = [],
   pub readonly tracks: List<Track> = [],
+  checksums: List<u32> = [0],
   track_of_bird: Map<Text, Size> = Map(),
   unsorted_tracks: Set<Size> = Set(),  // This is empty except while positions are added.
 }
+  claim @checksums.size == @arrivals.size + 1 and @checksums[0] == 0
   // Each bird has one track.
   claim every index, track in @tracks { @track_of_bird.get(track.bird) == index }
   claim every bird, index in @track_of_bird { index < @tracks.size and @tracks[index].bird == bird }
@@ -48,6 +51,7 @@ pub spec fn Flock.has(self, bird: Name, fix: Fix) -> Bool {
 // Whether `later` has all these positions, under the same numbers.
 pub spec fn Flock.is_start_of(self, later: Flock) -> Bool {
   @arrivals.is_prefix_of(later.arrivals)
+    and @checksums.is_prefix_of(later.checksums)
     and @tracks.size <= later.tracks.size
     and every index, track in @tracks { later.tracks[index].bird == track.bird }
 }
@@ -63,6 +67,11 @@ pub fn Catalog.flock(self, species: Str) -> read Flock { @flocks.get(species) el
 
 // Returns how many positions a species has, which is also the number that its next one will get.
 pub fn Catalog.count(self, species: Str) -> Size { @flock(species).arrivals.size }
+
+// Returns a checksum of a species' first `count` positions, or none if it has fewer.
+pub fn Catalog.checksum(self, species: Str, count: Size) -> u32? {
+  @flock(species).checksums.get(count)
+}
 
 pub spec fn Catalog.holds(self, position: Position) -> Bool { hold(@flocks, position) }
 
@@ -185,7 +194,19 @@ fn Flock.add(edit self, position: Position) {
   edit entries = @tracks[index].entries
   if entries.last() is some(last) and position.fix <= last.fix { @unsorted_tracks.add(index) }
   entries.push(Entry { fix: position.fix, number: @arrivals.size })
+  @checksums.push(next_checksum(@checksums[@arrivals.size], position))
   @arrivals.push(Arrival { track: index, fix: position.fix })
+}
+
+// Subscriptions save these, so changing how they're worked out would break every one.
+fn next_checksum(earlier: u32, position: Position) -> u32 {
+  Fix { time, lat, lon } = position.fix
+  var checksum = crc.crc32(earlier, position.bird)
+  for number in [time.micros(), lat.units, lon.units] {
+    checksum = crc.crc32(checksum, u64.wrap(number).le_bytes())
+  }
+
+  checksum
 }
 
 fn Flock.sort_tracks(edit self) {

@@ -34,11 +34,14 @@ pub OldMessages is Shown {
 // it.
 pub fn fix_boundary(home: Home, edit archive: Archive, terms: Terms) {
   // New terms may leave the inbox full or lacking something, so it's marked before they're saved.
-  claim before Home.save(_, _) { Inbox.mark_behind returned _ }
+  claim before Home.save(_, _, _) { Inbox.mark_behind returned _ }
+
+  // A broken subscription is never saved, which would give it the checksums of a sound one.
+  claim before Home.save(_, _, _) { Home.load returned _ or Home.load failed NotSubscribed {} }
 
   _lock = home.lock()
   archive.refresh()
-  var subscription = home.load() catch NotSubscribed {} {
+  var subscription = home.load(edit archive) catch NotSubscribed {} {
     // A read of an ended subscription would take the new one's messages for more of its own.
     _no_reader = home.inbox().lock_for_reading()
     if not home.inbox().unread().is_empty() { fail OldMessages {} }
@@ -47,14 +50,14 @@ pub fn fix_boundary(home: Home, edit archive: Archive, terms: Terms) {
 
   subscription.change(terms, archive.catalog)
   home.inbox().mark_behind()
-  home.save(subscription)
+  home.save(subscription, archive)
 }
 
 // Ends a subscription, even if its file is damaged or its inbox is gone. Its messages stay.
 pub fn unsubscribe(home: Home) {
   _lock = home.lock()
   home.sync()  // An earlier try may have removed the file, and been stopped before it had synced.
-  finish_sending(home, home.load()) catch e {
+  finish_sending(home, home.load_without_archive()) catch e {
     if e is not Unreadable(_) | io.Error(io.Error { reason: :missing, .. }) { fail e }
   }
 
@@ -79,11 +82,11 @@ pub fn take_turn(home: Home, edit archive: Archive, with_history: Bool, wait: Du
 fn deliver(home: Home, edit archive: Archive, with_history: Bool, wait: Duration) -> Outcome {
   // A message is sent only if there's room for it, and if it takes the last place, only after the
   // inbox has been marked.
-  claim before send(_, _, _, _) { has_room_for(1) }
-  claim before send(_, _, _, _) { has_room_for(2) or is_marked() }
+  claim before send(_, _, _, _, _) { has_room_for(1) }
+  claim before send(_, _, _, _, _) { has_room_for(2) or is_marked() }
 
   // The mark comes off only an inbox that has room and is owed nothing, and no message follows.
-  claim before send(_, _, _, _) { Inbox.unmark never called }
+  claim before send(_, _, _, _, _) { Inbox.unmark never called }
   claim before Inbox.unmark(_) {
     has_room_for(1) and last Subscription.backlog returned owed and owed.is_empty()
   }
@@ -94,7 +97,7 @@ fn deliver(home: Home, edit archive: Archive, with_history: Bool, wait: Duration
 
   // Each step is sent as its own message, with the subscription that counts it, before the next.
   claim before Subscription.advance(_, _, _) { Subscription.advance.calls.size == send.calls.size }
-  claim before send(_, _, after, sent) {
+  claim before send(_, _, after, sent, _) {
     last Subscription.advance(advanced, catalog, _) returned some(step)
       and identical(advanced, after)
       and sent == message.compose(step, catalog.flock(step.species))
@@ -107,14 +110,15 @@ fn deliver(home: Home, edit archive: Archive, with_history: Bool, wait: Duration
 
   // The inbox is counted once, while others are kept out and no earlier message is still hidden.
   claim Inbox.unread.calls.size <= 1
-  claim before Home.load(_) { Home.try_lock returned some(_) }
+  claim before Home.load(_, _) { Home.try_lock returned some(_) }
   claim before Inbox.unread(_) { finish_sending returned _ }
 
+  // A broken subscription gets nothing, not even a message that a crash left hidden.
+  claim before Inbox.reveal_staged(_, _) { Home.load returned _ }
+
   _lock = home.try_lock(wait) else return :busy
-  var subscription = home.load()
+  var subscription = home.load(edit archive)
   finish_sending(home, subscription)
-  archive.refresh()
-  _ = subscription.backlog(archive.catalog)  // This fails if the two don't belong together.
 
   inbox = home.inbox()
   unread = inbox.unread().size
@@ -127,7 +131,8 @@ fn deliver(home: Home, edit archive: Archive, with_history: Bool, wait: Duration
 
     // The mark comes first, so that not even a crash can leave an inbox full without it.
     if room == 1 { inbox.mark_behind() }
-    send(home, inbox, subscription, message.compose(step, archive.catalog.flock(step.species)))
+    composed = message.compose(step, archive.catalog.flock(step.species))
+    send(home, inbox, subscription, composed, archive)
     room -= 1
     if step.via is :history { history_left -= 1 }
   }
@@ -158,15 +163,15 @@ spec fn has_room_for(more: Int) -> Bool {
 
 spec fn is_marked() -> Bool { Inbox.mark_behind returned _ and Inbox.unmark never called }
 
-fn send(home: Home, inbox: Inbox, after: Subscription, sent: message.Message) {
+fn send(home: Home, inbox: Inbox, after: Subscription, sent: message.Message, archive: Archive) {
   // A message is on disk before it counts as sent, and counts as sent before anyone can see it.
-  claim before Home.save(_, _) { Inbox.stage(_, sent.number, sent.line()) returned _ }
+  claim before Home.save(_, _, _) { Inbox.stage(_, sent.number, sent.line()) returned _ }
   claim before Inbox.reveal_staged(_, _) { Home.save(_, after) returned _ }
   claim if succeeds { Inbox.reveal_staged(_, sent.number) returned _ }
   claim Inbox.reveal_staged.calls.size <= 1
 
   inbox.stage(sent.number, sent.line())
-  home.save(after)
+  home.save(after, archive)
   inbox.reveal_staged(sent.number)
 }
 

@@ -124,6 +124,26 @@ test "wherever a subscription and an import meet, they leave nothing undelivered
   })
 }
 
+test "wherever a command is when a station imports, a sound subscription isn't called broken" {
+  with_history(() => {
+    roomy = "subscribe hub ann --species stork --area {Region.wetland.box}"
+    _ = succeed(roomy)
+    (first, second) = each(
+      ("status hub", "import hub north"),
+      ("catch-up hub ann", "import hub north"),
+      ("import hub north", "status hub"),
+    )
+    operation = each(1..=150)
+    (paused, meanwhile) =
+      sim.pause_at_file_operation(operation, 1m, () => run_command(first), _ => run_command(second))
+
+    if operation == 150 { expect meanwhile is none }  // So no operation was left out.
+    for outcome in [paused, meanwhile else return] {
+      expect outcome.exit_code is 0 | 3 and not outcome.stderr.contains("can't deliver")
+    }
+  })
+}
+
 test "wherever a read is when its subscription is ended and made afresh, the two don't mix" {
   with_history(() => {
     _ = succeed(subscribe_wetland)

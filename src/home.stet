@@ -2,7 +2,9 @@
 // delivers to the inbox holds a lock on this folder, which the system releases if they die.
 import io
 import json
+import ./archive { Archive }
 import ./inbox { Inbox }
+import ./sealed { Sealed }
 import ./subscription { Subscription }
 
 const homes = "subscriptions"
@@ -61,13 +63,28 @@ pub fn Home.try_lock(self, wait: Duration) -> io.Lock? {
 }
 
 // This needs no lock, since the file is replaced whole.
-pub fn Home.load(self) -> Subscription {
+fn Home.read(self) -> Sealed {
   saved = @folder.read(file_name) catch io.Error { reason: :missing, .. } { fail NotSubscribed {} }
-  json.decode_saved<Subscription>(saved) catch why { fail Unreadable { why } }
+  json.decode_saved<Sealed>(saved) catch why { fail Unreadable { why } }
 }
 
-pub fn Home.save(self, subscription: Subscription) {
-  @folder.save(file_name, "{json.encode(subscription)}\n")
+// Brings the archive up to date, and fails unless the subscription belongs with it.
+pub fn Home.load(self, edit archive: Archive) -> Subscription {
+  // In the other order, a delivery in between would make a sound subscription look broken.
+  claim before Sealed.open_with(_, _) {
+    after Home.read(_) returned _ { Archive.refresh returned _ }
+  }
+
+  sealed = @read()
+  archive.refresh()
+  sealed.open_with(archive.catalog)
+}
+
+// Like `load`, for those who neither save the subscription nor report on it.
+pub fn Home.load_without_archive(self) -> Subscription { @read().open() }
+
+pub fn Home.save(self, subscription: Subscription, archive: Archive) {
+  @folder.save(file_name, "{json.encode(Sealed(subscription, archive.catalog))}\n")
 }
 
 pub fn Home.remove_subscription(self) { @folder.remove(file_name) }

@@ -8,6 +8,7 @@ import ./catalog { Catalog, Entry, Flock }
 import ./crossings { View }
 import ./message { Message, Notice, Sighting }
 import ./position { Fix, Name, Position }
+import ./sealed { Sealed }
 import ./subscription { Subscription, Terms }
 import ./visits { Account, Visit }
 
@@ -87,6 +88,21 @@ pub proof fn lists_the_real_visits(journey: Journey) {
   } by {
     tells_of_real_visits(journey, visit)
   }
+}
+
+// Whenever the subscription is saved, it still matches the archive however much that has grown.
+pub fn stays_sound(journey: Journey, later: Catalog) -> Subscription {
+  proved require journey.catalog.is_start_of(later)
+  claim succeeds and identical(result, journey.subscription)
+
+  proof growth_changes_nothing(journey.catalog, later)
+  prove every species: Name, count: Size {
+    if count <= journey.catalog.count(species) {
+      later.checksum(species, count) == journey.catalog.checksum(species, count)
+    }
+  }
+
+  Sealed(journey.subscription, journey.catalog).open_with(later)
 }
 
 spec fn Journey.is_owed_nothing(self) -> Bool {

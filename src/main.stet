@@ -17,6 +17,7 @@ import ./visits { Account }
 
 // No command can go around the functions whose claims protect an inbox.
 claim never uses Inbox.reveal_staged except [courier.send, courier.finish_sending]
+claim never uses Home.save except [courier.send, courier.fix_boundary]
 claim never uses courier.send except [courier.deliver]
 claim never uses Inbox.unmark except [courier.deliver]
 claim never uses Inbox.remove except [reader.print_and_remove]
@@ -164,7 +165,7 @@ fn list_visits(files: [cli.File]) -> Exit {
 }
 
 fn recount(hub: Path, label: Label) -> Exit {
-  terms = Home.open(io.Folder.open_to_read(hub), label).load().terms
+  terms = Home.open(io.Folder.open_to_read(hub), label).load_without_archive().terms
   archive = Archive.load(io.Folder.open_to_read(hub))
   io.write_stdout(visits.as_csv(visits.recount(archive.catalog, terms.species, terms.area)))
   :done

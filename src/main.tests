@@ -576,10 +576,8 @@ test "an archive that goes back to an older head is noticed, and nothing is deli
     write_file("hub/head.json", older)
     expect station.wait_for_exit(1s) == 1
     expect station.stderr().ends_with("positions.csv doesn't match head.json\n")
-    expect run_command("catch-up hub ann") == CommandResult {
-      exit_code: 1,
-      stderr: "midflight: it has had positions that the archive lacks\n",
-    }
+    expect run_command("catch-up hub ann")
+      == CommandResult { exit_code: 1, stderr: "midflight: it doesn't match the archive\n" }
   })
 }
 

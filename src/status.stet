@@ -8,9 +8,8 @@ import ./subscription { Backlog }
 pub type Status { unread: Size, capacity: Int, backlog: Backlog, is_staged: Bool }
 
 pub fn Status.of(home: Home, edit archive: Archive) -> Status {
-  subscription = home.load()
+  subscription = home.load(edit archive)
   inbox = home.inbox()
-  archive.refresh()
   Status {
     is_staged: inbox.is_staged(subscription.sent),
     unread: inbox.unread().size,

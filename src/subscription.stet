@@ -21,7 +21,7 @@ pub data Terms is Json {
 pub type Subscription { pub readonly terms: Terms, pub readonly sent: Size, views: Map<Name, View> }
   claim every species in @terms.species { @views.has(species) }
 
-pub Subscription is Json { is_saved = true }
+pub Subscription is Json
 
 // Why a message is sent. A revision has no positions, and corrects the notices after a change.
 pub type Via = history | live | revision
@@ -223,11 +223,37 @@ pub data Backlog { history: Int = 0, live: Int = 0, revisions: Int = 0 }
 
 pub fn Backlog.is_empty(self) -> Bool { self == Backlog {} }
 
-// The subscription has had positions that the archive lacks, as after a restore from a backup.
-pub data AheadOfArchive {}
+// The archive lacks positions that the subscription has counted, or has others in their place, as
+// after a restore from a backup.
+pub data Mismatch {}
 
-pub AheadOfArchive is Shown {
-  fn text(self) -> LogLine { "it has had positions that the archive lacks" }
+pub Mismatch is Shown {
+  fn text(self) -> LogLine { "it doesn't match the archive" }
+}
+
+// Returns a checksum for each species, of the positions that have been delivered or are owed as
+// history. One that's dropped counts too, since it may be taken up again.
+pub fn Subscription.checksums_in(self, catalog: Catalog) -> Map<Name, u32> {
+  claim succeeds
+    == every species, view in @views { view.progress.next_live <= catalog.count(species) }
+
+  claim if succeeds {
+    every species: Name {
+      result.get(species)
+        == if @view(species) is some(view) {
+          catalog.checksum(species, view.progress.next_live)
+        } else {
+          none
+        }
+    }
+  }
+
+  var checksums = Map<Name, u32>()
+  for species, view in @views {
+    checksums[species] = catalog.checksum(species, view.progress.next_live) else fail Mismatch {}
+  }
+
+  checksums
 }
 
 // The catalog must have been read after the subscription was.
@@ -264,7 +290,7 @@ pub fn Subscription.backlog(self, catalog: Catalog) -> Backlog {
     }
 
     count = catalog.count(species)
-    if view.progress.next_live > count { fail AheadOfArchive {} }
+    if view.progress.next_live > count { fail Mismatch {} }
     if view.area != @terms.area_for(species) { backlog.revisions += 1 }
     if @terms.species.has(species) {
       backlog.history += view.progress.history_size()
