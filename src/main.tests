@@ -264,6 +264,21 @@ test "nor does one whose count of messages is damaged" {
   })
 }
 
+test "a changed digit in a subscription is reported as damage, and repeats nothing" {
+  with_tool(() => {
+    _ = ok("{subscribe_ann} --message-size 1")
+    _ = ok("import hub flight")
+    path = "hub/subscriptions/ann/subscription.json"
+    write_file(path, (read_file(path) else "").replace(`"next_live":3`, `"next_live":2`))
+
+    damaged = "subscription.json is damaged: it doesn't match its checksums\n"
+    expect run_command("status hub")
+      == CommandResult { exit_code: 1, stdout: "ann: BROKEN, {damaged}" }
+    expect run_command("import hub late").stderr == "midflight: can't deliver to ann: {damaged}"
+    expect inbox_files() == "1.json 2.json 3.json BEHIND"
+  })
+}
+
 test "an importer leaves history to the subscriber" {
   with_tool(() => {
     _ = ok("import hub flight")
