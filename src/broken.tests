@@ -1,6 +1,9 @@
 // Subscriptions that can't be trusted. Each has to be reported and get nothing, whichever command
 // meets it, and no sound one may be taken for such.
-import server/scenarios { CommandResult, main_host, read_file, run_command, write_file }
+import json
+import server/scenarios {
+  CommandResult, main_host, read_file, remove_file, run_command, write_file,
+}
 import ./main
 import ./samples { Region, Sample, Species, model_visits }
 
@@ -143,5 +146,58 @@ test "every part of a position counts, and a broken subscription's hidden messag
     make_hub(stork.replace(part, other), sealed)
     write_file("hub/subscriptions/ann/inbox/.000000000001.staged", "message 1\n")
     expect_broken("it doesn't match the archive")
+  })
+}
+
+// Returns the file with each of its digits and letters changed in turn.
+fn misprints(saved: Str) -> List<Text> {
+  var all = List<Text>()
+  for at, byte in saved.bytes {
+    if not byte.is_digit() and not byte.is_letter() { continue }
+    for other in if byte.is_digit() { ["1", "2"] } else { ["x", "y"] } {
+      if other[0] != byte { all.push("{saved[..at]}{other}{saved[at + 1..]}") }
+    }
+  }
+
+  all
+}
+
+// Returns the file with each of its members left out in turn, or made null.
+fn omissions(saved: Str) -> List<Text> {
+  members = json.decode<Map<Text, json.RawJson>>(saved)
+  var all = List<Text>()
+  for name, value in members {
+    all.push(json.encode(members.filter((other, _) => other != name)))
+    all.push(saved.replace("\"{name}\":{value.text()}", "\"{name}\":null"))
+  }
+
+  all
+}
+
+test "any change to a subscription's values is damage, and never gives a wrong recount" {
+  with_tool(() => {
+    // Ann has dropped the cranes, and is owed some of the storks' history.
+    samples =
+      List.filled_by(6, minute => Sample { species: :stork, bird: :a, minute, place: :marsh })
+    _ = succeed(subscribe([:crane]))
+    publish(samples)
+    expect run_command("{subscribe([:stork])} --capacity 2").exit_code == 3
+    for number in 1..=2 {
+      remove_file("hub/subscriptions/ann/inbox/{number.zero_pad(12)}.json")
+    }
+
+    saved = read_file(subscription_path) else panic("it was saved")
+    expect saved.contains(`"owed_history":[{"from":2,"to":6}]`)
+    for altered in misprints(saved) + omissions(saved) {
+      write_file(subscription_path, altered)
+      expect_broken("subscription.json is damaged")
+      recount = run_command("recount hub ann")
+      expect recount == CommandResult { stdout: model_visits(samples, [:stork], :wetland) }
+        or (recount.exit_code == 1 and recount.stderr.contains("subscription.json is damaged"))
+    }
+
+    // Only the values count, and not how they're laid out.
+    write_file(subscription_path, json.pretty(saved))
+    expect run_command("status hub").stdout.starts_with("ann: BEHIND")
   })
 }
