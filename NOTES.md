@@ -14,7 +14,7 @@
 6. Killing any process, or cutting the power, breaks none of these.
 7. Wherever my `read` is stopped as it writes, and however often, adding a finished read to what it wrote gives the same visits as a fresh calculation. That excludes zeros that a power cut left in the file.
 8. `visits` never lists visits from an account in which it can see that a message is missing or incomplete.
-9. A subscription that doesn't belong with the archive is reported and gets nothing. A sound one is never called broken, whatever was killed or was running at the time.
+9. A subscription that has been altered, or doesn't belong with the archive, is reported and gets nothing. A sound one is never called broken, whatever was killed or was running at the time.
 
 ## Other rules that a user would notice
 - Every position of a subscribed species matches, inside the area or not, since only a position outside it shows that a bird has left.
@@ -41,5 +41,6 @@
 - A new subscription is refused while an ended one's messages are still in the inbox, or its `read` is still running. A follower notices the end within 5 s, and exits with 1.
 - A damaged archive or subscription file is reported, and never saved over. Nor is a subscription that doesn't match the archive, so `subscribe` refuses it.
 - A subscription matches if the archive still begins with the positions that it has had or is owed as history, in the same order, for each species that it has ever followed. Other species don't matter, and importing the lost positions again in their first order makes it sound again.
+- `recount` works for a damaged subscription if its file can still be read and its terms are unchanged. Otherwise it reports the damage, since it can't know what to count.
 - `read` prints what's already in a broken subscription's inbox, and then fails. `unsubscribe` doesn't look at the archive, so it shows a last message that a crash left hidden even if the two don't match.
 - Everyone who uses a hub is trusted, and has to be able to write in it. Files follow the umask.

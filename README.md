@@ -43,7 +43,7 @@ subscriptions/ann/subscription.json    Ann's terms, and what she has had
 subscriptions/ann/inbox/000000000001.json …
 subscriptions/ann/inbox/BEHIND         there while the inbox is full, or is known to lack something
 ```
-You may move or remove messages yourself. Leave the rest to the program, including the inbox's hidden files. Back up or restore a hub only as a whole, and copy it from a snapshot or while no command is running. If a subscription has had positions that a restored archive lacks, `status` prints `ann: BROKEN, it doesn't match the archive`. A broken subscription gets nothing new, and importers warn and go on. Use `recount` for its visits, and `unsubscribe` to start again.
+You may move or remove messages yourself. Leave the rest to the program, including the inbox's hidden files. Back up or restore a hub only as a whole, and copy it from a snapshot or while no command is running. If a subscription has had positions that a restored archive lacks, `status` prints `ann: BROKEN, it doesn't match the archive`. A changed value in subscription.json is reported as damage. A broken subscription gets nothing new, and importers warn and go on. Use `recount` for its visits, and `unsubscribe` to start again.
 
 A message is one line of JSON, and messages are numbered from 1. `via` is `history`, `live`, or `revision` for the corrections after a change of terms. Take back the notices in `withdrawn`, and then add those in `notices`. This is the late position's message, with line breaks added:
 ```json
@@ -58,6 +58,7 @@ A subscription's *boundary* is the end of the archive when it's made or changed.
 - Each command but `visits` and `unsubscribe` holds the whole archive in memory. A million positions take about 130 MB and 0.2 s to load, and about a second to import.
 - Delivering them takes about 2 s if each bird's came in order of time. If they came in random order it takes about 9 s, and grows with the square of their number, to 2 minutes for four million.
 - A subscription that was saved before there were checksums is trusted until its next delivery or change. After that, an older build of this program takes it for damaged, so restart any that's still running.
+- The checksums are against accidents. They don't show that a subscription's whole file was replaced by an older copy or by somebody else's, or that all of them were taken out of it.
 - There's no limit on capacity or message size. Importers deliver before they read on, so a large capacity with `--message-size 1` slows them to about 2,000 positions a second. A large enough inbox can fill the archive's disk, which stops them.
 - A pipe's lines are published within about 200 ms. A signal ends an importer at once, and loses those that weren't yet.
 - An importer that's killed between publishing and delivering leaves no BEHIND in an inbox that has room. `status` shows what's owed, and the next import, `read` or `catch-up` delivers it.
@@ -71,7 +72,7 @@ A subscription's *boundary* is the end of the archive when it's made or changed.
 - There's a message to send whenever something is owed, and it holds exactly the positions that it counts as delivered.
 - After each message, the notices that stand are exactly the crossings among the positions delivered so far. No message contradicts those before it.
 - Once nothing is owed, `visits` finds every real visit and no other, as `recount` always does. That includes what's inside an area, and the order of a bird's positions. The order of the list, and how often a row appears in it, are only tested.
-- A subscription that's saved at any point still matches the archive, however that grows.
+- A subscription that's saved at any point still matches its own checksums and the archive, however that grows.
 
 **The order of one command's steps.** These say which calls come before which. What the disk and the locks then do is only tested.
 - An import reports nothing until it has published every batch that it read. It checks the archive before it writes there, syncs new lines before a head counts them, and writes none if it knew all the positions.
@@ -89,7 +90,7 @@ A subscription's *boundary* is the end of the archive when it's made or changed.
 - That a station's lines and the command line are understood, and that the visits are printed as they were found.
 - That positions, messages and subscriptions read back as they were written, so that every process gives a position the same number.
 - That deliveries go on until nothing is owed, and what `status` prints. Generated imports, changes and deliveries are compared with a plain model.
-- That a subscription which doesn't match the archive is noticed. src/broken.tests draws restores, and compares the outcome with a plain model.
+- That a subscription is noticed if it's altered or doesn't match the archive. src/broken.tests changes each digit and letter of one, and compares drawn restores with a plain model.
 - That a running importer notices an edit to the archive, and that no `read` mixes an ended subscription's messages with a new one's.
 - That interrupted reads and a finished one give the right visits. src/interrupted.tests cuts messages at every byte, and test/interrupted.py stops real reads.
 - All that involves several processes or the disk. src/faults.tests races and suspends commands, and tries kills, power cuts and disk failures at their file operations. src/reader.tests cuts the power during a read into a file, and test/synced.py follows a real one's system calls. test/midflight.py kills real processes, and test/large.py uses a million positions.
@@ -97,5 +98,5 @@ A subscription's *boundary* is the end of the archive when it's made or changed.
 ## What's checked at run time
 - The archive's checksum, whenever it's read, and again before an importer adds to it if the file's size or times show an edit.
 - That no position is in the archive twice, whenever it's read. The proofs rely on this, and a command panics if it's false.
-- That a subscription's file is consistent, and belongs with the archive, by a CRC-32 of each species' positions. That can't show that no number in it was changed.
+- That a subscription's file is consistent and has no changed value, by its CRC-32, and that it belongs with the archive, by a CRC-32 of each species' positions.
 - That a repeated message matches the first, by its CRC-32.

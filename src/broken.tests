@@ -103,7 +103,9 @@ const unsealed = `{"terms":{"species":["white stork"],"area":"50,10,55,15","capa
   + `"message_size":1000},"sent":1,"views":{"white stork":{"area":"50,10,55,15",`
   + `"progress":{"next_live":1,"owed_history":[]}}}}`
 
-const sealed = unsealed[..unsealed.size - 1] + `,"position_checksums":{"white stork":2293280533}}`
+const sealed = unsealed[..unsealed.size - 1]
+  + `,"position_checksums":{"white stork":2293280533}`
+  + `,"terms_checksum":2142124098,"checksum":92156431}`
 
 // Makes a hub with this line in its archive, and this file as Ann's.
 fn make_hub(line: Str, saved: Str) {

@@ -9,6 +9,7 @@ import ./archive { Archive }
 import ./home { Home, NotSubscribed, Unreadable }
 import ./inbox { Inbox }
 import ./message
+import ./sealed { Altered }
 import ./subscription { Subscription, Terms }
 
 // Listing so many of an inbox's files takes about as long as sending one message.
@@ -58,7 +59,7 @@ pub fn unsubscribe(home: Home) {
   _lock = home.lock()
   home.sync()  // An earlier try may have removed the file, and been stopped before it had synced.
   finish_sending(home, home.load_without_archive()) catch e {
-    if e is not Unreadable(_) | io.Error(io.Error { reason: :missing, .. }) { fail e }
+    if e is not Unreadable(_) | Altered(_) | io.Error(io.Error { reason: :missing, .. }) { fail e }
   }
 
   home.remove_subscription()

@@ -5,7 +5,7 @@ import json
 import ./archive { Archive }
 import ./inbox { Inbox }
 import ./sealed { Sealed }
-import ./subscription { Subscription }
+import ./subscription { Subscription, Terms }
 
 const homes = "subscriptions"
 const file_name = "subscription.json"
@@ -82,6 +82,9 @@ pub fn Home.load(self, edit archive: Archive) -> Subscription {
 
 // Like `load`, for those who neither save the subscription nor report on it.
 pub fn Home.load_without_archive(self) -> Subscription { @read().open() }
+
+// This works for a broken subscription too, so long as its terms can be trusted.
+pub fn Home.load_terms(self) -> Terms { @read().terms() }
 
 pub fn Home.save(self, subscription: Subscription, archive: Archive) {
   @folder.save(file_name, "{json.encode(Sealed(subscription, archive.catalog))}\n")

@@ -165,7 +165,7 @@ fn list_visits(files: [cli.File]) -> Exit {
 }
 
 fn recount(hub: Path, label: Label) -> Exit {
-  terms = Home.open(io.Folder.open_to_read(hub), label).load_without_archive().terms
+  terms = Home.open(io.Folder.open_to_read(hub), label).load_terms()
   archive = Archive.load(io.Folder.open_to_read(hub))
   io.write_stdout(visits.as_csv(visits.recount(archive.catalog, terms.species, terms.area)))
   :done

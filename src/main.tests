@@ -254,7 +254,10 @@ test "nor does one whose count of messages is damaged" {
     _ = ok(subscribe_ann)
     _ = ok(subscribe_bo)
     path = "hub/subscriptions/ann/subscription.json"
-    write_file(path, (read_file(path) else "").replace(`"sent":0`, "\"sent\":{1 << 56}"))
+
+    // Only a file from before there were checksums can get as far as a delivery.
+    (unsealed, _) = (read_file(path) else "").cut_text(`,"position_checksums"`)
+    write_file(path, unsealed.replace(`"sent":0`, "\"sent\":{1 << 56}") + "}")
     expect run_command("import hub late") == CommandResult {
       stdout: "1 imported, 0 already known, 0 rejected\n",
       stderr: "midflight: can't deliver to ann: its messages have run out of numbers\n",
@@ -276,6 +279,9 @@ test "a changed digit in a subscription is reported as damage, and repeats nothi
       == CommandResult { exit_code: 1, stdout: "ann: BROKEN, {damaged}" }
     expect run_command("import hub late").stderr == "midflight: can't deliver to ann: {damaged}"
     expect inbox_files() == "1.json 2.json 3.json BEHIND"
+    expect ok("recount hub ann") == no_visits + stork_visit("09:05", "09:30")
+    _ = ok("unsubscribe hub ann")
+    expect ok("status hub") == ""
   })
 }
 

@@ -2,6 +2,7 @@ import json
 import ./message { compose }
 import ./position { Position }
 import ./samples { Region, Sample, Species, model_visits }
+import ./sealed { Sealed }
 import ./subscription { Subscription, Terms }
 
 type Few = Int where 1 <= it <= 4
@@ -38,7 +39,8 @@ fn World.deliver(edit self, with_history: Bool = true) -> Bool {
   step = @subscription.advance(@catalog, with_history) else return false
 
   // Each command finds the subscription as the last one saved it.
-  @subscription = json.decode_saved<Subscription>(json.encode(@subscription))
+  saved = json.encode(Sealed(@subscription, @catalog))
+  @subscription = json.decode_saved<Sealed>(saved).open_with(@catalog)
   sent = compose(step, @catalog.flock(step.species))
   @lines.push(sent.line())
   for at in sent.positions {
