@@ -49,6 +49,24 @@ test "a bad line is reported, and the others are imported" {
   })
 }
 
+test "a header that names other columns stops the import" {
+  with_tool(() => {
+    _ = ok(subscribe_ann)
+    header = each("species,bird,time,lon,lat", "taxon,tag,timestamp,location-long,location-lat")
+    input = "{late}{header}\nstork,A1,2027-03-01T09:12:00Z,13.1,52.4\nnonsense\n"
+    write_file("swapped", input)
+    expect run_command(each("import hub", "import hub swapped"), input: input) == CommandResult {
+      exit_code: 1,
+      stdout: "1 imported, 0 already known, 1 rejected\n",
+      stderr: "midflight: line 2: expected the header species,bird,time,lat,lon, "
+        + "so the import stops here\n",
+    }
+
+    expect read_file("hub/positions.csv") == "species,bird,time,lat,lon\n{late}"
+    expect inbox_files() == "1.json"
+  })
+}
+
 test "a file with quoted names and CR LF is imported" {
   with_tool(() => {
     write_file("export", flight.replace("stork", `"stork"`).replace("\n", "\r\n"))
