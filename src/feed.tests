@@ -1,0 +1,66 @@
+// What an import takes from its input, compared with what each line is known to mean.
+import server/scenarios { read_file, start_command, wait, write_file }
+import ./main
+
+with scenarios
+
+type Meaning = position | skipped | rejected | stops
+
+// A # stands for the line's number, so that no two positions are the same.
+table Line     | meaning: Meaning | bytes: [u8] {
+  plain        | :position        | "stork,B#,2027-03-01T09:00:00Z,52.4,13.25"
+  lat_in_names | :position        | "Anas platyrhynchos,lon#,2027-03-01T09:00:00Z,52.4,13.25"
+  blank        | :skipped         | ""
+  header       | :skipped         | "species,bird,time,lat,lon"
+  capitals     | :skipped         | `Species, BIRD ,"Time",Lat,LON`
+  other_words  | :rejected        | "lat,lon,time,north,east"
+  four_cells   | :rejected        | `"species,bird",time,lon,lat`
+  six_cells    | :rejected        | "species,bird,time,lon,lat,height"
+  swapped      | :stops           | "species,bird,time,lon,lat"
+  marked       | :stops           | "\u{feff}species,bird,time,LON,LAT"
+  other_names  | :stops           | "bird,species,time,lat,lon"
+  only_fourth  | :stops           | ",,,Longitude,y"
+  only_fifth   | :stops           | `"species, in Latin",bird,time,x,"location-lat"`
+  stray_quotes | :stops           | `"species", "bird", "time", "lon", "lat"`
+  not_utf8     | :stops           | [',', ',', ',', 'l', 'o', 'n', 0xb0, ',', 'l', 'a', 't', 0xb0]
+}
+
+// A slow pipe brings each line in a batch of its own.
+type Source = file | pipe | slow_pipe
+
+test "an import takes just the positions before the first header that names other columns" (
+  lines: List<Line>,
+  source: Source,
+  has_cr: Bool,
+) {
+  var written = List<List<u8>>()
+  for index, line in lines {
+    written.push(concat([line.bytes.replace("#", "{index}"), if has_cr { "\r\n" } else { "\n" }]))
+  }
+
+  var birds = List<Text>(), rejected = List<Text>(), is_stopped = false
+  for index, line in lines {
+    if line.meaning is :position { birds.push(written[index].utf8_lossy().split(',').list()[1]) }
+    if line.meaning is :rejected | :stops { rejected.push("line {index + 1}") }
+    is_stopped = line.meaning is :stops
+    if is_stopped { break }
+  }
+
+  scenarios.run(main.main, autostart: false, () => {
+    write_file("input", written.join(""))
+    station = start_command(if source is :file { "import hub input" } else { "import hub" })
+    for piece in written {
+      if source is not :file { station.type_bytes(piece) }
+      if source is :slow_pipe { wait(1s) }
+    }
+
+    if not is_stopped { station.close_input() }  // A header mustn't wait for the end of a pipe.
+    expect station.wait_for_exit(10s) == if rejected.is_empty() { 0 } else { 1 }
+    expect station.stdout() == "{birds.size} imported, 0 already known, {rejected.size} rejected\n"
+    expect station.stderr().lines().map(line => Text(line.split(':').list()[1].trim())) == rejected
+
+    archived = read_file("hub/positions.csv") else ""
+    rows = archived.lines().filter(row => row != "species,bird,time,lat,lon")
+    expect rows.map(row => Text(row.split(',').list()[1])) == birds
+  })
+}
