@@ -34,6 +34,8 @@ white stork,A1,2027-03-01T09:05:00.000Z,2027-03-01T09:30:00.000Z
 
 The exit code is 1 for a failure or a rejected line, and 2 for a wrong command line. It's 3 if `subscribe` or `catch-up` stops at a full inbox, or `status` finds one behind. Trouble with an inbox only makes `import` warn.
 
+A header is any line of five cells whose fourth or fifth contains `lat` or `lon`, in any case. `import` skips `species,bird,time,lat,lon`, in any case. Any other header counts as a rejected line and stops the import. The lines before it are imported and delivered, and those after it aren't read.
+
 If a `read` is stopped as it writes, run it again and add to the same file, or start a new one. `visits` passes over any cut-off starts of a message when the whole of that message comes next, on the same line or at the start of the next file. It refuses any other broken line. Read straight into a file if you can, since `read` syncs that before it removes a message. Whatever a pipe has taken is gone from the inbox, so `read | head` loses messages. To get everything again, unsubscribe, empty the inbox, subscribe and read into a new file.
 
 ## The hub
@@ -76,6 +78,7 @@ A subscription's *boundary* is the end of the archive when it's made or changed.
 
 **The order of one command's steps.** These say which calls come before which. What the disk and the locks then do is only tested.
 - An import reports nothing until it has published every batch that it read. It checks the archive before it writes there, syncs new lines before a head counts them, and writes none if it knew all the positions.
+- An import reads no line after one that it has found to be a header with other columns. Recognizing such a header is only tested.
 - After its last batch, an importer tries every subscription that it lists. It never blocks on an inbox's lock, and isn't stopped by an error from one. A panic would still stop it.
 - A subscription is compared with the archive before a turn shows any message, and before a change is saved. The archive is read after the subscription for that.
 - A message is written first, then recorded as sent, and only then shown. None is left out in between.

@@ -24,7 +24,8 @@ pub fn Feed.open(file: Path?) -> Feed {
   Feed { reader, is_pipe }
 }
 
-// Returns the next positions, of which a quiet pipe has none. A bad line is reported and skipped.
+// Returns the next positions, of which a quiet pipe has none. A bad line is reported and skipped,
+// and a header that names other columns ends the input.
 pub fn Feed.next_batch(edit self) -> List<Position> {
   wanted = @reader.buffered().size + batch_bytes
   time_limit = if @is_pipe { batch_time } else { forever }
@@ -35,7 +36,11 @@ pub fn Feed.next_batch(edit self) -> List<Position> {
 
   var batch = List<Position>()
   while @reader.buffered().find('\n') is some(end) {
-    @take_line(end, edit batch)
+    if not @take_line(end, edit batch) {
+      @has_ended = true
+      return batch
+    }
+
     @reader.skip(1)
   }
 
@@ -45,23 +50,28 @@ pub fn Feed.next_batch(edit self) -> List<Position> {
       @line_number += 1
       @reject("the input ended in the middle of a line")
     } else {
-      @take_line(@reader.buffered().size, edit batch)
+      _ = @take_line(@reader.buffered().size, edit batch)
     }
   }
 
   batch
 }
 
-fn Feed.take_line(edit self, size: Size, edit batch: List<Position>) {
+// Returns whether the lines after this one may be read.
+fn Feed.take_line(edit self, size: Size, edit batch: List<Position>) -> Bool {
+  claim result == position.parse never failed :other_header
+
   @line_number += 1
   line = @reader.buffered()[..size]
   parsed = position.parse(line.strip_prefix(byte_order_mark) else line) catch problem {
     @reject(problem.message)
+    if problem is :other_header { return false }
     none
   }
 
   if parsed is some(found) { batch.push(found) }
   @reader.skip(size)
+  true
 }
 
 fn Feed.reject(edit self, why: LogLine) {

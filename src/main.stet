@@ -73,6 +73,9 @@ fn import_positions(hub: Path, file: Path?) -> Exit {
     after Archive.publish(_, _) returned _ { Rounds.deliver_to_all returned _ }
   }
 
+  // No line is read after a header that names other columns.
+  claim before Feed.take_line(_, _, _) { Feed.take_line never returned false }
+
   var feed = Feed.open(file)
   var archive = Archive.load(io.Folder.open_or_create(hub))
   var rounds = Rounds(io.Folder.open_to_edit(hub))

@@ -26,6 +26,7 @@ pub data Position { species: Name, bird: Name, fix: Fix }
 pub table Problem | message: LogLine {
   not_utf8        | "the line isn't UTF-8"
   bad_columns     | "expected species,bird,time,lat,lon"
+  other_header    | "expected the header species,bird,time,lat,lon, so the import stops here"
   bad_name        | "a name can't be empty, or have a comma, a quote or a control character"
   bad_time        | "the time must be like 2027-03-01T09:00:00Z"
   bad_latitude    | "the latitude must be from -90 to 90"
@@ -45,8 +46,27 @@ pub fn parse_degrees(text: Str) -> Degrees? {
 
 pub fn degrees_text(degrees: Degrees) -> Text { degrees.text().without_trailing_zeros() }
 
-// Returns none for a blank line or a header.
+// Returns none for a blank line or the expected header.
 pub fn parse(line: [u8]) -> Position? {
+  parse_row(line) catch problem {
+    columns = header_columns(line) else fail problem
+    if columns != ["species", "bird", "time", "lat", "lon"] { fail Problem.other_header }
+    none
+  }
+}
+
+// Returns a header's columns in lower case, or none if the line isn't one. A header needn't be
+// valid UTF-8 or CSV, since the rows below it still may be.
+fn header_columns(line: [u8]) -> List<Text>? {
+  text = line.utf8_lossy().lower_ascii()
+  rows = csv.rows(text.trim(), ',') catch _ { [text.split(',').map(cell => Text(cell))] }
+  [cells] = rows else return none
+  is_header =
+    cells.size == 5 and cells[3..].any(cell => cell.contains("lat") or cell.contains("lon"))
+  if is_header { cells.map(cell => Text(cell.trim())) } else { none }
+}
+
+fn parse_row(line: [u8]) -> Position? {
   text = line.utf8() else fail Problem.not_utf8
   if text.is_blank() { return none }
   if not text.has('"') { return from_cells(text.split(',').map(cell => cell.trim())) }
@@ -57,8 +77,7 @@ pub fn parse(line: [u8]) -> Position? {
   from_cells(cells.map(cell => cell.trim()))
 }
 
-fn from_cells(cells: [Str]) -> Position? {
-  if cells is ["species", "bird", "time", "lat", "lon"] { return none }
+fn from_cells(cells: [Str]) -> Position {
   [species, bird, when, lat, lon] = cells else fail Problem.bad_columns
   Position {
     species: Name.of(species) else fail Problem.bad_name,
