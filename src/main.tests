@@ -75,12 +75,16 @@ test "a file with quoted names and CR LF is imported" {
   })
 }
 
-test "a last line needs its newline in a pipe, but not in a file" {
+test "a last line needs its newline, in a file as in a pipe" {
   with_tool(() => {
-    expect run_command("import hub", input: late.trim()).stderr
-      == "midflight: line 1: the input ended in the middle of a line\n"
-    write_file("short", late.trim())
-    expect ok("import hub short") == "1 imported, 0 already known, 0 rejected\n"
+    input = "Species,Bird,Time,Lat,Lon\n{late}stork,A1,2027-03-01T09:30:00Z,49.0,1"
+    write_file("station.csv", input)
+    expect run_command(each("import hub", "import hub station.csv"), input: input)
+      == CommandResult {
+        exit_code: 1,
+        stdout: "1 imported, 0 already known, 1 rejected\n",
+        stderr: "midflight: line 3: the input ended in the middle of a line\n",
+      }
   })
 }
 
