@@ -1,5 +1,5 @@
 // What an import takes from its input, compared with what each line is known to mean.
-import server/scenarios { read_file, start_command, wait, write_file }
+import server/scenarios { read_file, run_command, start_command, wait, write_file }
 import ./main
 
 with scenarios
@@ -62,5 +62,21 @@ test "an import takes just the positions before the first header that names othe
     archived = read_file("hub/positions.csv") else ""
     rows = archived.lines().filter(row => row != "species,bird,time,lat,lon")
     expect rows.map(row => Text(row.split(',').list()[1])) == birds
+  })
+}
+
+test "wherever the input is cut off, importing it and then all of it gives just the real positions" {
+  whole = "species,bird,time,lat,lon\n"
+    + "stork,A1,2027-03-01T09:00:00.000Z,52.4,13.25\n"
+    + "stork,A1,2027-03-01T09:10:00.000Z,52.5,-113.75\n"
+  input = whole.replace("\n", each("\n", "\r\n"))
+  cut = input[..each(0..=input.size)]
+  command = each("import hub", "import hub input")
+  scenarios.run(main.main, autostart: false, () => {
+    write_file("input", cut)
+    is_finished = cut.is_empty() or cut.ends_with("\n")
+    expect run_command(command, input: cut).exit_code == if is_finished { 0 } else { 1 }
+    expect run_command("import hub", input: input).exit_code == 0
+    expect read_file("hub/positions.csv") == whole
   })
 }
