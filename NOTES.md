@@ -2,7 +2,6 @@
 
 ## Open questions about the spec
 - Does rule 6 reach past a pipe? `read` removes a message once a pipe, a socket or a terminal has taken it, and can't know when the program at the other end has saved it. So with `read | gzip`, a power cut or gzip's death can lose messages, and `read | head` loses up to a pipeful without a word. For now a message counts as received at that point. To be safe, read into a file, or move the message files. The alternative is to refuse a pipe unless an option allows it.
-- Should a file's last line need its newline, as a pipe's does? If a station is still writing the file, a longitude of 13.25 can be imported as 1, and no position can be taken back. For now it's accepted, since many finished files end that way.
 
 ## Rules that must always hold
 1. I get every position of my species exactly once, whenever I subscribed and whatever I changed since.
@@ -14,7 +13,7 @@
 7. Wherever my `read` is stopped as it writes, and however often, adding a finished read to what it wrote gives the same visits as a fresh calculation. That excludes zeros that a power cut left in the file.
 8. `visits` never lists visits from an account in which it can see that a message is missing or incomplete.
 9. A subscription that has been altered, or doesn't belong with the archive, is reported and gets nothing. A sound one is never called broken, whatever was killed or was running at the time.
-10. No position is imported from after a header that names other columns.
+10. No position is imported from an unfinished line, or from after a header that names other columns.
 
 ## Other rules that a user would notice
 - Every position of a subscribed species matches, inside the area or not, since only a position outside it shows that a bird has left.
@@ -26,7 +25,6 @@
 - A name can't be empty, or have a comma, a quote or a control character. A subscription's name is letters, digits, - and _.
 - An import skips blank lines. It reports a bad line, and imports the others.
 - A header's cells may be quoted or have spaces around them, like any line's. One that isn't valid UTF-8 or CSV still stops the import, and in the second case its cells are whatever its commas divide.
-- A pipe's last line is rejected if it has no newline, since it may have been cut short. A file's is accepted.
 - A visit runs from a bird's first position inside the area to its next one outside. Nothing is interpolated, and silence never ends a visit.
 - An area is a box of latitudes and longitudes, and includes its edges. If its west is greater than its east, it spans the 180th meridian.
 - A change states all the terms again, so a capacity or a message size that's left out goes back to 1,000.

@@ -34,7 +34,7 @@ white stork,A1,2027-03-01T09:05:00.000Z,2027-03-01T09:30:00.000Z
 
 The exit code is 1 for a failure or a rejected line, and 2 for a wrong command line. It's 3 if `subscribe` or `catch-up` stops at a full inbox, or `status` finds one behind. Trouble with an inbox only makes `import` warn.
 
-A header is any line of five cells whose fourth or fifth contains `lat` or `lon`, in any case. `import` skips `species,bird,time,lat,lon`, in any case. Any other header counts as a rejected line and stops the import. The lines before it are imported and delivered, and those after it aren't read.
+A header is any line of five cells whose fourth or fifth contains `lat` or `lon`, in any case. `import` skips `species,bird,time,lat,lon`, in any case. Any other header counts as a rejected line and stops the import. The lines before it are imported and delivered, and those after it aren't read. A last line that has no newline is rejected, from a file or a pipe, since it may be unfinished.
 
 If a `read` is stopped as it writes, run it again and add to the same file, or start a new one. `visits` passes over any cut-off starts of a message when the whole of that message comes next, on the same line or at the start of the next file. It refuses any other broken line. Read straight into a file if you can, since `read` syncs that before it removes a message. Whatever a pipe has taken is gone from the inbox, so `read | head` loses messages. To get everything again, unsubscribe, empty the inbox, subscribe and read into a new file.
 

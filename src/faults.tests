@@ -33,7 +33,8 @@ const change_to_south = "{subscribe} --species crane --area {Region.south.box}"
 fn with_history(scene: fn()) {
   scenarios.run(main.main, autostart: false, () => {
     for station in Station.all {
-      write_file(station.name, station.samples.map(sample => sample.position().line()).join("\n"))
+      lines = station.samples.map(sample => "{sample.position().line()}\n")
+      write_file(station.name, lines.join(""))
     }
 
     _ = succeed("import hub early")

@@ -1,4 +1,4 @@
-// An importer's input, which may be a finished file or a pipe that stays open for months.
+// An importer's input, which may be a file or a pipe that stays open for months.
 import io
 import tasks
 import ./lines { byte_order_mark }
@@ -45,13 +45,10 @@ pub fn Feed.next_batch(edit self) -> List<Position> {
   }
 
   if @has_ended and not @reader.buffered().is_empty() {
-    if @is_pipe {
-      // If the station died as it wrote 13.25, then 13.2 would pass for a position.
-      @line_number += 1
-      @reject("the input ended in the middle of a line")
-    } else {
-      _ = @take_line(@reader.buffered().size, edit batch)
-    }
+    // If the station died as it wrote 13.25, or is still writing it, 13.2 would pass for a
+    // position.
+    @line_number += 1
+    @reject("the input ended in the middle of a line")
   }
 
   batch
