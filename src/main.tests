@@ -403,6 +403,17 @@ test "a message that couldn't be printed stays in the inbox" {
   })
 }
 
+test "a read into a pipe is refused, and takes nothing" {
+  with_tool(() => {
+    _ = ok("import hub flight")
+    _ = ok(subscribe_ann)
+    outcome = run_command(each("read hub ann", "read hub ann --follow"))
+    expect outcome.exit_code == 2 and outcome.stdout == ""
+    expect outcome.stderr.contains("into a file, or give --pipe")
+    expect inbox_files() == "1.json"
+  })
+}
+
 test "a subscription that doesn't exist is named as such" {
   with_tool(() => {
     _ = ok("import hub flight")
