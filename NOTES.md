@@ -1,7 +1,7 @@
 # Notes
 
 ## Open questions about the spec
-- Does rule 6 reach past a pipe? `read` removes a message once a pipe, a socket or a terminal has taken it, and can't know when the program at the other end has saved it. So with `read | gzip`, a power cut or gzip's death can lose messages, and `read | head` loses up to a pipeful without a word. For now a message counts as received at that point. To be safe, read into a file, or move the message files. The alternative is to refuse a pipe unless an option allows it.
+None.
 
 ## Rules that must always hold
 1. I get every position of my species exactly once, whenever I subscribed and whatever I changed since.
@@ -14,6 +14,7 @@
 8. `visits` never lists visits from an account in which it can see that a message is missing or incomplete.
 9. A subscription that has been altered, or doesn't belong with the archive, is reported and gets nothing. A sound one is never called broken, whatever was killed or was running at the time.
 10. No position is imported from an unfinished line, or from after a header that names other columns.
+11. `read` never gives a message to a pipe unless I asked for that.
 
 ## Other rules that a user would notice
 - Every position of a subscribed species matches, inside the area or not, since only a position outside it shows that a bird has left.
@@ -36,6 +37,7 @@
 - An inbox has one `read` at a time. One that's killed may print its last message again on the next run, and `visits` passes over such a copy.
 - An empty file, or one that has only more cut-off starts, may come between a cut-off start and its message, but a newline may not. `visits` never puts a message together from parts in two files.
 - A whole message at the end of a file counts without its newline, whatever comes next.
+- Where there's no /dev/stdout, as in a bare chroot, `read` can't tell a file from a pipe. There it needs `--pipe` for anything but a terminal, and syncs nothing.
 - `read` into a file syncs it after each message, before removing that message. If it can't open or sync the file, it fails, and the message stays.
 - A new subscription is refused while an ended one's messages are still in the inbox, or its `read` is still running. A follower notices the end within 5 s, and exits with 1.
 - A damaged archive or subscription file is reported, and never saved over. Nor is a subscription that doesn't match the archive, so `subscribe` refuses it.

@@ -25,18 +25,18 @@ white stork,A1,2027-03-01T09:05:00.000Z,2027-03-01T09:30:00.000Z
 |-|-|
 | `import HUB [FILE]` | Publishes lines of `species,bird,time,lat,lon` from a file or a pipe, and delivers them. Run any number at once. After a crash, send the same input again |
 | `subscribe HUB NAME --species S… --area S,W,N,E` | Creates or changes a subscription, and fills in its history. `--capacity` is how many messages the inbox may hold, and `--message-size` how many positions each may have. Both are 1,000 unless given |
-| `read HUB NAME [--follow]` | Prints and removes messages, fetching more until it's up to date. `--follow` then waits for new ones |
+| `read HUB NAME [--follow] [--pipe]` | Prints and removes messages, fetching more until it's up to date. `--follow` then waits for new ones. It refuses to print to a pipe or a socket without `--pipe` |
 | `catch-up HUB NAME` | Delivers what's owed, after you've emptied an inbox by hand or a command was killed |
 | `status HUB` | Says whether each subscription is behind, and by how much |
 | `visits [FILE…]` | Adds messages up to a list of visits, and fails if one is missing or incomplete |
 | `recount HUB NAME` | Calculates that list afresh, from all the positions |
 | `unsubscribe HUB NAME` | Ends a subscription, and leaves its inbox as it is |
 
-The exit code is 1 for a failure or a rejected line, and 2 for a wrong command line. It's 3 if `subscribe` or `catch-up` stops at a full inbox, or `status` finds one behind. Trouble with an inbox only makes `import` warn.
+The exit code is 1 for a failure or a rejected line, and 2 for a wrong command line or a refused pipe. It's 3 if `subscribe` or `catch-up` stops at a full inbox, or `status` finds one behind. Trouble with an inbox only makes `import` warn.
 
 A header is any line of five cells whose fourth or fifth contains `lat` or `lon`, in any case. `import` skips `species,bird,time,lat,lon`, in any case. Any other header counts as a rejected line and stops the import. The lines before it are imported and delivered, and those after it aren't read. A last line that has no newline is rejected, from a file or a pipe, since it may be unfinished.
 
-If a `read` is stopped as it writes, run it again and add to the same file, or start a new one. `visits` passes over any cut-off starts of a message when the whole of that message comes next, on the same line or at the start of the next file. It refuses any other broken line. Read straight into a file if you can, since `read` syncs that before it removes a message. Whatever a pipe has taken is gone from the inbox, so `read | head` loses messages. To get everything again, unsubscribe, empty the inbox, subscribe and read into a new file.
+If a `read` is stopped as it writes, run it again and add to the same file, or start a new one. `visits` passes over any cut-off starts of a message when the whole of that message comes next, on the same line or at the start of the next file. It refuses any other broken line. Read straight into a file if you can, since `read` syncs that before it removes a message. With `--pipe`, a message counts as received once the pipe has taken it, so `read --pipe | head` loses messages. To get everything again, unsubscribe, empty the inbox, subscribe and read into a new file.
 
 ## The hub
 ```
@@ -83,6 +83,7 @@ A subscription's *boundary* is the end of the archive when it's made or changed.
 - A subscription is compared with the archive before a turn shows any message, and before a change is saved. The archive is read after the subscription for that.
 - A message is written first, then recorded as sent, and only then shown. None is left out in between.
 - A message is sent only if the inbox, as it was listed in that turn, has room for it, and BEHIND is put there before the message that fills it. BEHIND comes off only an inbox that has room and was owed nothing. Listing the inbox, and showing a message that a crash left hidden, are only tested.
+- Without `--pipe`, `read` prints and removes nothing until it has seen that its output is neither a pipe nor a socket.
 - `read` removes a message only after printing it and, if /dev/stdout shows that it went to a file, syncing the file.
 
 **Reading an account.**
@@ -96,7 +97,7 @@ A subscription's *boundary* is the end of the archive when it's made or changed.
 - That a subscription is noticed if it's altered or doesn't match the archive. src/broken.tests changes each digit and letter of one, and compares drawn restores with a plain model.
 - That a running importer notices an edit to the archive, and that no `read` mixes an ended subscription's messages with a new one's.
 - That interrupted reads and a finished one give the right visits. src/interrupted.tests cuts messages at every byte, and test/interrupted.py stops real reads.
-- All that involves several processes or the disk. src/faults.tests races and suspends commands, and tries kills, power cuts and disk failures at their file operations. src/reader.tests cuts the power during a read into a file, and test/synced.py follows a real one's system calls. test/midflight.py kills real processes, and test/large.py uses a million positions.
+- All that involves several processes or the disk. src/faults.tests races and suspends commands, and tries kills, power cuts and disk failures at their file operations. src/reader.tests cuts the power during a read into a file, and test/synced.py follows a real one's system calls. test/outputs.py reads into each kind of output. test/midflight.py kills real processes, and test/large.py uses a million positions.
 
 ## What's checked at run time
 - The archive's checksum, whenever it's read, and again before an importer adds to it if the file's size or times show an edit.

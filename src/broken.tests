@@ -40,7 +40,7 @@ fn anns_files() -> List<(Text, Text?)> {
 // Every command that could deliver to Ann has to give this reason, and change nothing of hers.
 fn expect_broken(why: Str) {
   before = anns_files()
-  for command in [subscribe([:stork]), "catch-up hub ann", "read hub ann", "import hub"] {
+  for command in [subscribe([:stork]), "catch-up hub ann", "read hub ann --pipe", "import hub"] {
     outcome = run_command(command)
     expect outcome.exit_code == if command == "import hub" { 0 } else { 1 }
     expect outcome.stderr.contains(why)
@@ -74,7 +74,7 @@ test "after a restore, a subscription is broken just if its species' positions h
     older = read_file(head_path) else `{"bytes":0,"checksum":0}`
     publish(lost)
     _ = succeed(subscribe(last_followed))
-    received = succeed("read hub ann")
+    received = succeed("read hub ann --pipe")
 
     write_file(head_path, older)
     since = lost[..Int(resent) % (lost.size + 1)] + others
@@ -86,7 +86,7 @@ test "after a restore, a subscription is broken just if its species' positions h
     expected = model_visits(kept + since, last_followed, :wetland)
     expect succeed("recount hub ann") == expected
     if is_sound {
-      expect succeed("visits", received + succeed("read hub ann")) == expected
+      expect succeed("visits", received + succeed("read hub ann --pipe")) == expected
     } else {
       expect_broken("it doesn't match the archive")
     }
@@ -128,7 +128,7 @@ test "a delivery protects an old subscription too" {
     make_hub(stork, unsealed)
     older = read_file(head_path) else panic("it was saved")
     _ = succeed("import hub", stork.replace("09:10", "09:20"))
-    expect succeed("read hub ann").starts_with(`{"number":2,"via":"live"`)
+    expect succeed("read hub ann --pipe").starts_with(`{"number":2,"via":"live"`)
     write_file(head_path, older)
     _ = succeed("import hub", stork.replace("09:10", "09:15"))
     expect_broken("it doesn't match the archive")

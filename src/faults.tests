@@ -66,7 +66,7 @@ fn collect() -> Text {
 
 // Reads what's left, and checks all that was received against the stations' own lists.
 fn audit(earlier: Str, stations: [Station], all_species: [Species], region: Region) {
-  lines = earlier + collect() + succeed("read hub ann")
+  lines = earlier + collect() + succeed("read hub ann --pipe")
   var received = List<Position>()
   for index, line in lines.lines() {
     message = json.decode<Message>(line)
@@ -96,7 +96,7 @@ test "a subscription that's made while two stations import gets everything once"
 test "so does one that's changed and read while they import" {
   with_history(() => {
     _ = succeed(subscribe_wetland)
-    commands = ["read hub ann", "import hub north", change_to_south, "import hub south"]
+    commands = ["read hub ann --pipe", "import hub north", change_to_south, "import hub south"]
     printed = simulate(only: [], () => tasks.map(commands, command => succeed(command)))
     audit(printed[0], Station.all, [:stork, :crane], :south)
   })
@@ -120,7 +120,7 @@ test "wherever a subscription and an import meet, they leave nothing undelivered
     if meanwhile is none { return }
     expect succeed("status hub").starts_with("ann: up to date")
     expect read_file("hub/subscriptions/ann/inbox/BEHIND") is none
-    expect run_command("visits", input: succeed("read hub ann")).stdout
+    expect run_command("visits", input: succeed("read hub ann --pipe")).stdout
       == model_visits(Station.early.samples + Station.north.samples, [:stork], :wetland)
   })
 }
@@ -153,7 +153,7 @@ test "wherever a read is when its subscription is ended and made afresh, the two
     (reading, was_made) = sim.pause_at_file_operation(
       operation,
       2s,
-      () => run_command("read hub ann"),
+      () => run_command("read hub ann --pipe"),
       _ => {
         _ = succeed("unsubscribe hub ann")
         _ = collect()
@@ -210,7 +210,8 @@ test "whatever fails in a read, no message is lost, though one may be printed ag
   with_history(() => {
     _ = succeed(subscribe_wetland)
     _ = succeed("import hub south")
-    printed = simulate(() => run_command("read hub ann")).stdout + succeed("read hub ann")
+    printed =
+      simulate(() => run_command("read hub ann --pipe")).stdout + succeed("read hub ann --pipe")
     var lines = printed.lines()
     lines.dedup()
     audit(lines.map(line => "{line}\n").join(""), [:early, :south], [:stork], :wetland)

@@ -105,7 +105,7 @@ fn account_of(samples: [Sample]) -> (List<List<u8>>, CommandResult) {
   terms = "--species stork --species crane --area {Region.wetland.box} --message-size 2"
   expect run_command("subscribe hub ann {terms}").exit_code == 0
   (
-    run_command("read hub ann").stdout.bytes.split_inclusive('\n').map(line => copy line),
+    run_command("read hub ann --pipe").stdout.bytes.split_inclusive('\n').map(line => copy line),
     CommandResult { stdout: with_odd_tags(model_visits(samples, [:stork, :crane], :wetland)) },
   )
 }

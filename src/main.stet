@@ -8,6 +8,7 @@ import ./feed { Feed }
 import ./home { Home, Label, NotSubscribed }
 import ./inbox { Inbox }
 import ./lines
+import ./output { Output, PipeRefused }
 import ./position { Name }
 import ./reader
 import ./rounds { Rounds }
@@ -50,6 +51,7 @@ Wish is cli.Cli { species as "--species NAME", area as "--area S,W,N,E" }
 
 data Reading {
   follow: Bool,  // keep running, and print each message as it arrives
+  pipe: Bool,    // allow a pipe or a socket, and count a message as received once that has taken it
 }
 
 Reading is cli.Cli { follow as "-f --follow" }
@@ -57,6 +59,7 @@ Reading is cli.Cli { follow as "-f --follow" }
 table Exit | code: u8 {
   done     | 0
   failed   | 1
+  misused  | 2
   behind   | 3
 }
 
@@ -130,7 +133,16 @@ fn report_outcome(outcome: courier.Outcome) -> Exit {
 }
 
 fn read_inbox(hub: Path, label: Label, reading: Reading) -> Exit {
-  reader.read_all(hub, label, reading.follow)
+  // Nothing is printed or removed until the output has been accepted, as the command line allows.
+  claim before io.write_stdout(_) { Output.open(reading.pipe) returned _ }
+  claim before Inbox.remove(_, _) { Output.open(reading.pipe) returned _ }
+
+  destination = Output.open(allows_pipe: reading.pipe) catch PipeRefused(refused) {
+    Log.line("midflight: {refused}")
+    return :misused
+  }
+
+  reader.read_all(hub, label, destination, reading.follow)
   :done
 }
 

@@ -368,12 +368,12 @@ test "reading goes on past a full inbox, and a late position corrects the visit"
   with_tool(() => {
     _ = ok("import hub flight")
     expect run_command("{subscribe_ann} --message-size 1 --capacity 1").exit_code == 3
-    var messages = ok("read hub ann")
-    expect inbox_files() == "" and ok("read hub ann") == ""
+    var messages = ok("read hub ann --pipe")
+    expect inbox_files() == "" and ok("read hub ann --pipe") == ""
     expect ok("visits", messages) == no_visits + stork_visit("09:10", "09:30")
 
     expect run_command("import hub late").exit_code == 0
-    messages += ok("read hub ann")
+    messages += ok("read hub ann --pipe")
     expect ok("visits", messages) == no_visits + stork_visit("09:05", "09:30")
     expect ok("recount hub ann") == ok("visits", messages)
   })
@@ -396,13 +396,15 @@ test "a message that couldn't be printed stays in the inbox" {
   with_tool(() => {
     _ = ok("import hub flight")
     _ = ok(subscribe_ann)
-    researcher = start_command("read hub ann")
+    researcher = start_command("read hub ann --pipe")
     researcher.close_output()
     expect researcher.wait_for_exit(1m) == 1
     expect inbox_files() == "1.json"
   })
 }
 
+// A scene has no /dev/stdout, so here the output is only known not to be a terminal. See
+// test/outputs.py for real ones.
 test "a read into a pipe is refused, and takes nothing" {
   with_tool(() => {
     _ = ok("import hub flight")
@@ -411,13 +413,16 @@ test "a read into a pipe is refused, and takes nothing" {
     expect outcome.exit_code == 2 and outcome.stdout == ""
     expect outcome.stderr.contains("into a file, or give --pipe")
     expect inbox_files() == "1.json"
+
+    expect run_command("read hub ann", has_terminal: true).exit_code == 0
+    expect inbox_files() == ""
   })
 }
 
 test "a subscription that doesn't exist is named as such" {
   with_tool(() => {
     _ = ok("import hub flight")
-    expect run_command("{each("read", "catch-up", "recount", "unsubscribe")} hub ann")
+    expect run_command("{each("read --pipe", "catch-up", "recount", "unsubscribe")} hub ann")
       == CommandResult { exit_code: 1, stderr: "midflight: there's no such subscription\n" }
   })
 }
@@ -457,13 +462,13 @@ test "a follower prints each message as it arrives, and keeps other readers out"
   with_tool(() => {
     _ = ok("import hub flight")
     _ = ok(subscribe_ann)
-    follower = start_command("read hub ann --follow")
+    follower = start_command("read hub ann --pipe --follow")
     expect becomes_true(1s, () => follower.stdout().lines().size == 1)
 
     _ = ok("import hub late")
     expect becomes_true(1s, () => follower.stdout().lines().size == 2)
     expect ok("visits", follower.stdout()) == no_visits + stork_visit("09:05", "09:30")
-    expect run_command("read hub ann").stderr
+    expect run_command("read hub ann --pipe").stderr
       == "midflight: another process is reading this inbox\n"
     follower.signal(:term)
   })
@@ -489,7 +494,7 @@ test "an ended subscription's follower doesn't get the messages of a new one" {
   with_tool(() => {
     _ = ok("import hub flight")
     _ = ok(subscribe_ann)
-    follower = start_command("read hub ann --follow")
+    follower = start_command("read hub ann --pipe --follow")
     wait(1s)
     _ = ok("unsubscribe hub ann")
 
@@ -504,7 +509,7 @@ test "an ended subscription's follower doesn't get the messages of a new one" {
     }
 
     _ = ok(subscribe_anew)
-    expect ok("visits", ok("read hub ann")) == ok("recount hub ann")
+    expect ok("visits", ok("read hub ann --pipe")) == ok("recount hub ann")
   })
 }
 
@@ -536,7 +541,7 @@ test "an import that fills the disk with messages still succeeds, and reading ma
     expect outcome.exit_code == 0 and outcome.stderr.contains("can't deliver to ann")
     expect inbox_files().contains("BEHIND") and run_command("status hub").exit_code == 3
 
-    expect ok("read hub ann").lines().size == 30
+    expect ok("read hub ann --pipe").lines().size == 30
     expect inbox_files() == ""
   })
 }
@@ -577,7 +582,7 @@ test "other files in an inbox take no room, and aren't read" {
     _ = ok("{subscribe_ann} --capacity 2")
     for name in ["7.json", "notes"] { write_file("hub/subscriptions/ann/inbox/{name}", "mine\n") }
     _ = ok("import hub late")
-    expect ok("read hub ann").lines().size == 1
+    expect ok("read hub ann --pipe").lines().size == 1
     expect inbox_files() == "7.json notes"
   })
 }

@@ -12,12 +12,11 @@ import ./output { Output }
 const look_interval = 5s
 
 // Returns once all that the subscription is owed has been printed, unless it `follows`.
-pub fn read_all(hub: Path, label: Label, follows: Bool) {
+pub fn read_all(hub: Path, label: Label, output: Output, follows: Bool) {
   subscribed = Home.open(io.Folder.open_to_edit(hub), label)
   inbox = subscribed.inbox()
   _lock = inbox.lock_for_reading()
   inbox.sync()
-  output = Output.open()
   _ = print_unread(inbox, output)  // What's already here can be read even if the archive can't.
   var archive = Archive.load(io.Folder.open_to_read(hub))
   if not follows {

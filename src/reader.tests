@@ -40,10 +40,13 @@ fn set_up() {
   io.save("ann.jsonl", "")
   io.make_folders("/dev")
   file_details.make_symlink("/here/ann.jsonl", "/dev/stdout")
+  io.sync("/dev")  // A real one is still there after a power cut.
 }
 
 fn read_into_file() {
-  with Stdout = Redirected {} { read_all("hub", "ann", follows: false) }
+  with Stdout = Redirected {} {
+    read_all("hub", "ann", Output.open(allows_pipe: false), follows: false)
+  }
 }
 
 fn numbers_in_file() -> List<Size> {
@@ -73,7 +76,7 @@ test "wherever the power fails in a read into a file, no message is lost" {
 test "a message whose file couldn't be synced stays in the inbox" {
   set_up()
   inbox = Home.open(io.Folder.open_to_edit("hub"), "ann").inbox()
-  output = Output.open()
+  output = Output.open(allows_pipe: false)
   Disk.failing_syncs = 1
   with Stdout = Redirected {} { expect print_unread(inbox, output) fails io.Error { .. } }
   expect inbox.unread() == [1, 2]

@@ -19,7 +19,7 @@ run("subscribe", "hub", "ann", "--species", "stork", "--species", "crane", "--ar
 def stop_by_signal(file):
     """Signals a read once it has filled its pipe, as it would behind a slow compressor."""
     out, into = os.pipe()
-    with open(out, "rb") as pipe, subprocess.Popen(READ, stdout=into) as reader:
+    with open(out, "rb") as pipe, subprocess.Popen([*READ, "--pipe"], stdout=into) as reader:
         file.write(pipe.read(rng.randint(1, 100_000)))
         while select.select([], [into], [], 0)[1]:
             assert reader.poll() is None

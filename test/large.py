@@ -24,7 +24,7 @@ assert timed("import", "hub", "newer") == "500000 imported, 0 already known, 0 r
 timed("subscribe", "hub", "ann", "--species", "stork", "--area", WETLAND)
 assert timed("import", "hub", "older") == "500000 imported, 0 already known, 0 rejected\n"
 assert timed("import", "hub", "older") == "0 imported, 500000 already known, 0 rejected\n"
-messages = timed("read", "hub", "ann")
+messages = timed("read", "hub", "ann", "--pipe")
 timed("subscribe", "hub", "ann", "--species", "stork", "--species", "crane", "--area", MEADOW)
 assert timed("status", "hub").startswith("ann: up to date")
-audit("ann", messages + timed("read", "hub", "ann"), positions, ["stork", "crane"], MEADOW)
+audit("ann", messages + timed("read", "hub", "ann", "--pipe"), positions, ["stork", "crane"], MEADOW)

@@ -75,6 +75,6 @@ assert "changeable: up to date" in status, status
 assert sorted(os.listdir("hub/subscriptions/absent/inbox"))[2:] == ["BEHIND"]
 
 audit("follower", open("followed").read(), positions, ["stork"], MEADOW)
-audit("absent", run("read", "hub", "absent"), positions, ["stork"], WETLAND)
-audit("changeable", run("read", "hub", "changeable"), positions, ["stork", "crane"], MEADOW)
+audit("absent", run("read", "hub", "absent", "--pipe"), positions, ["stork"], WETLAND)
+audit("changeable", run("read", "hub", "changeable", "--pipe"), positions, ["stork", "crane"], MEADOW)
 run("status", "hub")

@@ -11,9 +11,10 @@ write_csv("history", positions)
 run("import", "hub", "history")
 
 
-def read(name, output, under=()):
+def read(name, output, under=(), options=()):
     run("subscribe", "hub", name, "--species", "stork", "--area", WETLAND, "--message-size", "1")
-    done = subprocess.run([*under, PROGRAM, "read", "hub", name], stdout=output, stderr=subprocess.PIPE)
+    command = [*under, PROGRAM, "read", "hub", name, *options]
+    done = subprocess.run(command, stdout=output, stderr=subprocess.PIPE)
     assert (done.returncode, done.stderr) == (0, b""), (name, done)
     assert os.listdir(f"hub/subscriptions/{name}/inbox") == []
 
@@ -27,7 +28,7 @@ with tempfile.TemporaryFile("w+", dir=".") as file:
 
 ours, theirs = socket.socketpair()
 with theirs:
-    read("socket", theirs)
+    read("socket", theirs, options=["--pipe"])
 audit("socket", ours.makefile().read(), positions, ["stork"], WETLAND)
 
 if not shutil.which("strace") or subprocess.run(["strace", "-o", "calls", "true"]).returncode != 0:
@@ -35,12 +36,13 @@ if not shutil.which("strace") or subprocess.run(["strace", "-o", "calls", "true"
         file.write("strace doesn't run here, so the order of a read's system calls wasn't checked")
     sys.exit()
 
-with open("ann.jsonl", "a") as file:
-    read("ann", file, under=["strace", "-f", "-y", "-o", "calls"])
-audit("ann", open("ann.jsonl").read(), positions, ["stork"], WETLAND)
+for name, options in [("ann", []), ("bo", ["--pipe"])]:
+    with open(f"{name}.jsonl", "a") as file:
+        read(name, file, under=["strace", "-f", "-y", "-o", "calls"], options=options)
+    audit(name, open(f"{name}.jsonl").read(), positions, ["stork"], WETLAND)
 
-steps = re.findall(
-    r'(write)v?\(\d+<[^>]*/ann\.jsonl>|(sync)\(\d+<[^>]*/ann\.jsonl>|(unlink)\w*\(.*\d{12}\.json"',
-    open("calls").read(),
-)
-assert ["".join(step) for step in steps] == ["write", "sync", "unlink"] * 3, steps
+    steps = re.findall(
+        r'(write)v?\(\d+<[^>]*\.jsonl>|(sync)\(\d+<[^>]*\.jsonl>|(unlink)\w*\(.*\d{12}\.json"',
+        open("calls").read(),
+    )
+    assert ["".join(step) for step in steps] == ["write", "sync", "unlink"] * 3, steps
