@@ -490,6 +490,20 @@ test "an ended subscription gets nothing more, and its name is free once its inb
   })
 }
 
+test "a subscription that's ended in the middle of an import stays ended" {
+  with_tool(() => {
+    _ = ok("{subscribe_ann} --message-size 1")
+    write_file("many", List.filled_by(300, bird => late.replace("A1", "B{bird}")).join(""))
+    station = start_command("import hub many")
+    while read_file(message_path(1)) is none { wait(1ms) }
+    _ = ok("unsubscribe hub ann")
+    when_ended = inbox_files()
+
+    expect station.wait_for_exit(1m) == 0
+    expect inbox_files() == when_ended and ok("status hub") == ""
+  })
+}
+
 test "an ended subscription's follower doesn't get the messages of a new one" {
   with_tool(() => {
     _ = ok("import hub flight")
