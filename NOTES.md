@@ -15,6 +15,7 @@ None.
 9. A subscription that has been altered, or doesn't belong with the archive, is reported and gets nothing. A sound one is never called broken, whatever was killed or was running at the time.
 10. No position is imported from an unfinished line, or from after a header that names other columns.
 11. `read` never gives a message to a pipe unless I asked for that.
+12. An ended subscription stays ended, and no message arrives once `unsubscribe` has returned.
 
 ## Other rules that a user would notice
 - Every position of a subscribed species matches, inside the area or not, since only a position outside it shows that a bird has left.

@@ -81,6 +81,7 @@ A subscription's *boundary* is the end of the archive when it's made or changed.
 - An import reads no line after one that it has found to be a header with other columns. Recognizing such a header is only tested.
 - After its last batch, an importer tries every subscription that it lists. It never blocks on an inbox's lock, and isn't stopped by an error from one. A panic would still stop it.
 - A subscription is compared with the archive before a turn shows any message, and before a change is saved. The archive is read after the subscription for that.
+- A turn, a change and `unsubscribe` each take the subscription's lock before they read its file. That they keep it to the end is only tested.
 - A message is written first, then recorded as sent, and only then shown. None is left out in between.
 - A message is sent only if the inbox, as it was listed in that turn, has room for it, and BEHIND is put there before the message that fills it. BEHIND comes off only an inbox that has room and was owed nothing. Listing the inbox, and showing a message that a crash left hidden, are only tested.
 - Without `--pipe`, `read` prints and removes nothing until it has seen that its output is neither a pipe nor a socket.

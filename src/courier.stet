@@ -37,6 +37,9 @@ pub fn fix_boundary(home: Home, edit archive: Archive, terms: Terms) {
   // New terms may leave the inbox full or lacking something, so it's marked before they're saved.
   claim before Home.save(_, _, _) { Inbox.mark_behind returned _ }
 
+  // Others are kept out before it's loaded, so no delivery or ending is saved over.
+  claim before Home.load(_, _) { Home.lock returned _ }
+
   // A broken subscription is never saved, which would give it the checksums of a sound one.
   claim before Home.save(_, _, _) { Home.load returned _ or Home.load failed NotSubscribed {} }
 
@@ -56,6 +59,10 @@ pub fn fix_boundary(home: Home, edit archive: Archive, terms: Terms) {
 
 // Ends a subscription, even if its file is damaged or its inbox is gone. Its messages stay.
 pub fn unsubscribe(home: Home) {
+  // It waits for a turn that's under way, which would otherwise save the subscription again.
+  claim before Home.read(_) { Home.lock returned _ }
+  claim before Home.remove_subscription(_) { Home.lock returned _ }
+
   _lock = home.lock()
   home.sync()  // An earlier try may have removed the file, and been stopped before it had synced.
   finish_sending(home, home.load_without_archive()) catch e {

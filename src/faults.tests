@@ -4,8 +4,8 @@ import json
 import sim
 import tasks
 import server/scenarios {
-  check_all_or_nothing, check_concurrent, power_loss, read_file, remove_file, run_command,
-  start_command, write_file,
+  becomes_true, check_all_or_nothing, check_concurrent, power_loss, read_file, remove_file,
+  run_command, start_command, wait, write_file,
 }
 import ./main
 import ./message { Message }
@@ -142,6 +142,69 @@ test "wherever a command is when a station imports, a sound subscription isn't c
     for outcome in [paused, meanwhile else return] {
       expect outcome.exit_code is 0 | 3 and not outcome.stderr.contains("can't deliver")
     }
+  })
+}
+
+test "wherever a delivery is when its subscription is ended, nothing arrives after that" {
+  with_history(() => {
+    _ = succeed(subscribe_wetland)
+    _ = collect()
+    is_live = each(true, false)
+    if not is_live {
+      _ = succeed("import hub north")
+      _ = succeed("import hub south")  // The inbox has no room for all of this.
+      _ = collect()
+    }
+
+    operation = each(1..=150)
+    (_, meanwhile) = sim.pause_at_file_operation(
+      operation,
+      1m,
+      () => run_command(if is_live { "import hub south" } else { "catch-up hub ann" }),
+      _ => {
+        // It may have to wait for the suspended command. If it doesn't, that can add nothing.
+        ending = start_command("unsubscribe hub ann")
+        has_returned = becomes_true(1s, () => ending.exit_code() is not none)
+        if has_returned { _ = collect() }
+        (ending, has_returned)
+      },
+    )
+
+    if operation == 150 { expect meanwhile is none }  // So no operation was left out.
+    (ending, has_returned) = meanwhile else return
+    expect ending.wait_for_exit(10s) == 0
+    if not has_returned { _ = collect() }
+    _ = succeed("import hub north")
+    expect collect() == "" and succeed("status hub") == ""
+  })
+}
+
+test "nor if the delivery starts while the subscription is being ended" {
+  with_history(() => {
+    _ = succeed(subscribe_wetland)
+    _ = collect()
+    operation = each(1..=30)
+    (_, meanwhile) = sim.pause_at_file_operation(
+      operation,
+      1m,
+      () => succeed("unsubscribe hub ann"),
+      _ => {
+        station = start_command("import hub south")
+
+        // If the importer isn't kept out, this leaves it in the middle of sending a message.
+        for _ in 0..1000 {
+          if read_file("hub/subscriptions/ann/inbox/.000000000003.staged") is not none { break }
+          wait(1ms)
+        }
+
+        station
+      },
+    )
+
+    if operation == 30 { expect meanwhile is none }  // So no operation was left out.
+    _ = collect()
+    expect (meanwhile else return).wait_for_exit(10s) == 0
+    expect collect() == "" and succeed("status hub") == ""
   })
 }
 

@@ -19,6 +19,7 @@ import ./visits { Account }
 // No command can go around the functions whose claims protect an inbox.
 claim never uses Inbox.reveal_staged except [courier.send, courier.finish_sending]
 claim never uses Home.save except [courier.send, courier.fix_boundary]
+claim never uses Home.remove_subscription except [courier.unsubscribe]
 claim never uses courier.send except [courier.deliver]
 claim never uses Inbox.unmark except [courier.deliver]
 claim never uses Inbox.remove except [reader.print_and_remove]
