@@ -37,6 +37,7 @@ None.
 - When its input has ended, an importer waits for an inbox that another process holds, but only until that has sent nothing for 5 s. It then marks the inbox BEHIND.
 - An inbox has one `read` at a time. One that's killed may print its last message again on the next run, and `visits` passes over such a copy.
 - An empty file, or one that has only more cut-off starts, may come between a cut-off start and its message, but a newline may not. `visits` never puts a message together from parts in two files.
+- If a file's broken end isn't completed by the message that comes next, `visits` names that end, and not the message. It names no line when entries and departures don't alternate, since that only shows in the whole account.
 - A whole message at the end of a file counts without its newline, whatever comes next.
 - Where there's no /dev/stdout, as in a bare chroot, `read` can't tell a file from a pipe. There it needs `--pipe` for anything but a terminal, and syncs nothing.
 - `read` into a file syncs it after each message, before removing that message. If it can't open or sync the file, it fails, and the message stays.

@@ -36,7 +36,14 @@ The exit code is 1 for a failure or a rejected line, and 2 for a wrong command l
 
 A header is any line of five cells whose fourth or fifth contains `lat` or `lon`, in any case. `import` skips `species,bird,time,lat,lon`, in any case. Any other header counts as a rejected line and stops the import. The lines before it are imported and delivered, and those after it aren't read. A last line that has no newline is rejected, from a file or a pipe, since it may be unfinished.
 
-If a `read` is stopped as it writes, run it again and add to the same file, or start a new one. `visits` passes over any cut-off starts of a message when the whole of that message comes next, on the same line or at the start of the next file. It refuses any other broken line. Read straight into a file if you can, since `read` syncs that before it removes a message. With `--pipe`, a message counts as received once the pipe has taken it, so `read --pipe | head` loses messages. To get everything again, unsubscribe, empty the inbox, subscribe and read into a new file.
+If a `read` is stopped as it writes, run it again and add to the same file, or start a new one. `visits` passes over any cut-off starts of a message when the whole of that message comes next, on the same line or at the start of the next file. It refuses any other broken line, and says where, as in `ann.jsonl, line 2` or `standard input, line 2`. Read straight into a file if you can, since `read` syncs that before it removes a message. With `--pipe`, a message counts as received once the pipe has taken it, so `read --pipe | head` loses messages. To get everything again, unsubscribe, empty the inbox, subscribe and read into a new file.
+
+To mend a file in which a power cut left zeros, first let a `read` add to it, which prints that message again. Then look at the line that `visits` names. If it ends with a whole message, delete all that comes before its last `{"number":`, and otherwise delete the line. For line 2, those are:
+```sh
+LC_ALL=C sed -i '2s/.*{"number":/{"number":/' ann.jsonl
+sed -i 2d ann.jsonl
+```
+Don't do this while a `read` is writing to the file. Keep a copy, and compare the visits with `recount`'s.
 
 ## The hub
 ```
@@ -66,7 +73,7 @@ A subscription's *boundary* is the end of the archive when it's made or changed.
 - An importer that's killed between publishing and delivering leaves no BEHIND in an inbox that has room. `status` shows what's owed, and the next import, `read` or `catch-up` delivers it.
 - Importers take turns at the archive, so one that's suspended as it writes holds up the others. A researcher's process never does.
 - `read` doesn't sync a new output file's folder. It relies on the file system to save the name with the file, as ext4, XFS and Btrfs do. On one that doesn't, a power cut can lose the whole file.
-- On some file systems, a power cut leaves zeros in the message that `read` was writing. Nothing is lost, but `visits` refuses the file until it's mended.
+- On some file systems, a power cut leaves zeros in the message that `read` was writing. Nothing is lost, but `visits` refuses the file until it's mended, as "Commands" says.
 
 ## What's proved
 **From the positions to the visits.** src/journey.stet runs the program's own code through any imports, changes and deliveries, in any order. It has no files, so it takes one copy of the positions, and hands each message straight to the code behind `visits`.
@@ -88,7 +95,7 @@ A subscription's *boundary* is the end of the archive when it's made or changed.
 - `read` removes a message only after printing it and, if /dev/stdout shows that it went to a file, syncing the file.
 
 **Reading an account.**
-- `visits` takes in each message number once and in order, and skips none. It lists nothing after a gap, a broken line or a cut-off start that's never completed. Dividing its input into lines, and finding the message in one, are only tested.
+- `visits` takes in each message number once and in order, and skips none. It lists nothing after a gap, a broken line or a cut-off start that's never completed. Dividing its input into lines, finding the message in one, and saying where a refused one is, are only tested.
 - Given some text and the message that follows it, the text counts as cut-off starts exactly when it can be divided into starts of that message.
 
 ## What's only tested

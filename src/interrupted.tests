@@ -18,9 +18,8 @@ fn visits_of(files: [[u8]]) -> CommandResult {
   run_command(command)
 }
 
-const not_whole = CommandResult {
-  exit_code: 1,
-  stderr: "midflight: a line isn't a whole message\n",
+fn refused(file: Int, line: Int, why: Str = "a line isn't a whole message") -> CommandResult {
+  CommandResult { exit_code: 1, stderr: "midflight: {file}.jsonl, line {line}: {why}\n" }
 }
 
 // The ticket's two messages, without their newlines, and the visit that they add up to.
@@ -74,16 +73,37 @@ test "so are several in a row, and the start of a copy" {
 
 test "a cut-off start is refused when nothing, or a different message, comes next" {
   with_tool(() => {
-    expect visits_of(["{one}\n{start_of_two}"]) == not_whole
-    expect visits_of(["{start_of_one}{two}\n"]) == not_whole
-    expect visits_of(["{one}\n{start_of_two.replace("white", "black")}{two}\n"]) == not_whole
+    expect visits_of(["{one}\n{start_of_two}"]) == refused(0, 2)
+    expect visits_of(["{start_of_one}{two}\n"]) == refused(0, 1)
+    expect visits_of(["{one}\n{start_of_two.replace("white", "black")}{two}\n"]) == refused(0, 2)
   })
 }
 
 test "a cut-off start doesn't hide that a message is missing" {
   with_tool(() => {
-    expect visits_of(["{start_of_two}{two}\n"])
-      == CommandResult { exit_code: 1, stderr: "midflight: message 1 is missing\n" }
+    expect visits_of(["{start_of_two}{two}\n"]) == refused(0, 1, "message 1 is missing")
+  })
+}
+
+test "zeros that a power cut left are refused, with their place" {
+  with_tool(() => {
+    zeros = "{start_of_two}\u{0}\u{0}\u{0}\u{0}"
+    expect visits_of(["{one}\n{zeros}{two}\n"]) == refused(0, 2)
+    expect visits_of(["{one}\n{zeros}]}\n{two}\n"]) == refused(0, 2)
+    expect run_command("visits", input: "{one}\n{zeros}{two}\n").stderr
+      == "midflight: standard input, line 2: a line isn't a whole message\n"
+  })
+}
+
+test "a refusal names the file that has the broken line, and counts lines from its start" {
+  with_tool(() => {
+    expect visits_of(["{one}\n", "{one}\n\n{two}\n"]) == refused(1, 2)
+    expect visits_of(["{one}\n{start_of_two}\u{0}", "", "{two}\n"]) == refused(0, 2)
+    expect visits_of(["{one}\n{start_of_two}", "\u{0}", "{two}\n"]) == refused(1, 1)
+    expect visits_of(["{one}\n{start_of_two}", "\u{0}{two}\n"]) == refused(1, 1)
+    expect visits_of(["{one}\n{start_of_two}", ""]) == refused(0, 2)
+    expect visits_of(["{one}\n", "{two}\n{one.replace("A1", "A2")}\n"])
+      == refused(1, 2, "the messages contradict each other")
   })
 }
 
@@ -91,7 +111,7 @@ test "a file may still have a byte-order mark or CR LF, and lack its last newlin
   with_tool(() => {
     expect visits_of(["\u{feff}{one}\r\n{one}", "{two}"]) == listed
     expect visits_of(["\u{feff}{start_of_one}", "\u{feff}\{{one}\r\n{two}\r\n"]) == listed
-    expect visits_of(["\u{feff}", "{one}\n{two}\n"]) == not_whole
+    expect visits_of(["\u{feff}", "{one}\n{two}\n"]) == refused(0, 1)
   })
 }
 
@@ -150,7 +170,7 @@ test "a cut may fall at any byte, and so may the next one" {
       expect visits_of([start, line]) == expected
       expect visits_of([concat([start, other, start, line])]) == expected
       expect visits_of([concat([other, start]), start, concat([other, line])]) == expected
-      if size < line.size - 1 { expect visits_of([line, start]) == not_whole }
+      if size < line.size - 1 { expect visits_of([line, start]) == refused(1, 1) }
     }
   })
 }
@@ -200,6 +220,11 @@ fn model_messages(files: [Str]) -> Text {
   if waiting.is_empty() { messages } else { "{messages}broken\n" }
 }
 
+// The model puts all the messages in one file, so its lines have other places.
+fn without_place(outcome: CommandResult) -> CommandResult {
+  CommandResult { ..outcome, stderr: outcome.stderr.cut_last(':').1 else outcome.stderr }
+}
+
 test "nothing is passed over but the starts of the message that comes next" {
   pieces = [each(Piece.all), each(Piece.all)]
   with_tool(() => {
@@ -207,7 +232,8 @@ test "nothing is passed over but the starts of the message that comes next" {
       for ending in ["", "{two}\n", "|{two}\n"] {
         text = "{one}\n{pieces[0].text}{pieces[1].text}{third.text}{ending}"
         files = text.split('|').list()
-        expect visits_of(files.map(file => file.bytes)) == visits_of([model_messages(files)])
+        expect without_place(visits_of(files.map(file => file.bytes)))
+          == without_place(visits_of([model_messages(files)]))
       }
     }
   })
@@ -228,10 +254,9 @@ test "whole messages in any order are listed only if none comes before its turn"
     outcome = visits_of([numbers.flat_map(number => copy lines[number - 1])])
 
     var highest = 0
-    for number in numbers {
+    for index, number in numbers {
       if number > highest + 1 {
-        missing = "midflight: message {highest + 1} is missing\n"
-        expect outcome == CommandResult { exit_code: 1, stderr: missing }
+        expect outcome == refused(0, index + 1, "message {highest + 1} is missing")
         return
       }
 

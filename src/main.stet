@@ -171,9 +171,12 @@ fn list_visits(files: [cli.File]) -> Exit {
   claim before io.write_stdout(_) { Account.add never failed and Account.visits returned _ }
 
   var account = Account.new()
-  if files.is_empty() { lines.for_each(io.stdin(), line => account.add(line)) }
+  if files.is_empty() {
+    lines.for_each(io.stdin(), (line, place) => account.add(line, place))
+  }
+
   for file in files {
-    lines.for_each(io.reader(file.path()), line => account.add(line))
+    lines.for_each(io.reader(file.path()), (line, place) => account.add(line, place))
   }
 
   io.write_stdout(visits.as_csv(account.visits()))

@@ -387,8 +387,10 @@ test "a new area corrects the visits, and repeats no position" {
     expect (read_file(message_path(2)) else "").ends_with("\"positions\":[]}\n")
     expect ok("visits {message_path(1)} {message_path(2)}")
       == no_visits + stork_visit("09:00", "09:10") + "stork,A1,2027-03-01T09:30:00.000Z,\n"
-    expect run_command("visits {message_path(2)}")
-      == CommandResult { exit_code: 1, stderr: "midflight: message 1 is missing\n" }
+    expect run_command("visits {message_path(2)}") == CommandResult {
+      exit_code: 1,
+      stderr: "midflight: {message_path(2)}, line 1: message 1 is missing\n",
+    }
   })
 }
 

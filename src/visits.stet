@@ -8,6 +8,7 @@ import ./area { Area }
 import ./catalog { Catalog, Entry, Flock, Track }
 import ./crossings { Direction }
 import ./cut_off
+import ./lines { Place }
 import ./message { Message, Notice, has_no_repeats }
 import ./position { Fix, Name }
 
@@ -114,13 +115,15 @@ fn visits_along(species: Name, track: Track, area: Area) -> List<Visit> {
   visits
 }
 
+data BrokenEnd { text: List<u8>, place: Place }
+
 // The crossings that a subscription's messages have reported and not withdrawn. `unfinished` has
 // the broken ends of files, which the next message has to complete. `taken` has the messages that
 // have been taken in.
 pub type Account {
   checksums: List<u32>,
   crossings: Map<(Name, Name, Fix), Direction>,
-  unfinished: List<List<u8>> = [],
+  unfinished: List<BrokenEnd> = [],
   pub readonly taken: ProofOnly<List<Message>> = proof_only([]),
 }
   // Each number is taken in once and in order, and none is skipped.
@@ -155,13 +158,21 @@ pub Break is Shown {
   }
 }
 
+pub data Refused { place: Place, why: Break }
+
+pub Refused is Shown {
+  fn text(self) -> LogLine { "{@place}: {@why}" }
+}
+
 pub fn Account.new() -> Account { Account { checksums: [], crossings: Map() } }
 
 // Takes in the next line, with its newline. Only a file's last line may have none.
-pub fn Account.add(edit self, line: [u8]) {
+pub fn Account.add(edit self, line: [u8], place: Place) {
   // A line that has no message is refused, or else kept until one completes it.
   claim if succeeds and message.last_in(line) is none {
-    not line.ends_with("\n") and @unfinished == old @unfinished + [line] and @taken == old @taken
+    not line.ends_with("\n")
+      and @unfinished == old @unfinished + [BrokenEnd { text: line, place }]
+      and @taken == old @taken
   }
 
   // A message is never passed over unless its number has been taken in, and other text never is
@@ -169,7 +180,7 @@ pub fn Account.add(edit self, line: [u8]) {
   claim if succeeds and message.last_in(line) is some((found, start)) {
     @taken == if found.number > old @taken.size { old @taken + [found] } else { old @taken }
       and cut_off.is_only_starts(line[..start], line[start..].trim())
-      and every end in old @unfinished { cut_off.is_only_starts(end, line[start..].trim()) }
+      and every end in old @unfinished { cut_off.is_only_starts(end.text, line[start..].trim()) }
   }
 
   // A line that's just a message, with nothing broken before it, is judged as that message.
@@ -179,17 +190,19 @@ pub fn Account.add(edit self, line: [u8]) {
 
   (last, at) = message.last_in(line) else {
     // Only a file's last line can be completed by the next file.
-    if line.ends_with("\n") or line.is_empty() { fail Break.not_a_message }
-    @unfinished.push(line)
+    if line.ends_with("\n") or line.is_empty() { fail Refused { place, why: :not_a_message } }
+    @unfinished.push(BrokenEnd { text: line, place })
     return
   }
 
   whole = line[at..].trim()
-  is_completed = cut_off.is_only_starts(line[..at], whole)
-    and @unfinished.all(end => cut_off.is_only_starts(end, whole))
-  if not is_completed { fail Break.not_a_message }
+  if @unfinished.first_where(end => not cut_off.is_only_starts(end.text, whole)) is some(end) {
+    fail Refused { place: end.place, why: :not_a_message }
+  }
+
+  if not cut_off.is_only_starts(line[..at], whole) { fail Refused { place, why: :not_a_message } }
   @unfinished.clear()
-  @apply(last, crc.crc32(0, whole))
+  @apply(last, crc.crc32(0, whole)) catch why { fail Refused { place, why } }
 }
 
 // An exact copy of an earlier message is passed over, since a reader that was killed may have
@@ -300,13 +313,13 @@ pub spec fn Account.alternates(self) -> Bool {
 
 // Pairs each entry with the departure after it, in the same order as `recount`.
 pub fn Account.visits(self) -> List<Visit> {
-  claim if not @is_whole() { fails :not_a_message }
+  claim if not @is_whole() { fails Refused { why: :not_a_message, .. } }
   claim if @is_whole() and @alternates() { succeeds }
   claim if succeeds {
     every visit: Visit { result.has(visit) == @tells_of(visit) }
   }
 
-  if not @unfinished.is_empty() { fail Break.not_a_message }
+  if @unfinished.first() is some(end) { fail Refused { place: end.place, why: :not_a_message } }
 
   var visits = List<Visit>()
   keys = @crossings.keys().sorted()

@@ -50,9 +50,12 @@ fn World.deliver(edit self, with_history: Bool = true) -> Bool {
   true
 }
 
-fn visits_in(lines: [Text]) -> Text {
+fn visits_in(all: [Text]) -> Text {
   var account = Account.new()
-  for line in lines { account.add(line) }
+  for index, line in all {
+    account.add(line, Place { source: "test", number: index + 1 })
+  }
+
   as_csv(account.visits())
 }
 
@@ -98,10 +101,10 @@ test "an account notices a gap or a stranger, and passes over a copy" {
 
   expect visits_in([one, one, two, one])
     == "species,bird,entered,left\nstork,a,1970-01-01T00:02:00.000Z,\n"
-  expect visits_in([two]) fails :missing(1)
-  expect visits_in([one, one.replace("stork", "crane")]) fails :contradiction
-  expect visits_in([one, two.replace("stork", "crane")]) fails :contradiction
-  expect visits_in([one[..40]]) fails :not_a_message
+  expect visits_in([two]) fails Refused { why: :missing(1), .. }
+  expect visits_in([one, one.replace("stork", "crane")]) fails Refused { why: :contradiction, .. }
+  expect visits_in([one, two.replace("stork", "crane")]) fails Refused { why: :contradiction, .. }
+  expect visits_in([one[..40]]) fails Refused { why: :not_a_message, .. }
 }
 
 test "an account refuses a notice that stands already, and crossings that don't alternate" {
@@ -111,9 +114,16 @@ test "an account refuses a notice that stands already, and crossings that don't 
   while world.deliver() {}
   [entry, departure] = world.lines else panic("two messages were sent")
 
-  expect visits_in([entry, entry.replace(`"number":1`, `"number":2`)]) fails :contradiction
+  expect visits_in([entry, entry.replace(`"number":1`, `"number":2`)]) fails Refused {
+    why: :contradiction,
+    ..,
+  }
+
   expect visits_in([entry, departure.replace("left", "entered")]) fails :contradiction
   expect visits_in([entry.replace("entered", "left")]) fails :contradiction
   expect visits_in([entry, departure.replace(`"bird":"a"`, `"bird":"b"`)]) fails :contradiction
-  expect visits_in([entry.replace(`"number":1`, `"number":0`)]) fails :contradiction
+  expect visits_in([entry.replace(`"number":1`, `"number":0`)]) fails Refused {
+    why: :contradiction,
+    ..,
+  }
 }
