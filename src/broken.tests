@@ -203,3 +203,34 @@ test "any change to a subscription's values is damage, and never gives a wrong r
     expect run_command("status hub").stdout.starts_with("ann: BEHIND")
   })
 }
+
+// Writes an archive that has `stork` and then these, and a head with this checksum.
+fn write_archive(second: Str, third: Str, checksum: u32) {
+  rows = [second, third].map(row => "white stork,A1,2027-03-01T{row},13.1\n").join("")
+  write_file("hub/positions.csv", "species,bird,time,lat,lon\n{stork}{rows}")
+  write_file(head_path, "\{\"bytes\":174,\"checksum\":{checksum}}")
+}
+
+test "another archive is noticed by a subscription that has checksums, and trusted by an old one" {
+  with_tool(() => {
+    _ = succeed("import hub", stork + "white stork,A1,2027-03-01T09:20:00Z,52.5,13.1\n")
+    _ = succeed(`subscribe hub ann --species "white stork" --area 50,10,55,15`)
+    first = succeed("read hub ann --pipe")
+
+    write_archive("09:15:00.000Z,49", "09:20:00.000Z,52.5", 2430456168)
+    expect_broken("it doesn't match the archive")
+    expect succeed("recount hub ann")
+      == "species,bird,entered,left\n"
+        + "white stork,A1,2027-03-01T09:10:00.000Z,2027-03-01T09:15:00.000Z\n"
+        + "white stork,A1,2027-03-01T09:20:00.000Z,\n"
+
+    write_archive("09:20:00.000Z,52.5", "09:30:00.000Z,49", 503588051)
+    write_file(subscription_path, unsealed.replace(`"next_live":1`, `"next_live":2`))
+    write_file("hub/subscriptions/ann/inbox/000000000001.json", first)
+    at = `{"bird":"A1","time":"2027-03-01T09:30:00.000Z","lat":49.0000000,"lon":13.1000000}`
+    expect succeed("read hub ann --pipe")
+      == first
+        + `{"number":2,"via":"live","species":"white stork","area":"50,10,55,15","withdrawn":[],`
+        + "\"notices\":[\{\"event\":\"left\",\"at\":{at}}],\"positions\":[{at}]}\n"
+  })
+}
