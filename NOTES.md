@@ -45,5 +45,5 @@ None.
 - A damaged archive or subscription file is reported, and never saved over. Nor is a subscription that doesn't match the archive, so `subscribe` refuses it.
 - A subscription matches if the archive still begins with the positions that it has had or is owed as history, in the same order, for each species that it has ever followed. Other species don't matter, and importing the lost positions again in their first order makes it sound again.
 - `recount` works for a damaged subscription if its file can still be read and its terms are unchanged. Otherwise it reports the damage, since it can't know what to count.
-- `read` prints what's already in a broken subscription's inbox, and then fails. `unsubscribe` doesn't look at the archive, so it shows a last message that a crash left hidden even if the two don't match.
+- `read` prints what's already in a broken subscription's inbox, and then fails. A last message that a crash left hidden stays hidden, even through `unsubscribe`.
 - Everyone who uses a hub is trusted, and has to be able to write in it. Files follow the umask.

@@ -64,7 +64,7 @@ A message is one line of JSON, and messages are numbered from 1. `via` is `histo
 A subscription's *boundary* is the end of the archive when it's made or changed. Importers deliver what comes after that, and the researcher's own commands what came before. Notices are provisional while BEHIND is there. A full inbox loses nothing, since what it's owed waits in the archive.
 
 ## Limits
-- Each command but `visits` and `unsubscribe` holds the whole archive in memory. A million positions take about 130 MB and 0.2 s to load, and about a second to import.
+- Each command but `visits` holds the whole archive in memory, though `unsubscribe` seldom needs to. A million positions take about 135 MB and 0.2 s to load, and about a second to import.
 - Delivering them takes about 2 s if each bird's came in order of time. If they came in random order it takes about 9 s, and grows with the square of their number, to 2 minutes for four million.
 - A subscription that was saved before there were checksums is trusted until its next delivery or change. After that, an older build of this program takes it for damaged, so restart any that's still running.
 - The checksums are against accidents. They don't show that a subscription's whole file was replaced by an older copy or by somebody else's, or that all of them were taken out of it.

@@ -12,6 +12,8 @@ with scenarios
 const head_path = "hub/head.json"
 const subscription_path = "hub/subscriptions/ann/subscription.json"
 
+fn message_path(number: Int) -> Text { "hub/subscriptions/ann/inbox/{number.zero_pad(12)}.json" }
+
 fn with_tool(scene: fn()) { scenarios.run(main.main, autostart: false, scene) }
 
 fn succeed(arguments: Str, input: Str = "") -> Text {
@@ -148,6 +150,19 @@ test "every part of a position counts, and a broken subscription's hidden messag
     make_hub(stork.replace(part, other), sealed)
     write_file("hub/subscriptions/ann/inbox/.000000000001.staged", "message 1\n")
     expect_broken("it doesn't match the archive")
+
+    _ = succeed("unsubscribe hub ann")
+    expect read_file(message_path(1)) is none and succeed("status hub") == ""
+  })
+}
+
+test "ending a sound subscription shows its hidden message, even if the archive is damaged" {
+  with_tool(() => {
+    make_hub(stork, sealed)
+    write_file("hub/subscriptions/ann/inbox/.000000000001.staged", "message 1\n")
+    if each(true, false) { write_file(head_path, "") }
+    _ = succeed("unsubscribe hub ann")
+    expect read_file(message_path(1)) == "message 1\n"
   })
 }
 
@@ -184,9 +199,7 @@ test "any change to a subscription's values is damage, and never gives a wrong r
     _ = succeed(subscribe([:crane]))
     publish(samples)
     expect run_command("{subscribe([:stork])} --capacity 2").exit_code == 3
-    for number in 1..=2 {
-      remove_file("hub/subscriptions/ann/inbox/{number.zero_pad(12)}.json")
-    }
+    for number in 1..=2 { remove_file(message_path(number)) }
 
     saved = read_file(subscription_path) else panic("it was saved")
     expect saved.contains(`"owed_history":[{"from":2,"to":6}]`)
@@ -226,7 +239,7 @@ test "another archive is noticed by a subscription that has checksums, and trust
 
     write_archive("09:20:00.000Z,52.5", "09:30:00.000Z,49", 503588051)
     write_file(subscription_path, unsealed.replace(`"next_live":1`, `"next_live":2`))
-    write_file("hub/subscriptions/ann/inbox/000000000001.json", first)
+    write_file(message_path(1), first)
     at = `{"bird":"A1","time":"2027-03-01T09:30:00.000Z","lat":49.0000000,"lon":13.1000000}`
     expect succeed("read hub ann --pipe")
       == first

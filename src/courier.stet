@@ -5,12 +5,12 @@
 // it, the next turn reveals that file. Neither depends on what the researcher has removed
 // meanwhile.
 import io
-import ./archive { Archive }
+import ./archive { Archive, Damaged }
 import ./home { Home, NotSubscribed, Unreadable }
 import ./inbox { Inbox }
 import ./message
 import ./sealed { Altered }
-import ./subscription { Subscription, Terms }
+import ./subscription { Mismatch, Subscription, Terms }
 
 // Listing so many of an inbox's files takes about as long as sending one message.
 const files_per_message = 1000
@@ -58,18 +58,36 @@ pub fn fix_boundary(home: Home, edit archive: Archive, terms: Terms) {
 }
 
 // Ends a subscription, even if its file is damaged or its inbox is gone. Its messages stay.
-pub fn unsubscribe(home: Home) {
+pub fn unsubscribe(home: Home, hub: Path) {
   // It waits for a turn that's under way, which would otherwise save the subscription again.
   claim before Home.read(_) { Home.lock returned _ }
   claim before Home.remove_subscription(_) { Home.lock returned _ }
 
   _lock = home.lock()
   home.sync()  // An earlier try may have removed the file, and been stopped before it had synced.
-  finish_sending(home, home.load_without_archive()) catch e {
-    if e is not Unreadable(_) | Altered(_) | io.Error(io.Error { reason: :missing, .. }) { fail e }
+  finish_sending_if_sound(home, hub) catch e {
+    if e is not Unreadable(_)
+        | Altered(_)
+        | Mismatch(_)
+        | io.Error(io.Error { reason: :missing, .. }) {
+      fail e
+    }
   }
 
   home.remove_subscription()
+}
+
+// Loading the archive is slow, so that's done only if there's a hidden message to decide about.
+fn finish_sending_if_sound(home: Home, hub: Path) {
+  subscription = home.load_without_archive()
+  if not home.inbox().is_staged(subscription.sent) { return }
+
+  {
+    var archive = Archive.load(io.Folder.open_to_read(hub))
+    _ = home.load(edit archive)
+  } catch Damaged {} {}  // That's no fault of the subscription's.
+
+  finish_sending(home, subscription)
 }
 
 // Delivers all that's live. With `with_history` it also delivers history, but just enough to be

@@ -70,6 +70,10 @@ fn Home.read(self) -> Sealed {
 
 // Brings the archive up to date, and fails unless the subscription belongs with it.
 pub fn Home.load(self, edit archive: Archive) -> Subscription {
+  claim if succeeds {
+    last Sealed.open_with returned opened and identical(opened, result)
+  }
+
   // In the other order, a delivery in between would make a sound subscription look broken.
   claim before Sealed.open_with(_, _) {
     after Home.read(_) returned _ { Archive.refresh returned _ }

@@ -117,7 +117,7 @@ fn subscribe(path: Path, label: Label, wish: Wish) -> Exit {
 }
 
 fn unsubscribe(hub: Path, label: Label) -> Exit {
-  courier.unsubscribe(Home.open(io.Folder.open_to_edit(hub), label))
+  courier.unsubscribe(Home.open(io.Folder.open_to_edit(hub), label), hub)
   :done
 }
 
