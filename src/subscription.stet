@@ -201,6 +201,7 @@ fn Subscription.next_due(self, catalog: Catalog, with_history: Bool) -> (Name, V
         or is_up_to_date(@views[done].progress, catalog.count(done), with_history)
     }
 
+    // The invariant counts from the first species' turn, and passes the list's end at most once.
     proof wraps_once(@sent, turn, count)
     species = @terms.species[(@sent + turn) % count]
     progress = @views[species].progress

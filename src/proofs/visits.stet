@@ -45,7 +45,6 @@ proof fn alternates_in_order(account: Account, keys: [Key]) {
     account.is_entry(keys, at) != (account.is_entry(keys, at - 1) and is_followed(keys, at - 1))
   } by {
     spec key = keys[at]
-    prove (account.crossing(key.0, key.1, key.2) == :left) == not account.is_entry(keys, at)
     prove if account.is_entry(keys, at - 1) and is_followed(keys, at - 1) {
       account.pairs(key.0, key.1, keys[at - 1].2, key.2)
     }
