@@ -5,7 +5,7 @@ None.
 
 ## Rules that must always hold
 1. I get every position of my species exactly once, whenever I subscribed and whatever I changed since.
-2. Once I've had them all, my notices add up to the visits that a fresh calculation gives, in whatever order the positions came.
+2. Once I've had them all, my notices add up to the visits that a fresh calculation gives, in whatever order the positions came and whatever I changed.
 3. Somebody's full, broken or busy inbox never stops my import, or another researcher's deliveries.
 4. My inbox never holds more than I allowed, and when it's full I can see that it has fallen behind.
 5. An import that has reported success is never lost, and importing the same positions again adds nothing.
@@ -16,10 +16,12 @@ None.
 10. No position is imported from an unfinished line, or from after a header that names other columns.
 11. `read` never gives a message to a pipe unless I asked for that.
 12. An ended subscription stays ended, and no message arrives once `unsubscribe` has returned.
+13. After each message, the notices that stand are exactly those of the visits that count among the positions delivered so far.
+14. A position that comes after all that I've had of its bird never withdraws a notice.
 
 ## Other rules that a user would notice
 - Every position of a subscribed species matches, inside the area or not, since only a position outside it shows that a bird has left.
-- A change never sends history again. "Exactly once" holds over a subscription's whole life, so a new area corrects the notices and repeats no position.
+- A change never sends history again. "Exactly once" holds over a subscription's whole life, so a new area or length corrects the notices and repeats no position.
 - Each tagged bird has visits of its own.
 - If a bird has two positions at the same time, both are kept, and the more southern, or else the more western, counts as the earlier. So the order of imports never matters.
 - A position is the same as another if its species, bird, time and place all are. Names are compared exactly, including their case.
@@ -27,11 +29,15 @@ None.
 - A name can't be empty, or have a comma, a quote or a control character. A subscription's name is letters, digits, - and _.
 - An import skips blank lines. It reports a bad line, and imports the others.
 - A header's cells may be quoted or have spaces around them, like any line's. One that isn't valid UTF-8 or CSV still stops the import, and in the second case its cells are whatever its commas divide.
-- A visit runs from a bird's first position inside the area to its next one outside. Nothing is interpolated, and silence never ends a visit.
+- An absence is an unbroken run of positions outside the area. It counts if its last position is at least the minimum absence after its first.
+- A visit begins at a position inside, and ends at the first position of the next absence that counts. It counts if its last position inside is at least the minimum stay after its first.
+- Only the positions' times matter, to the microsecond. Nothing is interpolated, silence never ends a visit, and a lone position has no length.
+- A length is `0`, or digits and then one of `s`, `m`, `h` and `d`, up to `3650d` in any unit. So `0s` and `05m` are lengths, and `00`, `+5m`, `1H` and `1h30m` aren't.
 - An area is a box of latitudes and longitudes, and includes its edges. If its west is greater than its east, it spans the 180th meridian.
-- A change states all the terms again, so a capacity or a message size that's left out goes back to 1,000.
-- Dropping a species withdraws its notices. Taking it up again restores them, and delivers only the positions that it missed.
-- A revision is one message for each species, however many notices it corrects.
+- A change states all the terms again, so a capacity or a message size that's left out goes back to 1,000, and a length to 0.
+- Dropping a species withdraws its notices. Taking it up again gives those of the current area and lengths, and delivers only the positions that it missed.
+- A revision is one message for each species, however many notices it corrects, even none, and however many of the area and the lengths changed.
+- A species gets no revision in the change that first adds it, nor for a change that's taken back before its revision was sent. A dropped species gets none for a new length.
 - Lowering the capacity removes no message, so the inbox can be over it until it's read.
 - A running importer resumes live delivery to an inbox that has been emptied. It never delivers history.
 - When its input has ended, an importer waits for an inbox that another process holds, but only until that has sent nothing for 5 s. It then marks the inbox BEHIND.
