@@ -6,6 +6,7 @@ part proofs/journey
 
 import ./catalog { Catalog, Entry, Flock }
 import ./crossings { View }
+import ./lengths { Lengths }
 import ./message { Message, Notice, Sighting }
 import ./position { Fix, Name, Position }
 import ./sealed { Sealed }
@@ -70,7 +71,7 @@ pub proof fn lists_the_real_visits(journey: Journey) {
   claim every visit: Visit {
     journey.account.visits().has(visit)
       == (terms.species.has(visit.species)
-        and visit.is_real(journey.catalog.flock(visit.species), terms.area))
+        and visit.is_real(journey.catalog.flock(visit.species), terms.area, Lengths {}))
   }
 
   prove every species: Name, bird: Name, fix: Fix {
@@ -84,7 +85,7 @@ pub proof fn lists_the_real_visits(journey: Journey) {
   prove every visit: Visit {
     journey.account.tells_of(visit)
       == (terms.species.has(visit.species)
-        and visit.is_real(journey.catalog.flock(visit.species), terms.area))
+        and visit.is_real(journey.catalog.flock(visit.species), terms.area, Lengths {}))
   } by {
     tells_of_real_visits(journey, visit)
   }

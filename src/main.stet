@@ -7,6 +7,7 @@ import ./courier
 import ./feed { Feed }
 import ./home { Home, Label, NotSubscribed }
 import ./inbox { Inbox }
+import ./lengths { Length, Lengths }
 import ./lines
 import ./output { Output, PipeRefused }
 import ./position { Name }
@@ -37,7 +38,7 @@ type Command =
   | read_(hub: cli.File, name: Label, Reading)   // print and remove messages, until up to date
   | status(hub: cli.File)                        // say how far behind each subscription is
   | visits(files: List<cli.File>)                // list the visits that these messages add up to
-  | recount(hub: cli.File, name: Label)          // list the visits afresh, from all the positions
+  | recount(hub: cli.File, name: Label, Trial)   // list the visits afresh, from all the positions
 
 Command is cli.Cli { import_ as "import", read_ as "read" }
 
@@ -56,6 +57,15 @@ data Reading {
 }
 
 Reading is cli.Cli { follow as "-f --follow" }
+
+data Trial {
+  min_stay: Length?,     // try this in place of the subscription's minimum stay
+  min_absence: Length?,  // try this in place of its minimum absence
+}
+
+Trial is cli.Cli {
+  min_stay as "--min-stay LENGTH", min_absence as "--min-absence LENGTH"
+}
 
 table Exit | code: u8 {
   done     | 0
@@ -183,10 +193,16 @@ fn list_visits(files: [cli.File]) -> Exit {
   :done
 }
 
-fn recount(hub: Path, label: Label) -> Exit {
+fn recount(hub: Path, label: Label, trial: Trial) -> Exit {
   terms = Home.open(io.Folder.open_to_read(hub), label).load_terms()
   archive = Archive.load(io.Folder.open_to_read(hub))
-  io.write_stdout(visits.as_csv(visits.recount(archive.catalog, terms.species, terms.area)))
+  lengths = Lengths {
+    min_stay: trial.min_stay?.seconds else 0,
+    min_absence: trial.min_absence?.seconds else 0,
+  }
+
+  found = visits.recount(archive.catalog, terms.species, terms.area, lengths)
+  io.write_stdout(visits.as_csv(found))
   :done
 }
 
@@ -199,7 +215,7 @@ fn run(command: Command) -> Exit {
     :read_(hub, label, reading) => read_inbox(hub.path(), label, reading)
     :status(hub) => print_status(hub.path())
     :visits(files) => list_visits(files)
-    :recount(hub, label) => recount(hub.path(), label)
+    :recount(hub, label, trial) => recount(hub.path(), label, trial)
   }
 }
 

@@ -682,3 +682,38 @@ test "a subscription that's newer than a restored archive is broken, however lon
     expect ok("status hub") == ""
   })
 }
+
+fn stork_outside(time: Str) -> Text { stork_at(time).replace("52,13", "49,13") }
+
+// Stork A1 looks in at 06:00 and is away for half an hour. From 08:00 it stays, but for one hop.
+fn hops() -> Text {
+  [
+    stork_at("06:00"),
+    stork_outside("06:10"),
+    stork_outside("06:40"),
+    stork_at("08:00"),
+    stork_outside("08:20"),
+    stork_at("09:00"),
+  ].join("")
+}
+
+const open_since_eight = "stork,A1,2027-03-01T08:00:00.000Z,\n"
+
+test "a recount tries lengths, and changes nothing" {
+  with_tool(() => {
+    _ = ok("import hub", hops())
+    _ = ok(subscribe_ann)
+    every_hop = ok("recount hub ann")
+    expect every_hop.lines().size == 4
+
+    expect ok("recount hub ann --min-absence 30m")
+      == no_visits + stork_visit("06:00", "06:10") + open_since_eight
+    expect ok("recount hub ann --min-absence 1801s")
+      == no_visits + "stork,A1,2027-03-01T06:00:00.000Z,\n"
+    expect ok("recount hub ann --min-absence 30m --min-stay 1h") == no_visits + open_since_eight
+    expect ok("recount hub ann --min-absence 30m --min-stay 3601s") == no_visits
+    expect ok("recount hub ann --min-stay 1s") == no_visits
+    expect run_command("recount hub ann --min-stay 90").exit_code == 2
+    expect ok("recount hub ann") == every_hop and inbox_files() == "1.json"
+  })
+}

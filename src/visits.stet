@@ -8,32 +8,56 @@ import ./area { Area }
 import ./catalog { Catalog, Entry, Flock, Track }
 import ./crossings { Direction }
 import ./cut_off
+import ./lengths { Lengths }
 import ./lines { Place }
 import ./message { Message, Notice, has_no_repeats }
 import ./position { Fix, Name }
 
-// A visit lasts from a bird's first position inside the area to its next one outside.
+// A visit lasts from a bird's first position inside the area to the start of its next absence that
+// counts.
 pub data Visit { species: Name, bird: Name, entered: Moment, left: Moment? }
 
 // The definition of a visit, from all the positions and with no word of crossings or messages.
-pub spec fn Visit.is_real(self, flock: Flock, area: Area) -> Bool {
-  any track in flock.tracks { track.bird == @bird and @is_stay_on(track.entries, area) }
+pub spec fn Visit.is_real(self, flock: Flock, area: Area, lengths: Lengths) -> Bool {
+  any track in flock.tracks {
+    track.bird == @bird and @is_stay_on(track.entries, area, lengths)
+  }
 }
 
-pub spec fn Visit.is_stay_on(self, track: [Entry], area: Area) -> Bool {
+pub spec fn Visit.is_stay_on(self, track: [Entry], area: Area, lengths: Lengths) -> Bool {
   any to in 0..=track.size, from in 0..to {
-    is_stay(track, area, from, to)
+    is_stay(track, area, lengths, from, to)
       and @entered == track[from].fix.time
       and @left == track.get(to)?.fix.time
   }
 }
 
-// Whether `track[from..to]` is all inside the area, and the positions on either side of it aren't.
-pub spec fn is_stay(track: [Entry], area: Area, from: Int, to: Int) -> Bool {
-  from < to
-    and (every at in from..to { is_inside(track, area, at) })
-    and not is_inside(track, area, from - 1)
-    and not is_inside(track, area, to)
+// Whether `track[from..to]` is a whole visit, and counts.
+pub spec fn is_stay(track: [Entry], area: Area, lengths: Lengths, from: Int, to: Int) -> Bool {
+  0 <= from < to <= track.size
+    and is_inside(track, area, from)
+    and is_away(track, area, lengths, from)
+    and (every at in from..to { not ends_visit(track, area, lengths, at) })
+    and (to == track.size or ends_visit(track, area, lengths, to))
+    and any last in from..to {
+      is_inside(track, area, last) and lengths.is_stay(track[from].fix.time, track[last].fix.time)
+    }
+}
+
+// Whether every visit that began before `track[at]` has ended by then.
+spec fn is_away(track: [Entry], area: Area, lengths: Lengths, at: Int) -> Bool {
+  every earlier in 0..at {
+    not is_inside(track, area, earlier)
+      or any end in earlier..at { ends_visit(track, area, lengths, end) }
+  }
+}
+
+// Whether the bird goes outside at `track[first]`, for an absence that counts.
+spec fn ends_visit(track: [Entry], area: Area, lengths: Lengths, first: Int) -> Bool {
+  is_inside(track, area, first - 1) and any last in first..track.size {
+    lengths.is_absence(track[first].fix.time, track[last].fix.time)
+      and every at in first..=last { not is_inside(track, area, at) }
+  }
 }
 
 spec fn is_inside(track: [Entry], area: Area, at: Int) -> Bool {
@@ -51,10 +75,11 @@ pub fn as_csv(visits: [Visit]) -> Text {
 }
 
 // Calculates the visits afresh, in order of species, bird and time.
-pub fn recount(catalog: Catalog, all_species: [Name], area: Area) -> List<Visit> {
+pub fn recount(catalog: Catalog, all_species: [Name], area: Area, lengths: Lengths) -> List<Visit> {
   claim every visit: Visit {
     result.has(visit)
-      == (all_species.has(visit.species) and visit.is_real(catalog.flock(visit.species), area))
+      == (all_species.has(visit.species)
+        and visit.is_real(catalog.flock(visit.species), area, lengths))
   }
 
   var visits = List<Visit>()
@@ -62,7 +87,7 @@ pub fn recount(catalog: Catalog, all_species: [Name], area: Area) -> List<Visit>
     invariant every visit: Visit {
       visits.has(visit)
         == (all_species[..done].has(visit.species)
-          and visit.is_real(catalog.flock(visit.species), area))
+          and visit.is_real(catalog.flock(visit.species), area, lengths))
     }
 
     spec earlier = visits
@@ -72,11 +97,11 @@ pub fn recount(catalog: Catalog, all_species: [Name], area: Area) -> List<Visit>
         visits.has(visit)
           == (earlier.has(visit)
             or (visit.species == species and any other in tracks[..index] {
-              other.bird == visit.bird and visit.is_stay_on(other.entries, area)
+              other.bird == visit.bird and visit.is_stay_on(other.entries, area, lengths)
             }))
       }
 
-      visits.append(visits_along(species, track, area))
+      visits.append(visits_along(species, track, area, lengths))
     }
   }
 
@@ -84,32 +109,39 @@ pub fn recount(catalog: Catalog, all_species: [Name], area: Area) -> List<Visit>
   visits
 }
 
-fn visits_along(species: Name, track: Track, area: Area) -> List<Visit> {
+fn visits_along(species: Name, track: Track, area: Area, lengths: Lengths) -> List<Visit> {
+  proved require catalog.is_rising(track.entries)
   claim every visit: Visit {
     result.has(visit)
       == (visit.species == species
         and visit.bird == track.bird
-        and visit.is_stay_on(track.entries, area))
+        and visit.is_stay_on(track.entries, area, lengths))
   }
 
+  // A visit that's under way has its positions inside among `from..to`, the first and last
+  // included.
   entries = track.entries
-  var visits = List<Visit>(), from = 0
-  for to in 0..entries.size + 1 {
-    invariant 0 <= from <= to and not is_inside(entries, area, from - 1)
-    invariant every at in from..to { is_inside(entries, area, at) }
-
-    next = entries.get(to)
-    if next is some(entry) and area.contains(entry.fix) { continue }
-    if from < to {
-      visits.push(Visit {
-        species,
-        bird: track.bird,
-        entered: entries[from].fix.time,
-        left: next?.fix.time,
-      })
+  var visits = List<Visit>(), from = 0, to = 0
+  for at in 0..entries.size + 1 {
+    next = entries.get(at)
+    if next is some(entry) and area.contains(entry.fix) {
+      if from == to { from = at }
+      to = at + 1
+      continue
     }
 
-    from = to + 1
+    if from == to { continue }
+    if next is some(entry) and not lengths.is_absence(entries[to].fix.time, entry.fix.time) {
+      continue
+    }
+
+    entered = entries[from].fix.time
+    if lengths.is_stay(entered, entries[to - 1].fix.time) {
+      left = if next is none { none } else { entries[to].fix.time }
+      visits.push(Visit { species, bird: track.bird, entered, left })
+    }
+
+    from = to
   }
 
   visits

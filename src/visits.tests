@@ -1,7 +1,7 @@
 import json
 import ./message { compose }
 import ./position { Position }
-import ./samples { Region, Sample, Species, model_visits }
+import ./samples { Minimums, Region, Sample, Species, model_visits }
 import ./sealed { Sealed }
 import ./subscription { Subscription, Terms }
 
@@ -89,7 +89,15 @@ test "every position comes once, and the notices add up to a fresh calculation" 
   terms = wish.terms()
   expected = model_visits(published, wish.species, wish.region)
   expect visits_in(world.lines) == expected
-  expect as_csv(recount(world.catalog, terms.species, terms.area)) == expected
+  expect as_csv(recount(world.catalog, terms.species, terms.area, Lengths {})) == expected
+}
+
+test "a recount finds the visits that count" (samples: List<Sample>, wish: Wish, least: Minimums) {
+  var world = World.new(wish)
+  world.publish(samples)
+  terms = wish.terms()
+  expect as_csv(recount(world.catalog, terms.species, terms.area, least.lengths()))
+    == model_visits(samples, wish.species, wish.region, least)
 }
 
 test "an account notices a gap or a stranger, and passes over a copy" {

@@ -114,7 +114,7 @@ proof fn pair_is_a_stay(
   require account.traces(species, bird, track, area) and from < track.size and to <= track.size
 
   spec is_pair = account.pairs(species, bird, track[from].fix, track.get(to)?.fix)
-  claim is_pair == is_stay(track, area, from, to)
+  claim is_pair == is_stay(track, area, Lengths {}, from, to)
 
   if is_pair { stays_on_its_side(track, area, from, to) }
 }
@@ -130,7 +130,9 @@ pub proof fn pairs_are_stays(
   require account.traces(species, bird, track, area)
   claim every entered: Fix, left: Fix? {
     account.pairs(species, bird, entered, left) == any to in 0..=track.size, from in 0..to {
-      is_stay(track, area, from, to) and entered == track[from].fix and left == track.get(to)?.fix
+      is_stay(track, area, Lengths {}, from, to)
+        and entered == track[from].fix
+        and left == track.get(to)?.fix
     }
   }
 
@@ -141,13 +143,14 @@ pub proof fn pairs_are_stays(
 
   prove every from in 0..track.size, to in 0..=track.size {
     account.pairs(species, bird, track[from].fix, track.get(to)?.fix)
-      == is_stay(track, area, from, to)
+      == is_stay(track, area, Lengths {}, from, to)
   } by {
     pair_is_a_stay(account, species, bird, track, area, from, to)
   }
 
   prove every from in 0..track.size {
-    account.pairs(species, bird, track[from].fix, none) == is_stay(track, area, from, track.size)
+    account.pairs(species, bird, track[from].fix, none)
+      == is_stay(track, area, Lengths {}, from, track.size)
   }
 
   prove every to, entry in track {
@@ -159,11 +162,11 @@ pub proof fn pairs_are_stays(
 
 pub proof fn tells_of_stays(account: Account, visit: Visit, track: [Entry], area: Area) {
   require account.traces(visit.species, visit.bird, track, area)
-  claim account.tells_of(visit) == visit.is_stay_on(track, area)
+  claim account.tells_of(visit) == visit.is_stay_on(track, area, Lengths {})
 
   pairs_are_stays(account, visit.species, visit.bird, track, area)
   prove every to in 0..=track.size, from in 0..to {
-    if is_stay(track, area, from, to) {
+    if is_stay(track, area, Lengths {}, from, to) {
       account.pairs(visit.species, visit.bird, track[from].fix, track.get(to)?.fix)
     }
   }
