@@ -1,19 +1,25 @@
-// Where a bird crosses an area's edge, and how that changes as a subscription learns more.
+// Where a bird's visits begin and end, and how that changes as a subscription learns more.
 //
-// Live positions, late ones, history and a new area are all the same thing here: a change from one
+// A position *settles* which side of the area's edge the bird is on if it stays there long enough
+// afterwards. A crossing is a position that settles it on the other side from before, so hops that
+// are too short make none.
+//
+// Live positions, late ones, history and new terms are all the same thing here: a change from one
 // view of the bird's track to another.
 part proofs/crossings
 
+import format { Flat }
 import json { Json }
 import ./area { Area }
 import ./catalog { Arrival, Entry, Flock }
+import ./lengths { Lengths }
 import ./progress { Progress }
 
 pub type Direction = entered | left
 pub Direction is Json
 
 // What a subscription knows of a species. With no area, every position is outside.
-pub data View is Json { area: Area?, progress: Progress }
+pub data View is Json { area: Area?, lengths: Flat<Lengths> = Flat(Lengths {}), progress: Progress }
 
 // Returns whether a position is inside the area, or none if it hasn't been delivered.
 fn View.is_inside(self, entry: Entry) -> Bool? {
@@ -21,9 +27,11 @@ fn View.is_inside(self, entry: Entry) -> Bool? {
   @area is some(area) and area.contains(entry.fix)
 }
 
-// Whether two views have the same area and positions, though their boundaries may differ.
+// Whether two views have the same area, lengths and positions, though their boundaries may differ.
 pub spec fn View.is_like(self, other: View) -> Bool {
-  @area == other.area and every number: Size { @progress.has(number) == other.progress.has(number) }
+  @area == other.area
+    and @lengths == other.lengths
+    and every number: Size { @progress.has(number) == other.progress.has(number) }
 }
 
 // The spec's definition of a crossing, which knows nothing of tracks, of their order or of how the
@@ -31,45 +39,100 @@ pub spec fn View.is_like(self, other: View) -> Bool {
 pub spec fn crossing_at(arrivals: [Arrival], view: View, number: Size) -> Direction? {
   require number < arrivals.size
 
-  is_inside = try view.is_inside(Entry { fix: arrivals[number].fix, number })
-  if is_inside == comes_from_inside(arrivals, view, number) { return none }
-  if is_inside { :entered } else { :left }
+  if comes_from_inside(arrivals, view, number) {
+    if is_gone_at(arrivals, view, number) { :left } else { none }
+  } else {
+    if is_staying_at(arrivals, view, number) { :entered } else { none }
+  }
 }
 
-// Whether the bird's last delivered position before this one is inside the area.
+spec fn side_at(arrivals: [Arrival], view: View, number: Int) -> Bool? {
+  view.is_inside(Entry { fix: (try arrivals.get(number)).fix, number })
+}
+
+// Whether the bird is outside from this position on, for at least the minimum absence.
+spec fn is_gone_at(arrivals: [Arrival], view: View, number: Int) -> Bool {
+  side_at(arrivals, view, number) == false and any last, later in arrivals {
+    side_at(arrivals, view, last) == false
+      and (last == number or precedes(arrivals[number], later))
+      and view.lengths.value.is_absence(arrivals[number].fix.time, later.fix.time)
+      and every other, between in arrivals {
+        not (is_between(arrivals[number], between, later)
+          and side_at(arrivals, view, other) == true)
+      }
+  }
+}
+
+// Whether the bird is inside here and again at least the minimum stay later, and not gone between.
+spec fn is_staying_at(arrivals: [Arrival], view: View, number: Int) -> Bool {
+  side_at(arrivals, view, number) == true and any last, later in arrivals {
+    side_at(arrivals, view, last) == true
+      and (last == number or precedes(arrivals[number], later))
+      and view.lengths.value.is_stay(arrivals[number].fix.time, later.fix.time)
+      and every other, between in arrivals {
+        not (is_between(arrivals[number], between, later) and is_gone_at(arrivals, view, other))
+      }
+  }
+}
+
+// Whether the bird was staying at an earlier position, and hasn't been gone since.
 spec fn comes_from_inside(arrivals: [Arrival], view: View, number: Size) -> Bool {
   require number < arrivals.size
 
   any last, earlier in arrivals {
     precedes(earlier, arrivals[number])
-      and view.is_inside(Entry { fix: earlier.fix, number: last }) == true
+      and is_staying_at(arrivals, view, last)
       and every other, between in arrivals {
-        not (view.progress.has(other)
-          and precedes(earlier, between)
-          and precedes(between, arrivals[number]))
+        not (is_between(earlier, between, arrivals[number]) and is_gone_at(arrivals, view, other))
       }
   }
 }
 
 spec fn precedes(a: Arrival, b: Arrival) -> Bool { a.track == b.track and a.fix < b.fix }
 
-// Whether the bird is inside just before `track[at]`. It starts outside.
-spec fn is_inside_before(track: [Entry], view: View, at: Int) -> Bool {
-  if at <= 0 or at > track.size { return false }
-  view.is_inside(track[at - 1]) else is_inside_before(track, view, at - 1)
+spec fn is_between(a: Arrival, b: Arrival, c: Arrival) -> Bool { precedes(a, b) and precedes(b, c) }
+
+// The same definitions along a track.
+pub spec fn side(track: [Entry], view: View, at: Int) -> Bool? { view.is_inside(try track.get(at)) }
+
+pub spec fn is_gone(track: [Entry], view: View, at: Int) -> Bool {
+  side(track, view, at) == false and any last in at..track.size {
+    side(track, view, last) == false
+      and view.lengths.value.is_absence(track[at].fix.time, track[last].fix.time)
+      and every between in at..last { side(track, view, between) != true }
+  }
 }
 
-// The same along a track, where a crossing is a delivered position on the other side from the one
-// before it.
+pub spec fn is_staying(track: [Entry], view: View, at: Int) -> Bool {
+  side(track, view, at) == true and any last in at..track.size {
+    side(track, view, last) == true
+      and view.lengths.value.is_stay(track[at].fix.time, track[last].fix.time)
+      and every between in at..last { not is_gone(track, view, between) }
+  }
+}
+
+// The side that `track[at]` settles the bird on, if any.
+spec fn settled(track: [Entry], view: View, at: Int) -> Bool? {
+  if is_staying(track, view, at) { true } else if is_gone(track, view, at) { false } else { none }
+}
+
+// Whether the bird is settled inside just before `track[at]`. It starts outside.
+spec fn is_inside_before(track: [Entry], view: View, at: Int) -> Bool {
+  if at <= 0 or at > track.size { return false }
+  settled(track, view, at - 1) else is_inside_before(track, view, at - 1)
+}
+
 pub spec fn crossing(track: [Entry], view: View, at: Int) -> Direction? {
   was_inside = is_inside_before(track, view, at)
   is_inside = is_inside_before(track, view, at + 1)
   if was_inside == is_inside { none } else if is_inside { :entered } else { :left }
 }
 
+// Whether two views judge every position outside `from..to` alike.
 pub spec fn differ_only_in(track: [Entry], before: View, after: View, from: Int, to: Int) -> Bool {
   every at in 0..track.size {
-    from <= at < to or before.is_inside(track[at]) == after.is_inside(track[at])
+    from <= at < to
+      or (before.lengths == after.lengths and side(track, before, at) == side(track, after, at))
   }
 }
 
@@ -94,45 +157,19 @@ pub fn changes(track: [Entry], before: View, after: View, from: Size, to: Size) 
     }
   }
 
-  spec is_bounded = differ_only_in(track, before, after, from, to)
-
   // The views agree up to `from`, so one look back serves for both.
-  proof if is_bounded { stay_together(track, before, after, 0, from) }
-
+  (start, is_inside) = look_back(track, before, from)
   var found = List<Change>()
-  var was_inside = ends_inside(track, before, from)
-  var now_inside = was_inside
-  var at = from
-  while at < track.size and (at < to or was_inside != now_inside) {
-    invariant was_inside == is_inside_before(track, before, at)
-    invariant if is_bounded { now_inside == is_inside_before(track, after, at) }
-    invariant if is_bounded {
-      every done in 0..at {
-        crossing(track, before, done) == crossing(track, after, done)
-          or any change in found { change.at == done }
-      }
-    }
-
-    was = step(edit was_inside, before.is_inside(track[at]))
-    now = step(edit now_inside, after.is_inside(track[at]))
+  var old_walk = Walk { is_inside }, new_walk = Walk { is_inside }
+  var at = start
+  while at < track.size and (at < to or old_walk.is_inside != new_walk.is_inside) {
+    was = old_walk.step(track, before, at)
+    now = new_walk.step(track, after, at)
     if was != now { found.push(Change { at, was, now }) }
     at += 1
   }
 
-  proof if is_bounded and at < track.size { stay_together(track, before, after, at, track.size) }
   found
-}
-
-// Two views that have the bird on the same side keep it so, for as long as their positions agree.
-proof fn stay_together(track: [Entry], a: View, b: View, from: Size, to: Size) {
-  require from <= to <= track.size
-  require is_inside_before(track, a, from) == is_inside_before(track, b, from)
-  require every at in from..to { a.is_inside(track[at]) == b.is_inside(track[at]) }
-  claim every at in from..=to {
-    is_inside_before(track, a, at) == is_inside_before(track, b, at)
-  }
-
-  if from < to { stay_together(track, a, b, from, to - 1) }
 }
 
 spec fn is_real(track: [Entry], before: View, after: View, change: Change) -> Bool {
@@ -142,21 +179,95 @@ spec fn is_real(track: [Entry], before: View, after: View, change: Change) -> Bo
     and change.now == crossing(track, after, change.at)
 }
 
-fn ends_inside(track: [Entry], view: View, end: Size) -> Bool {
+// Returns the first position that `track[end..]` could yet settle, or else `end`, and whether the
+// bird is settled inside before that. It looks back only as far as the lengths call for, however
+// long the visit has lasted.
+fn look_back(track: [Entry], view: View, end: Size) -> (Size, Bool) {
   require end <= track.size
-  claim result == is_inside_before(track, view, end)
 
+  var start = end, stay_end: Size? = none, absence_end: Size? = none
   for at in reverse 0..end {
-    if view.is_inside(track[at]) is some(is_inside) { return is_inside }
+    is_inside = view.is_inside(track[at]) else continue
+    if is_inside {
+      last = stay_end else at
+      if view.lengths.value.is_stay(track[at].fix.time, track[last].fix.time) {
+        return (start, true)
+      }
+
+      (stay_end, absence_end) = (last, none)
+    } else {
+      last = absence_end else at
+      if view.lengths.value.is_absence(track[at].fix.time, track[last].fix.time) {
+        return (start, false)
+      }
+
+      absence_end = last
+    }
+
+    start = at
   }
 
-  false
+  (start, false)
 }
 
+// The side that a bird is settled on, part of the way along its track. No position before
+// `steady_until` changes it, so a hop that's too short is looked into only once.
+data Walk { is_inside: Bool, steady_until: Size = 0 }
+
 // Moves the bird on by one position, and returns the crossing if that is one.
-fn step(edit is_inside: Bool, next: Bool?) -> Direction? {
-  side = try next
-  if side == is_inside { return none }
-  is_inside = side
-  if side { :entered } else { :left }
+fn Walk.step(edit self, track: [Entry], view: View, at: Size) -> Direction? {
+  require at < track.size
+
+  is_inside = try view.is_inside(track[at])
+  if is_inside == @is_inside or at < @steady_until { return none }
+
+  hop_end = if is_inside {
+    short_stay_end(track, view, at)
+  } else {
+    short_absence_end(track, view, at)
+  }
+
+  if hop_end is some(end) {
+    @steady_until = end
+    return none
+  }
+
+  @is_inside = is_inside
+  if is_inside { :entered } else { :left }
+}
+
+// Returns where the absence from `track[first]` ends, or none if it's long enough to count.
+fn short_absence_end(track: [Entry], view: View, first: Size) -> Size? {
+  require first < track.size
+
+  var at = first
+  while at < track.size {
+    if view.is_inside(track[at]) is some(is_inside) {
+      if is_inside { break }
+      if view.lengths.value.is_absence(track[first].fix.time, track[at].fix.time) { return none }
+    }
+
+    at += 1
+  }
+
+  at
+}
+
+// Does the same for a stay, which goes on through any absence that doesn't count.
+fn short_stay_end(track: [Entry], view: View, first: Size) -> Size? {
+  require first < track.size
+
+  var at = first
+  while at < track.size {
+    match view.is_inside(track[at]) {
+      none => at += 1
+      some(false) => at = short_absence_end(track, view, at) else break
+      some(true) => {
+        if view.lengths.value.is_stay(track[first].fix.time, track[at].fix.time) { return none }
+        at += 1
+      }
+    }
+  }
+
+  at
 }

@@ -7,10 +7,10 @@ fn track_of(stops: [(Place, Size)]) -> List<Entry> {
   List.filled_by(stops.size, at => Entry { fix: fix_at(at, stops[at].0), number: stops[at].1 })
 }
 
-fn view_of_first(count: Size, area: Area? = wetland) -> View {
+fn view_of_first(count: Size, area: Area? = wetland, lengths: Lengths = Lengths {}) -> View {
   var progress = Progress.new()
   _ = progress.take_live(count, 100)
-  View { area, progress }
+  View { area, lengths: Flat(lengths), progress }
 }
 
 test "a bird that's first seen inside has entered" {
@@ -36,4 +36,50 @@ test "another area can turn a departure into an entry" {
   sahara = Area { south: 20, west: 0, north: 30, east: 20 }
   expect changes(track, view_of_first(2), view_of_first(2, sahara), 0, 2)
     == [Change { at: 0, was: :entered, now: none }, Change { at: 1, was: :left, now: :entered }]
+}
+
+const two_minutes = Lengths { min_stay: 120, min_absence: 120 }
+
+// What the position with the highest number changes, when a stay and an absence take two minutes.
+fn changes_by_newest(stops: [(Place, Size)]) -> List<Change> {
+  newest = stops.size - 1
+  at = stops.find_where(stop => stop.1 == newest) else panic("the stops are numbered from 0")
+  before = view_of_first(newest, lengths: two_minutes)
+  changes(track_of(stops), before, view_of_first(stops.size, lengths: two_minutes), at, at + 1)
+}
+
+test "an entry waits until the stay is long enough, which may be through a hop outside" {
+  expect changes_by_newest([(:marsh, 0), (:lake, 1)]) == []
+  expect changes_by_newest([(:marsh, 0), (:desert, 1), (:desert, 2)]) == []
+  expect changes_by_newest([(:marsh, 0), (:desert, 1), (:lake, 2)])
+    == [Change { at: 0, was: none, now: :entered }]
+}
+
+test "a departure waits until the absence is long enough" {
+  stay: List<(Place, Size)> = [(:marsh, 0), (:marsh, 1), (:marsh, 2)]
+  expect changes_by_newest(stay + [(:desert, 3), (:desert, 4)]) == []
+  expect changes_by_newest(stay + [(:desert, 3), (:desert, 4), (:desert, 5)])
+    == [Change { at: 3, was: none, now: :left }]
+}
+
+test "a visit that's too short has no departure either" {
+  expect changes_by_newest([(:marsh, 0), (:desert, 1), (:desert, 2), (:desert, 3)]) == []
+}
+
+test "a late position joins two visits" {
+  first: List<(Place, Size)> = [(:marsh, 0), (:marsh, 1), (:marsh, 2)]
+  second: List<(Place, Size)> = [(:marsh, 5), (:marsh, 6), (:marsh, 7)]
+  expect changes_by_newest(first + [(:desert, 3), (:lake, 8), (:desert, 4)] + second)
+    == [Change { at: 3, was: :left, now: none }, Change { at: 6, was: :entered, now: none }]
+}
+
+test "a late position undoes a visit, by making an absence in it count" {
+  expect changes_by_newest([(:marsh, 0), (:desert, 1), (:desert, 2), (:desert, 4), (:marsh, 3)])
+    == [Change { at: 0, was: :entered, now: none }]
+}
+
+test "other lengths change the crossings, though no position has changed sides" {
+  track = track_of([(:marsh, 0), (:desert, 1), (:marsh, 2)])
+  expect changes(track, view_of_first(3), view_of_first(3, lengths: two_minutes), 0, 3)
+    == [Change { at: 1, was: :left, now: none }, Change { at: 2, was: :entered, now: none }]
 }
