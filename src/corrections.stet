@@ -88,7 +88,8 @@ fn in_stretch(step: Step, flock: Flock, stretch: Stretch) -> List<Change> {
 // The entries `from..to` of one of a flock's tracks.
 data Stretch { track: Size, from: Size, to: Size }
 
-// Whether a position may look different after a step. With no span, it's the area that has changed.
+// Whether a position may look different after a step. With no span, it's the terms that have
+// changed.
 spec fn is_touched(number: Size, span: Span?) -> Bool {
   span is none or (span is some(numbers) and numbers.has(number))
 }

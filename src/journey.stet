@@ -6,7 +6,6 @@ part proofs/journey
 
 import ./catalog { Catalog, Entry, Flock }
 import ./crossings { View }
-import ./lengths { Lengths }
 import ./message { Message, Notice, Sighting }
 import ./position { Fix, Name, Position }
 import ./sealed { Sealed }
@@ -71,7 +70,7 @@ pub proof fn lists_the_real_visits(journey: Journey) {
   claim every visit: Visit {
     journey.account.visits().has(visit)
       == (terms.species.has(visit.species)
-        and visit.is_real(journey.catalog.flock(visit.species), terms.area, Lengths {}))
+        and visit.is_real(journey.catalog.flock(visit.species), terms.area, terms.lengths.value))
   }
 
   prove every species: Name, bird: Name, fix: Fix {
@@ -85,7 +84,7 @@ pub proof fn lists_the_real_visits(journey: Journey) {
   prove every visit: Visit {
     journey.account.tells_of(visit)
       == (terms.species.has(visit.species)
-        and visit.is_real(journey.catalog.flock(visit.species), terms.area, Lengths {}))
+        and visit.is_real(journey.catalog.flock(visit.species), terms.area, terms.lengths.value))
   } by {
     tells_of_real_visits(journey, visit)
   }

@@ -1,5 +1,6 @@
 // The command line, and each command from its start to its exit code.
 import cli
+import format { Flat }
 import io
 import ./archive { Archive }
 import ./area { Area }
@@ -43,13 +44,20 @@ type Command =
 Command is cli.Cli { import_ as "import", read_ as "read" }
 
 data Wish {
-  species: List<Name>,         // a species to follow
-  area: Area,                  // south, west, north and east edges, in degrees
-  capacity: Count = 1000,      // how many messages the inbox may hold
-  message_size: Count = 1000,  // how many positions a message may hold
+  species: List<Name>,                          // a species to follow
+  area: Area,                                   // south, west, north and east edges, in degrees
+  min_stay: Length = Length { seconds: 0 },     // how long a visit must last to count, as in 2h
+  min_absence: Length = Length { seconds: 0 },  // how long an absence must last to end a visit
+  capacity: Count = 1000,                       // how many messages the inbox may hold
+  message_size: Count = 1000,                   // how many positions a message may hold
 } where not species.is_empty(), "--species is required"
 
-Wish is cli.Cli { species as "--species NAME", area as "--area S,W,N,E" }
+Wish is cli.Cli {
+  species as "--species NAME",
+  area as "--area S,W,N,E",
+  min_stay as "--min-stay LENGTH",
+  min_absence as "--min-absence LENGTH"
+}
 
 data Reading {
   follow: Bool,  // keep running, and print each message as it arrives
@@ -120,8 +128,9 @@ fn subscribe(path: Path, label: Label, wish: Wish) -> Exit {
   hub = io.Folder.open_or_create(path)
   var archive = Archive.load(io.Folder.open_to_read(path))
   home = Home.create(hub, label)
-  Wish { species, area, capacity, message_size } = wish
-  terms = Terms { species: Set.of(species).keys(), area, capacity, message_size }
+  Wish { species, area, min_stay, min_absence, capacity, message_size } = wish
+  lengths = Flat(Lengths { min_stay: min_stay.seconds, min_absence: min_absence.seconds })
+  terms = Terms { species: Set.of(species).keys(), area, lengths, capacity, message_size }
   courier.fix_boundary(home, edit archive, terms)
   report_outcome(courier.catch_up(home, edit archive))
 }
@@ -197,8 +206,8 @@ fn recount(hub: Path, label: Label, trial: Trial) -> Exit {
   terms = Home.open(io.Folder.open_to_read(hub), label).load_terms()
   archive = Archive.load(io.Folder.open_to_read(hub))
   lengths = Lengths {
-    min_stay: trial.min_stay?.seconds else 0,
-    min_absence: trial.min_absence?.seconds else 0,
+    min_stay: trial.min_stay?.seconds else terms.lengths.value.min_stay,
+    min_absence: trial.min_absence?.seconds else terms.lengths.value.min_absence,
   }
 
   found = visits.recount(archive.catalog, terms.species, terms.area, lengths)

@@ -200,6 +200,9 @@ test "a wrong command line makes nothing" {
       "subscribe hub ann --species stork --area 55,10,50,15",
       "subscribe hub ../ann --species stork --area 50,10,55,15",
       "{subscribe_ann} --capacity 0",
+      "{subscribe_ann} --min-stay 90",
+      "{subscribe_ann} --min-stay -1h",
+      "{subscribe_ann} --min-absence 3651d",
     )
     expect run_command(arguments).exit_code == 2
     expect not main_host().edit_disk(disk => disk.is_folder("hub"))
@@ -715,5 +718,71 @@ test "a recount tries lengths, and changes nothing" {
     expect ok("recount hub ann --min-stay 1s") == no_visits
     expect run_command("recount hub ann --min-stay 90").exit_code == 2
     expect ok("recount hub ann") == every_hop and inbox_files() == "1.json"
+  })
+}
+
+// What each message that's read says between its number and its notices.
+fn read_headings() -> List<Text> {
+  ok("read hub ann --pipe").lines().map(line => {
+    Text((line.cut(',').1 else panic("it has members")).cut_text(`,"withdrawn"`).0)
+  })
+}
+
+const stork_revision = `"via":"revision","species":"stork","area":"50,10,55,15"`
+
+test "messages give their lengths, and each is 0 unless it's given, also in a change" {
+  with_tool(() => {
+    _ = ok("import hub", hops())
+    _ = ok("{subscribe_ann} --min-stay 60m --min-absence 3650d")
+    expect read_headings() == [
+      `"via":"history","species":"stork","area":"50,10,55,15",`
+        + `"min_stay":3600,"min_absence":315360000`,
+    ]
+
+    _ = ok("{subscribe_ann} --min-stay 1h --min-absence 87600h")
+    expect read_headings() == []
+    _ = ok("{subscribe_ann} --min-stay 1h")
+    expect read_headings() == [stork_revision + `,"min_stay":3600`]
+    _ = ok("{subscribe_ann} --min-stay 0 --min-absence 1s")
+    expect read_headings() == [stork_revision + `,"min_absence":1`]
+    _ = ok(subscribe_ann)
+    expect read_headings() == [stork_revision]
+  })
+}
+
+test "a dropped species has no lengths, and gets the current ones when it's taken up again" {
+  with_tool(() => {
+    _ = ok("{subscribe_ann} --min-stay 1h")
+    _ = ok("subscribe hub ann --species crane --area 50,10,55,15 --min-stay 1h")
+    expect read_headings() == [`"via":"revision","species":"stork"`]
+    _ = ok("{subscribe_ann} --min-stay 2h")
+    expect read_headings()
+      == [stork_revision + `,"min_stay":7200`, `"via":"revision","species":"crane"`]
+  })
+}
+
+test "a subscription is behind until a new length's revision has been sent" {
+  with_tool(() => {
+    _ = ok("import hub", hops())
+    _ = ok(subscribe_ann)
+    expect run_command("{subscribe_ann} --capacity 1 --min-absence 1s").exit_code == 3
+    expect run_command("status hub") == CommandResult {
+      exit_code: 3,
+      stdout: "ann: BEHIND, inbox full, 1 of 1 messages unread, 1 revision waiting\n",
+    }
+
+    expect ok("visits", ok("read hub ann --pipe")) == ok("recount hub ann")
+    expect ok("status hub") == "ann: up to date, 0 of 1 messages unread\n"
+  })
+}
+
+test "a recount uses each of the subscription's lengths that it isn't given" {
+  with_tool(() => {
+    _ = ok("import hub", hops())
+    _ = ok("{subscribe_ann} --min-stay 1h --min-absence 30m")
+    expect ok("recount hub ann --min-stay 0")
+      == no_visits + stork_visit("06:00", "06:10") + open_since_eight
+    expect ok("recount hub ann --min-absence 0") == no_visits
+    expect ok("recount hub ann") == no_visits + open_since_eight
   })
 }

@@ -1,15 +1,17 @@
 // What an inbox receives. Each message is one line of JSON.
+import format { Flat }
 import json { Json }
 import ./area { Area }
 import ./catalog { Arrival, Flock }
 import ./corrections
 import ./crossings { Direction, View, crossing_at }
+import ./lengths { Lengths }
 import ./position { Fix, Latitude, Longitude, Name }
 import ./subscription { Step, Via }
 
 pub data Sighting is Json { bird: Name, time: Moment, lat: Latitude, lon: Longitude }
 
-// A crossing, at the first position on the new side of the area's edge.
+// A crossing, at a visit's first position or at the one that ends it.
 pub data Notice is Json { event: Direction, at: Sighting }
 
 // Whether no two of the notices are at the same position.
@@ -18,12 +20,13 @@ pub spec fn has_no_repeats(notices: [Notice]) -> Bool {
 }
 
 // `withdrawn` takes back notices from earlier messages, and applies before `notices` does. A
-// species that has been dropped has no area.
+// species that has been dropped has no area and no lengths.
 pub data Message {
   number: Size,
   via: Via,
   species: Name,
   area: Area?,
+  lengths: Flat<Lengths> = Flat(Lengths {}),
   withdrawn: List<Notice>,
   notices: List<Notice>,
   positions: List<Sighting>,
@@ -60,7 +63,7 @@ pub spec fn Sighting.is_at(self, flock: Flock, number: Int) -> Bool {
     and @lon == arrival.fix.lon
 }
 
-// Whether a notice tells of a real crossing, going by the positions and the area of this view.
+// Whether a notice tells of a real crossing, going by this view's positions, area and lengths.
 pub spec fn Notice.is_true(self, flock: Flock, view: View) -> Bool {
   any number in 0..flock.arrivals.size {
     @at.is_at(flock, number) and crossing_at(flock.arrivals, view, number) == @event
@@ -79,6 +82,7 @@ pub fn compose(step: Step, flock: Flock) -> Message {
   proved require flock.is_sorted()
   claim result.number == step.number and result.via == step.via
   claim result.species == step.species and result.area == step.after.area
+  claim result.lengths == step.after.lengths
 
   // It holds exactly its span's positions, in order.
   claim if step.span is some(span) {
@@ -117,7 +121,8 @@ pub fn compose(step: Step, flock: Flock) -> Message {
   arrivals = if step.span is some(span) { flock.arrivals[span.from..span.to] } else { [] }
   positions = arrivals.map(arrival => Sighting(flock, arrival))
   Step { number, via, species, after, .. } = step
-  Message { number, via, species, area: after.area, withdrawn, notices, positions }
+  View { area, lengths, .. } = after
+  Message { number, via, species, area, lengths, withdrawn, notices, positions }
 }
 
 // No two numbers stand for the same bird at the same time and place.

@@ -4,6 +4,7 @@ import time
 test "a message reads back from its line, whatever its names, places and times" (
   species: Name,
   area: Area?,
+  lengths: Lengths,
   via: Via,
   bird: Name,
   lat: Latitude,
@@ -16,6 +17,7 @@ test "a message reads back from its line, whatever its names, places and times" 
     via,
     species,
     area,
+    lengths: Flat(lengths),
     withdrawn: [Notice { event: :left, at }],
     notices: [Notice { event: :entered, at }],
     positions: [at],

@@ -1,9 +1,11 @@
 // A subscription: what the researcher asked for, what they've had, and what they get next. All of
 // it is saved as one file, so terms and their boundary take effect together.
+import format { Flat }
 import json { Json }
 import ./area { Area }
 import ./catalog { Catalog }
 import ./crossings { View }
+import ./lengths { Lengths }
 import ./position { Name }
 import ./progress { Progress, Span, is_taken }
 
@@ -12,6 +14,7 @@ pub type Count = Int where it >= 1
 pub data Terms is Json {
   species: List<Name>,
   area: Area,
+  lengths: Flat<Lengths> = Flat(Lengths {}),
   capacity: Count,      // how many messages the inbox may hold
   message_size: Count,  // how many positions a message may hold
 }
@@ -36,10 +39,11 @@ pub type Step {
   pub readonly before: View,
   pub readonly after: View,
 }
-  // The views differ by exactly the span's positions, or if it's a revision, by the area alone.
+  // The views differ by exactly the span's positions, or if it's a revision, by the area or the
+  // lengths alone.
   claim is_taken(@before.progress, @after.progress, @span)
   claim (@span is none) == (@via is :revision)
-  claim (@span is none) == (@before.area != @after.area)
+  claim (@span is none) == (@before.area != @after.area or @before.lengths != @after.lengths)
 
 pub fn Subscription.new(terms: Terms, catalog: Catalog) -> Subscription {
   claim every species: Name, number: Size { not result.has(species, number) }
@@ -67,7 +71,8 @@ pub fn Subscription.change(edit self, terms: Terms, catalog: Catalog) {
   claim @sent == old @sent and @terms == terms
 
   for species in terms.species {
-    edit view = @views.get_or_insert(species, View { area: terms.area, progress: Progress.new() })
+    first_view = View { area: terms.area, lengths: terms.lengths, progress: Progress.new() }
+    edit view = @views.get_or_insert(species, first_view)
     view.progress.fix_boundary(catalog.count(species))
   }
 
@@ -79,6 +84,22 @@ fn Terms.area_for(self, species: Name) -> Area? {
   if @species.has(species) { @area } else { none }
 }
 
+fn Terms.lengths_for(self, species: Name) -> Flat<Lengths> {
+  if @species.has(species) { @lengths } else { Flat(Lengths {}) }
+}
+
+// Whether a species' notices are judged by these terms, so that it needs no revision.
+fn Terms.agrees_with(self, species: Name, view: View) -> Bool {
+  claim result
+    == if @species.has(species) {
+      view.area == @area and view.lengths == @lengths
+    } else {
+      view.area is none and view.lengths.value == Lengths { min_stay: 0, min_absence: 0 }
+    }
+
+  view.area == @area_for(species) and view.lengths == @lengths_for(species)
+}
+
 // Only a damaged file counts so many messages. It mustn't panic an importer that others rely on.
 pub data OutOfNumbers {}
 
@@ -86,10 +107,10 @@ pub OutOfNumbers is Shown {
   fn text(self) -> LogLine { "its messages have run out of numbers" }
 }
 
-// Whether every notice is about the right area, and every position of the species has been
+// Whether every notice is judged by the current terms, and every position of the species has been
 // delivered. Without `with_history`, it's about just the live positions.
 pub spec fn Subscription.has_had_all(self, catalog: Catalog, with_history: Bool) -> Bool {
-  (every species, view in @views { view.area == @terms.area_for(species) })
+  (every species, view in @views { @terms.agrees_with(species, view) })
     and every species in @terms.species {
       is_up_to_date(@views[species].progress, catalog.count(species), with_history)
     }
@@ -100,7 +121,7 @@ spec fn is_up_to_date(progress: Progress, count: Int, with_history: Bool) -> Boo
 }
 
 // Returns the next step, and counts it as sent. A revision comes first, so that nothing is judged
-// by an area that's out of date.
+// by terms that are out of date.
 pub fn Subscription.advance(edit self, catalog: Catalog, with_history: Bool) -> Step? {
   // A step's positions hadn't been delivered before, and no others count as delivered by it.
   claim every species: Name, number: Size {
@@ -131,9 +152,10 @@ pub fn Subscription.advance(edit self, catalog: Catalog, with_history: Bool) -> 
     }
   }
 
-  // It's about the area that was asked for, and has only positions that exist and were asked for.
+  // It's judged by the area and the lengths that were asked for, and has only positions that exist
+  // and were asked for.
   claim if succeeds and result is some(step) {
-    step.after.area == @terms.area_for(step.species)
+    @terms.agrees_with(step.species, step.after)
       and if step.span is some(span) {
         @terms.species.has(step.species)
           and span.to - span.from <= @terms.message_size
@@ -157,6 +179,7 @@ pub fn Subscription.advance(edit self, catalog: Catalog, with_history: Bool) -> 
     :live => view.progress.take_live(catalog.count(species), @terms.message_size)
     :revision => {
       view.area = @terms.area_for(species)
+      view.lengths = @terms.lengths_for(species)
       none
     }
   }
@@ -177,9 +200,9 @@ fn Subscription.next_due(self, catalog: Catalog, with_history: Bool) -> (Name, V
   claim if result is some((species, via)) {
     @views.get(species) is some(view)
       and if via is :revision {
-        view.area != @terms.area_for(species)
+        not @terms.agrees_with(species, view)
       } else {
-        view.area == @terms.area
+        @terms.agrees_with(species, view)
           and @terms.species.has(species)
           and if via is :history {
             not view.progress.owed_history.is_empty()
@@ -190,7 +213,7 @@ fn Subscription.next_due(self, catalog: Catalog, with_history: Bool) -> (Name, V
   }
 
   for species, view in @views {
-    if view.area != @terms.area_for(species) { return (species, :revision) }
+    if not @terms.agrees_with(species, view) { return (species, :revision) }
   }
 
   // The species take turns, so that a busy one can't keep another out of a small inbox.
@@ -285,14 +308,14 @@ pub fn Subscription.backlog(self, catalog: Catalog) -> Backlog {
     invariant backlog.revisions >= 0
     invariant backlog.is_empty() == every done, seen in @views {
       _rest.has(done)
-        or (seen.area == @terms.area_for(done)
+        or (@terms.agrees_with(done, seen)
           and (not @terms.species.has(done)
             or is_up_to_date(seen.progress, catalog.count(done), true)))
     }
 
     count = catalog.count(species)
     if view.progress.next_live > count { fail Mismatch {} }
-    if view.area != @terms.area_for(species) { backlog.revisions += 1 }
+    if not @terms.agrees_with(species, view) { backlog.revisions += 1 }
     if @terms.species.has(species) {
       backlog.history += view.progress.history_size()
       backlog.live += count - view.progress.next_live

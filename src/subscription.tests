@@ -52,6 +52,25 @@ test "a species that's dropped and taken up again gets only what it missed" {
   expect subscription.drain(catalog) == "revision stork, revision crane, history stork 2..3"
 }
 
+test "a change of lengths is one revision for each subscribed species, with or without the area" {
+  var catalog = Catalog.new()
+  catalog.grow("stork", 2)
+  var subscription = Subscription.new(Terms { ..storks, species: ["goose"] }, catalog)
+  both = Terms { ..storks, species: ["stork", "crane"] }
+  subscription.change(both, catalog)
+  _ = subscription.drain(catalog)
+
+  (min_stay, min_absence) = each((60, 0), (0, 60), (60, 60))
+  area = each(wetland, Area { ..wetland, north: 60 })
+  changed = Terms { ..both, area, lengths: Flat(Lengths { min_stay, min_absence }) }
+  subscription.change(changed, catalog)
+  expect subscription.backlog(catalog) == Backlog { revisions: 2 }
+  expect subscription.drain(catalog, with_history: false) == "revision stork, revision crane"
+
+  subscription.change(changed, catalog)
+  expect subscription.drain(catalog) == ""
+}
+
 test "species take turns" {
   var catalog = Catalog.new()
   var subscription = Subscription.new(Terms { ..storks, species: ["stork", "crane"] }, catalog)

@@ -1,3 +1,4 @@
+import format { Flat }
 import json
 import ./message { compose }
 import ./position { Position }
@@ -6,13 +7,21 @@ import ./sealed { Sealed }
 import ./subscription { Subscription, Terms }
 
 type Few = Int where 1 <= it <= 4
-data Wish { species: List<Species>, region: Region, message_size: Few }
+
+data Wish {
+  species: List<Species>,
+  region: Region,
+  minimums: Minimums = Minimums {},
+  message_size: Few,
+}
+
 type Event = publish(List<Sample>) | change(Wish) | deliver(with_history: Bool)
 
 fn Wish.terms(self) -> Terms {
   Terms {
     species: Set.of(@species).keys().map(species => Name(species.name)),
     area: Area.read(@region.box) else panic("that's an area"),
+    lengths: Flat(@minimums.lengths()),
     capacity: 1,
     message_size: @message_size,
   }
@@ -87,17 +96,17 @@ test "every position comes once, and the notices add up to a fresh calculation" 
   }
 
   terms = wish.terms()
-  expected = model_visits(published, wish.species, wish.region)
+  expected = model_visits(published, wish.species, wish.region, wish.minimums)
   expect visits_in(world.lines) == expected
-  expect as_csv(recount(world.catalog, terms.species, terms.area, Lengths {})) == expected
+  expect as_csv(recount(world.catalog, terms.species, terms.area, terms.lengths.value)) == expected
 }
 
-test "a recount finds the visits that count" (samples: List<Sample>, wish: Wish, least: Minimums) {
+test "a recount finds the visits that count" (samples: List<Sample>, wish: Wish) {
   var world = World.new(wish)
   world.publish(samples)
   terms = wish.terms()
-  expect as_csv(recount(world.catalog, terms.species, terms.area, least.lengths()))
-    == model_visits(samples, wish.species, wish.region, least)
+  expect as_csv(recount(world.catalog, terms.species, terms.area, terms.lengths.value))
+    == model_visits(samples, wish.species, wish.region, wish.minimums)
 }
 
 test "an account notices a gap or a stranger, and passes over a copy" {

@@ -81,7 +81,7 @@ proof fn tells_of_real_visits(journey: Journey, visit: Visit) {
   spec terms = journey.subscription.terms
   spec flock = journey.catalog.flock(visit.species)
   claim journey.account.tells_of(visit)
-    == (terms.species.has(visit.species) and visit.is_real(flock, terms.area, Lengths {}))
+    == (terms.species.has(visit.species) and visit.is_real(flock, terms.area, terms.lengths.value))
 
   track = journey.track(visit.species, visit.bird)
   traces_each_bird(journey, visit.species, visit.bird)
