@@ -192,13 +192,14 @@ fn omissions(saved: Str) -> List<Text> {
 }
 
 test "any change to a subscription's values is damage, and never gives a wrong recount" {
+  lengths = each("", "--min-stay 5m --min-absence 1m")
   with_tool(() => {
     // Ann has dropped the cranes, and is owed some of the storks' history.
     samples =
       List.filled_by(6, minute => Sample { species: :stork, bird: :a, minute, place: :marsh })
     _ = succeed(subscribe([:crane]))
     publish(samples)
-    expect run_command("{subscribe([:stork])} --capacity 2").exit_code == 3
+    expect run_command("{subscribe([:stork])} --capacity 2 {lengths}").exit_code == 3
     for number in 1..=2 { remove_file(message_path(number)) }
 
     saved = read_file(subscription_path) else panic("it was saved")

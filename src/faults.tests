@@ -10,7 +10,7 @@ import server/scenarios {
 import ./main
 import ./message { Message }
 import ./position { Position }
-import ./samples { Region, Sample, Species, model_visits }
+import ./samples { Minimums, Region, Sample, Species, model_visits }
 
 with scenarios
 
@@ -65,7 +65,13 @@ fn collect() -> Text {
 }
 
 // Reads what's left, and checks all that was received against the stations' own lists.
-fn audit(earlier: Str, stations: [Station], all_species: [Species], region: Region) {
+fn audit(
+  earlier: Str,
+  stations: [Station],
+  all_species: [Species],
+  region: Region,
+  minimums: Minimums = Minimums {},
+) {
   lines = earlier + collect() + succeed("read hub ann --pipe")
   var received = List<Position>()
   for index, line in lines.lines() {
@@ -80,7 +86,8 @@ fn audit(earlier: Str, stations: [Station], all_species: [Species], region: Regi
   matching = published.filter(sample => all_species.has(sample.species))
   expect received.map(position => position.line()).sorted()
     == matching.map(sample => sample.position().line()).sorted()
-  expect run_command("visits", input: lines).stdout == model_visits(published, all_species, region)
+  expect run_command("visits", input: lines).stdout
+    == model_visits(published, all_species, region, minimums)
   expect succeed("status hub") == "ann: up to date, 0 of 2 messages unread\n"
   expect read_file("hub/subscriptions/ann/inbox/BEHIND") is none
 }
@@ -99,6 +106,16 @@ test "so does one that's changed and read while they import" {
     commands = ["read hub ann --pipe", "import hub north", change_to_south, "import hub south"]
     printed = simulate(only: [], () => tasks.map(commands, command => succeed(command)))
     audit(printed[0], Station.all, [:stork, :crane], :south)
+  })
+}
+
+test "and one whose lengths are changed meanwhile" {
+  with_history(() => {
+    _ = succeed(subscribe_wetland)
+    change = "{subscribe_wetland} --min-stay 2m --min-absence 1m"
+    commands = ["read hub ann --pipe", "import hub north", change, "import hub south"]
+    printed = simulate(only: [], () => tasks.map(commands, command => succeed(command)))
+    audit(printed[0], Station.all, [:stork], :wetland, Minimums { stay: 2, absence: 1 })
   })
 }
 

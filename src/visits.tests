@@ -101,6 +101,56 @@ test "every position comes once, and the notices add up to a fresh calculation" 
   expect as_csv(recount(world.catalog, terms.species, terms.area, terms.lengths.value)) == expected
 }
 
+// One bird, so that its track is crowded. Its positions come singly or in small groups.
+data Stop { minute: samples.Minute, place: samples.Place }
+type Turn = publish(Stop) | change(Region, Minimums, Few) | deliver(with_history: Bool)
+
+fn Stop.sample(self) -> Sample {
+  Sample { species: :stork, bird: :a, minute: @minute, place: @place }
+}
+
+// Delivers a message if one is due, and checks the account against the positions received so far.
+fn World.deliver_and_check(edit self, stops: [Stop], wish: Wish, with_history: Bool) -> Bool {
+  had = copy @received
+  if not @deliver(with_history) { return false }
+
+  received = stops.map(stop => stop.sample()).filter(sample => @received.has(sample.position()))
+  expect visits_in(@lines) == model_visits(received, [:stork], wish.region, wish.minimums)
+
+  sent = json.decode<Message>(@lines[@lines.size - 1])
+  is_newer = sent.positions.all(at => had.all(earlier => earlier.fix < at.fix()))
+  if is_newer and sent.via is not :revision { expect sent.withdrawn == [] }
+  true
+}
+
+test "after each message, the visits are those that count so far, and news withdraws nothing" (
+  history: List<Stop>,
+  minimums: Minimums,
+  turns: List<Turn>,
+) {
+  var wish = Wish { species: [:stork], region: :wetland, minimums, message_size: 1 }
+  var world = World.new(wish), stops = copy history
+  if each(true, false) { stops.sort_by(stop => stop.minute) }
+  world.publish(stops.map(stop => stop.sample()))
+  world.subscription.change(wish.terms(), world.catalog)
+  for turn in turns {
+    match turn {
+      :publish(stop) => {
+        world.publish([stop.sample()])
+        stops.push(stop)
+      }
+      :change(region, next, message_size) => {
+        wish = Wish { ..wish, region, minimums: next, message_size }
+        world.subscription.change(wish.terms(), world.catalog)
+      }
+      :deliver(with_history) => _ = world.deliver_and_check(stops, wish, with_history)
+    }
+  }
+
+  while world.deliver_and_check(stops, wish, with_history: true) {}
+  expect world.received.size == Set.of(stops).size
+}
+
 test "a recount finds the visits that count" (samples: List<Sample>, wish: Wish) {
   var world = World.new(wish)
   world.publish(samples)
