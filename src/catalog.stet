@@ -5,8 +5,25 @@ import ./position { Fix, Name, Position }
 
 pub data Entry { fix: Fix, number: Size }
 
-// One bird's positions, in order of time.
-pub type Track { pub readonly bird: Name, pub readonly entries: List<Entry> = [] }
+pub const block_size = 64
+
+// The range of the numbers in `block_size` consecutive entries, or fewer at the end of a track.
+pub data Block { lowest: Size, highest: Size }
+
+// One bird's positions, in order of time. `blocks` lets a walk along them pass quickly over those
+// that a subscription hasn't had yet.
+pub type Track {
+  pub readonly bird: Name,
+  pub readonly entries: List<Entry> = [],
+  pub readonly blocks: List<Block> = [],
+}
+  claim are_blocks_of(@blocks, @entries)
+
+pub spec fn are_blocks_of(blocks: [Block], entries: [Entry]) -> Bool {
+  blocks.size == (entries.size + block_size - 1) / block_size and every at, entry in entries {
+    blocks[at / block_size].lowest <= entry.number <= blocks[at / block_size].highest
+  }
+}
 
 // A position, with its bird given as an index into the flock's tracks.
 pub data Arrival { track: Size, fix: Fix }
@@ -191,9 +208,9 @@ fn Flock.add(edit self, position: Position) {
   index = @track_of_bird.get_or_insert(position.bird, @tracks.size)
   if index == @tracks.size { @tracks.push(Track { bird: position.bird }) }
 
-  edit entries = @tracks[index].entries
-  if entries.last() is some(last) and position.fix <= last.fix { @unsorted_tracks.add(index) }
-  entries.push(Entry { fix: position.fix, number: @arrivals.size })
+  edit track = @tracks[index]
+  if track.entries.last() is some(last) and position.fix <= last.fix { @unsorted_tracks.add(index) }
+  track.push(Entry { fix: position.fix, number: @arrivals.size })
   @checksums.push(next_checksum(@checksums[@arrivals.size], position))
   @arrivals.push(Arrival { track: index, fix: position.fix })
 }
@@ -212,8 +229,34 @@ fn next_checksum(earlier: u32, position: Position) -> u32 {
 fn Flock.sort_tracks(edit self) {
   claim @is_sorted() and (old self).is_start_of(self) and @arrivals == old @arrivals
 
-  for index in @unsorted_tracks { sort_entries(edit @tracks[index].entries) }
+  for index in @unsorted_tracks { @tracks[index].sort() }
   @unsorted_tracks.clear()
+}
+
+fn Track.push(edit self, entry: Entry) {
+  claim @bird == old @bird and @entries == old @entries + [entry]
+
+  add_to_blocks(edit @blocks, @entries.size, entry.number)
+  @entries.push(entry)
+}
+
+fn Track.sort(edit self) {
+  claim @bird == old @bird and is_rising(@entries)
+  claim every entry: Entry { @entries.has(entry) == (old @entries).has(entry) }
+
+  sort_entries(edit @entries)
+  @blocks.clear()
+  for at, entry in @entries { add_to_blocks(edit @blocks, at, entry.number) }
+}
+
+// Takes in the number of the entry at `at`, which comes next after those that the blocks cover.
+fn add_to_blocks(edit blocks: List<Block>, at: Size, number: Size) {
+  if at % block_size == 0 {
+    return blocks.push(Block { lowest: number, highest: number })
+  }
+
+  edit block = blocks[at / block_size]
+  block = Block { lowest: min(block.lowest, number), highest: max(block.highest, number) }
 }
 
 fn sort_entries(edit entries: List<Entry>) {

@@ -81,7 +81,13 @@ fn in_stretch(step: Step, flock: Flock, stretch: Stretch) -> List<Change> {
     crossings.track_has_the_crossings(flock, step.after, stretch.track, at)
   }
 
-  changes = crossings.changes(track, step.before, step.after, stretch.from, stretch.to)
+  changes = crossings.changes(
+    flock.tracks[stretch.track],
+    step.before,
+    step.after,
+    stretch.from,
+    stretch.to,
+  )
   changes.map(change => Change { ..change, at: track[change.at].number })
 }
 

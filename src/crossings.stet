@@ -11,7 +11,7 @@ part proofs/crossings
 import format { Flat }
 import json { Json }
 import ./area { Area }
-import ./catalog { Arrival, Entry, Flock }
+import ./catalog { Arrival, Entry, Flock, Track, block_size }
 import ./lengths { Lengths }
 import ./progress { Progress }
 
@@ -141,32 +141,32 @@ pub data Change { at: Size, was: Direction?, now: Direction? }
 
 // Returns the crossings that differ between two views, in order of time. The views must agree about
 // the positions outside `from..to`, which lets a long track be mostly left unread.
-pub fn changes(track: [Entry], before: View, after: View, from: Size, to: Size) -> List<Change> {
-  require from <= track.size
+pub fn changes(track: Track, before: View, after: View, from: Size, to: Size) -> List<Change> {
+  require from <= track.entries.size
 
   // Each change is real, none comes twice, and none is missed.
-  claim if differ_only_in(track, before, after, from, to) {
-    every change in result { is_real(track, before, after, change) }
+  claim if differ_only_in(track.entries, before, after, from, to) {
+    every change in result { is_real(track.entries, before, after, change) }
   }
 
   claim every i in 1..result.size { result[i - 1].at < result[i].at }
-  claim if differ_only_in(track, before, after, from, to) {
-    every at in 0..track.size {
-      crossing(track, before, at) == crossing(track, after, at)
+  claim if differ_only_in(track.entries, before, after, from, to) {
+    every at in 0..track.entries.size {
+      crossing(track.entries, before, at) == crossing(track.entries, after, at)
         or any change in result { change.at == at }
     }
   }
 
   // The views agree up to `from`, so one look back serves for both.
-  (start, is_inside) = look_back(track, before, from)
+  (start, is_inside) = look_back(track.entries, before, from)
   var found = List<Change>()
   var old_walk = Walk { is_inside }, new_walk = Walk { is_inside }
   var at = start
-  while at < track.size and (at < to or old_walk.is_inside != new_walk.is_inside) {
+  while at < track.entries.size and (at < to or old_walk.is_inside != new_walk.is_inside) {
     was = old_walk.step(track, before, at)
     now = new_walk.step(track, after, at)
     if was != now { found.push(Change { at, was, now }) }
-    at += 1
+    at = if at < to { at + 1 } else { skip_owed(track, after, at + 1) }
   }
 
   found
@@ -215,10 +215,10 @@ fn look_back(track: [Entry], view: View, end: Size) -> (Size, Bool) {
 data Walk { is_inside: Bool, steady_until: Size = 0 }
 
 // Moves the bird on by one position, and returns the crossing if that is one.
-fn Walk.step(edit self, track: [Entry], view: View, at: Size) -> Direction? {
-  require at < track.size
+fn Walk.step(edit self, track: Track, view: View, at: Size) -> Direction? {
+  require at < track.entries.size
 
-  is_inside = try view.is_inside(track[at])
+  is_inside = try view.is_inside(track.entries[at])
   if is_inside == @is_inside or at < @steady_until { return none }
 
   hop_end = if is_inside {
@@ -236,37 +236,59 @@ fn Walk.step(edit self, track: [Entry], view: View, at: Size) -> Direction? {
   if is_inside { :entered } else { :left }
 }
 
-// Returns where the absence from `track[first]` ends, or none if it's long enough to count.
-fn short_absence_end(track: [Entry], view: View, first: Size) -> Size? {
-  require first < track.size
+// Returns where the absence from `first` ends, or none if it's long enough to count.
+fn short_absence_end(track: Track, view: View, first: Size) -> Size? {
+  require first < track.entries.size
 
   var at = first
-  while at < track.size {
-    if view.is_inside(track[at]) is some(is_inside) {
+  while at < track.entries.size {
+    if view.is_inside(track.entries[at]) is some(is_inside) {
       if is_inside { break }
-      if view.lengths.value.is_absence(track[first].fix.time, track[at].fix.time) { return none }
+      if view.lengths.value.is_absence(track.entries[first].fix.time, track.entries[at].fix.time) {
+        return none
+      }
     }
 
-    at += 1
+    at = skip_owed(track, view, at + 1)
   }
 
   at
 }
 
 // Does the same for a stay, which goes on through any absence that doesn't count.
-fn short_stay_end(track: [Entry], view: View, first: Size) -> Size? {
-  require first < track.size
+fn short_stay_end(track: Track, view: View, first: Size) -> Size? {
+  require first < track.entries.size
 
   var at = first
-  while at < track.size {
-    match view.is_inside(track[at]) {
-      none => at += 1
+  while at < track.entries.size {
+    match view.is_inside(track.entries[at]) {
+      none => at = skip_owed(track, view, at + 1)
       some(false) => at = short_absence_end(track, view, at) else break
       some(true) => {
-        if view.lengths.value.is_stay(track[first].fix.time, track[at].fix.time) { return none }
+        if view.lengths.value.is_stay(track.entries[first].fix.time, track.entries[at].fix.time) {
+          return none
+        }
+
         at += 1
       }
     }
+  }
+
+  at
+}
+
+// Passes over whole blocks that haven't been delivered. Without this, each message of a long
+// history would look through all the rest of it for evidence.
+fn skip_owed(track: Track, view: View, from: Size) -> Size {
+  require from <= track.entries.size
+  claim from <= result <= track.entries.size
+  claim every at in from..result { side(track.entries, view, at) is none }
+
+  var at = from
+  while at % block_size == 0 and at < track.entries.size {
+    block = track.blocks[at / block_size]
+    if not view.progress.is_owed_all(block.lowest, block.highest) { break }
+    at = min(at + block_size, track.entries.size)
   }
 
   at

@@ -1,10 +1,20 @@
+import ./catalog { Catalog }
+import ./position { Position }
 import ./samples { Place, fix_at }
 
 const wetland = Area { south: 50, west: 10, north: 55, east: 15 }
 
 // Each stop is a place, and the number that its position got when it was imported.
-fn track_of(stops: [(Place, Size)]) -> List<Entry> {
-  List.filled_by(stops.size, at => Entry { fix: fix_at(at, stops[at].0), number: stops[at].1 })
+fn track_of(stops: [(Place, Size)]) -> Track {
+  by_number = List.filled_by(stops.size, at => at).sorted_by(at => stops[at].1)
+  var all = Catalog.new()
+  all.add_all(by_number.map(at => Position {
+    species: "stork",
+    bird: "a",
+    fix: fix_at(at, stops[at].0),
+  }))
+
+  all.flock("stork").tracks[0]
 }
 
 fn view_of_first(count: Size, area: Area? = wetland, lengths: Lengths = Lengths {}) -> View {
@@ -82,4 +92,27 @@ test "other lengths change the crossings, though no position has changed sides" 
   track = track_of([(:marsh, 0), (:desert, 1), (:marsh, 2)])
   expect changes(track, view_of_first(3), view_of_first(3, lengths: two_minutes), 0, 3)
     == [Change { at: 1, was: :left, now: none }, Change { at: 2, was: :entered, now: none }]
+}
+
+test "a stay's evidence is found beyond any length of history that's still owed" {
+  last = each(2, 63, 64, 65, 127, 128, 129, 300)
+  track = track_of(List.filled_by(last + 1, at => (Place.marsh, at)))
+  var progress = Progress.new()
+  progress.fix_boundary(last)
+  _ = progress.take_live(last + 1, 1)
+  before = View { area: wetland, lengths: Flat(two_minutes), progress }
+  _ = progress.take_history(1)
+  expect changes(track, before, View { ..before, progress }, 0, 1)
+    == [Change { at: 0, was: none, now: :entered }]
+}
+
+test "and in the midst of it, if it was imported early" {
+  early = each(2, 63, 64, 65, 127, 128, 299)
+  stops: List<(Place, Size)> = List.filled_by(
+    300,
+    at => (Place.marsh, if at == early { 0 } else if at < early { at + 1 } else { at }),
+  )
+  before = view_of_first(1, lengths: two_minutes)
+  expect changes(track_of(stops), before, view_of_first(2, lengths: two_minutes), 0, 1)
+    == [Change { at: 0, was: none, now: :entered }]
 }

@@ -30,6 +30,15 @@ pub fn Progress.has(self, number: Size) -> Bool {
   number < @next_live and not @owed_history.any(span => span.has(number))
 }
 
+// Returns true only if no position from `lowest` to `highest` has been delivered.
+pub fn Progress.is_owed_all(self, lowest: Size, highest: Size) -> Bool {
+  claim if result {
+    every number in lowest..=highest { not @has(number) }
+  }
+
+  lowest >= @next_live or @owed_history.any(span => span.has(lowest) and span.has(highest))
+}
+
 // Makes history of whatever is still owed of the first `count` positions.
 pub fn Progress.fix_boundary(edit self, count: Size) {
   // A boundary neither skips a position nor has one sent again.

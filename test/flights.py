@@ -1,5 +1,7 @@
 # Helpers for the scripts here: made-up flights, and a check of a researcher's messages against them.
 import json, os, random, subprocess, time
+from datetime import datetime
+from itertools import groupby
 
 PROGRAM = os.environ["PROGRAM"]
 
@@ -31,20 +33,30 @@ def run(*arguments, exit_code=0, input=None):
     return done.stdout
 
 
-def visits(positions, area):
+def visits(positions, area, min_stay=0, min_absence=0):
     south, west, north, east = map(float, area.split(","))
-    rows = []
-    for species, bird, when, lat, lon in sorted(positions):
-        was_inside = bool(rows) and rows[-1][:2] == [species, bird] and rows[-1][3] == ""
-        is_inside = south <= lat <= north and west <= lon <= east
-        if is_inside and not was_inside:
-            rows.append([species, bird, when, ""])
-        if was_inside and not is_inside:
-            rows[-1][3] = when
-    return "species,bird,entered,left\n" + "".join(",".join(row) + "\n" for row in rows)
+    text = "species,bird,entered,left\n"
+    for (species, bird), track in groupby(sorted(positions), lambda position: position[:2]):
+        stays, inside = [], []
+        for is_inside, fixes in groupby(track, lambda p: south <= p[3] <= north and west <= p[4] <= east):
+            times = [position[2] for position in fixes]
+            if is_inside:
+                inside += times
+            elif inside and seconds_spanned(times) >= min_absence:
+                stays.append((inside, times[0]))
+                inside = []
+        for times, left in stays + [(inside, "")]:
+            if times and seconds_spanned(times) >= min_stay:
+                text += f"{species},{bird},{times[0]},{left}\n"
+    return text
 
 
-def audit(name, lines, positions, all_species, area):
+def seconds_spanned(times):
+    first, last = (datetime.fromisoformat(when[:-1]) for when in (times[0], times[-1]))
+    return (last - first).total_seconds()
+
+
+def audit(name, lines, positions, all_species, area, min_stay=0, min_absence=0):
     """Checks that the messages have each matching position once, and add up to the right visits."""
     received = []
     for number, line in enumerate(lines.splitlines(), 1):
@@ -55,6 +67,6 @@ def audit(name, lines, positions, all_species, area):
 
     matching = sorted(position for position in positions if position[0] in all_species)
     assert sorted(received) == matching, f"{name}: got {len(received)} of {len(matching)} positions"
-    expected = visits(matching, area)
+    expected = visits(matching, area, min_stay, min_absence)
     assert run("visits", input=lines) == expected, f"{name}: the notices give the wrong visits"
     assert run("recount", "hub", name) == expected, f"{name}: the recount is wrong"
