@@ -22,7 +22,7 @@ pub Direction is Json
 pub data View is Json { area: Area?, lengths: Flat<Lengths> = Flat(Lengths {}), progress: Progress }
 
 // Returns whether a position is inside the area, or none if it hasn't been delivered.
-fn View.is_inside(self, entry: Entry) -> Bool? {
+inline fn View.is_inside(self, entry: Entry) -> Bool? {
   if not @progress.has(entry.number) { return none }
   @area is some(area) and area.contains(entry.fix)
 }
@@ -158,7 +158,7 @@ pub fn changes(track: Track, before: View, after: View, from: Size, to: Size) ->
   }
 
   // The views agree up to `from`, so one look back serves for both.
-  (start, is_inside) = look_back(track.entries, before, from)
+  (start, is_inside) = look_back(track, before, from)
   var found = List<Change>()
   var old_walk = Walk { is_inside }, new_walk = Walk { is_inside }
   var at = start
@@ -182,25 +182,26 @@ spec fn is_real(track: [Entry], before: View, after: View, change: Change) -> Bo
 // Returns the first position that `track[end..]` could yet settle, or else `end`, and whether the
 // bird is settled inside before that. It looks back only as far as the lengths call for, however
 // long the visit has lasted.
-fn look_back(track: [Entry], view: View, end: Size) -> (Size, Bool) {
-  require end <= track.size
+fn look_back(track: Track, view: View, end: Size) -> (Size, Bool) {
+  require end <= track.entries.size
 
-  var start = end, stay_end: Size? = none, absence_end: Size? = none
-  for at in reverse 0..end {
-    is_inside = view.is_inside(track[at]) else continue
+  entries = track.entries
+  lengths = view.lengths.value
+  var start = end, at = end, stay_end: Size? = none, absence_end: Size? = none
+  while at > 0 {
+    at -= 1
+    is_inside = view.is_inside(entries[at]) else {
+      at = skip_owed_back(track, view, at)
+      continue
+    }
+
     if is_inside {
       last = stay_end else at
-      if view.lengths.value.is_stay(track[at].fix.time, track[last].fix.time) {
-        return (start, true)
-      }
-
+      if lengths.is_stay(entries[at].fix.time, entries[last].fix.time) { return (start, true) }
       (stay_end, absence_end) = (last, none)
     } else {
       last = absence_end else at
-      if view.lengths.value.is_absence(track[at].fix.time, track[last].fix.time) {
-        return (start, false)
-      }
-
+      if lengths.is_absence(entries[at].fix.time, entries[last].fix.time) { return (start, false) }
       absence_end = last
     }
 
@@ -285,11 +286,33 @@ fn skip_owed(track: Track, view: View, from: Size) -> Size {
   claim every at in from..result { side(track.entries, view, at) is none }
 
   var at = from
-  while at % block_size == 0 and at < track.entries.size {
-    block = track.blocks[at / block_size]
-    if not view.progress.is_owed_all(block.lowest, block.highest) { break }
+  while at % block_size == 0 and at < track.entries.size and view.lacks_block(track, at) {
     at = min(at + block_size, track.entries.size)
   }
 
   at
+}
+
+// Does the same toward the start of the track.
+fn skip_owed_back(track: Track, view: View, to: Size) -> Size {
+  require to <= track.entries.size
+  claim result <= to
+  claim every at in result..to { side(track.entries, view, at) is none }
+
+  var at = to
+  while at % block_size == 0 and at > 0 and view.lacks_block(track, at - block_size) {
+    at -= block_size
+  }
+
+  at
+}
+
+fn View.lacks_block(self, track: Track, first: Size) -> Bool {
+  require first % block_size == 0 and first < track.entries.size
+  claim if result {
+    every at in first..first + block_size { side(track.entries, self, at) is none }
+  }
+
+  block = track.blocks[first / block_size]
+  @progress.is_owed_all(block.lowest, block.highest)
 }

@@ -106,6 +106,17 @@ test "a stay's evidence is found beyond any length of history that's still owed"
     == [Change { at: 0, was: none, now: :entered }]
 }
 
+test "and so is its start, before that history" {
+  last = each(2, 63, 64, 65, 127, 128, 129, 300)
+  track = track_of(List.filled_by(last + 1, at => (Place.marsh, at)))
+  before = view_of_first(1, lengths: two_minutes)
+  var after = copy before
+  after.progress.fix_boundary(last)
+  _ = after.progress.take_live(last + 1, 1)
+  expect changes(track, before, after, last, last + 1)
+    == [Change { at: 0, was: none, now: :entered }]
+}
+
 test "and in the midst of it, if it was imported early" {
   early = each(2, 63, 64, 65, 127, 128, 299)
   stops: List<(Place, Size)> = List.filled_by(
