@@ -96,19 +96,25 @@ spec fn is_between(a: Arrival, b: Arrival, c: Arrival) -> Bool { precedes(a, b) 
 pub spec fn side(track: [Entry], view: View, at: Int) -> Bool? { view.is_inside(try track.get(at)) }
 
 pub spec fn is_gone(track: [Entry], view: View, at: Int) -> Bool {
-  side(track, view, at) == false and any last in at..track.size {
-    side(track, view, last) == false
-      and view.lengths.value.is_absence(track[at].fix.time, track[last].fix.time)
-      and every between in at..last { side(track, view, between) != true }
-  }
+  any last in at..track.size { is_gone_until(track, view, at, last) }
+}
+
+spec fn is_gone_until(track: [Entry], view: View, first: Int, last: Int) -> Bool {
+  side(track, view, first) == false
+    and side(track, view, last) == false
+    and view.lengths.value.is_absence(track[first].fix.time, track[last].fix.time)
+    and every between in first..last { side(track, view, between) != true }
 }
 
 pub spec fn is_staying(track: [Entry], view: View, at: Int) -> Bool {
-  side(track, view, at) == true and any last in at..track.size {
-    side(track, view, last) == true
-      and view.lengths.value.is_stay(track[at].fix.time, track[last].fix.time)
-      and every between in at..last { not is_gone(track, view, between) }
-  }
+  any last in at..track.size { is_staying_until(track, view, at, last) }
+}
+
+spec fn is_staying_until(track: [Entry], view: View, first: Int, last: Int) -> Bool {
+  side(track, view, first) == true
+    and side(track, view, last) == true
+    and view.lengths.value.is_stay(track[first].fix.time, track[last].fix.time)
+    and every between in first..last { not is_gone(track, view, between) }
 }
 
 // The side that `track[at]` settles the bird on, if any.
@@ -143,6 +149,7 @@ pub data Change { at: Size, was: Direction?, now: Direction? }
 // the positions outside `from..to`, which lets a long track be mostly left unread.
 pub fn changes(track: Track, before: View, after: View, from: Size, to: Size) -> List<Change> {
   require from <= track.entries.size
+  proved require catalog.is_rising(track.entries)
 
   // Each change is real, none comes twice, and none is missed.
   claim if differ_only_in(track.entries, before, after, from, to) {
@@ -157,18 +164,45 @@ pub fn changes(track: Track, before: View, after: View, from: Size, to: Size) ->
     }
   }
 
+  spec entries = track.entries
+  spec is_bounded = differ_only_in(entries, before, after, from, to)
+
   // The views agree up to `from`, so one look back serves for both.
   (start, is_inside) = look_back(track, before, from)
+  proof if is_bounded { agree_before(entries, before, after, start, from, is_inside) }
+
   var found = List<Change>()
   var old_walk = Walk { is_inside }, new_walk = Walk { is_inside }
   var at = start
   while at < track.entries.size and (at < to or old_walk.is_inside != new_walk.is_inside) {
+    invariant at <= entries.size and every change in found { change.at < at }
+    invariant if is_bounded {
+      old_walk.is_at(entries, before, at) and new_walk.is_at(entries, after, at)
+    }
+
+    invariant if is_bounded {
+      every change in found { is_real(entries, before, after, change) }
+    }
+
+    invariant if is_bounded {
+      every done in 0..at {
+        crossing(entries, before, done) == crossing(entries, after, done)
+          or any change in found { change.at == done }
+      }
+    }
+
     was = old_walk.step(track, before, at)
     now = new_walk.step(track, after, at)
     if was != now { found.push(Change { at, was, now }) }
+    spec passed = at + 1
     at = if at < to { at + 1 } else { skip_owed(track, after, at + 1) }
+    proof if is_bounded {
+      stays_put(entries, before, passed, at)
+      stays_put(entries, after, passed, at)
+    }
   }
 
+  proof if is_bounded and at < entries.size { agree_after(entries, before, after, at) }
   found
 }
 
@@ -184,11 +218,32 @@ spec fn is_real(track: [Entry], before: View, after: View, change: Change) -> Bo
 // long the visit has lasted.
 fn look_back(track: Track, view: View, end: Size) -> (Size, Bool) {
   require end <= track.entries.size
+  proved require catalog.is_rising(track.entries)
+  claim result.0 <= end and is_final_before(track.entries, view, result.0, end, result.1)
 
   entries = track.entries
   lengths = view.lengths.value
   var start = end, at = end, stay_end: Size? = none, absence_end: Size? = none
+  spec var next_inside = end
   while at > 0 {
+    invariant at <= start <= end and every owed in at..start { side(entries, view, owed) is none }
+    invariant at <= next_inside <= end
+    invariant every other in at..next_inside { side(entries, view, other) != true }
+    invariant if stay_end is some(last) {
+      next_inside <= last < end
+        and side(entries, view, next_inside) == true
+        and side(entries, view, last) == true
+        and every other in at..last { not is_gone(entries, view, other) }
+    }
+
+    invariant if absence_end is some(last) {
+      at <= last < next_inside and side(entries, view, last) == false
+    }
+
+    invariant every other in at..next_inside {
+      side(entries, view, other) is none or (absence_end is some(last) and other <= last)
+    }
+
     at -= 1
     is_inside = view.is_inside(entries[at]) else {
       at = skip_owed_back(track, view, at)
@@ -197,10 +252,15 @@ fn look_back(track: Track, view: View, end: Size) -> (Size, Bool) {
 
     if is_inside {
       last = stay_end else at
+      prove is_staying_until(entries, view, at, last)
+        == lengths.is_stay(entries[at].fix.time, entries[last].fix.time)
       if lengths.is_stay(entries[at].fix.time, entries[last].fix.time) { return (start, true) }
       (stay_end, absence_end) = (last, none)
+      spec next_inside = at
     } else {
       last = absence_end else at
+      prove is_gone_until(entries, view, at, last)
+        == lengths.is_absence(entries[at].fix.time, entries[last].fix.time)
       if lengths.is_absence(entries[at].fix.time, entries[last].fix.time) { return (start, false) }
       absence_end = last
     }
@@ -215,9 +275,18 @@ fn look_back(track: Track, view: View, end: Size) -> (Size, Bool) {
 // `steady_until` changes it, so a hop that's too short is looked into only once.
 data Walk { is_inside: Bool, steady_until: Size = 0 }
 
+spec fn Walk.is_at(self, track: [Entry], view: View, at: Int) -> Bool {
+  @is_inside == is_inside_before(track, view, at)
+    and every ahead in at..@steady_until { settled(track, view, ahead) != (not @is_inside) }
+}
+
 // Moves the bird on by one position, and returns the crossing if that is one.
 fn Walk.step(edit self, track: Track, view: View, at: Size) -> Direction? {
   require at < track.entries.size
+  proved require catalog.is_rising(track.entries)
+  claim if (old self).is_at(track.entries, view, at) {
+    @is_at(track.entries, view, at + 1) and result == crossing(track.entries, view, at)
+  }
 
   is_inside = try view.is_inside(track.entries[at])
   if is_inside == @is_inside or at < @steady_until { return none }
@@ -240,12 +309,27 @@ fn Walk.step(edit self, track: Track, view: View, at: Size) -> Direction? {
 // Returns where the absence from `first` ends, or none if it's long enough to count.
 fn short_absence_end(track: Track, view: View, first: Size) -> Size? {
   require first < track.entries.size
+  proved require catalog.is_rising(track.entries) and side(track.entries, view, first) == false
+  claim if result is some(end) {
+    first < end <= track.entries.size and every at in first..end {
+      side(track.entries, view, at) != true and not is_gone(track.entries, view, at)
+    }
+  } else {
+    is_gone(track.entries, view, first)
+  }
 
+  entries = track.entries
   var at = first
-  while at < track.entries.size {
-    if view.is_inside(track.entries[at]) is some(is_inside) {
+  while at < entries.size {
+    invariant first <= at <= entries.size
+    invariant every seen in first..at {
+      side(entries, view, seen) != true and not is_gone_until(entries, view, first, seen)
+    }
+
+    if view.is_inside(entries[at]) is some(is_inside) {
       if is_inside { break }
-      if view.lengths.value.is_absence(track.entries[first].fix.time, track.entries[at].fix.time) {
+      if view.lengths.value.is_absence(entries[first].fix.time, entries[at].fix.time) {
+        prove is_gone_until(entries, view, first, at)
         return none
       }
     }
@@ -253,20 +337,34 @@ fn short_absence_end(track: Track, view: View, first: Size) -> Size? {
     at = skip_owed(track, view, at + 1)
   }
 
+  proof absence_is_short(entries, view, first, at)
   at
 }
 
 // Does the same for a stay, which goes on through any absence that doesn't count.
 fn short_stay_end(track: Track, view: View, first: Size) -> Size? {
   require first < track.entries.size
+  proved require catalog.is_rising(track.entries) and side(track.entries, view, first) == true
+  claim if result is some(end) {
+    first < end and every at in first..end { not is_staying(track.entries, view, at) }
+  } else {
+    is_staying(track.entries, view, first)
+  }
 
+  entries = track.entries
   var at = first
-  while at < track.entries.size {
-    match view.is_inside(track.entries[at]) {
+  while at < entries.size {
+    invariant first <= at <= entries.size
+    invariant every seen in first..at {
+      not is_gone(entries, view, seen) and not is_staying_until(entries, view, first, seen)
+    }
+
+    match view.is_inside(entries[at]) {
       none => at = skip_owed(track, view, at + 1)
       some(false) => at = short_absence_end(track, view, at) else break
       some(true) => {
-        if view.lengths.value.is_stay(track.entries[first].fix.time, track.entries[at].fix.time) {
+        if view.lengths.value.is_stay(entries[first].fix.time, entries[at].fix.time) {
+          prove is_staying_until(entries, view, first, at)
           return none
         }
 
@@ -275,6 +373,7 @@ fn short_stay_end(track: Track, view: View, first: Size) -> Size? {
     }
   }
 
+  proof stay_is_short(entries, view, first, at)
   at
 }
 
