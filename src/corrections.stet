@@ -36,6 +36,8 @@ pub fn of(step: Step, flock: Flock) -> List<Change> {
 
   prove every number, arrival in flock.arrivals {
     not differs(step, flock, number) or any stretch in stretches { stretch.track == arrival.track }
+  } by {
+    only_touched_birds_differ(step, flock, number)
   }
 
   found
@@ -45,6 +47,24 @@ spec fn differs(step: Step, flock: Flock, number: Size) -> Bool {
   number < flock.arrivals.size
     and crossing_at(flock.arrivals, step.before, number)
       != crossing_at(flock.arrivals, step.after, number)
+}
+
+proof fn only_touched_birds_differ(step: Step, flock: Flock, number: Size) {
+  require flock.is_sorted() and number < flock.arrivals.size
+
+  spec index = flock.arrivals[number].track
+  spec track = flock.tracks[index].entries
+  claim if differs(step, flock, number) {
+    any entry in track { is_touched(entry.number, step.span) }
+  }
+
+  if every entry in track { not is_touched(entry.number, step.span) } {
+    crossings.agree_after(track, step.before, step.after, 0)
+    prove every at, entry in track { not differs(step, flock, entry.number) } by {
+      crossings.track_has_the_crossings(flock, step.before, index, at)
+      crossings.track_has_the_crossings(flock, step.after, index, at)
+    }
+  }
 }
 
 spec fn is_real(step: Step, flock: Flock, change: Change) -> Bool {

@@ -123,7 +123,7 @@ spec fn settled(track: [Entry], view: View, at: Int) -> Bool? {
 }
 
 // Whether the bird is settled inside just before `track[at]`. It starts outside.
-spec fn is_inside_before(track: [Entry], view: View, at: Int) -> Bool {
+pub spec fn is_inside_before(track: [Entry], view: View, at: Int) -> Bool {
   if at <= 0 or at > track.size { return false }
   settled(track, view, at - 1) else is_inside_before(track, view, at - 1)
 }

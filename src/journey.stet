@@ -78,7 +78,14 @@ pub proof fn lists_the_real_visits(journey: Journey) {
       == any entered: Fix { journey.account.pairs(species, bird, entered, fix) }
   } by {
     traces_each_bird(journey, species, bird)
-    visits.pairs_are_stays(journey.account, species, bird, journey.track(species, bird), terms.area)
+    visits.pairs_are_stays(
+      journey.account,
+      species,
+      bird,
+      journey.track(species, bird),
+      terms.area,
+      terms.lengths.value,
+    )
   }
 
   prove every visit: Visit {

@@ -213,6 +213,8 @@ fn Subscription.next_due(self, catalog: Catalog, with_history: Bool) -> (Name, V
   }
 
   for species, view in @views {
+    invariant every done, seen in @views { _rest.has(done) or @terms.agrees_with(done, seen) }
+
     if not @terms.agrees_with(species, view) { return (species, :revision) }
   }
 

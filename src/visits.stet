@@ -6,7 +6,7 @@ import crc
 import time
 import ./area { Area }
 import ./catalog { Catalog, Entry, Flock, Track }
-import ./crossings { Direction }
+import ./crossings { Direction, View }
 import ./cut_off
 import ./lengths { Lengths }
 import ./lines { Place }
@@ -123,6 +123,32 @@ fn visits_along(species: Name, track: Track, area: Area, lengths: Lengths) -> Li
   entries = track.entries
   var visits = List<Visit>(), from = 0, to = 0
   for at in 0..entries.size + 1 {
+    invariant 0 <= from <= to <= min(at, entries.size)
+    invariant every other in to..at { not is_inside(entries, area, other) }
+    invariant if from < to {
+      at <= entries.size
+        and is_inside(entries, area, from)
+        and is_inside(entries, area, to - 1)
+        and is_away(entries, area, lengths, from)
+        and (every other in from..to { not ends_visit(entries, area, lengths, other) })
+        and every other in to..at {
+          not lengths.is_absence(entries[to].fix.time, entries[other].fix.time)
+        }
+    } else {
+      at > entries.size or is_away(entries, area, lengths, at)
+    }
+
+    invariant every visit: Visit {
+      visits.has(visit)
+        == (visit.species == species
+          and visit.bird == track.bird
+          and any end in 0..=entries.size, start in 0..min(from, end) {
+            is_stay(entries, area, lengths, start, end)
+              and visit.entered == entries[start].fix.time
+              and visit.left == entries.get(end)?.fix.time
+          })
+    }
+
     next = entries.get(at)
     if next is some(entry) and area.contains(entry.fix) {
       if from == to { from = at }
@@ -135,6 +161,8 @@ fn visits_along(species: Name, track: Track, area: Area, lengths: Lengths) -> Li
       continue
     }
 
+    spec end = if next is none { entries.size } else { to }
+    proof is_the_only_stay(entries, area, lengths, from, to, end)
     entered = entries[from].fix.time
     if lengths.is_stay(entered, entries[to - 1].fix.time) {
       left = if next is none { none } else { entries[to].fix.time }

@@ -67,7 +67,7 @@ spec fn agree_in(track: [Entry], a: View, b: View, from: Int, to: Int) -> Bool {
 }
 
 // Only a position and those after it can settle it.
-proof fn agree_after(track: [Entry], a: View, b: View, from: Size) {
+pub proof fn agree_after(track: [Entry], a: View, b: View, from: Size) {
   require from <= track.size and agree_in(track, a, b, from, track.size)
   require is_inside_before(track, a, from) == is_inside_before(track, b, from)
   claim every at in from..track.size { crossing(track, a, at) == crossing(track, b, at) }
@@ -274,7 +274,7 @@ proof fn same_side_before(track: [Entry], arrivals: [Arrival], index: Size, view
   looks_back(track, view, at)
 }
 
-proof fn looks_back(track: [Entry], view: View, at: Size) {
+pub proof fn looks_back(track: [Entry], view: View, at: Size) {
   require at <= track.size
   claim is_inside_before(track, view, at) == any last in 0..at {
     is_staying(track, view, last)
@@ -282,4 +282,24 @@ proof fn looks_back(track: [Entry], view: View, at: Size) {
   }
 
   if at > 0 { looks_back(track, view, at - 1) }
+}
+
+// Only the positions that have been delivered matter, however many more have arrived.
+pub proof fn same_crossings(few: [Arrival], a: View, more: [Arrival], b: View) {
+  require few.is_prefix_of(more) and a.is_like(b)
+  require every number in few.size..more.size { not a.progress.has(number) }
+  claim every number in 0..more.size {
+    crossing_at(more, b, number)
+      == if number < few.size { crossing_at(few, a, number) } else { none }
+  }
+
+  prove every number in 0..more.size { side_at(more, b, number) == side_at(few, a, number) }
+  prove every number in 0..more.size { is_gone_at(more, b, number) == is_gone_at(few, a, number) }
+  prove every number in 0..more.size {
+    is_staying_at(more, b, number) == is_staying_at(few, a, number)
+  }
+
+  prove every number in 0..few.size {
+    comes_from_inside(more, b, number) == comes_from_inside(few, a, number)
+  }
 }

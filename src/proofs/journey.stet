@@ -17,12 +17,16 @@ proof fn growth_changes_nothing(before: Catalog, after: Catalog) {
 proof fn notice_stays(before: Flock, after: Flock, view: View, notice: Notice) {
   require before.is_start_of(after) and view.progress.next_live <= before.arrivals.size
   claim notice.is_true(after, view) == notice.is_true(before, view)
+
+  crossings.same_crossings(before.arrivals, view, after.arrivals, view)
 }
 
 // Nor does a new boundary.
 proof fn like_views_agree(flock: Flock, a: View, b: View, notice: Notice) {
   require a.is_like(b)
   claim notice.is_true(flock, a) == notice.is_true(flock, b)
+
+  crossings.same_crossings(flock.arrivals, a, flock.arrivals, b)
 }
 
 // A bird's positions in order, or none if its species isn't subscribed to.
@@ -38,7 +42,8 @@ proof fn traces_each_bird(journey: Journey, species: Name, bird: Name) {
 
   spec track = journey.track(species, bird)
   spec area = journey.subscription.terms.area
-  claim journey.account.traces(species, bird, track, area)
+  spec lengths = journey.subscription.terms.lengths.value
+  claim journey.account.traces(species, bird, track, area, lengths)
 
   flock = journey.catalog.flock(species)
   prove every fix: Fix {
@@ -51,22 +56,24 @@ proof fn traces_each_bird(journey: Journey, species: Name, bird: Name) {
       and journey.subscription.view(species) is some(view)
       and flock.tracks.find_where(each_track => each_track.bird == bird) is some(index) {
     prove every entry in track { view.progress.has(entry.number) }
+    visits.crossings_are_edges(view, track, area, lengths)
     prove every at, entry in track {
-      crossings.crossing_at(flock.arrivals, view, entry.number) == visits.edge(track, area, at)
+      crossings.crossing_at(flock.arrivals, view, entry.number)
+        == visits.edge(track, area, lengths, at)
     } by {
       crossings.track_has_the_crossings(flock, view, index, at)
     }
 
     message.sightings_are_unique(flock)
     prove every at, entry in track {
-      journey.account.crossing(species, bird, entry.fix) == visits.edge(track, area, at)
+      journey.account.crossing(species, bird, entry.fix) == visits.edge(track, area, lengths, at)
     } by {
       sighting = sighting_of(bird, entry.fix)
       prove sighting.is_at(flock, entry.number)
       prove journey.account.has(species, Notice { event: :entered, at: sighting })
-        == (visits.edge(track, area, at) == :entered)
+        == (visits.edge(track, area, lengths, at) == :entered)
       prove journey.account.has(species, Notice { event: :left, at: sighting })
-        == (visits.edge(track, area, at) == :left)
+        == (visits.edge(track, area, lengths, at) == :left)
     }
   }
 }
@@ -85,5 +92,5 @@ proof fn tells_of_real_visits(journey: Journey, visit: Visit) {
 
   track = journey.track(visit.species, visit.bird)
   traces_each_bird(journey, visit.species, visit.bird)
-  visits.tells_of_stays(journey.account, visit, track, terms.area)
+  visits.tells_of_stays(journey.account, visit, track, terms.area, terms.lengths.value)
 }

@@ -69,37 +69,237 @@ proof fn tells_in_order(account: Account, keys: [Key]) {
   pairs_are_neighbors(account, keys)
 }
 
-// Whether an account has, of one bird, just the crossings along this track.
-pub spec fn Account.traces(self, species: Name, bird: Name, track: [Entry], area: Area) -> Bool {
+// Whether an account has, of one bird, just the notices of the visits that count along this track.
+pub spec fn Account.traces(
+  self,
+  species: Name,
+  bird: Name,
+  track: [Entry],
+  area: Area,
+  lengths: Lengths,
+) -> Bool {
   catalog.is_rising(track)
-    and (every at, entry in track { @crossing(species, bird, entry.fix) == edge(track, area, at) })
+    and (every at, entry in track {
+      @crossing(species, bird, entry.fix) == edge(track, area, lengths, at)
+    })
     and every fix: Fix {
       @crossing(species, bird, fix) is none or any entry in track { entry.fix == fix }
     }
 }
 
-// The crossing at `track[at]`, when every position is known.
-pub spec fn edge(track: [Entry], area: Area, at: Int) -> Direction? {
-  if is_inside(track, area, at) == is_inside(track, area, at - 1) { return none }
-  if is_inside(track, area, at) { :entered } else { :left }
+// The notice at `track[at]`, if a visit that counts begins or ends there.
+pub spec fn edge(track: [Entry], area: Area, lengths: Lengths, at: Int) -> Direction? {
+  if any to in at..=track.size { is_stay(track, area, lengths, at, to) } { return :entered }
+  if any from in 0..at { is_stay(track, area, lengths, from, at) } { :left } else { none }
 }
 
-proof fn stays_on_its_side(track: [Entry], area: Area, from: Size, to: Size) {
-  require every at in from + 1..to { edge(track, area, at) is none }
-  claim every at in from..to { is_inside(track, area, at) == is_inside(track, area, from) }
-
-  if from + 1 < to { stays_on_its_side(track, area, from, to - 1) }
-}
-
-spec fn start_of_stay(track: [Entry], area: Area, at: Int) -> Int {
+// Where the visit that has `track[at]` begins.
+spec fn start_of_visit(track: [Entry], area: Area, lengths: Lengths, at: Int) -> Int {
   decreases max(at, 0)
   claim if is_inside(track, area, at) {
     0 <= result <= at
-      and not is_inside(track, area, result - 1)
-      and every each_at in result..=at { is_inside(track, area, each_at) }
+      and is_inside(track, area, result)
+      and is_away(track, area, lengths, result)
+      and every between in result..at { not ends_visit(track, area, lengths, between) }
   }
 
-  if at > 0 and is_inside(track, area, at - 1) { start_of_stay(track, area, at - 1) } else { at }
+  earlier = range_list(0, at).find_where(
+    earlier => is_inside(track, area, earlier)
+      and every between in earlier..at { not ends_visit(track, area, lengths, between) }
+  )
+  if earlier is some(found) { start_of_visit(track, area, lengths, found) } else { at }
+}
+
+// And where it ends.
+spec fn end_of_visit(track: [Entry], area: Area, lengths: Lengths, at: Int) -> Int {
+  decreases max(track.size - at, 0)
+  claim if at <= track.size {
+    at <= result <= track.size
+      and (result == track.size or ends_visit(track, area, lengths, result))
+      and every between in at..result { not ends_visit(track, area, lengths, between) }
+  }
+
+  if at >= track.size or ends_visit(track, area, lengths, at) { return at }
+  end_of_visit(track, area, lengths, at + 1)
+}
+
+// Whether a view has had all of a track, and judges it by this area and these lengths.
+spec fn sees_all(view: View, track: [Entry], area: Area, lengths: Lengths) -> Bool {
+  catalog.is_rising(track) and view.lengths.value == lengths and every at in 0..track.size {
+    crossings.side(track, view, at) == is_inside(track, area, at)
+  }
+}
+
+// A bird that has been inside is gone only once its visit has ended.
+proof fn gone_after_an_end(
+  view: View,
+  track: [Entry],
+  area: Area,
+  lengths: Lengths,
+  from: Size,
+  at: Size,
+) {
+  require sees_all(view, track, area, lengths) and is_inside(track, area, from)
+  require from <= at and crossings.is_gone(track, view, at)
+  claim any end in from..=at { ends_visit(track, area, lengths, end) }
+
+  if is_inside(track, area, at - 1) {
+    prove ends_visit(track, area, lengths, at)
+  } else {
+    prove track[at - 1].fix.time <= track[at].fix.time
+    prove crossings.is_gone(track, view, at - 1)
+    gone_after_an_end(view, track, area, lengths, from, at - 1)
+  }
+}
+
+// Whether a bird that's inside is next gone just where its visit ends.
+spec fn goes_at_ends(view: View, track: [Entry], area: Area, lengths: Lengths) -> Bool {
+  (every at in 0..track.size {
+    not ends_visit(track, area, lengths, at) or crossings.is_gone(track, view, at)
+  })
+    and every at in 0..track.size, from in 0..at {
+      if is_inside(track, area, from) and crossings.is_gone(track, view, at) {
+        any end in from..=at { ends_visit(track, area, lengths, end) }
+      }
+    }
+}
+
+// The crossings along a track are just where the visits that count begin and end.
+pub proof fn crossings_are_edges(view: View, track: [Entry], area: Area, lengths: Lengths) {
+  require sees_all(view, track, area, lengths)
+  claim every at in 0..track.size {
+    crossings.crossing(track, view, at) == edge(track, area, lengths, at)
+  }
+
+  prove every at in 0..track.size, from in 0..at {
+    if is_inside(track, area, from) and crossings.is_gone(track, view, at) {
+      any end in from..=at { ends_visit(track, area, lengths, end) }
+    }
+  } by {
+    gone_after_an_end(view, track, area, lengths, from, at)
+  }
+
+  prove goes_at_ends(view, track, area, lengths)
+  prove every to in 0..=track.size, from in 0..to {
+    if is_stay(track, area, lengths, from, to) {
+      crossings.crossing(track, view, from) == :entered
+        and (to == track.size or crossings.crossing(track, view, to) == :left)
+    }
+  } by {
+    stay_has_crossings(view, track, area, lengths, from, to)
+  }
+
+  prove every at in 0..track.size {
+    if crossings.crossing(track, view, at) == :entered {
+      any to in at..=track.size { is_stay(track, area, lengths, at, to) }
+    }
+  } by {
+    entry_begins_a_stay(view, track, area, lengths, at)
+  }
+
+  prove every at in 0..track.size {
+    if crossings.crossing(track, view, at) == :left {
+      any from in 0..at { is_stay(track, area, lengths, from, at) }
+    }
+  } by {
+    departure_ends_a_stay(view, track, area, lengths, at)
+  }
+}
+
+proof fn stay_has_crossings(
+  view: View,
+  track: [Entry],
+  area: Area,
+  lengths: Lengths,
+  from: Size,
+  to: Size,
+) {
+  require sees_all(view, track, area, lengths) and goes_at_ends(view, track, area, lengths)
+  require is_stay(track, area, lengths, from, to)
+  claim crossings.crossing(track, view, from) == :entered
+  claim to == track.size or crossings.crossing(track, view, to) == :left
+
+  prove every at in from..to { not crossings.is_gone(track, view, at) }
+  prove crossings.is_staying(track, view, from)
+
+  crossings.looks_back(track, view, from)
+  crossings.looks_back(track, view, to)
+}
+
+proof fn entry_begins_a_stay(view: View, track: [Entry], area: Area, lengths: Lengths, at: Size) {
+  require sees_all(view, track, area, lengths) and goes_at_ends(view, track, area, lengths)
+  require at < track.size and crossings.crossing(track, view, at) == :entered
+  claim is_stay(track, area, lengths, at, end_of_visit(track, area, lengths, at))
+
+  prove crossings.is_staying(track, view, at)
+
+  crossings.looks_back(track, view, at)
+  prove every earlier in 0..at {
+    if is_inside(track, area, earlier)
+        and (every end in earlier..at { not ends_visit(track, area, lengths, end) }) {
+      false
+    }
+  } by {
+    prove track[earlier].fix.time <= track[at].fix.time
+    prove every between in earlier..at { not crossings.is_gone(track, view, between) }
+    prove crossings.is_staying(track, view, earlier)
+  }
+}
+
+proof fn departure_ends_a_stay(view: View, track: [Entry], area: Area, lengths: Lengths, at: Size) {
+  require sees_all(view, track, area, lengths) and goes_at_ends(view, track, area, lengths)
+  require at < track.size and crossings.crossing(track, view, at) == :left
+  claim any from in 0..at { is_stay(track, area, lengths, from, at) }
+
+  prove crossings.is_gone(track, view, at)
+
+  crossings.looks_back(track, view, at)
+  prove every seen in 0..at {
+    if crossings.is_staying(track, view, seen)
+        and (every other in seen + 1..at { not crossings.is_gone(track, view, other) }) {
+      is_stay(track, area, lengths, start_of_visit(track, area, lengths, seen), at)
+    }
+  } by {
+    prove is_inside(track, area, seen)
+    prove every other in seen..at { not ends_visit(track, area, lengths, other) }
+    prove ends_visit(track, area, lengths, at)
+    prove track[start_of_visit(track, area, lengths, seen)].fix.time <= track[seen].fix.time
+  }
+}
+
+// Of the visits that could begin among a whole visit's positions inside, `from..to`, just that one
+// may count.
+proof fn is_the_only_stay(
+  track: [Entry],
+  area: Area,
+  lengths: Lengths,
+  from: Size,
+  to: Size,
+  end: Size,
+) {
+  require catalog.is_rising(track) and from < to <= end <= track.size
+  require is_inside(track, area, from)
+    and is_inside(track, area, to - 1)
+    and is_away(track, area, lengths, from)
+  require every at in to..end { not is_inside(track, area, at) }
+  require every at in from..end { not ends_visit(track, area, lengths, at) }
+  require end == track.size or ends_visit(track, area, lengths, end)
+  claim every start in from..to, other_end in start..=track.size {
+    is_stay(track, area, lengths, start, other_end)
+      == (start == from
+        and other_end == end
+        and lengths.is_stay(track[from].fix.time, track[to - 1].fix.time))
+  }
+
+  prove every at in from..to { track[at].fix.time <= track[to - 1].fix.time }
+}
+
+// No visit begins or ends in the middle of another.
+proof fn stays_are_apart(track: [Entry], area: Area, lengths: Lengths, from: Size, to: Size) {
+  require is_stay(track, area, lengths, from, to)
+  claim edge(track, area, lengths, from) == :entered
+  claim every at in from + 1..to { edge(track, area, lengths, at) is none }
+  claim to == track.size or edge(track, area, lengths, to) == :left
 }
 
 proof fn pair_is_a_stay(
@@ -108,15 +308,22 @@ proof fn pair_is_a_stay(
   bird: Name,
   track: [Entry],
   area: Area,
+  lengths: Lengths,
   from: Size,
   to: Size,
 ) {
-  require account.traces(species, bird, track, area) and from < track.size and to <= track.size
+  require account.traces(species, bird, track, area, lengths)
+    and from < track.size
+    and to <= track.size
 
   spec is_pair = account.pairs(species, bird, track[from].fix, track.get(to)?.fix)
-  claim is_pair == is_stay(track, area, Lengths {}, from, to)
+  claim is_pair == is_stay(track, area, lengths, from, to)
 
-  if is_pair { stays_on_its_side(track, area, from, to) }
+  prove every end in from..=track.size {
+    if is_stay(track, area, lengths, from, end) { is_pair == (to == end) }
+  } by {
+    stays_are_apart(track, area, lengths, from, end)
+  }
 }
 
 // An entry and the next crossing mark out a stay, and every departure ends one.
@@ -126,11 +333,12 @@ pub proof fn pairs_are_stays(
   bird: Name,
   track: [Entry],
   area: Area,
+  lengths: Lengths,
 ) {
-  require account.traces(species, bird, track, area)
+  require account.traces(species, bird, track, area, lengths)
   claim every entered: Fix, left: Fix? {
     account.pairs(species, bird, entered, left) == any to in 0..=track.size, from in 0..to {
-      is_stay(track, area, Lengths {}, from, to)
+      is_stay(track, area, lengths, from, to)
         and entered == track[from].fix
         and left == track.get(to)?.fix
     }
@@ -143,30 +351,35 @@ pub proof fn pairs_are_stays(
 
   prove every from in 0..track.size, to in 0..=track.size {
     account.pairs(species, bird, track[from].fix, track.get(to)?.fix)
-      == is_stay(track, area, Lengths {}, from, to)
+      == is_stay(track, area, lengths, from, to)
   } by {
-    pair_is_a_stay(account, species, bird, track, area, from, to)
+    pair_is_a_stay(account, species, bird, track, area, lengths, from, to)
   }
 
   prove every from in 0..track.size {
     account.pairs(species, bird, track[from].fix, none)
-      == is_stay(track, area, Lengths {}, from, track.size)
+      == is_stay(track, area, lengths, from, track.size)
   }
 
-  prove every to, entry in track {
-    if edge(track, area, to) == :left {
-      account.pairs(species, bird, track[start_of_stay(track, area, to - 1)].fix, entry.fix)
-    }
+  prove every to, entry in track, from in 0..to {
+    account.pairs(species, bird, track[from].fix, entry.fix)
+      == is_stay(track, area, lengths, from, to)
   }
 }
 
-pub proof fn tells_of_stays(account: Account, visit: Visit, track: [Entry], area: Area) {
-  require account.traces(visit.species, visit.bird, track, area)
-  claim account.tells_of(visit) == visit.is_stay_on(track, area, Lengths {})
+pub proof fn tells_of_stays(
+  account: Account,
+  visit: Visit,
+  track: [Entry],
+  area: Area,
+  lengths: Lengths,
+) {
+  require account.traces(visit.species, visit.bird, track, area, lengths)
+  claim account.tells_of(visit) == visit.is_stay_on(track, area, lengths)
 
-  pairs_are_stays(account, visit.species, visit.bird, track, area)
+  pairs_are_stays(account, visit.species, visit.bird, track, area, lengths)
   prove every to in 0..=track.size, from in 0..to {
-    if is_stay(track, area, Lengths {}, from, to) {
+    if is_stay(track, area, lengths, from, to) {
       account.pairs(visit.species, visit.bird, track[from].fix, track.get(to)?.fix)
     }
   }
