@@ -4,6 +4,7 @@
 // Files and JSON are left out: a message goes straight from `compose` to the account.
 part proofs/journey
 
+import ./area { Area }
 import ./catalog { Catalog, Entry, Flock }
 import ./crossings { View }
 import ./message { Message, Notice, Sighting }
@@ -60,6 +61,45 @@ pub proof fn has_each_position_once(journey: Journey, species: Name, sighting: S
       and journey.subscription.terms.species.has(species) {
     times == 1
   }
+}
+
+// After any message, a bird's notices are exactly those of its visits that count, among `had`, its
+// positions that have been delivered so far. They go by the area and the lengths of the species'
+// last message.
+pub proof fn tells_of_the_visits_so_far(
+  journey: Journey,
+  species: Name,
+  bird: Name,
+  had: [Entry],
+  view: View,
+  area: Area,
+) {
+  require journey.subscription.view(species) == view and view.area == area
+  require is_all_delivered_of(had, bird, journey.catalog.flock(species), view)
+  claim journey.account.traces(species, bird, had, area, view.lengths.value)
+
+  tells_only_of_delivered(journey, species, bird, had, view)
+  visits.crossings_are_edges(view, had, area, view.lengths.value)
+  prove every at, entry in had {
+    journey.account.crossing(species, bird, entry.fix) == crossings.crossing(had, view, at)
+  } by {
+    flock = journey.catalog.flock(species)
+    delivered_have_the_crossings(had, bird, flock, view, at)
+    has_the_crossing(journey, species, view, sighting_of(bird, entry.fix), entry.number)
+  }
+}
+
+// Whether `had` is just those of a bird's positions that a view has had, in order.
+spec fn is_all_delivered_of(had: [Entry], bird: Name, flock: Flock, view: View) -> Bool {
+  catalog.is_rising(had)
+    and (every entry in had {
+      view.progress.has(entry.number) and sighting_of(bird, entry.fix).is_at(flock, entry.number)
+    })
+    and every number, arrival in flock.arrivals {
+      flock.tracks[arrival.track].bird != bird
+        or not view.progress.has(number)
+        or had.has(Entry { fix: arrival.fix, number })
+    }
 }
 
 // Once nothing is owed, the account lists every real visit by a subscribed species, and no other.

@@ -2,7 +2,7 @@
 import format { Flat }
 import json { Json }
 import ./area { Area }
-import ./catalog { Arrival, Flock }
+import ./catalog { Arrival, Entry, Flock }
 import ./corrections
 import ./crossings { Direction, View, crossing_at }
 import ./lengths { Lengths }
@@ -96,6 +96,15 @@ pub fn compose(step: Step, flock: Flock) -> Message {
   claim is_difference(result.withdrawn, flock, step.before, step.after)
   claim is_difference(result.notices, flock, step.after, step.before)
 
+  // Only a revision, or a late position of the same bird, ever withdraws a notice.
+  claim step.via is :revision or every notice in result.withdrawn {
+    any track in flock.tracks {
+      track.bird == notice.at.bird and brings_late(step, track.entries)
+    }
+  } by {
+    if step.via is not :revision { only_late_positions_withdraw(step, flock) }
+  }
+
   var withdrawn = List<Notice>(), notices = List<Notice>()
   changes = corrections.of(step, flock)
   proof sightings_are_unique(flock)
@@ -123,6 +132,35 @@ pub fn compose(step: Step, flock: Flock) -> Message {
   Step { number, via, species, after, .. } = step
   View { area, lengths, .. } = after
   Message { number, via, species, area, lengths, withdrawn, notices, positions }
+}
+
+// Whether a step has a position of this bird from before one that had already been delivered.
+spec fn brings_late(step: Step, track: [Entry]) -> Bool {
+  step.span is some(span) and any late in track, had in track {
+    span.has(late.number) and step.before.progress.has(had.number) and late.fix < had.fix
+  }
+}
+
+proof fn only_late_positions_withdraw(step: Step, flock: Flock) {
+  require flock.is_sorted() and step.via is not :revision
+  claim every notice: Notice {
+    if notice.is_true(flock, step.before) and not notice.is_true(flock, step.after) {
+      any track in flock.tracks {
+        track.bird == notice.at.bird and brings_late(step, track.entries)
+      }
+    }
+  }
+
+  prove every index, track in flock.tracks, at, entry in track.entries {
+    if not brings_late(step, track.entries)
+        and crossing_at(flock.arrivals, step.before, entry.number) is some(event) {
+      crossing_at(flock.arrivals, step.after, entry.number) == event
+    }
+  } by {
+    crossings.crossings_outlast_news(track.entries, step.before, step.after, at)
+    crossings.track_has_the_crossings(flock, step.before, index, at)
+    crossings.track_has_the_crossings(flock, step.after, index, at)
+  }
 }
 
 // No two numbers stand for the same bird at the same time and place.

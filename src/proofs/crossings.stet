@@ -159,6 +159,28 @@ proof fn settles_all_before(
   is_staying_in_both(track, b, a, first, last, is_inside)
 }
 
+// A crossing stands whatever is delivered after all that a view has had.
+pub proof fn crossings_outlast_news(track: [Entry], a: View, b: View, at: Size) {
+  require catalog.is_rising(track) and at < track.size
+  require every had in 0..track.size {
+    side(track, a, had) is none or agree_in(track, a, b, 0, had + 1)
+  }
+
+  claim crossing(track, a, at) is none or crossing(track, b, at) == crossing(track, a, at)
+
+  prove every last in at..track.size, is_inside: Bool {
+    if shows(track, a, at, last, is_inside) { crossing(track, b, at) == crossing(track, a, at) }
+  } by {
+    settles_all_before(track, a, b, at, last, is_inside)
+    stay_together(track, a, b, 0, at + 1)
+  }
+
+  prove every last in at..track.size {
+    shows(track, a, at, last, true) == is_staying_until(track, a, at, last)
+      and shows(track, a, at, last, false) == is_gone_until(track, a, at, last)
+  }
+}
+
 // An earlier absence either ends by `last`, or is already long enough there.
 proof fn is_gone_in_both(track: [Entry], a: View, b: View, first: Size, last: Size) {
   require catalog.is_rising(track) and first <= last and agree_in(track, a, b, 0, last + 1)
@@ -213,35 +235,50 @@ pub proof fn track_has_the_crossings(flock: Flock, view: View, index: Size, at: 
   claim track[at].number < flock.arrivals.size
     and crossing(track, view, at) == crossing_at(flock.arrivals, view, track[at].number)
 
-  prove is_track_of(track, flock.arrivals, index)
-  prove every each_at, entry in track {
-    is_gone(track, view, each_at) == is_gone_at(flock.arrivals, view, entry.number)
-  } by {
-    same_absences(track, flock.arrivals, index, view, each_at)
-  }
-
-  prove every each_at, entry in track {
-    is_staying(track, view, each_at) == is_staying_at(flock.arrivals, view, entry.number)
-  } by {
-    same_stays(track, flock.arrivals, index, view, each_at)
-  }
-
-  same_side_before(track, flock.arrivals, index, view, at)
+  any_track_has_the_crossings(track, flock.arrivals, index, view, at)
 }
 
-// Whether a track has just one bird's arrivals, in order.
-spec fn is_track_of(track: [Entry], arrivals: [Arrival], index: Size) -> Bool {
+// So does one that leaves out positions that haven't been delivered.
+pub proof fn any_track_has_the_crossings(
+  track: [Entry],
+  arrivals: [Arrival],
+  index: Size,
+  view: View,
+  at: Size,
+) {
+  require is_track_of(track, arrivals, index, view) and at < track.size
+  claim crossing(track, view, at) == crossing_at(arrivals, view, track[at].number)
+
+  prove every each_at, entry in track {
+    is_gone(track, view, each_at) == is_gone_at(arrivals, view, entry.number)
+  } by {
+    same_absences(track, arrivals, index, view, each_at)
+  }
+
+  prove every each_at, entry in track {
+    is_staying(track, view, each_at) == is_staying_at(arrivals, view, entry.number)
+  } by {
+    same_stays(track, arrivals, index, view, each_at)
+  }
+
+  same_side_before(track, arrivals, index, view, at)
+}
+
+// Whether a track has only one bird's arrivals, in order, and all of them that a view has had.
+pub spec fn is_track_of(track: [Entry], arrivals: [Arrival], index: Size, view: View) -> Bool {
   catalog.is_rising(track)
     and (every entry in track {
       arrivals.get(entry.number) == Arrival { track: index, fix: entry.fix }
     })
     and every number, arrival in arrivals {
-      arrival.track != index or track.has(Entry { fix: arrival.fix, number })
+      arrival.track != index
+        or not view.progress.has(number)
+        or track.has(Entry { fix: arrival.fix, number })
     }
 }
 
 proof fn same_absences(track: [Entry], arrivals: [Arrival], index: Size, view: View, at: Size) {
-  require is_track_of(track, arrivals, index) and at < track.size
+  require is_track_of(track, arrivals, index, view) and at < track.size
   claim is_gone(track, view, at) == is_gone_at(arrivals, view, track[at].number)
 
   prove every other, entry in track {
@@ -250,7 +287,7 @@ proof fn same_absences(track: [Entry], arrivals: [Arrival], index: Size, view: V
 }
 
 proof fn same_stays(track: [Entry], arrivals: [Arrival], index: Size, view: View, at: Size) {
-  require is_track_of(track, arrivals, index) and at < track.size
+  require is_track_of(track, arrivals, index, view) and at < track.size
   require every other, entry in track {
     is_gone(track, view, other) == is_gone_at(arrivals, view, entry.number)
   }
@@ -263,7 +300,7 @@ proof fn same_stays(track: [Entry], arrivals: [Arrival], index: Size, view: View
 }
 
 proof fn same_side_before(track: [Entry], arrivals: [Arrival], index: Size, view: View, at: Size) {
-  require is_track_of(track, arrivals, index) and at < track.size
+  require is_track_of(track, arrivals, index, view) and at < track.size
   require every other, entry in track {
     is_gone(track, view, other) == is_gone_at(arrivals, view, entry.number)
       and is_staying(track, view, other) == is_staying_at(arrivals, view, entry.number)

@@ -56,26 +56,65 @@ proof fn traces_each_bird(journey: Journey, species: Name, bird: Name) {
       and journey.subscription.view(species) is some(view)
       and flock.tracks.find_where(each_track => each_track.bird == bird) is some(index) {
     prove every entry in track { view.progress.has(entry.number) }
-    visits.crossings_are_edges(view, track, area, lengths)
-    prove every at, entry in track {
-      crossings.crossing_at(flock.arrivals, view, entry.number)
-        == visits.edge(track, area, lengths, at)
-    } by {
-      crossings.track_has_the_crossings(flock, view, index, at)
-    }
+    tells_of_the_visits_so_far(journey, species, bird, track, view, area)
+  }
+}
 
-    message.sightings_are_unique(flock)
-    prove every at, entry in track {
-      journey.account.crossing(species, bird, entry.fix) == visits.edge(track, area, lengths, at)
-    } by {
-      sighting = sighting_of(bird, entry.fix)
-      prove sighting.is_at(flock, entry.number)
-      prove journey.account.has(species, Notice { event: :entered, at: sighting })
-        == (visits.edge(track, area, lengths, at) == :entered)
-      prove journey.account.has(species, Notice { event: :left, at: sighting })
-        == (visits.edge(track, area, lengths, at) == :left)
+proof fn delivered_have_the_crossings(
+  had: [Entry],
+  bird: Name,
+  flock: Flock,
+  view: View,
+  at: Size,
+) {
+  require is_all_delivered_of(had, bird, flock, view) and at < had.size
+  claim had[at].number < flock.arrivals.size
+    and crossings.crossing(had, view, at)
+      == crossings.crossing_at(flock.arrivals, view, had[at].number)
+
+  index = flock.arrivals[had[at].number].track
+  prove flock.tracks[index].bird == bird
+  prove every entry in had { flock.arrivals[entry.number].track == index }
+  crossings.any_track_has_the_crossings(had, flock.arrivals, index, view, at)
+}
+
+proof fn tells_only_of_delivered(
+  journey: Journey,
+  species: Name,
+  bird: Name,
+  had: [Entry],
+  view: View,
+) {
+  spec flock = journey.catalog.flock(species)
+
+  require journey.subscription.view(species) == view and is_all_delivered_of(had, bird, flock, view)
+
+  claim every fix: Fix {
+    journey.account.crossing(species, bird, fix) is none or any entry in had { entry.fix == fix }
+  }
+
+  prove every fix: Fix {
+    if journey.account.crossing(species, bird, fix) is some(event) {
+      journey.account.has(species, Notice { event, at: sighting_of(bird, fix) })
     }
   }
+
+  prove every number in 0..flock.arrivals.size {
+    view.progress.has(number) or crossings.crossing_at(flock.arrivals, view, number) is none
+  }
+}
+
+proof fn has_the_crossing(journey: Journey, species: Name, view: View, at: Sighting, number: Size) {
+  spec flock = journey.catalog.flock(species)
+
+  require journey.subscription.view(species) == view and at.is_at(flock, number)
+
+  spec crossing = crossings.crossing_at(flock.arrivals, view, number)
+  claim journey.account.crossing(species, at.bird, at.fix()) == crossing
+
+  message.sightings_are_unique(flock)
+  prove journey.account.has(species, Notice { event: :entered, at }) == (crossing == :entered)
+  prove journey.account.has(species, Notice { event: :left, at }) == (crossing == :left)
 }
 
 spec fn sighting_of(bird: Name, fix: Fix) -> Sighting {
