@@ -61,6 +61,7 @@ proof fn only_touched_birds_differ(step: Step, flock: Flock, number: Size) {
   if every entry in track { not is_touched(entry.number, step.span) } {
     crossings.agree_after(track, step.before, step.after, 0)
     prove every at, entry in track { not differs(step, flock, entry.number) } by {
+      // In each view, the track's crossings are the spec's.
       crossings.track_has_the_crossings(flock, step.before, index, at)
       crossings.track_has_the_crossings(flock, step.after, index, at)
     }

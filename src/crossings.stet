@@ -181,10 +181,6 @@ pub fn changes(track: Track, before: View, after: View, from: Size, to: Size) ->
     }
 
     invariant if is_bounded {
-      every change in found { is_real(entries, before, after, change) }
-    }
-
-    invariant if is_bounded {
       every done in 0..at {
         crossing(entries, before, done) == crossing(entries, after, done)
           or any change in found { change.at == done }
@@ -213,9 +209,9 @@ spec fn is_real(track: [Entry], before: View, after: View, change: Change) -> Bo
     and change.now == crossing(track, after, change.at)
 }
 
-// Returns the first position that `track[end..]` could yet settle, or else `end`, and whether the
-// bird is settled inside before that. It looks back only as far as the lengths call for, however
-// long the visit has lasted.
+// Returns the first position that those from `end` on could yet settle, or else `end`, and whether
+// the bird is settled inside before that. It looks back only as far as the lengths call for,
+// however long the visit has lasted.
 fn look_back(track: Track, view: View, end: Size) -> (Size, Bool) {
   require end <= track.entries.size
   proved require catalog.is_rising(track.entries)
@@ -223,7 +219,10 @@ fn look_back(track: Track, view: View, end: Size) -> (Size, Bool) {
 
   entries = track.entries
   lengths = view.lengths.value
-  var start = end, at = end, stay_end: Size? = none, absence_end: Size? = none
+
+  // These are the last positions before `end` of the stay and the absence that `at` is in.
+  var stay_end: Size? = none, absence_end: Size? = none
+  var start = end, at = end
   spec var next_inside = end
   while at > 0 {
     invariant at <= start <= end and every owed in at..start { side(entries, view, owed) is none }
@@ -259,8 +258,6 @@ fn look_back(track: Track, view: View, end: Size) -> (Size, Bool) {
       spec next_inside = at
     } else {
       last = absence_end else at
-      prove is_gone_until(entries, view, at, last)
-        == lengths.is_absence(entries[at].fix.time, entries[last].fix.time)
       if lengths.is_absence(entries[at].fix.time, entries[last].fix.time) { return (start, false) }
       absence_end = last
     }
@@ -321,7 +318,6 @@ fn short_absence_end(track: Track, view: View, first: Size) -> Size? {
   entries = track.entries
   var at = first
   while at < entries.size {
-    invariant first <= at <= entries.size
     invariant every seen in first..at {
       side(entries, view, seen) != true and not is_gone_until(entries, view, first, seen)
     }
@@ -329,7 +325,6 @@ fn short_absence_end(track: Track, view: View, first: Size) -> Size? {
     if view.is_inside(entries[at]) is some(is_inside) {
       if is_inside { break }
       if view.lengths.value.is_absence(entries[first].fix.time, entries[at].fix.time) {
-        prove is_gone_until(entries, view, first, at)
         return none
       }
     }
@@ -337,7 +332,6 @@ fn short_absence_end(track: Track, view: View, first: Size) -> Size? {
     at = skip_owed(track, view, at + 1)
   }
 
-  proof absence_is_short(entries, view, first, at)
   at
 }
 
@@ -354,7 +348,7 @@ fn short_stay_end(track: Track, view: View, first: Size) -> Size? {
   entries = track.entries
   var at = first
   while at < entries.size {
-    invariant first <= at <= entries.size
+    // The visit has neither ended nor become long enough.
     invariant every seen in first..at {
       not is_gone(entries, view, seen) and not is_staying_until(entries, view, first, seen)
     }
@@ -363,11 +357,7 @@ fn short_stay_end(track: Track, view: View, first: Size) -> Size? {
       none => at = skip_owed(track, view, at + 1)
       some(false) => at = short_absence_end(track, view, at) else break
       some(true) => {
-        if view.lengths.value.is_stay(entries[first].fix.time, entries[at].fix.time) {
-          prove is_staying_until(entries, view, first, at)
-          return none
-        }
-
+        if view.lengths.value.is_stay(entries[first].fix.time, entries[at].fix.time) { return none }
         at += 1
       }
     }

@@ -158,6 +158,8 @@ proof fn only_late_positions_withdraw(step: Step, flock: Flock) {
     }
   } by {
     crossings.crossings_outlast_news(track.entries, step.before, step.after, at)
+
+    // In each view, the track's crossings are the spec's.
     crossings.track_has_the_crossings(flock, step.before, index, at)
     crossings.track_has_the_crossings(flock, step.after, index, at)
   }

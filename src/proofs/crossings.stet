@@ -1,25 +1,7 @@
 // Lemmas about crossings.
 part of crossings
 
-// If an absence isn't long enough from its first position, it isn't from a later one.
-proof fn absence_is_short(track: [Entry], view: View, first: Size, end: Size) {
-  require catalog.is_rising(track) and side(track, view, first) == false
-  require end == track.size or side(track, view, end) == true
-  require every at in first..end {
-    side(track, view, at) != true and not is_gone_until(track, view, first, at)
-  }
-
-  claim every at in first..end { not is_gone(track, view, at) }
-
-  prove every at in first..end, last in at..track.size {
-    not is_gone_until(track, view, at, last)
-  } by {
-    prove last >= end or not is_gone_until(track, view, first, last)
-    prove track[first].fix.time <= track[at].fix.time
-  }
-}
-
-// Nor is a stay.
+// If a stay isn't long enough from its first position, it isn't from a later one.
 proof fn stay_is_short(track: [Entry], view: View, first: Size, end: Size) {
   require catalog.is_rising(track) and side(track, view, first) == true
   require end == track.size or is_gone(track, view, end)
@@ -28,13 +10,6 @@ proof fn stay_is_short(track: [Entry], view: View, first: Size, end: Size) {
   }
 
   claim every at in first..end { not is_staying(track, view, at) }
-
-  prove every at in first..end, last in at..track.size {
-    not is_staying_until(track, view, at, last)
-  } by {
-    prove last >= end or not is_staying_until(track, view, first, last)
-    prove track[first].fix.time <= track[at].fix.time
-  }
 }
 
 // A bird stays on its side through positions that haven't been delivered.
@@ -75,13 +50,6 @@ pub proof fn agree_after(track: [Entry], a: View, b: View, from: Size) {
   prove every at in from..track.size, last in at..track.size {
     is_gone_until(track, a, at, last) == is_gone_until(track, b, at, last)
   }
-
-  prove every at in from..track.size { is_gone(track, a, at) == is_gone(track, b, at) }
-  prove every at in from..track.size, last in at..track.size {
-    is_staying_until(track, a, at, last) == is_staying_until(track, b, at, last)
-  }
-
-  prove every at in from..track.size { is_staying(track, a, at) == is_staying(track, b, at) }
 
   stay_together(track, a, b, from, track.size)
 }
@@ -125,10 +93,6 @@ proof fn agree_before(track: [Entry], a: View, b: View, start: Size, end: Size, 
     settles_all_before(track, a, b, first, last, is_inside)
     stays_put(track, a, first + 1, start)
   }
-
-  if every at in 0..start { side(track, a, at) is none } { stays_put(track, a, 0, start) }
-  prove holds
-  stay_together(track, a, b, 0, start)
 }
 
 // What settles one position also decides all those before it, whatever comes later.
@@ -149,14 +113,9 @@ proof fn settles_all_before(
     is_gone_in_both(track, a, b, last, last)
     is_gone_in_both(track, b, a, last, last)
   } else {
-    prove is_gone_until(track, b, first, last)
     is_gone_in_both(track, a, b, first, last)
     is_gone_in_both(track, b, a, first, last)
   }
-
-  prove shows(track, b, first, last, is_inside)
-  is_staying_in_both(track, a, b, first, last, is_inside)
-  is_staying_in_both(track, b, a, first, last, is_inside)
 }
 
 // A crossing stands whatever is delivered after all that a view has had.
@@ -172,12 +131,6 @@ pub proof fn crossings_outlast_news(track: [Entry], a: View, b: View, at: Size) 
     if shows(track, a, at, last, is_inside) { crossing(track, b, at) == crossing(track, a, at) }
   } by {
     settles_all_before(track, a, b, at, last, is_inside)
-    stay_together(track, a, b, 0, at + 1)
-  }
-
-  prove every last in at..track.size {
-    shows(track, a, at, last, true) == is_staying_until(track, a, at, last)
-      and shows(track, a, at, last, false) == is_gone_until(track, a, at, last)
   }
 }
 
@@ -187,42 +140,6 @@ proof fn is_gone_in_both(track: [Entry], a: View, b: View, first: Size, last: Si
   require side(track, a, last) == true or is_gone_until(track, a, first, last)
   claim every at in 0..=first {
     if is_gone(track, a, at) { is_gone(track, b, at) }
-  }
-
-  prove every at in 0..=first, end in at..track.size {
-    if is_gone_until(track, a, at, end) { is_gone(track, b, at) }
-  } by {
-    prove track[at].fix.time <= track[first].fix.time
-    prove is_gone_until(track, b, at, min(end, last))
-  }
-}
-
-// And so does an earlier stay.
-proof fn is_staying_in_both(
-  track: [Entry],
-  a: View,
-  b: View,
-  first: Size,
-  last: Size,
-  is_inside: Bool,
-) {
-  require catalog.is_rising(track) and agree_in(track, a, b, 0, last + 1)
-  require shows(track, a, first, last, is_inside)
-  require every at in 0..=(if is_inside { last } else { first }) {
-    is_gone(track, a, at) == is_gone(track, b, at)
-  }
-
-  claim every at in 0..=first {
-    if is_staying(track, a, at) { is_staying(track, b, at) }
-  }
-
-  prove is_inside or is_gone(track, a, first)
-  prove every at in 0..=first, end in at..track.size {
-    if is_staying_until(track, a, at, end) { is_staying(track, b, at) }
-  } by {
-    prove track[at].fix.time <= track[first].fix.time
-    prove is_inside or end < first
-    prove is_staying_until(track, b, at, min(end, last))
   }
 }
 
@@ -251,14 +168,6 @@ pub proof fn any_track_has_the_crossings(
 
   prove every each_at, entry in track {
     is_gone(track, view, each_at) == is_gone_at(arrivals, view, entry.number)
-  } by {
-    same_absences(track, arrivals, index, view, each_at)
-  }
-
-  prove every each_at, entry in track {
-    is_staying(track, view, each_at) == is_staying_at(arrivals, view, entry.number)
-  } by {
-    same_stays(track, arrivals, index, view, each_at)
   }
 
   same_side_before(track, arrivals, index, view, at)
@@ -275,28 +184,6 @@ pub spec fn is_track_of(track: [Entry], arrivals: [Arrival], index: Size, view: 
         or not view.progress.has(number)
         or track.has(Entry { fix: arrival.fix, number })
     }
-}
-
-proof fn same_absences(track: [Entry], arrivals: [Arrival], index: Size, view: View, at: Size) {
-  require is_track_of(track, arrivals, index, view) and at < track.size
-  claim is_gone(track, view, at) == is_gone_at(arrivals, view, track[at].number)
-
-  prove every other, entry in track {
-    side(track, view, other) == side_at(arrivals, view, entry.number)
-  }
-}
-
-proof fn same_stays(track: [Entry], arrivals: [Arrival], index: Size, view: View, at: Size) {
-  require is_track_of(track, arrivals, index, view) and at < track.size
-  require every other, entry in track {
-    is_gone(track, view, other) == is_gone_at(arrivals, view, entry.number)
-  }
-
-  claim is_staying(track, view, at) == is_staying_at(arrivals, view, track[at].number)
-
-  prove every other, entry in track {
-    side(track, view, other) == side_at(arrivals, view, entry.number)
-  }
 }
 
 proof fn same_side_before(track: [Entry], arrivals: [Arrival], index: Size, view: View, at: Size) {

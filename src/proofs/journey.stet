@@ -73,8 +73,6 @@ proof fn delivered_have_the_crossings(
       == crossings.crossing_at(flock.arrivals, view, had[at].number)
 
   index = flock.arrivals[had[at].number].track
-  prove flock.tracks[index].bird == bird
-  prove every entry in had { flock.arrivals[entry.number].track == index }
   crossings.any_track_has_the_crossings(had, flock.arrivals, index, view, at)
 }
 

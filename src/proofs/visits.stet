@@ -143,11 +143,7 @@ proof fn gone_after_an_end(
   require from <= at and crossings.is_gone(track, view, at)
   claim any end in from..=at { ends_visit(track, area, lengths, end) }
 
-  if is_inside(track, area, at - 1) {
-    prove ends_visit(track, area, lengths, at)
-  } else {
-    prove track[at - 1].fix.time <= track[at].fix.time
-    prove crossings.is_gone(track, view, at - 1)
+  if not is_inside(track, area, at - 1) {
     gone_after_an_end(view, track, area, lengths, from, at - 1)
   }
 }
@@ -179,7 +175,6 @@ pub proof fn crossings_are_edges(view: View, track: [Entry], area: Area, lengths
     gone_after_an_end(view, track, area, lengths, from, at)
   }
 
-  prove goes_at_ends(view, track, area, lengths)
   prove every to in 0..=track.size, from in 0..to {
     if is_stay(track, area, lengths, from, to) {
       crossings.crossing(track, view, from) == :entered
@@ -220,10 +215,8 @@ proof fn stay_has_crossings(
   claim to == track.size or crossings.crossing(track, view, to) == :left
 
   prove every at in from..to { not crossings.is_gone(track, view, at) }
-  prove crossings.is_staying(track, view, from)
 
   crossings.looks_back(track, view, from)
-  crossings.looks_back(track, view, to)
 }
 
 proof fn entry_begins_a_stay(view: View, track: [Entry], area: Area, lengths: Lengths, at: Size) {
@@ -231,18 +224,10 @@ proof fn entry_begins_a_stay(view: View, track: [Entry], area: Area, lengths: Le
   require at < track.size and crossings.crossing(track, view, at) == :entered
   claim is_stay(track, area, lengths, at, end_of_visit(track, area, lengths, at))
 
-  prove crossings.is_staying(track, view, at)
-
   crossings.looks_back(track, view, at)
   prove every earlier in 0..at {
-    if is_inside(track, area, earlier)
-        and (every end in earlier..at { not ends_visit(track, area, lengths, end) }) {
-      false
-    }
-  } by {
-    prove track[earlier].fix.time <= track[at].fix.time
-    prove every between in earlier..at { not crossings.is_gone(track, view, between) }
-    prove crossings.is_staying(track, view, earlier)
+    not is_inside(track, area, earlier)
+      or any between in earlier..at { crossings.is_gone(track, view, between) }
   }
 }
 
@@ -259,11 +244,6 @@ proof fn departure_ends_a_stay(view: View, track: [Entry], area: Area, lengths: 
         and (every other in seen + 1..at { not crossings.is_gone(track, view, other) }) {
       is_stay(track, area, lengths, start_of_visit(track, area, lengths, seen), at)
     }
-  } by {
-    prove is_inside(track, area, seen)
-    prove every other in seen..at { not ends_visit(track, area, lengths, other) }
-    prove ends_visit(track, area, lengths, at)
-    prove track[start_of_visit(track, area, lengths, seen)].fix.time <= track[seen].fix.time
   }
 }
 
@@ -290,8 +270,6 @@ proof fn is_the_only_stay(
         and other_end == end
         and lengths.is_stay(track[from].fix.time, track[to - 1].fix.time))
   }
-
-  prove every at in from..to { track[at].fix.time <= track[to - 1].fix.time }
 }
 
 // No visit begins or ends in the middle of another.
@@ -354,16 +332,6 @@ pub proof fn pairs_are_stays(
       == is_stay(track, area, lengths, from, to)
   } by {
     pair_is_a_stay(account, species, bird, track, area, lengths, from, to)
-  }
-
-  prove every from in 0..track.size {
-    account.pairs(species, bird, track[from].fix, none)
-      == is_stay(track, area, lengths, from, track.size)
-  }
-
-  prove every to, entry in track, from in 0..to {
-    account.pairs(species, bird, track[from].fix, entry.fix)
-      == is_stay(track, area, lengths, from, to)
   }
 }
 
