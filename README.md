@@ -20,16 +20,40 @@ species,bird,entered,left
 white stork,A1,2027-03-01T09:05:00.000Z,2027-03-01T09:30:00.000Z
 ```
 
+## Real visits
+A bird near the area's edge hops over it all day. Two options of `subscribe` say how long a stay and an absence must be:
+- `--min-absence LENGTH`: an absence is an unbroken run of positions outside the area. It counts if its last position is at least this long after its first. A visit goes on through any absence that doesn't count, and ends at the first position of the next one that does.
+- `--min-stay LENGTH`: a visit counts if its last position inside is at least this long after its first. One that doesn't has no notices and no row.
+
+A length is `0`, or a whole number followed by `s`, `m`, `h` or `d`, up to `3650d`. Each is 0 unless given, also in a change. `recount` takes both options too, and uses them in place of the subscription's for that run, so you can compare first:
+```sh
+midflight import hub <<END
+white stork,B2,2027-03-02T08:00:00Z,52,13
+white stork,B2,2027-03-02T08:20:00Z,49,13
+white stork,B2,2027-03-02T09:00:00Z,52,13
+white stork,B2,2027-03-02T10:00:00Z,49,13
+white stork,B2,2027-03-02T10:30:00Z,49,13
+END
+midflight recount hub ann --min-stay 1h --min-absence 30m
+midflight subscribe hub ann --species "white stork" --area 50,10,55,15 --min-stay 1h --min-absence 30m
+```
+B2's hop at 08:20 no longer cuts its visit in two, and A1's visit above is too short:
+```
+species,bird,entered,left
+white stork,B2,2027-03-02T08:00:00.000Z,2027-03-02T10:00:00.000Z
+```
+**A notice waits for its evidence.** It comes in the message whose positions make it count, which may be long after the position that it names. Live, B2's `entered` at 08:00 would come with its position of 09:00, and its `left` at 10:00 with that of 10:30. Only the positions' times matter, never the clock, so a bird whose tag falls silent may never get its notice. The positions themselves don't wait. A late one may make a visit count, join two, split one or undo one. Changing a length corrects the notices with one revision for each species, as a new area does.
+
 ## Commands
 | Command | What it does |
 |-|-|
 | `import HUB [FILE]` | Publishes lines of `species,bird,time,lat,lon` from a file or a pipe, and delivers them. Run any number at once. After a crash, send the same input again |
-| `subscribe HUB NAME --species S… --area S,W,N,E` | Creates or changes a subscription, and fills in its history. `--capacity` is how many messages the inbox may hold, and `--message-size` how many positions each may have. Both are 1,000 unless given |
+| `subscribe HUB NAME --species S… --area S,W,N,E` | Creates or changes a subscription, and fills in its history. `--capacity` is how many messages the inbox may hold, and `--message-size` how many positions each may have. Both are 1,000 unless given. `--min-stay` and `--min-absence` are described above |
 | `read HUB NAME [--follow] [--pipe]` | Prints and removes messages, fetching more until it's up to date. `--follow` then waits for new ones. It refuses to print to a pipe or a socket without `--pipe` |
 | `catch-up HUB NAME` | Delivers what's owed, after you've emptied an inbox by hand or a command was killed |
 | `status HUB` | Says whether each subscription is behind, and by how much |
 | `visits [FILE…]` | Adds messages up to a list of visits, and fails if one is missing or incomplete |
-| `recount HUB NAME` | Calculates that list afresh, from all the positions |
+| `recount HUB NAME` | Calculates that list afresh, from all the positions. `--min-stay` and `--min-absence` try other lengths |
 | `unsubscribe HUB NAME` | Ends a subscription, and leaves its inbox as it is |
 
 The exit code is 1 for a failure or a rejected line, and 2 for a wrong command line or a refused pipe. It's 3 if `subscribe` or `catch-up` stops at a full inbox, or `status` finds one behind. Trouble with an inbox only makes `import` warn.
@@ -54,7 +78,7 @@ subscriptions/ann/inbox/BEHIND         there while the inbox is full, or is know
 ```
 You may move or remove messages yourself. Leave the rest to the program, including the inbox's hidden files. Back up or restore a hub only as a whole, and copy it from a snapshot or while no command is running. If a subscription has had positions that a restored archive lacks, `status` prints `ann: BROKEN, it doesn't match the archive`. A changed value in subscription.json is reported as damage. A broken subscription gets nothing new, and importers warn and go on. Use `recount` for its visits, and `unsubscribe` to start again.
 
-A message is one line of JSON, and messages are numbered from 1. `via` is `history`, `live`, or `revision` for the corrections after a change of terms. Take back the notices in `withdrawn`, and then add those in `notices`. This is the late position's message, with line breaks added:
+A message is one line of JSON, and messages are numbered from 1. `via` is `history`, `live`, or `revision` for the corrections after a change of terms. The lengths that it was judged by follow the area, in seconds, as in `"min_stay":3600,"min_absence":1800`. One that's 0 is left out, and a dropped species has neither. Take back the notices in `withdrawn`, and then add those in `notices`. This is the late position's message, with line breaks added:
 ```json
 {"number":2,"via":"live","species":"white stork","area":"50,10,55,15",
  "withdrawn":[{"event":"entered","at":{"bird":"A1","time":"2027-03-01T09:10:00.000Z","lat":52.4000000,"lon":13.1000000}}],
@@ -66,6 +90,8 @@ A subscription's *boundary* is the end of the archive when it's made or changed.
 ## Limits
 - Each command but `visits` holds the whole archive in memory, though `unsubscribe` seldom needs to. A million positions take about 135 MB and 0.2 s to load, and about a second to import.
 - Delivering them takes about 2 s if each bird's came in order of time. If they came in random order it takes about 9 s, and grows with the square of their number, to 2 minutes for four million.
+- For each message, a bird's track is read as far back as the lengths reach. With 1.44 million positions of 100 birds, `--min-stay 2h --min-absence 1d` adds no time that shows. `30d` and `7d` add about 7 s, and lengths that span the whole season about 30 s.
+- An older build of this program takes a subscription that has a length for damaged, so restart any that's still running before you set one.
 - A subscription that was saved before there were checksums is trusted until its next delivery or change. After that, an older build of this program takes it for damaged, so restart any that's still running.
 - The checksums are against accidents. They don't show that a subscription's whole file was replaced by an older copy or by somebody else's, or that all of them were taken out of it.
 - There's no limit on capacity or message size. Importers deliver before they read on, so a large capacity with `--message-size 1` slows them to about 2,000 positions a second. A large enough inbox can fill the archive's disk, which stops them.
@@ -79,8 +105,10 @@ A subscription's *boundary* is the end of the archive when it's made or changed.
 **From the positions to the visits.** src/journey.stet runs the program's own code through any imports, changes and deliveries, in any order. It has no files, so it takes one copy of the positions, and hands each message straight to the code behind `visits`.
 - No position arrives twice, and none that wasn't imported. Once nothing is owed, every position of a subscribed species has arrived.
 - There's a message to send whenever something is owed, and it holds exactly the positions that it counts as delivered.
-- After each message, the notices that stand are exactly the crossings among the positions delivered so far. No message contradicts those before it.
-- Once nothing is owed, `visits` finds every real visit and no other, as `recount` always does. That includes what's inside an area, and the order of a bird's positions. The order of the list, and how often a row appears in it, are only tested.
+- After each message, a bird's notices are exactly those of its visits that count among the positions delivered so far, by the area and the lengths in its species' last message. No message contradicts those before it.
+- Each message is judged by the subscription's current area and lengths, and a revision is owed for as long as a species' notices are by others.
+- Only a revision, or a position from before one that you've had of the same bird, withdraws a notice.
+- Once nothing is owed, `visits` finds every visit that counts and no other, as `recount` always does. That includes what's inside an area, what's long enough, and the order of a bird's positions. The order of the list, and how often a row appears in it, are only tested.
 - A subscription that's saved at any point still matches its own checksums and the archive, however that grows.
 
 **The order of one command's steps.** These say which calls come before which. What the disk and the locks then do is only tested.
@@ -99,9 +127,10 @@ A subscription's *boundary* is the end of the archive when it's made or changed.
 - Given some text and the message that follows it, the text counts as cut-off starts exactly when it can be divided into starts of that message.
 
 ## What's only tested
-- That a station's lines and the command line are understood, and that the visits are printed as they were found.
+- That a station's lines and the command line are understood, including its lengths and which of them `recount` uses, and that the visits are printed as they were found.
 - That positions, messages and subscriptions read back as they were written, so that every process gives a position the same number.
 - That deliveries go on until nothing is owed, and what `status` prints. Generated imports, changes and deliveries are compared with a plain model.
+- That lengths at most double the time to deliver a season. test/season.py compares the processor's time for 1.44 million positions.
 - That a subscription is noticed if it's altered or doesn't match the archive. src/broken.tests changes each digit and letter of one, and compares drawn restores with a plain model.
 - That a running importer notices an edit to the archive, and that no `read` mixes an ended subscription's messages with a new one's.
 - That interrupted reads and a finished one give the right visits. src/interrupted.tests cuts messages at every byte, and test/interrupted.py stops real reads.
