@@ -1,7 +1,7 @@
 # Notes
 
 ## Open questions about the spec
-None.
+- Should the 0,0 rows that are already in a hub stop counting? The ticket on failed fixes doesn't mention them. For now they stay positions, so they're still delivered, even to a new subscription, and still cut visits. Their import reported success (rule 5), and subscriptions have numbered them and had notices at them, so just dropping them would break rules 1, 2 and 9. Hiding them would take a revision for each subscription that has had one, and an exception to rule 5.
 
 ## Rules that must always hold
 1. I get every position of my species exactly once, whenever I subscribed and whatever I changed since.
@@ -18,6 +18,8 @@ None.
 12. An ended subscription stays ended, and no message arrives once `unsubscribe` has returned.
 13. After each message, the notices that stand are exactly those of the visits that count among the positions delivered so far.
 14. A position that comes after all that I've had of its bird never withdraws a notice.
+15. No import adds a failed fix to a hub, however its zeros are written. That's a line whose latitude and longitude are both 0, once rounded to seven places.
+16. No other line is rejected as a failed fix, even if it has one 0 or is otherwise bad.
 
 ## Other rules that a user would notice
 - Every position of a subscribed species matches, inside the area or not, since only a position outside it shows that a bird has left.
@@ -28,6 +30,8 @@ None.
 - Times are RFC 3339, kept to the microsecond. Degrees are rounded to seven places.
 - A name can't be empty, or have a comma, a quote or a control character. A subscription's name is letters, digits, - and _.
 - An import skips blank lines. It reports a bad line, and imports the others.
+- A failed fix is rejected each time that it's sent, even if an older build put the same one in the hub. It's never "already known".
+- A half rounds to the even digit, so `0.00000005,0` is a failed fix, and `0.00000006,0` is a position.
 - A header's cells may be quoted or have spaces around them, like any line's. One that isn't valid UTF-8 or CSV still stops the import, and in the second case its cells are whatever its commas divide.
 - An absence is an unbroken run of positions outside the area. It counts if its last position is at least the minimum absence after its first.
 - A visit begins at a position inside, and ends at the first position of the next absence that counts. It counts if its last position inside is at least the minimum stay after its first.
