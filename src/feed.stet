@@ -66,7 +66,16 @@ fn Feed.take_line(edit self, size: Size, edit batch: List<Position>) -> Bool {
     none
   }
 
-  if parsed is some(found) { batch.push(found) }
+  // `position.parse` can't refuse a failed fix, since it also reads archives that already have
+  // some.
+  if parsed is some(found) {
+    if found.fix.lat == 0 and found.fix.lon == 0 {
+      @reject("0,0 is a failed fix, not a position")
+    } else {
+      batch.push(found)
+    }
+  }
+
   @reader.skip(size)
   true
 }

@@ -10,6 +10,9 @@ type Meaning = position | skipped | rejected | stops
 table Line     | meaning: Meaning | bytes: [u8] {
   plain        | :position        | "stork,B#,2027-03-01T09:00:00Z,52.4,13.25"
   lat_in_names | :position        | "Anas platyrhynchos,lon#,2027-03-01T09:00:00Z,52.4,13.25"
+  equator      | :position        | "stork,B#,2027-03-01T09:00:00Z,0,13.25"
+  meridian     | :position        | "stork,B#,2027-03-01T09:00:00Z,52.4,0"
+  failed_fix   | :rejected        | "stork,B#,2027-03-01T09:00:00Z,0,0"
   blank        | :skipped         | ""
   header       | :skipped         | "species,bird,time,lat,lon"
   capitals     | :skipped         | `Species, BIRD ,"Time",Lat,LON`
