@@ -1,6 +1,7 @@
 // Lines at 0,0, from tags that couldn't see the satellites.
 import server/scenarios { CommandResult, read_file, run_command, write_file }
 import ./main
+import ./samples { Minimums, Region, Sample, Species, model_visits }
 
 with scenarios
 
@@ -111,5 +112,101 @@ test "a line at 0,0 that's bad in another way is reported once, for that" {
       stdout: "0 imported, 0 already known, 1 rejected\n",
       stderr: "midflight: line 1: {why}\n",
     }
+  })
+}
+
+test "failed fixes change no message and no visit, wherever they fall and whatever the lengths" (
+  lines: List<(Sample, Bool)>,
+  region: Region,
+  minimums: Minimums,
+  is_live: Bool,
+) {
+  var input = "", cleaned = "", failed = List<Int>(), real = List<Sample>()
+  for index, (sample, has_failed) in lines {
+    position = sample.position()
+    if has_failed {
+      input.add("{position.species},{position.bird},{position.fix.time},0,0\n")
+      failed.push(index + 1)
+    } else {
+      input.add("{position.line()}\n")
+      cleaned.add("{position.line()}\n")
+      real.push(sample)
+    }
+  }
+
+  terms = "ann --species stork --species crane --area {region.box} --message-size 3 "
+    + "--min-stay {minimums.stay}m --min-absence {minimums.absence}m"
+  with_tool(() => {
+    if is_live {
+      _ = ok("subscribe hub {terms}") + ok("subscribe clean {terms}")
+    }
+
+    imported = Set.of(real).size
+    expect run_command("import hub", input: input)
+      == with_failed_fixes(imported, known: real.size - imported, lines: failed)
+    _ = ok("import clean", cleaned)
+    if not is_live {
+      _ = ok("subscribe hub {terms}") + ok("subscribe clean {terms}")
+    }
+
+    messages = ok("read hub ann --pipe")
+    expect messages == ok("read clean ann --pipe")
+    expected = model_visits(real, Species.all, region, minimums)
+    expect ok("visits", messages) == expected and ok("recount hub ann") == expected
+  })
+}
+
+const old_archive = "species,bird,time,lat,lon\n" + day.replace("Z", ".000Z")
+
+const old_subscription = `{"terms":{"species":["white stork"],"area":"50,10,55,15",`
+  + `"capacity":1000,"message_size":1000},"sent":1,"views":{"white stork":{"area":"50,10,55,15",`
+  + `"progress":{"next_live":3,"owed_history":[]}}},"position_checksums":{"white stork":1858924489},`
+  + `"terms_checksum":2142124098,"checksum":2397990838}`
+
+const at_zero = `{"bird":"A1","time":"2027-03-01T09:20:00.000Z","lat":0.0000000,"lon":0.0000000}`
+
+const old_message = `{"number":1,"via":"history","species":"white stork","area":"50,10,55,15",`
+  + "\"withdrawn\":[],\"notices\":[\{\"event\":\"entered\",\"at\":{at_nine}},"
+  + "\{\"event\":\"left\",\"at\":{at_zero}},\{\"event\":\"entered\",\"at\":{at_last}}],"
+  + "\"positions\":[{at_nine},{at_zero},{at_last}]}\n"
+
+// The files that the build before this rule wrote, when it imported `day` and Ann subscribed.
+fn write_old_hub() {
+  write_file("hub/positions.csv", old_archive)
+  write_file("hub/head.json", `{"bytes":170,"checksum":1203755794}`)
+  write_file("hub/subscriptions/ann/subscription.json", "{old_subscription}\n")
+  write_file("hub/subscriptions/ann/inbox/000000000001.json", old_message)
+}
+
+test "a hub that already has a row at 0,0 keeps it, stays sound and gets no more" {
+  with_tool(() => {
+    write_old_hub()
+    expect ok("status hub") == "ann: up to date, 1 of 1000 messages unread\n"
+
+    departure = "white stork,A1,2027-03-01T10:00:00.000Z,49,13\n"
+    input = "{day}white stork,A1,2027-03-01T09:50:00Z,0,0\n{departure}"
+    expect run_command("import hub", input: input)
+      == with_failed_fixes(imported: 1, known: 2, lines: [2, 4])
+    expect read_file("hub/positions.csv") == old_archive + departure
+
+    expected = no_visits
+      + "white stork,A1,2027-03-01T09:00:00.000Z,2027-03-01T09:20:00.000Z\n"
+      + "white stork,A1,2027-03-01T09:40:00.000Z,2027-03-01T10:00:00.000Z\n"
+    _ = ok(subscribe("bo"))
+    for label in ["ann", "bo"] {
+      expect ok("visits", ok("read hub {label} --pipe")) == expected
+      expect ok("recount hub {label}") == expected
+    }
+  })
+}
+
+test "importing its archive into a new hub leaves those rows behind" {
+  with_tool(() => {
+    write_old_hub()
+    expect run_command("import clean hub/positions.csv")
+      == with_failed_fixes(imported: 2, known: 0, lines: [3])
+    _ = ok(subscribe("ann").replace("hub", "clean"))
+    expect ok("visits", ok("read clean ann --pipe"))
+      == "{no_visits}white stork,A1,2027-03-01T09:00:00.000Z,\n"
   })
 }
