@@ -24,9 +24,16 @@ pub fn Feed.open(file: Path?) -> Feed {
   Feed { reader, is_pipe }
 }
 
+// Whether none of these is at 0,0, which is what a tag reports when it can't see the satellites.
+pub spec fn has_no_failed_fix(positions: [Position]) -> Bool {
+  every given in positions { given.fix.lat != 0 or given.fix.lon != 0 }
+}
+
 // Returns the next positions, of which a quiet pipe has none. A bad line is reported and skipped,
 // and a header that names other columns ends the input.
 pub fn Feed.next_batch(edit self) -> List<Position> {
+  claim if succeeds { has_no_failed_fix(result) }
+
   wanted = @reader.buffered().size + batch_bytes
   time_limit = if @is_pipe { batch_time } else { forever }
   @has_ended = tasks.limit_waits(time_limit, () => @reader.fill(wanted) < wanted) catch e {
@@ -58,6 +65,21 @@ pub fn Feed.next_batch(edit self) -> List<Position> {
 fn Feed.take_line(edit self, size: Size, edit batch: List<Position>) -> Bool {
   claim result == position.parse never failed :other_header
 
+  // A line that's understood is taken unless it's a failed fix, and no other line is.
+  claim if last position.parse returned some(found) and has_no_failed_fix([found]) {
+    batch == old batch + [found]
+  } else {
+    batch == old batch
+  }
+
+  // A failed fix counts as rejected, and so does a line that's bad in another way, but only once.
+  claim if position.parse failed _
+      or (last position.parse returned some(found) and not has_no_failed_fix([found])) {
+    @rejected == old @rejected + 1
+  } else {
+    @rejected == old @rejected
+  }
+
   @line_number += 1
   line = @reader.buffered()[..size]
   parsed = position.parse(line.strip_prefix(byte_order_mark) else line) catch problem {
@@ -66,8 +88,7 @@ fn Feed.take_line(edit self, size: Size, edit batch: List<Position>) -> Bool {
     none
   }
 
-  // `position.parse` can't refuse a failed fix, since it also reads archives that already have
-  // some.
+  // `position.parse` can't refuse a failed fix, since it also reads older archives that have some.
   if parsed is some(found) {
     if found.fix.lat == 0 and found.fix.lon == 0 {
       @reject("0,0 is a failed fix, not a position")

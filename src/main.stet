@@ -26,6 +26,9 @@ claim never uses courier.send except [courier.deliver]
 claim never uses Inbox.unmark except [courier.deliver]
 claim never uses Inbox.remove except [reader.print_and_remove]
 
+// No command gives the archive a failed fix.
+claim before Archive.publish(_, batch) { feed.has_no_failed_fix(batch) }
+
 // Tells researchers when birds enter or leave an area.
 data Midflight { command: Command }
 
