@@ -44,6 +44,19 @@ white stork,B2,2027-03-02T08:00:00.000Z,2027-03-02T10:00:00.000Z
 ```
 **A notice waits for its evidence.** It comes in the message whose positions make it count, which may be long after the position that it names. Live, B2's `entered` at 08:00 would come with its position of 09:00, and its `left` at 10:00 with that of 10:30. Only the positions' times matter, never the clock, so a bird whose tag falls silent may never get its notice. The positions themselves don't wait. A late one may make a visit count, join two, split one or undo one. Changing a length corrects the notices with one revision for each species, as a new area does.
 
+## Failed fixes
+A tag that can't see the satellites reports 0,0. A line is a *failed fix* if its latitude and longitude are both 0 once rounded to seven places, so `0.000`, `-0`, `"0"` and `0.00000004` all count as 0. `import` rejects it like any other bad line, imports the rest and exits with 1:
+```
+midflight: line 2: 0,0 is a failed fix, not a position
+```
+It never reaches the hub, so it isn't delivered and has no part in any notice or visit. There's no option for this. A line that's also bad in another way is reported once, for that. A line with only one 0 is a position, and so is `0.0000001,0`. An area may contain 0,0, or have a corner there.
+
+**A hub keeps the 0,0 rows that an older build imported.** They still count as positions, so they're delivered and cut visits, even for a new subscription. Don't delete them from positions.csv, which would damage the archive. To be rid of them, stop the importers and import the archive into a new hub, which rejects just those rows:
+```sh
+midflight import new-hub hub/positions.csv
+```
+Then subscribe there, read into a new file, and point the stations at the new hub.
+
 ## Commands
 | Command | What it does |
 |-|-|
@@ -92,6 +105,7 @@ A subscription's *boundary* is the end of the archive when it's made or changed.
 - Delivering them takes about 2 s if each bird's came in order of time. If they came in random order it takes about 9 s, and grows with the square of their number, to 2 minutes for four million.
 - For each message, a bird's track is read as far back as the lengths reach. With 1.44 million positions of 100 birds, `--min-stay 2h --min-absence 1d` adds no time that shows. `30d` and `7d` add about 7 s, and lengths that span the whole season about 30 s.
 - An older build of this program takes a subscription that has a length for damaged, so restart any that's still running before you set one.
+- An older build also goes on importing failed fixes, so restart any importer that's still running.
 - A subscription that was saved before there were checksums is trusted until its next delivery or change. After that, an older build of this program takes it for damaged, so restart any that's still running.
 - The checksums are against accidents. They don't show that a subscription's whole file was replaced by an older copy or by somebody else's, or that all of them were taken out of it.
 - There's no limit on capacity or message size. Importers deliver before they read on, so a large capacity with `--message-size 1` slows them to about 2,000 positions a second. A large enough inbox can fill the archive's disk, which stops them.
@@ -111,6 +125,8 @@ A subscription's *boundary* is the end of the archive when it's made or changed.
 - Once nothing is owed, `visits` finds every visit that counts and no other, as `recount` always does. That includes what's inside an area, what's long enough, and the order of a bird's positions. The order of the list, and how often a row appears in it, are only tested.
 - A subscription that's saved at any point still matches its own checksums and the archive, however that grows.
 
+**Failed fixes.** No command gives the archive a position at 0,0 to add. Once a line has been understood, it joins its batch unless it's at 0,0, and then it counts as one rejected line. Reading and rounding its numbers, the message, and that the archive writes just what it's given, are only tested.
+
 **The order of one command's steps.** These say which calls come before which. What the disk and the locks then do is only tested.
 - An import reports nothing until it has published every batch that it read. It checks the archive before it writes there, syncs new lines before a head counts them, and writes none if it knew all the positions.
 - An import reads no line after one that it has found to be a header with other columns. Recognizing such a header is only tested.
@@ -129,6 +145,7 @@ A subscription's *boundary* is the end of the archive when it's made or changed.
 ## What's only tested
 - That a station's lines and the command line are understood, including its lengths and which of them `recount` uses, and that the visits are printed as they were found.
 - That positions, messages and subscriptions read back as they were written, so that every process gives a position the same number.
+- That failed fixes in the input change no message or visit, and that a hub which already has one stays sound. src/failed_fixes.tests compares drawn inputs with the same ones cleaned by hand.
 - That deliveries go on until nothing is owed, and what `status` prints. Generated imports, changes and deliveries are compared with a plain model.
 - That lengths at most double the time to deliver a season. test/season.py compares the processor's time for 1.44 million positions.
 - That a subscription is noticed if it's altered or doesn't match the archive. src/broken.tests changes each digit and letter of one, and compares drawn restores with a plain model.
