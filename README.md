@@ -116,31 +116,41 @@ A subscription's *boundary* is the end of the archive when it's made or changed.
 - On some file systems, a power cut leaves zeros in the message that `read` was writing. Nothing is lost, but `visits` refuses the file until it's mended, as "Commands" says.
 
 ## What's proved
-**From the positions to the visits.** src/journey.stet runs the program's own code through any imports, changes and deliveries, in any order. It has no files, so it takes one copy of the positions, and hands each message straight to the code behind `visits`.
+A subscription is *owed* the positions that it hasn't had yet, and any revision that a change calls for.
+
+**From the positions to the visits.** These hold for any imports, changes and deliveries, taken one at a time in any order. src/journey.stet proves them of the program's own code, but in memory: files, and processes that run at once, are only tested.
 - No position arrives twice, and none that wasn't imported. Once nothing is owed, every position of a subscribed species has arrived.
-- There's a message to send whenever something is owed, and it holds exactly the positions that it counts as delivered.
+- Whenever something is owed, there's a message to send. It holds exactly the positions that are then recorded as delivered.
 - After each message, a bird's notices are exactly those of its visits that count among the positions delivered so far, by the area and the lengths in its species' last message. No message contradicts those before it.
-- Each message is judged by the subscription's current area and lengths, and a revision is owed for as long as a species' notices are by others.
-- Only a revision, or a position from before one that you've had of the same bird, withdraws a notice.
-- Once nothing is owed, `visits` finds every visit that counts and no other, as `recount` always does. That includes what's inside an area, what's long enough, and the order of a bird's positions. The order of the list, and how often a row appears in it, are only tested.
-- A subscription that's saved at any point still matches its own checksums and the archive, however that grows.
+- Each message goes by the subscription's current area and lengths. A species whose notices still go by earlier ones is owed a revision.
+- A notice is withdrawn only by a revision or a late position, which is one from before a position that you've had of the same bird.
+- Once nothing is owed, `visits` finds in all the messages every visit that counts and no other, as `recount` always does. That includes what's inside an area, what's long enough, and the order of a bird's positions. The order of the list, and how often a row appears in it, are only tested.
+- Whenever a subscription is saved, it matches its own checksums, and goes on matching the archive as that grows.
 
-**Failed fixes.** No command gives the archive a position at 0,0 to add. Once a line has been understood, it joins its batch unless it's at 0,0, and then it counts as one rejected line. Reading and rounding its numbers, the message, and that the archive writes just what it's given, are only tested.
+**Failed fixes.** No command asks the archive to add a position at 0,0. A line that's read as 0,0 counts as one rejected line, and a line that's read as any other position is accepted. Reading and rounding the numbers, the warning and the exit code are only tested. So is that the archive ends up with every accepted line and no other. The 0,0 rows that an older build imported still count.
 
-**The order of one command's steps.** These say which calls come before which. What the disk and the locks then do is only tested.
-- An import reports nothing until it has published every batch that it read. It checks the archive before it writes there, syncs new lines before a head counts them, and writes none if it knew all the positions.
-- An import reads no line after one that it has found to be a header with other columns. Recognizing such a header is only tested.
-- After its last batch, an importer tries every subscription that it lists. It never blocks on an inbox's lock, and isn't stopped by an error from one. A panic would still stop it.
-- A subscription is compared with the archive before a turn shows any message, and before a change is saved. The archive is read after the subscription for that.
-- A turn, a change and `unsubscribe` each take the subscription's lock before they read its file. That they keep it to the end is only tested.
-- A message is written first, then recorded as sent, and only then shown. None is left out in between.
-- A message is sent only if the inbox, as it was listed in that turn, has room for it, and BEHIND is put there before the message that fills it. BEHIND comes off only an inbox that has room and was owed nothing. Listing the inbox, and showing a message that a crash left hidden, are only tested.
+**The order of one command's steps.** These say only which steps come before which. That each step uses the right file, and what the disk and the locks then do, is only tested.
+
+When importing:
+- An import prints its totals only after it has published every batch of positions that it got from its input.
+- It checks positions.csv before it adds to it, syncs new lines before head.json counts them, and adds none if it already knew all the positions. That the check finds damage is only tested.
+- It reads no line after one that it has found to be a header with other columns. Recognizing such a header is only tested.
+- After its last batch, it tries to deliver to every subscription that it finds. An error from an inbox doesn't stop it, though a panic would.
+- No try waits for an inbox that another process holds. Once its input has ended, the importer does keep trying such an inbox, and that it gives up on a stuck one is only tested.
+
+When delivering:
+- A subscription is compared with the archive before a delivery shows any message, and before a change is saved. The archive is read after the subscription for that.
+- A delivery, a change and `unsubscribe` each lock the subscription before they read its file. That they keep the lock to the end is only tested.
+- A message is first written under a hidden name, then recorded as sent, and only then shown, all before the next one is begun. Showing one that a crash left hidden is only tested.
+- A message is sent only if the inbox has room for it, and BEHIND is put there before the message that fills it. BEHIND comes off only an inbox that has room and was owed nothing. Counting the messages that are already there is only tested.
+
+When reading:
 - Without `--pipe`, `read` prints and removes nothing until it has seen that its output is neither a pipe nor a socket.
-- `read` removes a message only after printing it and, if /dev/stdout shows that it went to a file, syncing the file.
+- `read` removes a message only after printing it and, if /dev/stdout shows that it went to a file, syncing. It doesn't notice if that file is deleted or replaced while it runs, and the messages that it prints after that are lost.
 
-**Reading an account.**
-- `visits` takes in each message number once and in order, and skips none. It lists nothing after a gap, a broken line or a cut-off start that's never completed. Dividing its input into lines, finding the message in one, and saying where a refused one is, are only tested.
-- Given some text and the message that follows it, the text counts as cut-off starts exactly when it can be divided into starts of that message.
+**Adding up messages.** Dividing the input into lines, finding the message in one, and saying where a refused one is, are only tested.
+- `visits` takes in the messages once each, in order from number 1. It lists nothing if one is skipped or a line is broken. It can't tell that the last messages are missing, and then lists the visits as they stood before those.
+- The only broken text that it passes over is cut-off starts of the message that comes next. The check for those is exact, but that `visits` accepts all that pass it is only tested.
 
 ## What's only tested
 - That a station's lines and the command line are understood, including its lengths and which of them `recount` uses, and that the visits are printed as they were found.
