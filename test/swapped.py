@@ -1,0 +1,76 @@
+#!/usr/bin/env python3
+# Real commands, whose files or hub are swapped under them. Each case runs in a folder of its own.
+import contextlib, os, subprocess, sys, time
+
+sys.dont_write_bytecode = True
+from flights import PROGRAM, run
+
+SUBSCRIBE = ["subscribe", "hub", "ann", "--species", "stork", "--area", "50,10,55,15"]
+INBOX = "hub/subscriptions/ann/inbox"
+NO_VISITS = "species,bird,entered,left\n"
+
+
+@contextlib.contextmanager
+def case(name):
+    print(name, flush=True)
+    os.mkdir(name)
+    os.chdir(name)
+    run(*SUBSCRIBE)
+    yield
+    os.chdir("..")
+
+
+@contextlib.contextmanager
+def running(*arguments, stdin=subprocess.DEVNULL, stdout=subprocess.PIPE):
+    command = [PROGRAM, *arguments]
+    with subprocess.Popen(command, stdin=stdin, stdout=stdout, stderr=subprocess.PIPE, text=True) as process:
+        try:
+            yield process
+        finally:
+            process.kill()
+
+
+def outcome(process):
+    printed, error = process.communicate(timeout=30)
+    return process.returncode, printed, error
+
+
+def shell(commands):
+    subprocess.run(commands, shell=True, check=True)
+
+
+def wait_until(is_true):
+    deadline = time.monotonic() + 30
+    while not is_true():
+        assert time.monotonic() < deadline
+        time.sleep(0.01)
+
+
+def stork(bird, when="09:00", lat=52):
+    return f"stork,{bird},2027-03-01T{when}:00.000Z,{lat},13\n"
+
+
+# A follower's file is swapped between a stork's arrival and its departure.
+for name, swap, is_lost in [
+    ("output replaced", "cp ann.jsonl new; mv new ann.jsonl", True),
+    ("output deleted", "cp ann.jsonl new; rm ann.jsonl; cp new ann.jsonl", True),
+    ("linked output replaced", "ln ann.jsonl backup; cp ann.jsonl new; mv new ann.jsonl", True),
+    ("output renamed", "mv ann.jsonl kept.jsonl", False),
+    ("output's other link deleted", "ln ann.jsonl link; rm link; mv ann.jsonl kept.jsonl", False),
+]:
+    with case(name):
+        run("import", "hub", input=stork("A"))
+        with open("ann.jsonl", "a") as file, running("read", "hub", "ann", "--follow", stdout=file) as follower:
+            wait_until(lambda: not os.listdir(INBOX))
+            shell(swap)
+            run("import", "hub", input=stork("A", "10:00", 49))
+            wait_until(lambda: follower.poll() is not None or not os.listdir(INBOX))
+            if is_lost:
+                assert os.listdir(INBOX) == ["000000000002.json"]
+                assert outcome(follower) == (1, None, "midflight: the output file was deleted or replaced\n")
+            else:
+                assert follower.poll() is None
+
+        messages = open("ann.jsonl" if is_lost else "kept.jsonl").read() + run("read", "hub", "ann", "--pipe")
+        visit = "stork,A,2027-03-01T09:00:00.000Z,2027-03-01T10:00:00.000Z\n"
+        assert run("visits", input=messages) == NO_VISITS + visit
