@@ -1,4 +1,5 @@
-// A read into a file, on a disk that loses power or fails. A scene can't redirect standard output.
+// A read into a file that loses its name, or on a disk that loses power or fails. A scene can't
+// redirect standard output.
 import file_details
 import system { FakeDisk }
 import ./area { Area }
@@ -49,8 +50,8 @@ fn read_into_file() {
   }
 }
 
-fn numbers_in_file() -> List<Size> {
-  var numbers = io.read("ann.jsonl").split('\n').filter_map(line => message.last_in(line)?.0.number)
+fn numbers_in_file(path: Path = "ann.jsonl") -> List<Size> {
+  var numbers = io.read(path).split('\n').filter_map(line => message.last_in(line)?.0.number)
   numbers.dedup()
   numbers
 }
@@ -80,4 +81,71 @@ test "a message whose file couldn't be synced stays in the inbox" {
   Disk.failing_syncs = 1
   with Stdout = Redirected {} { expect print_unread(inbox, output) fails io.Error { .. } }
   expect inbox.unread() == [1, 2]
+}
+
+// What Ann may do to her file while a read has it open. Afterwards she looks for it at `kept_at`.
+table Handling     | takes_name: Bool | kept_at: Path {
+  rename           | false            | "renamed.jsonl"
+  rotate           | false            | "renamed.jsonl"
+  link_and_unlink  | false            | "ann.jsonl"
+  replace          | true             | "ann.jsonl"
+  link_and_replace | true             | "ann.jsonl"
+  copy_and_delete  | true             | "copy.jsonl"
+}
+
+fn Handling.apply(self) {
+  if self is :link_and_unlink | :link_and_replace {
+    file_details.make_hard_link("ann.jsonl", "link.jsonl")
+  }
+
+  match self {
+    :rename | :rotate => io.rename("ann.jsonl", @kept_at)
+    :link_and_unlink => io.remove("link.jsonl")
+    :replace | :link_and_replace | :copy_and_delete => io.save(@kept_at, io.read("ann.jsonl"))
+  }
+
+  if self is :rotate { io.save("ann.jsonl", "") }
+  if self is :copy_and_delete { io.remove("ann.jsonl") }
+}
+
+// Writes to the file that the shell opened, which Ann handles at the last moment before a write.
+data Handled { file: io.File, handling: Handling, writes_before: Int }
+
+Handled is Stdout {
+  fn write(edit self, _data: [u8]) { panic("a read's output isn't buffered") }
+  fn flush(edit self) -> Stdout.flush { :done }
+
+  fn write_unbuffered(edit self, data: [u8], _more_ms: Int) -> Stdout.write_unbuffered {
+    if @writes_before == 0 {
+      @handling.apply() catch e { panic("{e}") }
+    }
+
+    @writes_before -= 1
+    @file.add(data) catch e { panic("{e}") }
+    :done
+  }
+}
+
+test "whatever Ann does with her file during a read, each message is in it or still to come" {
+  set_up()
+  handling = each(Handling.all)
+  complaint = with Stdout = Handled {
+    file: io.open_to_write("ann.jsonl"),
+    handling,
+    writes_before: each(0..3),
+  } {
+    {
+      read_all("hub", "ann", Output.open(allows_pipe: each(true, false)), follows: false)
+      ""
+    } catch e {
+      "{e}"
+    }
+  }
+
+  received = numbers_in_file(handling.kept_at)
+  io.save("ann.jsonl", "")
+  read_into_file()
+  expect received + numbers_in_file() == [1, 2, 3]
+  expect complaint
+    == if handling.takes_name { "the output file was deleted or replaced" } else { "" }
 }
