@@ -20,6 +20,7 @@
 14. A position that comes after all that I've had of its bird never withdraws a notice.
 15. No import adds a failed fix to a hub, however its zeros are written. That's a line whose latitude and longitude are both 0, once rounded to seven places.
 16. No other line is rejected as a failed fix, even if it has one 0 or is otherwise bad.
+17. `read` never removes a message that it wrote to a file which had already lost its name.
 
 ## Other rules that a user would notice
 - Every position of a subscribed species matches, inside the area or not, since only a position outside it shows that a bird has left.
@@ -51,6 +52,7 @@
 - A whole message at the end of a file counts without its newline, whatever comes next.
 - Where there's no /dev/stdout, as in a bare chroot, `read` can't tell a file from a pipe. There it needs `--pipe` for anything but a terminal, and syncs nothing.
 - `read` into a file syncs it after each message, before removing that message. If it can't open or sync the file, it fails, and the message stays.
+- An output file counts as deleted or replaced once the name that it was opened by is gone, other than by a rename, even if it has another hard link. `read` finds that out at its next message, so a follower with nothing to print runs on.
 - A new subscription is refused while an ended one's messages are still in the inbox, or its `read` is still running. A follower notices the end within 5 s, and exits with 1.
 - A damaged archive or subscription file is reported, and never saved over. Nor is a subscription that doesn't match the archive, so `subscribe` refuses it.
 - A subscription matches if the archive still begins with the positions that it has had or is owed as history, in the same order, for each species that it has ever followed. Other species don't matter, and importing the lost positions again in their first order makes it sound again.

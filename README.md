@@ -100,6 +100,11 @@ A message is one line of JSON, and messages are numbered from 1. `via` is `histo
 ```
 A subscription's *boundary* is the end of the archive when it's made or changed. Importers deliver what comes after that, and the researcher's own commands what came before. Notices are provisional while BEHIND is there. A full inbox loses nothing, since what it's owed waits in the archive.
 
+## When something is swapped under a command
+**The file that `read` writes to.** Once that has been deleted or replaced, as by `sed -i`, `gzip` or `mv` onto it, `read` removes no more messages. At the next one it says `the output file was deleted or replaced`, and exits with 1. Run it again to go on. It goes on writing to a file that's only renamed, or that had no name when it started.
+- It can't notice a file that's emptied or written over in place, as by `cp` onto it, or what happens beyond a pipe. NFS only renames an open file that you delete, so that isn't noticed either.
+- If you copy the file and later put the copy in its place, the messages that came in between are lost. So stop `read` first.
+
 ## Limits
 - Each command but `visits` holds the whole archive in memory, though `unsubscribe` seldom needs to. A million positions take about 135 MB and 0.2 s to load, and about a second to import.
 - Delivering them takes about 2 s if each bird's came in order of time. If they came in random order it takes about 9 s, and grows with the square of their number, to 2 minutes for four million.
@@ -146,7 +151,7 @@ When delivering:
 
 When reading:
 - Without `--pipe`, `read` prints and removes nothing until it has seen that its output is neither a pipe nor a socket.
-- `read` removes a message only after printing it and, if /dev/stdout shows that it went to a file, syncing. It doesn't notice if that file is deleted or replaced while it runs, and the messages that it prints after that are lost.
+- `read` removes a message only after printing it and, if /dev/stdout shows that it went to a file, syncing. If the file had a name at the start, it has also checked since printing that it still has. That the check tells a deleted or replaced file from a renamed one is only tested.
 
 **Adding up messages.** Dividing the input into lines, finding the message in one, and saying where a refused one is, are only tested.
 - `visits` takes in the messages once each, in order from number 1. It lists nothing if one is skipped or a line is broken. It can't tell that the last messages are missing, and then lists the visits as they stood before those.

@@ -67,6 +67,11 @@ fn print_and_remove(inbox: Inbox, output: Output, number: Size) {
     output.file is none or after io.write_stdout(_) returned _ { io.File.sync returned _ }
   }
 
+  // Nor, if that file had a name, until it has been seen since to have one still.
+  claim before Inbox.remove(_, _) {
+    not output.was_named or after io.write_stdout(_) returned _ { Output.has_name returned true }
+  }
+
   output.print(inbox.read(number))
   inbox.remove(number)
 }

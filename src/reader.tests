@@ -106,6 +106,9 @@ fn Handling.apply(self) {
 
   if self is :rotate { io.save("ann.jsonl", "") }
   if self is :copy_and_delete { io.remove("ann.jsonl") }
+
+  // Here the fake disk would give the other link's name, and Linux doesn't (see test/swapped.py).
+  if self is :link_and_replace { FileInfo.real_path_of.answer_next(:failed(:missing)) }
 }
 
 // Writes to the file that the shell opened, which Ann handles at the last moment before a write.
