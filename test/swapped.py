@@ -1,6 +1,6 @@
 #!/usr/bin/env python3
 # Real commands, whose files or hub are swapped under them. Each case runs in a folder of its own.
-import contextlib, os, subprocess, sys, time
+import contextlib, fcntl, glob, os, subprocess, sys, time
 
 sys.dont_write_bytecode = True
 from flights import PROGRAM, run
@@ -50,6 +50,31 @@ def stork(bird, when="09:00", lat=52):
     return f"stork,{bird},2027-03-01T{when}:00.000Z,{lat},13\n"
 
 
+@contextlib.contextmanager
+def held_up_import(*arguments, meanwhile, stdin=subprocess.DEVNULL):
+    """Starts an import, and runs `meanwhile` while its first batch waits for a turn at the archive."""
+    with open("hub/positions.csv", "a") as log:
+        fcntl.flock(log, fcntl.LOCK_EX)
+        with running("import", "hub", *arguments, stdin=stdin) as importer:
+            wait_until(lambda: has_open(importer, "hub/positions.csv"))
+            shell(meanwhile)
+            log.close()
+            yield importer
+
+
+def has_open(process, path):
+    for descriptor in glob.glob(f"/proc/{process.pid}/fd/*"):
+        with contextlib.suppress(FileNotFoundError):
+            if os.path.samefile(descriptor, path):
+                return True
+    return False
+
+
+def archived(hub="hub"):
+    with open(f"{hub}/positions.csv") as log:
+        return log.readlines()[1:]
+
+
 # A follower's file is swapped between a stork's arrival and its departure.
 for name, swap, is_lost in [
     ("output replaced", "cp ann.jsonl new; mv new ann.jsonl", True),
@@ -74,3 +99,38 @@ for name, swap, is_lost in [
         messages = open("ann.jsonl" if is_lost else "kept.jsonl").read() + run("read", "hub", "ann", "--pipe")
         visit = "stork,A,2027-03-01T09:00:00.000Z,2027-03-01T10:00:00.000Z\n"
         assert run("visits", input=messages) == NO_VISITS + visit
+
+# A station's file is changed during its import, in each way that it can be given.
+FIRST = [f"stork,A,2027-03-01T09:00:00.{n:05}1Z,52,13\n" for n in range(99_999)]
+NEXT = [f"stork,B,2027-03-02T09:00:00.{n:05}1Z,31,35\n" for n in range(99_999)]
+with open("next.csv", "w") as file:
+    file.writelines(NEXT)
+
+for name, swap, is_refused in [
+    ("input rewritten", "cp ../next.csv station.csv", True),
+    ("input rewritten with its time", "touch -r station.csv ../next.csv; cp -p ../next.csv station.csv", True),
+    ("input emptied", ": > station.csv", True),
+    ("input added to", "cat ../next.csv >> station.csv", False),
+    ("input replaced", "cp ../next.csv new; mv new station.csv", False),
+]:
+    for way, arguments, mode, skipped in [
+        ("by name", ["station.csv"], "rb", 0),
+        ("redirected", [], "rb", 0),
+        ("redirected for writing too", [], "r+b", 0),
+        ("redirected after its first line", [], "rb", 1),
+    ]:
+        with case(f"{name}, {way}"):
+            with open("station.csv", "w") as file:
+                file.writelines(FIRST)
+            with open("station.csv", mode) as file:
+                file.seek(skipped * len(FIRST[0]))
+                with held_up_import(*arguments, meanwhile=swap, stdin=file) as importer:
+                    ending = outcome(importer)
+
+            sent, rows = FIRST[skipped:], archived()
+            if is_refused:
+                assert rows == sent[: len(rows)], "it imported other lines than the file began with"
+                assert ending == (1, "", "midflight: the input changed while it was being imported\n")
+            else:
+                assert rows == sent
+                assert ending == (0, f"{len(sent)} imported, 0 already known, 0 rejected\n", "")
