@@ -21,6 +21,7 @@
 15. No import adds a failed fix to a hub, however its zeros are written. That's a line whose latitude and longitude are both 0, once rounded to seven places.
 16. No other line is rejected as a failed fix, even if it has one 0 or is otherwise bad.
 17. `read` never removes a message that it wrote to a file which had already lost its name.
+18. Every imported position is a whole line that a station sent. An import of a file succeeds only if it has read all of one version.
 
 ## Other rules that a user would notice
 - Every position of a subscribed species matches, inside the area or not, since only a position outside it shows that a bird has left.
@@ -31,6 +32,8 @@
 - Times are RFC 3339, kept to the microsecond. Degrees are rounded to seven places.
 - A name can't be empty, or have a comma, a quote or a control character. A subscription's name is letters, digits, - and _.
 - An import skips blank lines. It reports a bad line, and imports the others.
+- An import that finds its file changed prints no totals. One that has already read all that was changed succeeds, with the old version.
+- An import fails if its standard input is a file that has been partly read or is open for writing too, and it may not open that file itself.
 - A failed fix is rejected each time that it's sent, even if an older build put the same one in the hub. It's never "already known".
 - A half rounds to the even digit, so `0.00000005,0` is a failed fix, and `0.00000006,0` is a position.
 - A header's cells may be quoted or have spaces around them, like any line's. One that isn't valid UTF-8 or CSV still stops the import, and in the second case its cells are whatever its commas divide.

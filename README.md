@@ -105,6 +105,11 @@ A subscription's *boundary* is the end of the archive when it's made or changed.
 - It can't notice a file that's emptied or written over in place, as by `cp` onto it, or what happens beyond a pipe. NFS only renames an open file that you delete, so that isn't noticed either.
 - If you copy the file and later put the copy in its place, the messages that came in between are lost. So stop `read` first.
 
+**The file that `import` reads,** by name or with `<`. An import takes the file as it was when it began. If a part that it hasn't reached is written over or cut off, it says `the input changed while it was being imported`, and exits with 1. The batches before that stay, and are whole lines of the old version. Run it again for the new one. A file that's only added to, or is replaced by `mv`, is imported as it was.
+- It can't tell that a file was only half written when it began. It takes that for a shorter version, or if the writer didn't empty it first, for a mixed one. So have a station write a new file, and `mv` it into place.
+- It can't see a file beyond a pipe, as in `cat station.csv | midflight import hub`.
+- It reads the file twice and compares a CRC-64 of each megabyte, so it would miss a file that changed in just the same way during both readings.
+
 ## Limits
 - Each command but `visits` holds the whole archive in memory, though `unsubscribe` seldom needs to. A million positions take about 135 MB and 0.2 s to load, and about a second to import.
 - Delivering them takes about 2 s if each bird's came in order of time. If they came in random order it takes about 9 s, and grows with the square of their number, to 2 minutes for four million.

@@ -1,7 +1,7 @@
 // What an import takes from its input, compared with what each line is known to mean.
 import sim
 import server/scenarios {
-  CommandResult, main_host, read_file, remove_file, run_command, start_command, wait, write_file,
+  CommandResult, main_host, read_file, run_command, start_command, wait, write_file,
 }
 import ./main
 
@@ -116,8 +116,9 @@ test "whenever and however a file changes, an import takes whole lines, and one 
       1m,
       () => run_command("import hub input"),
       _ => {
-        if not change.is_in_place { remove_file("input") }
-        write_file("input", change.lines.join(""))
+        if change.is_in_place { return write_file("input", change.lines.join("")) }
+        main_host()
+          .run_function(() => io.save("input", change.lines.join("")) catch e { panic("{e}") })
       },
     )
 
