@@ -248,3 +248,44 @@ test "another archive is noticed by a subscription that has checksums, and trust
         + "\"notices\":[\{\"event\":\"left\",\"at\":{at}}],\"positions\":[{at}]}\n"
   })
 }
+
+const never_sent = "its inbox has messages that it never sent"
+
+fn arrival(bird: Str) -> Text { "white stork,{bird},2027-03-01T09:00:00.000Z,52,13\n" }
+
+// Like `tar cf`. It returns the hub's files, by their paths.
+fn back_up() -> Map<Text, List<u8>> {
+  main_host().edit_disk(disk => disk.files.filter((path, _) => path.starts_with("hub/")))
+}
+
+// Like `tar xf`, which leaves the files that the backup doesn't have.
+fn unpack(backup: Map<Text, List<u8>>) {
+  for path, contents in backup { write_file(path, contents) }
+}
+
+test "a backup that's unpacked over the hub leaves messages that are reported, and not read" {
+  with_tool(() => {
+    _ = succeed("import hub", arrival("A1"))
+    _ = succeed(`subscribe hub ann --species "white stork" --area 50,10,55,15 --species crane`)
+    first = read_file(message_path(1)) else panic("it was delivered")
+    backup = back_up()
+    for bird in ["B", "C"] { _ = succeed("import hub", arrival(bird)) }
+    later = [2, 3].map(number => read_file(message_path(number)))
+    unpack(backup)
+
+    expect run_command("import hub", input: arrival("D")) == CommandResult {
+      stdout: "1 imported, 0 already known, 0 rejected\n",
+      stderr: "midflight: can't deliver to ann: {never_sent}\n",
+    }
+
+    expect run_command("read hub ann --pipe {each("", "--follow")}")
+      == CommandResult { exit_code: 1, stdout: first, stderr: "midflight: {never_sent}\n" }
+    expect run_command("status hub")
+      == CommandResult { exit_code: 1, stdout: "ann: BROKEN, {never_sent}\n" }
+    expect succeed("recount hub ann")
+      == "species,bird,entered,left\n"
+        + "white stork,A1,2027-03-01T09:00:00.000Z,\nwhite stork,D,2027-03-01T09:00:00.000Z,\n"
+    expect succeed("unsubscribe hub ann") == ""
+    expect [2, 3].map(number => read_file(message_path(number))) == later
+  })
+}
