@@ -289,3 +289,41 @@ test "a backup that's unpacked over the hub leaves messages that are reported, a
     expect [2, 3].map(number => read_file(message_path(number))) == later
   })
 }
+
+// `lost` comes after the backup, and Ann then takes some of its messages out of her inbox by hand.
+data Unpacking { kept: List<Sample>, lost: List<Sample>, taken: List<Bool>, others: List<Sample> }
+
+test "whatever outlives a restore, Ann reads only of what the hub has, or is told that it's broken" (
+  unpacking: Unpacking,
+) {
+  Unpacking { lost, taken, others, .. } = unpacking
+  kept = unpacking.kept + [Sample { species: :crane, bird: :a, minute: 0, place: :marsh }]
+  with_tool(() => {
+    publish(kept)
+    _ = succeed(subscribe([:stork]))
+    backup = back_up()
+    publish(lost)
+    for at, (path, _) in anns_files().filter(((path, _)) => not backup.has(path)) {
+      if taken.get(at) == true { remove_file(path) }
+    }
+
+    later = anns_files().filter(((path, _)) => not backup.has(path))
+    unpack(backup)
+    publish(others)
+    reading = run_command("read hub ann --pipe")
+    expect succeed("recount hub ann") == model_visits(kept + others, [:stork], :wetland)
+    if later.is_empty() {
+      expect reading.exit_code == 0
+      expect succeed("visits", reading.stdout) == succeed("recount hub ann")
+      return
+    }
+
+    expect succeed("visits", reading.stdout) == model_visits(kept, [:stork], :wetland)
+    expect later.all(((path, contents)) => read_file(path) == contents)
+    expect_broken(never_sent)
+
+    for (path, _) in later { remove_file(path) }
+    expect succeed("visits", reading.stdout + succeed("read hub ann --pipe"))
+      == succeed("recount hub ann")
+  })
+}
