@@ -12,7 +12,7 @@
 6. Killing any process, or cutting the power, breaks none of these.
 7. Wherever my `read` is stopped as it writes, and however often, adding a finished read to what it wrote gives the same visits as a fresh calculation. That excludes zeros that a power cut left in the file.
 8. `visits` never lists visits from an account in which it can see that a message is missing or incomplete.
-9. A subscription that has been altered, or doesn't belong with the archive, is reported and gets nothing. A sound one is never called broken, whatever was killed or was running at the time.
+9. A subscription that has been altered, or doesn't belong with the archive or with its inbox, is reported and gets nothing. A sound one is never called broken, whatever was killed or was running at the time.
 10. No position is imported from an unfinished line, or from after a header that names other columns.
 11. `read` never gives a message to a pipe unless I asked for that.
 12. An ended subscription stays ended, and no message arrives once `unsubscribe` has returned.
@@ -60,5 +60,7 @@
 - A damaged archive or subscription file is reported, and never saved over. Nor is a subscription that doesn't match the archive, so `subscribe` refuses it.
 - A subscription matches if the archive still begins with the positions that it has had or is owed as history, in the same order, for each species that it has ever followed. Other species don't matter, and importing the lost positions again in their first order makes it sound again.
 - `recount` works for a damaged subscription if its file can still be read and its terms are unchanged. Otherwise it reports the damage, since it can't know what to count.
-- `read` prints what's already in a broken subscription's inbox, and then fails. A last message that a crash left hidden stays hidden, even through `unsubscribe`.
+- A subscription whose inbox has messages that it never sent is reported for those, even if it doesn't match the archive either. They no longer count against it once they're removed.
+- `read` prints what's already in a broken subscription's inbox, except messages that it never sent, and then fails. It can't tell which those are once the subscription is ended or damaged, and then prints them all. It prints none if the system won't let it read subscription.json.
+- If a crash left a broken subscription's last message hidden, it stays hidden, even through `unsubscribe`.
 - Everyone who uses a hub is trusted, and has to be able to write in it. Files follow the umask.

@@ -89,7 +89,7 @@ subscriptions/ann/subscription.json    Ann's terms, and what she has had
 subscriptions/ann/inbox/000000000001.json …
 subscriptions/ann/inbox/BEHIND         there while the inbox is full, or is known to lack something
 ```
-You may move or remove messages yourself. Leave the rest to the program, including the inbox's hidden files. Back up or restore a hub only as a whole, and copy it from a snapshot or while no command is running. If a subscription has had positions that a restored archive lacks, `status` prints `ann: BROKEN, it doesn't match the archive`. A changed value in subscription.json is reported as damage. A broken subscription gets nothing new, and importers warn and go on. Use `recount` for its visits, and `unsubscribe` to start again.
+You may move or remove messages yourself. Leave the rest to the program, including the inbox's hidden files. Back up or restore a hub only as a whole, and copy it from a snapshot or while no command is running. **Before a restore, stop all commands and remove the old hub.** Whoever has read since the backup must then subscribe afresh, into a new file: unsubscribe, empty the inbox, and subscribe again. If a subscription has had positions that a restored archive lacks, `status` prints `ann: BROKEN, it doesn't match the archive`. A changed value in subscription.json is reported as damage. A broken subscription gets nothing new, and importers warn and go on. Use `recount` for its visits, and `unsubscribe` to start again.
 
 A message is one line of JSON, and messages are numbered from 1. `via` is `history`, `live`, or `revision` for the corrections after a change of terms. The lengths that it was judged by follow the area, in seconds, as in `"min_stay":3600,"min_absence":1800`. One that's 0 is left out, and a dropped species has neither. Take back the notices in `withdrawn`, and then add those in `notices`. This is the late position's message, with line breaks added:
 ```json
@@ -109,6 +109,10 @@ A subscription's *boundary* is the end of the archive when it's made or changed.
 - It can't tell that a file was only half written when it began. It takes that for a shorter version, or if the writer didn't empty it first, for a mixed one. So have a station write a new file, and `mv` it into place.
 - It can't see a file beyond a pipe, as in `cat station.csv | midflight import hub`.
 - It reads the file twice and compares a CRC-64 of each megabyte, so it would miss a file that changed in just the same way during both readings.
+
+**A backup that's unpacked over a hub** leaves the later messages in the inboxes. While an inbox shows a message that's numbered above the last that its subscription has sent, `status` prints `ann: BROKEN, its inbox has messages that it never sent`. It's then like any broken subscription, except that `read` leaves those messages unprinted and in place. Empty the inbox when you unsubscribe, since `read` can't tell them apart after that.
+- It can't notice later messages that have already been read or moved away. Then `status` says `up to date`, while the researcher's file tells of positions that the hub no longer has. The same goes for a proper restore.
+- It goes only by the files' numbers, so it misses a wrong message with a number that was really sent.
 
 ## Limits
 - Each command but `visits` holds the whole archive in memory, though `unsubscribe` seldom needs to. A million positions take about 135 MB and 0.2 s to load, and about a second to import.
@@ -149,7 +153,7 @@ When importing:
 - No try waits for an inbox that another process holds. Once its input has ended, the importer does keep trying such an inbox, and that it gives up on a stuck one is only tested.
 
 When delivering:
-- A subscription is compared with the archive before a delivery shows any message, and before a change is saved. The archive is read after the subscription for that.
+- A subscription is compared with the archive and its inbox before a delivery shows any message, and before a change is saved. The archive is read after the subscription for that.
 - A delivery, a change and `unsubscribe` each lock the subscription before they read its file. That they keep the lock to the end is only tested.
 - A message is first written under a hidden name, then recorded as sent, and only then shown, all before the next one is begun. Showing one that a crash left hidden is only tested.
 - A message is sent only if the inbox has room for it, and BEHIND is put there before the message that fills it. BEHIND comes off only an inbox that has room and was owed nothing. Counting the messages that are already there is only tested.

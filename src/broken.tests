@@ -327,3 +327,32 @@ test "whatever outlives a restore, Ann reads only of what the hub has, or is tol
       == succeed("recount hub ann")
   })
 }
+
+test "one stray message breaks a subscription, whatever the archive, and keeps a hidden one hidden" {
+  with_tool(() => {
+    make_hub(each(stork, stork.replace("A1", "A2")), sealed)
+    write_file("hub/subscriptions/ann/inbox/.000000000001.staged", "message 1\n")
+    write_file(message_path(each(2, 1000)), "stray\n")
+    expect_broken(never_sent)
+
+    if each(true, false) { write_file(head_path, "") }
+    _ = succeed("unsubscribe hub ann")
+    expect read_file(message_path(1)) is none
+  })
+}
+
+test "the messages of an ended or damaged subscription are still read" {
+  with_tool(() => {
+    make_hub(stork, sealed)
+    write_file(message_path(1), "message 1\n")
+    match each(0..3) {
+      0 => remove_file(subscription_path)
+      1 => write_file(subscription_path, "[]")
+      else => write_file(subscription_path, sealed.replace(`"sent":1`, `"sent":0`))
+    }
+
+    reading = run_command("read hub ann --pipe")
+    expect reading.exit_code == 1 and reading.stdout == "message 1\n"
+    expect not reading.stderr.contains(never_sent)
+  })
+}

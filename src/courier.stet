@@ -6,7 +6,7 @@
 // meanwhile.
 import io
 import ./archive { Archive, Damaged }
-import ./home { Home, NotSubscribed, Unreadable }
+import ./home { Home, NeverSent, NotSubscribed, Unreadable }
 import ./inbox { Inbox }
 import ./message
 import ./sealed { Altered }
@@ -45,10 +45,11 @@ pub fn fix_boundary(home: Home, edit archive: Archive, terms: Terms) {
 
   _lock = home.lock()
   archive.refresh()
-  var subscription = home.load(edit archive) catch NotSubscribed {} {
+  var subscription = home.load(edit archive).subscription catch NotSubscribed {} {
     // A read of an ended subscription would take the new one's messages for more of its own.
     _no_reader = home.inbox().lock_for_reading()
     if not home.inbox().unread().is_empty() { fail OldMessages {} }
+    home.inbox().sync()  // Or a power cut could bring back those that were removed by hand.
     Subscription(terms, archive.catalog)
   }
 
@@ -69,6 +70,7 @@ pub fn unsubscribe(home: Home, hub: Path) {
     if e is not Unreadable(_)
         | Altered(_)
         | Mismatch(_)
+        | NeverSent(_)
         | io.Error(io.Error { reason: :missing, .. }) {
       fail e
     }
@@ -79,7 +81,8 @@ pub fn unsubscribe(home: Home, hub: Path) {
 
 // Loading the archive is slow, so that's done only if there's a hidden message to decide about.
 fn finish_sending_if_sound(home: Home, hub: Path) {
-  subscription = home.load_without_archive()
+  (sealed, _) = home.read_with_inbox()
+  subscription = sealed.open()
   if not home.inbox().is_staged(subscription.sent) { return }
 
   {
@@ -87,7 +90,7 @@ fn finish_sending_if_sound(home: Home, hub: Path) {
     _ = home.load(edit archive)
   } catch Damaged {} {}  // That's no fault of the subscription's.
 
-  finish_sending(home, subscription)
+  _ = finish_sending(home, subscription)
 }
 
 // Delivers all that's live. With `with_history` it also delivers history, but just enough to be
@@ -134,26 +137,28 @@ fn deliver(home: Home, edit archive: Archive, with_history: Bool, wait: Duration
     last Subscription.backlog returned owed and owed.is_empty()
   }
 
-  // The inbox is counted once, while others are kept out and no earlier message is still hidden.
+  // The inbox is listed once, while others are kept out. That comes before any message is shown, so
+  // none is counted twice, and none is sent while an earlier one is still hidden.
   claim Inbox.unread.calls.size <= 1
   claim before Home.load(_, _) { Home.try_lock returned some(_) }
-  claim before Inbox.unread(_) { finish_sending returned _ }
+  claim before Inbox.unread(_) { Inbox.reveal_staged never called }
+  claim before send(_, _, _, _, _) { finish_sending returned _ }
 
   // A broken subscription gets nothing, not even a message that a crash left hidden.
   claim before Inbox.reveal_staged(_, _) { Home.load returned _ }
 
   _lock = home.try_lock(wait) else return :busy
-  var subscription = home.load(edit archive)
-  finish_sending(home, subscription)
+  loaded = home.load(edit archive)
+  var subscription = loaded.subscription
+  unread = loaded.unread.size + finish_sending(home, subscription)
 
   inbox = home.inbox()
-  unread = inbox.unread().size
   var room = subscription.terms.capacity - unread
   var history_left = if with_history { 1 + unread / files_per_message } else { 0 }
   while room > 0 and subscription.advance(archive.catalog, history_left > 0) is some(step) {
     invariant last Home.load returned saved
       and last Inbox.unread returned found
-      and found.size + send.calls.size + room == saved.terms.capacity
+      and found.size + Inbox.reveal_staged.calls.size + room == saved.subscription.terms.capacity
 
     // The mark comes first, so that not even a crash can leave an inbox full without it.
     if room == 1 { inbox.mark_behind() }
@@ -180,11 +185,11 @@ fn deliver(home: Home, edit archive: Archive, with_history: Bool, wait: Duration
   if room > 0 { :owed_history } else { :full }
 }
 
-// Whether the saved capacity allows so many more messages than this turn has found and sent.
+// Whether the saved capacity allows so many more messages than this turn has found and shown.
 spec fn has_room_for(more: Int) -> Bool {
   last Home.load returned saved
     and last Inbox.unread returned found
-    and found.size + send.calls.size + more <= saved.terms.capacity
+    and found.size + Inbox.reveal_staged.calls.size + more <= saved.subscription.terms.capacity
 }
 
 spec fn is_marked() -> Bool { Inbox.mark_behind returned _ and Inbox.unmark never called }
@@ -201,13 +206,14 @@ fn send(home: Home, inbox: Inbox, after: Subscription, sent: message.Message, ar
   inbox.reveal_staged(sent.number)
 }
 
-// Reveals the last message, if a crash came between its save and that.
-fn finish_sending(home: Home, subscription: Subscription) {
+// Reveals the last message, if a crash came between its save and that. Returns how many more
+// messages the inbox shows.
+fn finish_sending(home: Home, subscription: Subscription) -> Size {
   inbox = home.inbox()
-  if inbox.is_staged(subscription.sent) {
-    home.sync()
-    inbox.reveal_staged(subscription.sent)
-  }
+  if not inbox.is_staged(subscription.sent) { return 0 }
+  home.sync()
+  inbox.reveal_staged(subscription.sent)
+  1
 }
 
 // Takes turns until the inbox is up to date or full.

@@ -27,8 +27,15 @@ fn subscribe(edit archive: Archive, unread: Size) -> Home {
     message_size: 1,
   })
 
-  for at in 0..unread {
-    Fs.files["hub/subscriptions/ann/inbox/{(1_000_000 + at).zero_pad(12)}.json"] = []
+  // A file from before there were checksums can be told that it has sent them.
+  path: Path = "hub/subscriptions/ann/subscription.json"
+  saved = io.read_text(path)
+  io.save(
+    path,
+    saved.cut_text(`,"position_checksums"`).0.replace(`"sent":0`, "\"sent\":{unread}") + "}",
+  )
+  for number in 1..=unread {
+    Fs.files["hub/subscriptions/ann/inbox/{number.zero_pad(12)}.json"] = []
   }
 
   ann
@@ -43,7 +50,7 @@ test "a backfill doesn't list a large inbox again for each message" {
   publish(edit archive, 30)
   ann = subscribe(edit archive, unread: 10_000)
   expect catch_up(ann, edit archive) is :current
-  expect ann.load(edit archive).sent == 30
+  expect ann.load_without_archive().sent == 10_000 + 30
   expect 10_000 <= names_listed() <= 50_000
 }
 
@@ -59,7 +66,7 @@ test "whoever delivers and whatever is owed, a message costs no more in a larger
   }
 
   expect catch_up(ann, edit archive) is :current
-  sent = ann.load(edit archive).sent
+  sent = ann.load_without_archive().sent - unread
   expect sent == archive.catalog.count("stork")
 
   // Each of the two commands has to count the inbox, and the rest is shared among the messages.
@@ -74,6 +81,6 @@ test "a turn delivers all that's live, and only a little of a long backfill" {
   publish(edit archive, 5)
   expect take_turn(ann, edit archive, with_history: true, wait: 0s) is :owed_history
 
-  backlog = ann.load(edit archive).backlog(archive.catalog)
+  backlog = ann.load_without_archive().backlog(archive.catalog)
   expect backlog.live == 0 and backlog.history == 20 - history_sent
 }

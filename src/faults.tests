@@ -1,11 +1,12 @@
 // Several commands at once, and every kill, power cut and disk failure, on a simulated machine.
 // Each test ends with the same audit of what the researcher received.
+import io
 import json
 import sim
 import tasks
 import server/scenarios {
-  becomes_true, check_all_or_nothing, check_concurrent, power_loss, read_file, remove_file,
-  run_command, start_command, wait, write_file,
+  becomes_true, check_all_or_nothing, check_concurrent, main_host, power_loss, read_file,
+  remove_file, run_command, start_command, wait, write_file,
 }
 import ./main
 import ./message { Message }
@@ -149,16 +150,68 @@ test "wherever a command is when a station imports, a sound subscription isn't c
     (first, second) = each(
       ("status hub", "import hub north"),
       ("catch-up hub ann", "import hub north"),
+      ("read hub ann --pipe", "import hub north"),
       ("import hub north", "status hub"),
+      ("import hub north", "read hub ann --pipe"),
     )
     operation = each(1..=150)
-    (paused, meanwhile) =
-      sim.pause_at_file_operation(operation, 1m, () => run_command(first), _ => run_command(second))
+
+    // A read may wait for the suspended command, whose file operation times out after 30 s.
+    pause = if second.starts_with("read") { 10s } else { 1m }
+    (paused, meanwhile) = sim.pause_at_file_operation(
+      operation,
+      pause,
+      () => run_command(first),
+      _ => run_command(second),
+    )
 
     if operation == 150 { expect meanwhile is none }  // So no operation was left out.
     for outcome in [paused, meanwhile else return] {
       expect outcome.exit_code is 0 | 3 and not outcome.stderr.contains("can't deliver")
     }
+  })
+}
+
+test "nor wherever status is when it's ended and made afresh, with fewer messages or more" {
+  with_history(() => {
+    one_each = "subscribe hub ann --species stork --area {Region.wetland.box} --message-size 1"
+    (first, second) = each((one_each, subscribe_wetland), (subscribe_wetland, one_each))
+    _ = succeed(first)
+    operation = each(1..=60)
+    (status, meanwhile) = sim.pause_at_file_operation(
+      operation,
+      1m,
+      () => run_command("status hub"),
+      _ => {
+        _ = succeed("unsubscribe hub ann")
+        _ = run_command("read hub ann --pipe")
+        _ = succeed(second)
+      },
+    )
+
+    if operation == 60 { expect meanwhile is none }  // So no operation was left out.
+    expect status.exit_code is 0 | 3
+  })
+}
+
+test "nor if the power fails as it's made afresh, after its old messages were removed by hand" {
+  with_history(() => {
+    _ = succeed(subscribe_wetland)
+    _ = succeed("unsubscribe hub ann")
+    main_host().run_function(
+      () => for number in 1..=2 {
+        io.remove(
+          "hub/subscriptions/ann/inbox/{number.zero_pad(12)}.json",
+          durable: false,
+        ) catch e {
+          panic("{e}")
+        }
+      }
+    )
+
+    _ = simulate(() => run_command(subscribe_wetland))
+    power_loss()
+    expect run_command("status hub").exit_code is 0 | 3
   })
 }
 

@@ -28,6 +28,17 @@ pub Unreadable is Shown {
   fn text(self) -> LogLine { "subscription.json is damaged: {@why}" }
 }
 
+// The inbox has a message that's numbered above the subscription's last, as after a backup has been
+// unpacked over the hub.
+pub data NeverSent {}
+
+pub NeverSent is Shown {
+  fn text(self) -> LogLine { "its inbox has messages that it never sent" }
+}
+
+// A sound subscription, and the numbers of the messages that were found in its inbox.
+pub data Loaded { subscription: Subscription, unread: List<Size> }
+
 pub type Home { folder: io.Folder }
 
 pub fn labels(hub: io.Folder) -> List<Label> {
@@ -68,10 +79,27 @@ fn Home.read(self) -> Sealed {
   json.decode_saved<Sealed>(saved) catch why { fail Unreadable { why } }
 }
 
-// Brings the archive up to date, and fails unless the subscription belongs with it.
-pub fn Home.load(self, edit archive: Archive) -> Subscription {
+// Like `read`, but also lists the inbox, and fails if that has a message which was never sent.
+pub fn Home.read_with_inbox(self) -> (Sealed, List<Size>) {
+  // Without the lock, others may send more before the listing, or begin a new subscription. Either
+  // replaces the file, which is held open so that no later one can be given its inode.
+  held = @folder.open(file_name) catch io.Error { reason: :missing, .. } { fail NotSubscribed {} }
+  sealed = @read()
+  sent = sealed.open().sent
+  unread = @inbox().unread()
+  if unread.any(number => number > sent)
+      and @folder.stat(file_name) is some(now)
+      and now.is_same_file(held.stat()) {
+    fail NeverSent {}
+  }
+
+  (sealed, unread)
+}
+
+// Brings the archive up to date, and fails unless the subscription belongs with it and its inbox.
+pub fn Home.load(self, edit archive: Archive) -> Loaded {
   claim if succeeds {
-    last Sealed.open_with returned opened and identical(opened, result)
+    last Sealed.open_with returned opened and identical(opened, result.subscription)
   }
 
   // In the other order, a delivery in between would make a sound subscription look broken.
@@ -79,9 +107,9 @@ pub fn Home.load(self, edit archive: Archive) -> Subscription {
     after Home.read(_) returned _ { Archive.refresh returned _ }
   }
 
-  sealed = @read()
+  (sealed, unread) = @read_with_inbox()
   archive.refresh()
-  sealed.open_with(archive.catalog)
+  Loaded { subscription: sealed.open_with(archive.catalog), unread }
 }
 
 // Like `load`, for those who neither save the subscription nor report on it.

@@ -4,9 +4,10 @@ import io
 import tasks
 import ./archive { Archive }
 import ./courier
-import ./home { Home, Label }
+import ./home { Home, Label, NotSubscribed, Unreadable }
 import ./inbox { Inbox }
 import ./output { Output }
+import ./sealed { Altered }
 
 // A follower also looks this often, in case an importer was killed before it had delivered.
 const look_interval = 5s
@@ -17,7 +18,9 @@ pub fn read_all(hub: Path, label: Label, output: Output, follows: Bool) {
   inbox = subscribed.inbox()
   _lock = inbox.lock_for_reading()
   inbox.sync()
-  _ = print_unread(inbox, output)  // What's already here can be read even if the archive can't.
+
+  // What's already here can be read even if the archive can't.
+  _ = print_unread(subscribed, inbox, output)
   var archive = Archive.load(io.Folder.open_to_read(hub))
   if not follows {
     return read_until_current(subscribed, inbox, output, edit archive)
@@ -40,20 +43,32 @@ fn read_until_current(home: Home, inbox: Inbox, output: Output, edit archive: Ar
       wait: forever,
     ) catch io.Error(e) {
       // If the inbox has filled its disk, reading makes room.
-      if e.reason is :full and print_unread(inbox, output) > 0 { continue }
+      if e.reason is :full and print_unread(home, inbox, output) > 0 { continue }
       fail e
     }
 
-    _ = print_unread(inbox, output)
+    _ = print_unread(home, inbox, output)
     if outcome is :current { return }
   }
 }
 
 // Returns how many messages there were.
-fn print_unread(inbox: Inbox, output: Output) -> Size {
-  numbers = inbox.unread_without_gaps()
+fn print_unread(home: Home, inbox: Inbox, output: Output) -> Size {
+  var numbers = inbox.unread_without_gaps()
+  if numbers.is_empty() { return 0 }
+
+  // This comes after the listing, so that it counts all that were really sent.
+  if last_sent(home) is some(sent) { numbers.retain(number => number <= sent) }
   for number in numbers { print_and_remove(inbox, output, number) }
   numbers.size
+}
+
+// An ended or damaged subscription can't say, but its messages can still be read.
+fn last_sent(home: Home) -> Size? {
+  home.load_without_archive().sent catch e {
+    if e is not NotSubscribed(_) | Unreadable(_) | Altered(_) { fail e }
+    none
+  }
 }
 
 fn print_and_remove(inbox: Inbox, output: Output, number: Size) {

@@ -76,10 +76,14 @@ test "wherever the power fails in a read into a file, no message is lost" {
 
 test "a message whose file couldn't be synced stays in the inbox" {
   set_up()
-  inbox = Home.open(io.Folder.open_to_edit("hub"), "ann").inbox()
+  ann = Home.open(io.Folder.open_to_edit("hub"), "ann")
+  inbox = ann.inbox()
   output = Output.open(allows_pipe: false)
   Disk.failing_syncs = 1
-  with Stdout = Redirected {} { expect print_unread(inbox, output) fails io.Error { .. } }
+  with Stdout = Redirected {} {
+    expect print_unread(ann, inbox, output) fails io.Error { .. }
+  }
+
   expect inbox.unread() == [1, 2]
 }
 
