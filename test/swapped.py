@@ -134,3 +134,28 @@ for name, swap, is_refused in [
             else:
                 assert rows == sent
                 assert ending == (0, f"{len(sent)} imported, 0 already known, 0 rejected\n", "")
+
+# The hub is swapped while an import waits for its turn, and a follower for its next message.
+MOVED = "midflight: the hub was moved or replaced\n"
+with case("hub replaced"):
+    run("import", "hub", input=stork("A"))
+    with open("station.csv", "w") as file:
+        file.write(stork("B"))
+    with open("ann.jsonl", "a") as file, running("read", "hub", "ann", "--follow", stdout=file) as follower:
+        wait_until(lambda: not os.listdir(INBOX))
+        with held_up_import("station.csv", meanwhile="cp -a hub copy; mv hub old; mv copy hub") as importer:
+            assert outcome(importer) == (1, "", MOVED)
+        assert outcome(follower) == (1, None, MOVED)
+    assert archived("hub") == archived("old") == [stork("A")]
+
+# Only the folder that the path leads to matters.
+for name, swap, ending in [
+    ("hub's link pointed elsewhere", "cp -a real copy; ln -sfn copy hub", (1, "", MOVED)),
+    ("hub's link made afresh", "mv real moved; ln -sfn moved hub", (0, "1 imported, 0 already known, 0 rejected\n", "")),
+]:
+    with case(name):
+        shell("mv hub real; ln -s real hub")
+        with open("station.csv", "w") as file:
+            file.write(stork("A"))
+        with held_up_import("station.csv", meanwhile=swap) as importer:
+            assert outcome(importer) == ending

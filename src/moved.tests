@@ -1,0 +1,74 @@
+// Importers and followers whose hub is moved or replaced as they run.
+import io
+import server/scenarios {
+  CommandResult, HostProcess, main_host, read_file, run_command, start_command, wait,
+}
+import ./main
+
+with scenarios
+
+const header = "species,bird,time,lat,lon\n"
+const complaint = "midflight: the hub was moved or replaced\n"
+
+fn arrival(bird: Str) -> Text { "stork,{bird},2027-03-01T09:00:00.000Z,52,13\n" }
+
+// Runs a scene in which Ann's inbox has the arrival of stork A.
+fn with_hub(scene: fn()) {
+  scenarios.run(main.main, autostart: false, () => {
+    expect run_command("subscribe hub ann --species stork --area 50,10,55,15").exit_code == 0
+    expect run_command("import hub", input: arrival("A")).exit_code == 0
+    scene()
+  })
+}
+
+type Swap = moved_away | replaced_by_copy | deleted_for_copy
+
+fn Swap.apply(self) {
+  main_host().run_function(() => {
+    {
+      if self is not :moved_away { copy_hub() }
+      if self is :deleted_for_copy { io.remove_tree("hub") } else { io.rename("hub", "old") }
+      if self is not :moved_away { io.rename("copy", "hub") }
+    } catch e {
+      panic("{e}")
+    }
+  })
+}
+
+fn copy_hub() {
+  io.make_folders("copy/subscriptions/ann/inbox")
+  to = io.Folder.open_to_edit("copy")
+  for entry in io.walk("hub", enter: _ => true) {
+    if entry.stat.kind is :file { to.save(entry.name, io.read(entry.path)) }
+  }
+}
+
+fn ending(process: HostProcess, patience: Duration) -> CommandResult? {
+  exit_code = try process.wait_for_exit(patience)
+  CommandResult { exit_code, stdout: process.stdout(), stderr: process.stderr() }
+}
+
+test "a connected station's importer stops at its next batch, or at the end of its input" {
+  with_hub(() => {
+    station = start_command("import hub")
+    station.type_text(arrival("B"))
+    wait(1s)
+    each(Swap.all).apply()
+    if each(true, false) { station.type_text(arrival("C")) } else { station.close_input() }
+
+    expect ending(station, 1s) == CommandResult { exit_code: 1, stderr: complaint }
+    for path in ["hub/positions.csv", "old/positions.csv"] {
+      if read_file(path) is some(rows) { expect rows == header + arrival("A") + arrival("B") }
+    }
+  })
+}
+
+test "a follower stops within about 5 s" {
+  with_hub(() => {
+    follower = start_command("read hub ann --pipe --follow")
+    wait(1s)
+    stdout = follower.stdout()
+    each(Swap.all).apply()
+    expect ending(follower, 5s) == CommandResult { exit_code: 1, stdout, stderr: complaint }
+  })
+}
