@@ -1,5 +1,7 @@
 // Importers and followers whose hub is moved or replaced as they run.
 import io
+import sim
+import tasks
 import server/scenarios {
   CommandResult, HostProcess, main_host, read_file, run_command, start_command, wait,
 }
@@ -70,5 +72,77 @@ test "a follower stops within about 5 s" {
     stdout = follower.stdout()
     each(Swap.all).apply()
     expect ending(follower, 5s) == CommandResult { exit_code: 1, stdout, stderr: complaint }
+  })
+}
+
+test "wherever an import is when its hub is replaced, success means that the hub has its positions" {
+  with_hub(() => {
+    swap = each(Swap.replaced_by_copy, Swap.deleted_for_copy)
+    operation = each(1..=200)
+    (outcome, meanwhile) = sim.pause_at_file_operation(
+      operation,
+      10s,
+      () => run_command("import hub", input: arrival("B")),
+      _ => swap.apply(),
+    )
+
+    if operation == 200 { expect meanwhile is none }  // So no operation was left out.
+    if outcome.exit_code == 0 {
+      expect run_command("import hub", input: arrival("B")).stdout
+        == "0 imported, 1 already known, 0 rejected\n"
+    } else {
+      expect outcome.exit_code == 1 and outcome.stdout == "" and outcome.stderr.ends_with(complaint)
+    }
+  })
+}
+
+test "wherever a follower is when its hub is replaced, it stops or has the new hub's messages" {
+  with_hub(() => {
+    swap = each(Swap.replaced_by_copy, Swap.deleted_for_copy)
+    operation = each(1..=150)
+    (follower, meanwhile) = sim.pause_at_file_operation(
+      operation,
+      10s,
+      () => {
+        started = start_command("read hub ann --pipe --follow")
+        wait(1s)
+        started
+      },
+      _ => {
+        swap.apply()
+        if swap is :replaced_by_copy { _ = run_command("import old", input: arrival("stray")) }
+      },
+    )
+
+    if operation == 150 { expect meanwhile is none }  // So no operation was left out.
+    if meanwhile is none { return follower.signal(:kill) }
+    expect run_command("import hub", input: arrival("B")).exit_code == 0
+    var received = ""
+    if ending(follower, 6s) is some(outcome) {
+      expect outcome.exit_code == 1 and outcome.stderr == complaint
+      received = run_command("read hub ann --pipe").stdout
+    }
+
+    expect run_command("visits", input: follower.stdout() + received)
+      == run_command("recount hub ann")
+    follower.signal(:kill)
+  })
+}
+
+test "a follower also stops while a stuck process holds its inbox" {
+  with_hub(() => {
+    _ = tasks.all(
+      () => main_host().run_function(() => {
+        _lock = io.lock("hub/subscriptions/ann/") catch e { panic("{e}") }
+        _ = tasks.sleep(1m)
+      }),
+      () => {
+        wait(100ms)
+        follower = start_command("read hub ann --pipe --follow")
+        wait(20s)
+        Swap.replaced_by_copy.apply()
+        expect ending(follower, 6s)?.stderr == complaint
+      },
+    )
   })
 }
