@@ -22,6 +22,7 @@
 16. No other line is rejected as a failed fix, even if it has one 0 or is otherwise bad.
 17. `read` never removes a message that it wrote to a file which had already lost its name.
 18. Every imported position is a whole line that a station sent. An import of a file succeeds only if it has read all of one version.
+19. An import that reports success put its positions in the hub that I named.
 
 ## Other rules that a user would notice
 - Every position of a subscribed species matches, inside the area or not, since only a position outside it shows that a bird has left.
@@ -57,6 +58,7 @@
 - `read` into a file syncs it after each message, before removing that message. If it can't open or sync the file, it fails, and the message stays.
 - An output file counts as deleted or replaced once the name that it was opened by is gone, other than by a rename, even if it has another hard link. `read` finds that out at its next message, so a follower with nothing to print runs on.
 - A new subscription is refused while an ended one's messages are still in the inbox, or its `read` is still running. A follower notices the end within 5 s, and exits with 1.
+- A hub that's deleted counts as moved. One that's put back before a command next looks doesn't. A `read` without `--follow` finishes in the folder where it began.
 - A damaged archive or subscription file is reported, and never saved over. Nor is a subscription that doesn't match the archive, so `subscribe` refuses it.
 - A subscription matches if the archive still begins with the positions that it has had or is owed as history, in the same order, for each species that it has ever followed. Other species don't matter, and importing the lost positions again in their first order makes it sound again.
 - `recount` works for a damaged subscription if its file can still be read and its terms are unchanged. Otherwise it reports the damage, since it can't know what to count.

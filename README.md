@@ -114,6 +114,12 @@ A subscription's *boundary* is the end of the archive when it's made or changed.
 - It can't notice later messages that have already been read or moved away. Then `status` says `up to date`, while the researcher's file tells of positions that the hub no longer has. The same goes for a proper restore.
 - It goes only by the files' numbers, so it misses a wrong message with a number that was really sent.
 
+**The hub itself.** Once its path no longer leads to the folder in which an importer began, that publishes no further batch. By its next batch or the end of its input, it says `the hub was moved or replaced`, and exits with 1, without totals. Send the same input again. A follower stops likewise within about 5 s, though it first finishes loading the archive, refilling its inbox or waiting for a pipe to take a message.
+- A batch that was already being written may still go to the old folder. The import then fails all the same.
+- An import that ends between a hub's being copied and the copy's taking its place reports success, and the copy lacks its positions.
+- Only the folder counts, so this doesn't notice files that are swapped inside it. A relative path starts from the command's working folder, wherever that's moved to.
+- Other commands don't look, and may finish in the old folder.
+
 ## Limits
 - Each command but `visits` holds the whole archive in memory, though `unsubscribe` seldom needs to. A million positions take about 135 MB and 0.2 s to load, and about a second to import.
 - Delivering them takes about 2 s if each bird's came in order of time. If they came in random order it takes about 9 s, and grows with the square of their number, to 2 minutes for four million.
@@ -146,7 +152,7 @@ A subscription is *owed* the positions that it hasn't had yet, and any revision 
 **The order of one command's steps.** These say only which steps come before which. That each step uses the right file, and what the disk and the locks then do, is only tested.
 
 When importing:
-- An import prints its totals only after it has published every batch of positions that it got from its input.
+- An import prints its totals only after it has published every batch of positions that it got from its input, and has since checked that the hub is still in its place. It also checks that before it changes positions.csv, once it has its turn. That the check notices a move is only tested.
 - It checks positions.csv before it adds to it, syncs new lines before head.json counts them, and adds none if it already knew all the positions. That the check finds damage is only tested.
 - It reads no line after one that it has found to be a header with other columns. Recognizing such a header is only tested.
 - After its last batch, it tries to deliver to every subscription that it finds. An error from an inbox doesn't stop it, though a panic would.

@@ -6,6 +6,7 @@
 import crc
 import io
 import json { Json }
+import ./anchor { Anchor }
 import ./catalog { Catalog }
 import ./position { Position }
 
@@ -78,8 +79,8 @@ fn read_head(hub: io.Folder) -> Head {
 }
 
 // Adds the positions that the archive lacks, all or none of them, and returns how many those were.
-// They're durable when this returns.
-pub fn Archive.publish(edit self, positions: [Position]) -> Size {
+// They're durable when this returns. It fails if the hub is no longer where `anchor` says.
+pub fn Archive.publish(edit self, positions: [Position], anchor: Anchor) -> Size {
   claim (old @catalog).is_start_of(@catalog)
   claim if succeeds {
     every given in positions { @catalog.holds(given) }
@@ -97,6 +98,11 @@ pub fn Archive.publish(edit self, positions: [Position]) -> Size {
 
   claim before io.Appender.add(_, _) { io.Appender.cut_to returned _ }
 
+  // The wait for a turn may be long, so the hub is seen to be in its place after that.
+  claim before io.Appender.cut_to(_, _) {
+    after io.Folder.open_appender(_, _) returned _ { Anchor.check returned _ }
+  }
+
   // Lines are durable before a head counts them, and a head counts them before they're delivered or
   // reported.
   claim before io.Folder.save(_, _, _, _) {
@@ -108,9 +114,11 @@ pub fn Archive.publish(edit self, positions: [Position]) -> Size {
       and after io.Appender.add(_, _) returned _ { io.Folder.save(_, head_name) returned _ }
   }
 
+  anchor.check()
   @refresh()  // Most of the reading is done here, so that other importers needn't wait for it.
 
   var log = @hub.open_appender(log_name, @bookmark.take())
+  anchor.check()
   spec glimpsed = @catalog
   @refresh()
   spec found = @catalog

@@ -47,12 +47,13 @@ test "a running importer refuses just the archives that a new command would, and
   is_known: Bool,
 ) {
   var ours = load(), other = load()
-  var count = other.publish([stork(0)])
+  hub = Anchor("hub")
+  var count = other.publish([stork(0)], hub)
   for turn in turns {
     match turn {
-      :ours_publishes => count += ours.publish([stork(count)])
+      :ours_publishes => count += ours.publish([stork(count)], hub)
       :ours_looks => ours.refresh()
-      :other_publishes => count += other.publish([stork(count)])
+      :other_publishes => count += other.publish([stork(count)], hub)
     }
   }
 
@@ -61,10 +62,10 @@ test "a running importer refuses just the archives that a new command would, and
   is_readable = (load().catalog.count("stork") == count) catch Damaged {} { false }
   batch = [stork(if is_known { 0 } else { count })]
   if is_readable {
-    count += ours.publish(batch)
+    count += ours.publish(batch, hub)
     expect load().catalog.count("stork") == count
   } else {
-    expect ours.publish(batch) fails Damaged {}
+    expect ours.publish(batch, hub) fails Damaged {}
     expect (contents_of(log_name), contents_of(head_name)) == before
   }
 }

@@ -1,5 +1,6 @@
 // What deliveries cost when an inbox holds a great many messages.
 import system { FakeDisk }
+import ./anchor { Anchor }
 import ./area { Area }
 import ./position { Position }
 import ./rounds { Rounds }
@@ -9,11 +10,14 @@ with Fs, Disk, FileInfo, FileControl = FakeDisk.new()
 
 fn publish(edit archive: Archive, minutes: Int) {
   first = archive.catalog.count("stork")
-  _ = archive.publish(List.filled_by(minutes, at => Position {
-    species: "stork",
-    bird: "a",
-    fix: fix_at(first + at, :marsh),
-  }))
+  _ = archive.publish(
+    List.filled_by(minutes, at => Position {
+      species: "stork",
+      bird: "a",
+      fix: fix_at(first + at, :marsh),
+    }),
+    Anchor("hub"),
+  )
 }
 
 // Subscribes Ann to messages of one position, and puts so many unread ones in her inbox.

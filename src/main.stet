@@ -2,6 +2,7 @@
 import cli
 import format { Flat }
 import io
+import ./anchor { Anchor }
 import ./archive { Archive }
 import ./area { Area }
 import ./courier
@@ -27,7 +28,7 @@ claim never uses Inbox.unmark except [courier.deliver]
 claim never uses Inbox.remove except [reader.print_and_remove]
 
 // No command gives the archive a failed fix.
-claim before Archive.publish(_, batch) { feed.has_no_failed_fix(batch) }
+claim before Archive.publish(_, batch, _) { feed.has_no_failed_fix(batch) }
 
 // Tells researchers when birds enter or leave an area.
 data Midflight { command: Command }
@@ -89,26 +90,46 @@ fn import_positions(hub: Path, file: Path?) -> Exit {
   // It reports nothing until every batch has been published.
   claim before Console.print(_) {
     after Feed.next_batch(_) returned batch {
-      batch.is_empty() or Archive.publish(_, batch) returned _
+      batch.is_empty() or Archive.publish(_, batch, _) returned _
     }
   }
 
   // Nor until it has gone round the inboxes since its last batch.
   claim before Console.print(_) {
-    after Archive.publish(_, _) returned _ { Rounds.deliver_to_all returned _ }
+    after Archive.publish(_, _, _) returned _ { Rounds.deliver_to_all returned _ }
+  }
+
+  // Nor unless the hub has been seen in its place since then, and since the input ended.
+  claim before Console.print(_) {
+    after Feed.next_batch(_) returned _ { Anchor.check returned _ }
+      and after Archive.publish(_, _, _) returned _ { Anchor.check returned _ }
   }
 
   // No line is read after a header that names other columns.
   claim before Feed.take_line(_, _, _) { Feed.take_line never returned false }
 
   var feed = Feed.open(file)
-  var archive = Archive.load(io.Folder.open_or_create(hub))
+  io.make_folders(hub)
+  anchor = Anchor(hub)
+  (imported, known) = publish_all(hub, anchor, edit feed) catch e {
+    anchor.check()  // A hub that's gone can cause any failure, and is the one to report.
+    fail e
+  }
+
+  anchor.check()
+  Console.print("{imported} imported, {known} already known, {feed.rejected} rejected")
+  if feed.rejected == 0 { :done } else { :failed }
+}
+
+// Returns how many positions were new, and how many were already known.
+fn publish_all(hub: Path, anchor: Anchor, edit feed: Feed) -> (Int, Int) {
+  var archive = Archive.load(io.Folder.open_to_edit(hub))
   var rounds = Rounds(io.Folder.open_to_edit(hub))
   var imported = 0, known = 0
   while not feed.has_ended {
     batch = feed.next_batch()
     if not batch.is_empty() {
-      added = archive.publish(batch)
+      added = archive.publish(batch, anchor)
       imported += added
       known += batch.size - added
     }
@@ -123,8 +144,7 @@ fn import_positions(hub: Path, file: Path?) -> Exit {
   }
 
   rounds.finish(edit archive)
-  Console.print("{imported} imported, {known} already known, {feed.rejected} rejected")
-  if feed.rejected == 0 { :done } else { :failed }
+  (imported, known)
 }
 
 fn subscribe(path: Path, label: Label, wish: Wish) -> Exit {

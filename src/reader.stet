@@ -2,6 +2,7 @@
 import file_watch
 import io
 import tasks
+import ./anchor { Anchor }
 import ./archive { Archive }
 import ./courier
 import ./home { Home, Label, NotSubscribed, Unreadable }
@@ -9,57 +10,77 @@ import ./inbox { Inbox }
 import ./output { Output }
 import ./sealed { Altered }
 
-// A follower also looks this often, in case an importer was killed before it had delivered.
+// A follower also looks this often, in case an importer was killed before it had delivered, or
+// the hub has been moved.
 const look_interval = 5s
+
+// Only a follower has an `anchor`.
+type Reader { home: Home, inbox: Inbox, output: read Output, anchor: read Anchor? }
 
 // Returns once all that the subscription is owed has been printed, unless it `follows`.
 pub fn read_all(hub: Path, label: Label, output: Output, follows: Bool) {
-  subscribed = Home.open(io.Folder.open_to_edit(hub), label)
-  inbox = subscribed.inbox()
-  _lock = inbox.lock_for_reading()
-  inbox.sync()
+  if not follows { return read_from(hub, label, output, none) }
 
-  // What's already here can be read even if the archive can't.
-  _ = print_unread(subscribed, inbox, output)
-  var archive = Archive.load(io.Folder.open_to_read(hub))
-  if not follows {
-    return read_until_current(subscribed, inbox, output, edit archive)
+  anchor = Anchor(hub)
+  read_from(hub, label, output, anchor) catch e {
+    anchor.check()  // A hub that's gone can cause any failure, and is the one to report.
+    fail e
   }
+}
+
+fn read_from(hub: Path, label: Label, output: Output, anchor: read Anchor?) {
+  subscribed = Home.open(io.Folder.open_to_edit(hub), label)
+  reader = Reader { inbox: subscribed.inbox(), home: subscribed, output, anchor }
+  _lock = reader.inbox.lock_for_reading()
+  reader.inbox.sync()
+  _ = reader.print_unread()  // What's already here can be read even if the archive can't.
+  var archive = Archive.load(io.Folder.open_to_read(hub))
+  if anchor is none { return reader.read_until_current(edit archive) }
 
   // The watch starts before the next listing, so no message can arrive unnoticed in between.
   var watch = file_watch.watch_tree(home.inbox_path(hub, label), [])
   loop {
-    read_until_current(subscribed, inbox, output, edit archive)
+    reader.read_until_current(edit archive)
     _ = tasks.limit_waits(look_interval, () => watch.next())
   }
 }
 
-fn read_until_current(home: Home, inbox: Inbox, output: Output, edit archive: Archive) {
+fn Reader.check_anchor(self) {
+  if @anchor is some(anchor) { anchor.check() }
+}
+
+fn Reader.read_until_current(self, edit archive: Archive) {
+  wait = if @anchor is none { forever } else { look_interval }
   loop {
+    @check_anchor()
     outcome = courier.take_turn(
-      home,
+      @home,
       edit archive,
       with_history: true,
-      wait: forever,
+      wait: wait,
     ) catch io.Error(e) {
       // If the inbox has filled its disk, reading makes room.
-      if e.reason is :full and print_unread(home, inbox, output) > 0 { continue }
+      if e.reason is :full and @print_unread() > 0 { continue }
       fail e
     }
 
-    _ = print_unread(home, inbox, output)
+    _ = @print_unread()
     if outcome is :current { return }
   }
 }
 
 // Returns how many messages there were.
-fn print_unread(home: Home, inbox: Inbox, output: Output) -> Size {
-  var numbers = inbox.unread_without_gaps()
+fn Reader.print_unread(self) -> Size {
+  var numbers = @inbox.unread_without_gaps()
   if numbers.is_empty() { return 0 }
 
   // This comes after the listing, so that it counts all that were really sent.
-  if last_sent(home) is some(sent) { numbers.retain(number => number <= sent) }
-  for number in numbers { print_and_remove(inbox, output, number) }
+  if last_sent(@home) is some(sent) { numbers.retain(number => number <= sent) }
+  for number in numbers {
+    @check_anchor()
+    print_and_remove(@inbox, @output, number)
+  }
+
   numbers.size
 }
 

@@ -26,11 +26,10 @@ with Fs, Disk, FileInfo, FileControl = FakeDisk.new()
 // Gives Ann three messages, of which her inbox has room for two.
 fn set_up() {
   var archive = Archive.load(io.Folder.open_or_create("hub"))
-  _ = archive.publish(List.filled_by(3, at => Position {
-    species: "stork",
-    bird: "a",
-    fix: fix_at(at, :marsh),
-  }))
+  _ = archive.publish(
+    List.filled_by(3, at => Position { species: "stork", bird: "a", fix: fix_at(at, :marsh) }),
+    Anchor("hub"),
+  )
 
   ann = Home.create(io.Folder.open_to_edit("hub"), "ann")
   area = Area { south: 50, west: 10, north: 55, east: 15 }
@@ -77,14 +76,12 @@ test "wherever the power fails in a read into a file, no message is lost" {
 test "a message whose file couldn't be synced stays in the inbox" {
   set_up()
   ann = Home.open(io.Folder.open_to_edit("hub"), "ann")
-  inbox = ann.inbox()
   output = Output.open(allows_pipe: false)
+  reader = Reader { inbox: ann.inbox(), home: ann, output, anchor: none }
   Disk.failing_syncs = 1
-  with Stdout = Redirected {} {
-    expect print_unread(ann, inbox, output) fails io.Error { .. }
-  }
+  with Stdout = Redirected {} { expect reader.print_unread() fails io.Error { .. } }
 
-  expect inbox.unread() == [1, 2]
+  expect reader.inbox.unread() == [1, 2]
 }
 
 // What Ann may do to her file while a read has it open. Afterwards she looks for it at `kept_at`.
