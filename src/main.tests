@@ -209,6 +209,30 @@ test "a wrong command line makes nothing" {
   })
 }
 
+test "only --species may be given twice, even with the same value" {
+  with_tool(() => {
+    _ = ok("import hub flight")
+    _ = ok("{subscribe_ann} --species crane --species stork")
+    (command, option, first, second) = each(
+      ("subscribe hub ann --species stork", "--area", "50,10,55,15", "30,10,35,15"),
+      (subscribe_ann, "--min-stay", "1h", "2h"),
+      (subscribe_ann, "--min-absence", "0", "2h"),
+      (subscribe_ann, "--capacity", "1000", "5"),
+      (subscribe_ann, "--message-size", "5", "6"),
+      ("recount hub ann", "--min-stay", "1h", "2h"),
+      ("recount hub ann", "--min-absence", "1h", "0"),
+    )
+
+    before = main_host().edit_disk(disk => disk.files)
+    outcome =
+      run_command("{command} {option} {first} {option}{each(" ", "=")}{each(first, second)}")
+    expect outcome.exit_code == 2 and outcome.stdout == ""
+    expect outcome.stderr.contains("{option} was given twice")
+    expect main_host().edit_disk(disk => disk.files) == before
+    expect ok("read hub ann --pipe --pipe").lines().size == 2
+  })
+}
+
 const subscribe_bo = "subscribe hub bo --species stork --species crane --area 50,10,55,15"
 
 test "an importer delivers to a subscription that was made while it ran" {
