@@ -69,6 +69,8 @@ Then subscribe there, read into a new file, and point the stations at the new hu
 | `recount HUB NAME` | Calculates that list afresh, from all the positions. `--min-stay` and `--min-absence` try other lengths |
 | `unsubscribe HUB NAME` | Ends a subscription, and leaves its inbox as it is |
 
+In `subscribe` and `recount`, giving any option but `--species` twice is a wrong command line, even with the same value. For two areas, make two subscriptions.
+
 The exit code is 1 for a failure or a rejected line, and 2 for a wrong command line or a refused pipe. It's 3 if `subscribe` or `catch-up` stops at a full inbox, or `status` finds one behind. Trouble with an inbox only makes `import` warn.
 
 A header is any line of five cells whose fourth or fifth contains `lat` or `lon`, in any case. `import` skips `species,bird,time,lat,lon`, in any case. Any other header counts as a rejected line and stops the import. The lines before it are imported and delivered, and those after it aren't read. A last line that has no newline is rejected, from a file or a pipe, since it may be unfinished.

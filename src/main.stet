@@ -252,6 +252,9 @@ fn run(command: Command) -> Exit {
 }
 
 fn main() -> u8 {
-  midflight = cli.read<Midflight>("midflight") catch e { return cli.report(e) }
+  midflight = cli.read<Midflight>("midflight", reject_repeats: true) catch e {
+    return cli.report(e)
+  }
+
   run(midflight.command).code catch e { io.report(Exit.failed.code, "midflight: {e}") }
 }
