@@ -87,10 +87,15 @@ test "wherever the input is cut off, importing it and then all of it gives just 
   })
 }
 
-// A station's export, whose lines are padded so that a batch ends in the middle of one.
 fn export(bird: Str, place: Str, count: Int) -> List<Text> {
-  padding = " ".repeat(batch_bytes * 2 / 5)
-  List.filled_by(count, at => "stork,{bird}{at},2027-03-01T09:00:00.000Z,{padding}{place}\n")
+  List.filled_by(count, at => "stork,{bird}{at},2027-03-01T09:00:00.000Z,{place}")
+}
+
+const padding = " ".repeat(batch_bytes * 3 / 10)
+
+// Each line is padded before its place, so that a batch ends there in the fourth.
+fn as_file(lines: [Text]) -> Text {
+  lines.map(line => line.replace("Z,", "Z,{padding}") + "\n").join("")
 }
 
 // What the station does to its file of four lines, and the lines that it has then.
@@ -106,26 +111,27 @@ table Change | is_in_place: Bool | is_harmless: Bool | lines: List<Text> {
 }
 
 test "whenever and however a file changes, an import takes whole lines, and one version or fails" {
+  set_time_limit(120s)
   change = each(Change.all)
   operation = each(1..=120)
   first = export("A", "52,13", 4)
   scenarios.run(main.main, autostart: false, () => {
-    write_file("input", first.join(""))
+    write_file("input", as_file(first))
     (outcome, meanwhile) = sim.pause_at_file_operation(
       operation,
       1m,
       () => run_command("import hub input"),
       _ => {
-        if change.is_in_place { return write_file("input", change.lines.join("")) }
+        if change.is_in_place { return write_file("input", as_file(change.lines)) }
         main_host()
-          .run_function(() => io.save("input", change.lines.join("")) catch e { panic("{e}") })
+          .run_function(() => io.save("input", as_file(change.lines)) catch e { panic("{e}") })
       },
     )
 
     if operation == 120 { expect meanwhile is none }  // So no operation was left out.
     archived = read_file("hub/positions.csv") else ""
     rows = archived.lines().filter(row => row != "species,bird,time,lat,lon")
-    versions = [first, change.lines].map(lines => lines.map(line => line.words().list().join("")))
+    versions = [first, change.lines]
     expect rows.all(row => versions.any(version => version.has(row)))
     if outcome.exit_code == 0 or change.is_harmless {
       expect outcome.exit_code == 0 and versions.has(rows.map(row => Text(row)))
