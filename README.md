@@ -161,13 +161,14 @@ When importing:
 - No try waits for an inbox that another process holds. Once its input has ended, the importer does keep trying such an inbox, and that it gives up on a stuck one is only tested.
 
 When delivering:
-- A subscription is compared with the archive and its inbox before a delivery shows any message, and before a change is saved. The archive is read after the subscription for that.
+- A subscription is compared with the archive and its inbox before a delivery shows any message, and before a change is saved. The archive is read after the subscription for that. It's refused if a listed message is numbered above its last, unless its file is found to have been replaced meanwhile. Finding that out is only tested.
 - A delivery, a change and `unsubscribe` each lock the subscription before they read its file. That they keep the lock to the end is only tested.
 - A message is first written under a hidden name, then recorded as sent, and only then shown, all before the next one is begun. Showing one that a crash left hidden is only tested.
 - A message is sent only if the inbox has room for it, and BEHIND is put there before the message that fills it. BEHIND comes off only an inbox that has room and was owed nothing. Counting the messages that are already there is only tested.
 
 When reading:
 - Without `--pipe`, `read` prints and removes nothing until it has seen that its output is neither a pipe nor a socket.
+- `read` prints no message that's numbered above the subscription's last, if it could load that.
 - `read` removes a message only after printing it and, if /dev/stdout shows that it went to a file, syncing. If the file had a name at the start, it has also checked since printing that it still has. That the check tells a deleted or replaced file from a renamed one is only tested.
 
 **Adding up messages.** Dividing the input into lines, finding the message in one, and saying where a refused one is, are only tested.
@@ -181,6 +182,7 @@ When reading:
 - That deliveries go on until nothing is owed, and what `status` prints. Generated imports, changes and deliveries are compared with a plain model.
 - That lengths at most double the time to deliver a season. test/season.py compares the processor's time for 1.44 million positions.
 - That a subscription is noticed if it's altered or doesn't match the archive. src/broken.tests changes each digit and letter of one, and compares drawn restores with a plain model.
+- That an import takes one version of a file, that a follower stops when its hub is moved, and that a sound subscription isn't called broken. src/feed.tests, src/moved.tests and src/faults.tests make their changes at each file operation of a command. test/swapped.py swaps files and hubs under real ones.
 - That a running importer notices an edit to the archive, and that no `read` mixes an ended subscription's messages with a new one's.
 - That interrupted reads and a finished one give the right visits. src/interrupted.tests cuts messages at every byte, and test/interrupted.py stops real reads.
 - All that involves several processes or the disk. src/faults.tests races and suspends commands, and tries kills, power cuts and disk failures at their file operations. src/reader.tests cuts the power during a read into a file, and test/synced.py follows a real one's system calls. test/outputs.py reads into each kind of output. test/midflight.py kills real processes, and test/large.py uses a million positions.
@@ -190,3 +192,4 @@ When reading:
 - That no position is in the archive twice, whenever it's read. The proofs rely on this, and a command panics if it's false.
 - That a subscription's file is consistent and has no changed value, by its CRC-32, and that it belongs with the archive, by a CRC-32 of each species' positions.
 - That a repeated message matches the first, by its CRC-32.
+- That each block of an imported file is as it was when the import began, by its CRC-64.

@@ -87,19 +87,25 @@ pub fn Home.read_with_inbox(self) -> (Sealed, List<Size>) {
   sealed = @read()
   sent = sealed.open().sent
   unread = @inbox().unread()
-  if unread.any(number => number > sent)
-      and @folder.stat(file_name) is some(now)
-      and now.is_same_file(held.stat()) {
-    fail NeverSent {}
-  }
-
+  if unread.any(number => number > sent) and @still_has(held) { fail NeverSent {} }
   (sealed, unread)
+}
+
+// Whether the subscription's file is still this one.
+fn Home.still_has(self, held: io.File) -> Bool {
+  @folder.stat(file_name) is some(now) and now.is_same_file(held.stat())
 }
 
 // Brings the archive up to date, and fails unless the subscription belongs with it and its inbox.
 pub fn Home.load(self, edit archive: Archive) -> Loaded {
   claim if succeeds {
     last Sealed.open_with returned opened and identical(opened, result.subscription)
+  }
+
+  // No message in the inbox is numbered above its last, unless its file was replaced meanwhile.
+  claim if succeeds {
+    last Inbox.unread returned found
+      and (found.all(number => number <= result.subscription.sent) or Home.still_has returned false)
   }
 
   // In the other order, a delivery in between would make a sound subscription look broken.

@@ -71,6 +71,12 @@ fn Reader.read_until_current(self, edit archive: Archive) {
 
 // Returns how many messages there were.
 fn Reader.print_unread(self) -> Size {
+  // No message is printed that the subscription is known never to have sent.
+  claim before print_and_remove(_, _, number) {
+    Home.load_without_archive failed _
+      or (last Home.load_without_archive returned saved and number <= saved.sent)
+  }
+
   var numbers = @inbox.unread_without_gaps()
   if numbers.is_empty() { return 0 }
 
