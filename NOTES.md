@@ -1,7 +1,7 @@
 # Notes
 
 ## Open questions about the spec
-- Should the 0,0 rows that are already in a hub stop counting? The ticket on failed fixes doesn't mention them. For now they stay positions, so they're still delivered, even to a new subscription, and still cut visits. Their import reported success (rule 5), and subscriptions have numbered them and had notices at them, so just dropping them would break rules 1, 2 and 9. Hiding them would take a revision for each subscription that has had one, and an exception to rule 5.
+None.
 
 ## Rules that must always hold
 1. I get every position of my species exactly once, whenever I subscribed and whatever I changed since.
@@ -36,7 +36,9 @@
 - An import that finds its file changed prints no totals. One that has already read all that was changed succeeds, with the old version.
 - An import fails if its standard input is a file that has been partly read or is open for writing too, and it may not open that file itself.
 - A failed fix is rejected each time that it's sent, even if an older build put the same one in the hub. It's never "already known".
+- The 0,0 rows that are already in a hub stay positions.
 - A half rounds to the even digit, so `0.00000005,0` is a failed fix, and `0.00000006,0` is a position.
+- Only a line of five cells whose fourth or fifth contains `lat` or `lon` is a header, so `species,bird,time,x,y` isn't one.
 - A header's cells may be quoted or have spaces around them, like any line's. One that isn't valid UTF-8 or CSV still stops the import, and in the second case its cells are whatever its commas divide.
 - An absence is an unbroken run of positions outside the area. It counts if its last position is at least the minimum absence after its first.
 - A visit begins at a position inside, and ends at the first position of the next absence that counts. It counts if its last position inside is at least the minimum stay after its first.
@@ -48,7 +50,7 @@
 - A revision is one message for each species, however many notices it corrects, even none, and however many of the area and the lengths changed.
 - A species gets no revision in the change that first adds it, nor for a change that's taken back before its revision was sent. A dropped species gets none for a new length.
 - Lowering the capacity removes no message, so the inbox can be over it until it's read.
-- A running importer resumes live delivery to an inbox that has been emptied. It never delivers history.
+- A running importer resumes live delivery to an inbox that has been emptied. While its input is quiet, it need refill only an inbox that it found full itself. It never delivers history.
 - When its input has ended, an importer waits for an inbox that another process holds, but only until that has sent nothing for 5 s. It then marks the inbox BEHIND.
 - An inbox has one `read` at a time. One that's killed may print its last message again on the next run, and `visits` passes over such a copy.
 - An empty file, or one that has only more cut-off starts, may come between a cut-off start and its message, but a newline may not. `visits` never puts a message together from parts in two files.

@@ -122,6 +122,14 @@ A subscription's *boundary* is the end of the archive when it's made or changed.
 - Only the folder counts, so this doesn't notice files that are swapped inside it. A relative path starts from the command's working folder, wherever that's moved to.
 - Other commands don't look, and may finish in the old folder.
 
+## Other ways to lose positions
+- Never import into a hard-linked copy of a hub, as `cp -al` makes. That damages the original, and can cut off its later positions.
+- Never put back an older head.json by itself. The next import cuts off all the positions that came after it.
+- If a station's connection is reset, the lines of its last 200 ms may be lost. The import exits with 1 and prints no totals, so send them again.
+- A bad row or a comment can pass for a header, as `s,A,2027-03-01T08:00:00Z,interpolated,` does. The lines after it aren't imported until it's taken out.
+- A header that isn't recognized, such as `species,bird,time,x,y`, is only a bad line. If its columns are swapped, the rows below go in at the wrong places, for good.
+- `visits` can't see that the last messages are missing, and `read` removes an emptied one without a warning. Compare with `recount` if in doubt.
+
 ## Limits
 - Each command but `visits` holds the whole archive in memory, though `unsubscribe` seldom needs to. A million positions take about 135 MB and 0.2 s to load, and about a second to import.
 - Delivering them takes about 2 s if each bird's came in order of time. If they came in random order it takes about 9 s, and grows with the square of their number, to 2 minutes for four million.
