@@ -810,3 +810,56 @@ test "a recount uses each of the subscription's lengths that it isn't given" {
     expect ok("recount hub ann") == no_visits + open_since_eight
   })
 }
+
+fn godwit_at(time: Str, lat: Int, lon: Str) -> Text {
+  "\{\"bird\":\"G1\",\"time\":\"2027-03-01T{time}:00.000Z\",\"lat\":{lat}.0000000,\"lon\":{lon}}"
+}
+
+test "a godwit is followed over the 180th meridian, through a tie and a full inbox, and dropped" {
+  track = """
+    godwit,G1,2027-03-01T09:00:00Z,55,170
+    godwit,G1,2027-03-01T12:00:00+02:00,55,179.5
+    "godwit","G1",2027-03-01T10:00:00Z,55.0,179.50
+    godwit,G1,2027-03-01T11:00:00Z,61,-175
+    godwit,G1,2027-03-01T11:00:00Z,60,-175
+
+    """
+  subscribe = "subscribe hub ann --area 50,175,60,-175"
+  full = CommandResult {
+    exit_code: 3,
+    stderr: "midflight: the inbox is full, and gets nothing more until it has room\n",
+  }
+
+  with_tool(() => {
+    expect ok("import hub", track) == "4 imported, 1 already known, 0 rejected\n"
+    expect run_command("{subscribe} --species godwit --capacity 1 --message-size 3") == full
+    expect run_command("import hub", input: "godwit,G1,2027-03-01T12:00:00Z,55,-180\n")
+      == CommandResult {
+        stdout: "1 imported, 0 already known, 0 rejected\n",
+        stderr: "midflight: ann's inbox is full\n",
+      }
+
+    expect run_command("catch-up hub ann") == full
+    expect run_command("status hub") == CommandResult {
+      exit_code: 3,
+      stdout: "ann: BEHIND, inbox full, 1 of 1 messages unread, 1 position of history waiting, "
+        + "1 live position waiting\n",
+    }
+
+    expect ok("recount hub ann")
+      == no_visits
+        + "godwit,G1,2027-03-01T10:00:00.000Z,2027-03-01T11:00:00.000Z\n"
+        + "godwit,G1,2027-03-01T12:00:00.000Z,\n"
+
+    expect ok("{subscribe} --species crane") == ""
+    first = godwit_at("09:00", 55, "170.0000000")
+    entered = godwit_at("10:00", 55, "179.5000000")
+    left = godwit_at("11:00", 61, "-175.0000000")
+    notices = "[\{\"event\":\"entered\",\"at\":{entered}},\{\"event\":\"left\",\"at\":{left}}]"
+    expect ok("read hub ann --pipe")
+      == `{"number":1,"via":"history","species":"godwit","area":"50,175,60,-175","withdrawn":[],`
+        + "\"notices\":{notices},\"positions\":[{first},{entered},{left}]}\n"
+        + `{"number":2,"via":"revision","species":"godwit",`
+        + "\"withdrawn\":{notices},\"notices\":[],\"positions\":[]}\n"
+  })
+}
