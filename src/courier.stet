@@ -6,11 +6,11 @@
 // meanwhile.
 import io
 import ./archive { Archive, Damaged }
-import ./home { Home, NeverSent, NotSubscribed, Unreadable }
+import ./broken { Broken }
+import ./home { Home, NotSubscribed }
 import ./inbox { Inbox }
 import ./message
-import ./sealed { Altered }
-import ./subscription { Mismatch, Subscription, Terms }
+import ./subscription { Subscription, Terms }
 
 // Listing so many of an inbox's files takes about as long as sending one message.
 const files_per_message = 1000
@@ -67,13 +67,8 @@ pub fn unsubscribe(home: Home, hub: Path) {
   _lock = home.lock()
   home.sync()  // An earlier try may have removed the file, and been stopped before it had synced.
   finish_sending_if_sound(home, hub) catch e {
-    if e is not Unreadable(_)
-        | Altered(_)
-        | Mismatch(_)
-        | NeverSent(_)
-        | io.Error(io.Error { reason: :missing, .. }) {
-      fail e
-    }
+    // A broken subscription's hidden message stays hidden, and an inbox that's gone has none.
+    if e is not Broken(_) | io.Error(io.Error { reason: :missing, .. }) { fail e }
   }
 
   home.remove_subscription()

@@ -3,6 +3,7 @@
 import io
 import json
 import ./archive { Archive }
+import ./broken { Broken }
 import ./inbox { Inbox }
 import ./sealed { Sealed }
 import ./subscription { Subscription, Terms }
@@ -20,20 +21,6 @@ pub data NotSubscribed {}
 
 pub NotSubscribed is Shown {
   fn text(self) -> LogLine { "there's no such subscription" }
-}
-
-pub data Unreadable { why: json.Error }
-
-pub Unreadable is Shown {
-  fn text(self) -> LogLine { "subscription.json is damaged: {@why}" }
-}
-
-// The inbox has a message that's numbered above the subscription's last, as after a backup has been
-// unpacked over the hub.
-pub data NeverSent {}
-
-pub NeverSent is Shown {
-  fn text(self) -> LogLine { "its inbox has messages that it never sent" }
 }
 
 // A sound subscription, and the numbers of the messages that were found in its inbox.
@@ -76,7 +63,7 @@ pub fn Home.try_lock(self, wait: Duration) -> io.Lock? {
 // This needs no lock, since the file is replaced whole.
 fn Home.read(self) -> Sealed {
   saved = @folder.read(file_name) catch io.Error { reason: :missing, .. } { fail NotSubscribed {} }
-  json.decode_saved<Sealed>(saved) catch why { fail Unreadable { why } }
+  json.decode_saved<Sealed>(saved) catch why { fail Broken.unreadable(why) }
 }
 
 // Like `read`, but also lists the inbox, and fails if that has a message which was never sent.
@@ -87,7 +74,7 @@ pub fn Home.read_with_inbox(self) -> (Sealed, List<Size>) {
   sealed = @read()
   sent = sealed.open().sent
   unread = @inbox().unread()
-  if unread.any(number => number > sent) and @still_has(held) { fail NeverSent {} }
+  if unread.any(number => number > sent) and @still_has(held) { fail Broken.never_sent }
   (sealed, unread)
 }
 

@@ -4,11 +4,11 @@ import io
 import tasks
 import ./anchor { Anchor }
 import ./archive { Archive }
+import ./broken { Broken }
 import ./courier
-import ./home { Home, Label, NotSubscribed, Unreadable }
+import ./home { Home, Label, NotSubscribed }
 import ./inbox { Inbox }
 import ./output { Output }
-import ./sealed { Altered }
 
 // A follower also looks this often, in case an importer was killed before it had delivered, or
 // the hub has been moved.
@@ -93,7 +93,7 @@ fn Reader.print_unread(self) -> Size {
 // An ended or damaged subscription can't say, but its messages can still be read.
 fn last_sent(home: Home) -> Size? {
   home.load_without_archive().sent catch e {
-    if e is not NotSubscribed(_) | Unreadable(_) | Altered(_) { fail e }
+    if e is not NotSubscribed(_) | Broken(_) { fail e }
     none
   }
 }

@@ -5,9 +5,10 @@
 import crc
 import format { Flat }
 import json { Json }
+import ./broken { Broken }
 import ./catalog { Catalog }
 import ./position { Name }
-import ./subscription { Mismatch, Subscription, Terms }
+import ./subscription { Subscription, Terms }
 
 // `checksum` is of all the rest. The terms also have their own, so that a recount can trust them
 // when something else is damaged. A file from before there were checksums has none of the three.
@@ -19,14 +20,6 @@ pub type Sealed {
 }
 
 pub Sealed is Json { is_saved = true }
-
-pub data Altered {}
-
-pub Altered is Shown {
-  fn text(self) -> LogLine {
-    "subscription.json is damaged: it doesn't match its checksums"
-  }
-}
 
 fn checksum_of<T: Json>(value: T) -> u32 { crc.crc32(0, json.encode(value)) }
 
@@ -55,7 +48,7 @@ pub fn Sealed.terms(self) -> Terms {
 }
 
 pub fn Sealed.open(self) -> Subscription {
-  if not @is_intact() { fail Altered {} }
+  if not @is_intact() { fail Broken.altered }
   @subscription.value
 }
 
@@ -63,6 +56,6 @@ pub fn Sealed.open(self) -> Subscription {
 pub fn Sealed.open_with(self, catalog: Catalog) -> Subscription {
   subscription = @open()
   found = subscription.checksums_in(catalog)
-  if @position_checksums is some(saved) and saved != found { fail Mismatch {} }
+  if @position_checksums is some(saved) and saved != found { fail Broken.mismatch }
   subscription
 }

@@ -3,6 +3,7 @@
 import format { Flat }
 import json { Json }
 import ./area { Area }
+import ./broken { Broken }
 import ./catalog { Catalog }
 import ./crossings { View }
 import ./lengths { Lengths }
@@ -249,14 +250,6 @@ pub data Backlog { history: Int = 0, live: Int = 0, revisions: Int = 0 }
 
 pub fn Backlog.is_empty(self) -> Bool { self == Backlog {} }
 
-// The archive lacks positions that the subscription has counted, or has others in their place, as
-// after a restore from a backup.
-pub data Mismatch {}
-
-pub Mismatch is Shown {
-  fn text(self) -> LogLine { "it doesn't match the archive" }
-}
-
 // Returns a checksum for each species, of the positions that have been delivered or are owed as
 // history. One that's dropped counts too, since it may be taken up again.
 pub fn Subscription.checksums_in(self, catalog: Catalog) -> Map<Name, u32> {
@@ -276,7 +269,8 @@ pub fn Subscription.checksums_in(self, catalog: Catalog) -> Map<Name, u32> {
 
   var checksums = Map<Name, u32>()
   for species, view in @views {
-    checksums[species] = catalog.checksum(species, view.progress.next_live) else fail Mismatch {}
+    checksums[species] =
+      catalog.checksum(species, view.progress.next_live) else fail Broken.mismatch
   }
 
   checksums
@@ -316,7 +310,7 @@ pub fn Subscription.backlog(self, catalog: Catalog) -> Backlog {
     }
 
     count = catalog.count(species)
-    if view.progress.next_live > count { fail Mismatch {} }
+    if view.progress.next_live > count { fail Broken.mismatch }
     if not @terms.agrees_with(species, view) { backlog.revisions += 1 }
     if @terms.species.has(species) {
       backlog.history += view.progress.history_size()

@@ -82,5 +82,5 @@ test "species take turns" {
 test "an archive that has shrunk is noticed" {
   var catalog = Catalog.new()
   catalog.grow("stork", 1)
-  expect Subscription.new(storks, catalog).backlog(Catalog.new()) fails Mismatch {}
+  expect Subscription.new(storks, catalog).backlog(Catalog.new()) fails Broken.mismatch
 }
