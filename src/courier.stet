@@ -7,7 +7,7 @@
 import io
 import ./archive { Archive, Damaged }
 import ./broken { Broken }
-import ./home { Home, NotSubscribed }
+import ./home { Home, Inspection, NotSubscribed }
 import ./inbox { Inbox }
 import ./message
 import ./subscription { Subscription, Terms }
@@ -38,14 +38,16 @@ pub fn fix_boundary(home: Home, edit archive: Archive, terms: Terms) {
   claim before Home.save(_, _, _) { Inbox.mark_behind returned _ }
 
   // Others are kept out before it's loaded, so no delivery or ending is saved over.
-  claim before Home.load(_, _) { Home.lock returned _ }
+  claim before Home.inspect(_) { Home.lock returned _ }
 
   // A broken subscription is never saved, which would give it the checksums of a sound one.
-  claim before Home.save(_, _, _) { Home.load returned _ or Home.load failed NotSubscribed {} }
+  claim before Home.save(_, _, _) {
+    Inspection.check_against returned _ or Home.inspect failed NotSubscribed {}
+  }
 
   _lock = home.lock()
   archive.refresh()
-  var subscription = home.load(edit archive).subscription catch NotSubscribed {} {
+  var subscription = home.inspect().check_against(edit archive) catch NotSubscribed {} {
     // A read of an ended subscription would take the new one's messages for more of its own.
     _no_reader = home.inbox().lock_for_reading()
     if not home.inbox().unread().is_empty() { fail OldMessages {} }
@@ -61,7 +63,7 @@ pub fn fix_boundary(home: Home, edit archive: Archive, terms: Terms) {
 // Ends a subscription, even if its file is damaged or its inbox is gone. Its messages stay.
 pub fn unsubscribe(home: Home, hub: Path) {
   // It waits for a turn that's under way, which would otherwise save the subscription again.
-  claim before Home.read(_) { Home.lock returned _ }
+  claim before Home.peek(_) { Home.lock returned _ }
   claim before Home.remove_subscription(_) { Home.lock returned _ }
 
   _lock = home.lock()
@@ -76,16 +78,22 @@ pub fn unsubscribe(home: Home, hub: Path) {
 
 // Loading the archive is slow, so that's done only if there's a hidden message to decide about.
 fn finish_sending_if_sound(home: Home, hub: Path) {
-  (sealed, _) = home.read_with_inbox()
-  subscription = sealed.open()
-  if not home.inbox().is_staged(subscription.sent) { return }
+  found = home.inspect()
+  if found.is_staged and may_match_archive(found, hub) { _ = finish_sending(home, found) }
+}
 
+fn may_match_archive(found: Inspection, hub: Path) -> Bool {
   {
     var archive = Archive.load(io.Folder.open_to_read(hub))
-    _ = home.load(edit archive)
-  } catch Damaged {} {}  // That's no fault of the subscription's.
-
-  _ = finish_sending(home, subscription)
+    _ = found.check_against(edit archive)
+    true
+  } catch e {
+    match e {
+      Broken(_) => false
+      Damaged(_) => true  // That's no fault of the subscription's.
+      else => fail e
+    }
+  }
 }
 
 // Delivers all that's live. With `with_history` it also delivers history, but just enough to be
@@ -135,25 +143,25 @@ fn deliver(home: Home, edit archive: Archive, with_history: Bool, wait: Duration
   // The inbox is listed once, while others are kept out. That comes before any message is shown, so
   // none is counted twice, and none is sent while an earlier one is still hidden.
   claim Inbox.unread.calls.size <= 1
-  claim before Home.load(_, _) { Home.try_lock returned some(_) }
+  claim before Home.inspect(_) { Home.try_lock returned some(_) }
   claim before Inbox.unread(_) { Inbox.reveal_staged never called }
   claim before send(_, _, _, _, _) { finish_sending returned _ }
 
   // A broken subscription gets nothing, not even a message that a crash left hidden.
-  claim before Inbox.reveal_staged(_, _) { Home.load returned _ }
+  claim before Inbox.reveal_staged(_, _) { Inspection.check_against returned _ }
 
   _lock = home.try_lock(wait) else return :busy
-  loaded = home.load(edit archive)
-  var subscription = loaded.subscription
-  unread = loaded.unread.size + finish_sending(home, subscription)
+  inspection = home.inspect()
+  var subscription = inspection.check_against(edit archive)
+  unread = inspection.unread + finish_sending(home, inspection)
 
   inbox = home.inbox()
   var room = subscription.terms.capacity - unread
   var history_left = if with_history { 1 + unread / files_per_message } else { 0 }
   while room > 0 and subscription.advance(archive.catalog, history_left > 0) is some(step) {
-    invariant last Home.load returned saved
+    invariant last Inspection.check_against returned saved
       and last Inbox.unread returned found
-      and found.size + Inbox.reveal_staged.calls.size + room == saved.subscription.terms.capacity
+      and found.size + Inbox.reveal_staged.calls.size + room == saved.terms.capacity
 
     // The mark comes first, so that not even a crash can leave an inbox full without it.
     if room == 1 { inbox.mark_behind() }
@@ -182,9 +190,9 @@ fn deliver(home: Home, edit archive: Archive, with_history: Bool, wait: Duration
 
 // Whether the saved capacity allows so many more messages than this turn has found and shown.
 spec fn has_room_for(more: Int) -> Bool {
-  last Home.load returned saved
+  last Inspection.check_against returned saved
     and last Inbox.unread returned found
-    and found.size + Inbox.reveal_staged.calls.size + more <= saved.subscription.terms.capacity
+    and found.size + Inbox.reveal_staged.calls.size + more <= saved.terms.capacity
 }
 
 spec fn is_marked() -> Bool { Inbox.mark_behind returned _ and Inbox.unmark never called }
@@ -203,11 +211,10 @@ fn send(home: Home, inbox: Inbox, after: Subscription, sent: message.Message, ar
 
 // Reveals the last message, if a crash came between its save and that. Returns how many more
 // messages the inbox shows.
-fn finish_sending(home: Home, subscription: Subscription) -> Size {
-  inbox = home.inbox()
-  if not inbox.is_staged(subscription.sent) { return 0 }
+fn finish_sending(home: Home, found: Inspection) -> Size {
+  if not found.is_staged { return 0 }
   home.sync()
-  inbox.reveal_staged(subscription.sent)
+  home.inbox().reveal_staged(found.sent)
   1
 }
 

@@ -54,7 +54,7 @@ test "a backfill doesn't list a large inbox again for each message" {
   publish(edit archive, 30)
   ann = subscribe(edit archive, unread: 10_000)
   expect catch_up(ann, edit archive) is :current
-  expect ann.load_without_archive().sent == 10_000 + 30
+  expect ann.peek().open().sent == 10_000 + 30
   expect 10_000 <= names_listed() <= 50_000
 }
 
@@ -70,7 +70,7 @@ test "whoever delivers and whatever is owed, a message costs no more in a larger
   }
 
   expect catch_up(ann, edit archive) is :current
-  sent = ann.load_without_archive().sent - unread
+  sent = ann.peek().open().sent - unread
   expect sent == archive.catalog.count("stork")
 
   // Each of the two commands has to count the inbox, and the rest is shared among the messages.
@@ -85,6 +85,6 @@ test "a turn delivers all that's live, and only a little of a long backfill" {
   publish(edit archive, 5)
   expect take_turn(ann, edit archive, with_history: true, wait: 0s) is :owed_history
 
-  backlog = ann.load_without_archive().backlog(archive.catalog)
+  backlog = ann.peek().open().backlog(archive.catalog)
   expect backlog.live == 0 and backlog.history == 20 - history_sent
 }

@@ -1,12 +1,17 @@
 // A subscription's folder in the hub, which has its file and its inbox. Whoever changes the file or
 // delivers to the inbox holds a lock on this folder, which the system releases if they die.
+//
+// There are two ways to get at the subscription, and neither needs that lock:
+// - `peek` reads just its file. That's for those who only want to know what it says.
+// - `inspect`, and then `check_against` the archive, look for every way in which it can be
+//   `Broken`. That's for those who deliver to it, save it or report on it.
 import io
 import json
 import ./archive { Archive }
 import ./broken { Broken }
 import ./inbox { Inbox }
 import ./sealed { Sealed }
-import ./subscription { Subscription, Terms }
+import ./subscription { Subscription }
 
 const homes = "subscriptions"
 const file_name = "subscription.json"
@@ -22,9 +27,6 @@ pub data NotSubscribed {}
 pub NotSubscribed is Shown {
   fn text(self) -> LogLine { "there's no such subscription" }
 }
-
-// A sound subscription, and the numbers of the messages that were found in its inbox.
-pub data Loaded { subscription: Subscription, unread: List<Size> }
 
 pub type Home { folder: io.Folder }
 
@@ -60,22 +62,43 @@ pub fn Home.try_lock(self, wait: Duration) -> io.Lock? {
   @folder.lock(wait) catch io.Error { reason: :busy, .. } { none }
 }
 
-// This needs no lock, since the file is replaced whole.
-fn Home.read(self) -> Sealed {
+// The file is replaced whole, so it's never seen half written. Its checksums are checked as it's
+// opened.
+pub fn Home.peek(self) -> Sealed {
   saved = @folder.read(file_name) catch io.Error { reason: :missing, .. } { fail NotSubscribed {} }
   json.decode_saved<Sealed>(saved) catch why { fail Broken.unreadable(why) }
 }
 
-// Like `read`, but also lists the inbox, and fails if that has a message which was never sent.
-pub fn Home.read_with_inbox(self) -> (Sealed, List<Size>) {
+// A subscription whose file and inbox are sound, and what was found in that inbox.
+pub type Inspection {
+  sealed: Sealed,
+  pub readonly sent: Size,       // the number of its last message
+  pub readonly is_staged: Bool,  // whether that counts as sent, but hasn't appeared yet
+  pub readonly unread: Size,     // how many messages the inbox shows
+}
+  claim @sent == @sealed.open().sent
+
+// Makes the checks that need no archive, which is slow to load.
+pub fn Home.inspect(self) -> Inspection {
+  // No message in the inbox is numbered above its last, unless its file was replaced meanwhile.
+  claim if succeeds {
+    last Inbox.unread returned found
+      and found.size == result.unread
+      and (found.all(number => number <= result.sent) or Home.still_has returned false)
+  }
+
   // Without the lock, others may send more before the listing, or begin a new subscription. Either
   // replaces the file, which is held open so that no later one can be given its inode.
   held = @folder.open(file_name) catch io.Error { reason: :missing, .. } { fail NotSubscribed {} }
-  sealed = @read()
+  sealed = @peek()
   sent = sealed.open().sent
-  unread = @inbox().unread()
+
+  // In the other order, a message that appeared in between would be missed by both.
+  inbox = @inbox()
+  is_staged = inbox.is_staged(sent)
+  unread = inbox.unread()
   if unread.any(number => number > sent) and @still_has(held) { fail Broken.never_sent }
-  (sealed, unread)
+  Inspection { sealed, sent, is_staged, unread: unread.size }
 }
 
 // Whether the subscription's file is still this one.
@@ -83,33 +106,20 @@ fn Home.still_has(self, held: io.File) -> Bool {
   @folder.stat(file_name) is some(now) and now.is_same_file(held.stat())
 }
 
-// Brings the archive up to date, and fails unless the subscription belongs with it and its inbox.
-pub fn Home.load(self, edit archive: Archive) -> Loaded {
+// Makes the last check. It brings the archive up to date, and returns the subscription if the two
+// match.
+pub fn Inspection.check_against(self, edit archive: Archive) -> Subscription {
   claim if succeeds {
-    last Sealed.open_with returned opened and identical(opened, result.subscription)
+    last Sealed.open_with returned opened and identical(opened, result) and result.sent == @sent
   }
 
-  // No message in the inbox is numbered above its last, unless its file was replaced meanwhile.
-  claim if succeeds {
-    last Inbox.unread returned found
-      and (found.all(number => number <= result.subscription.sent) or Home.still_has returned false)
-  }
+  // If the archive was last read before the subscription, a delivery in between would make a sound
+  // one look broken.
+  claim before Sealed.open_with(_, _) { Archive.refresh returned _ }
 
-  // In the other order, a delivery in between would make a sound subscription look broken.
-  claim before Sealed.open_with(_, _) {
-    after Home.read(_) returned _ { Archive.refresh returned _ }
-  }
-
-  (sealed, unread) = @read_with_inbox()
   archive.refresh()
-  Loaded { subscription: sealed.open_with(archive.catalog), unread }
+  @sealed.open_with(archive.catalog)
 }
-
-// Like `load`, for those who neither save the subscription nor report on it.
-pub fn Home.load_without_archive(self) -> Subscription { @read().open() }
-
-// This works for a broken subscription too, so long as its terms can be trusted.
-pub fn Home.load_terms(self) -> Terms { @read().terms() }
 
 pub fn Home.save(self, subscription: Subscription, archive: Archive) {
   @folder.save(file_name, "{json.encode(Sealed(subscription, archive.catalog))}\n")

@@ -226,7 +226,7 @@ fn list_visits(files: [cli.File]) -> Exit {
 }
 
 fn recount(hub: Path, label: Label, trial: Trial) -> Exit {
-  terms = Home.open(io.Folder.open_to_read(hub), label).load_terms()
+  terms = Home.open(io.Folder.open_to_read(hub), label).peek().terms()
   archive = Archive.load(io.Folder.open_to_read(hub))
   lengths = Lengths {
     min_stay: trial.min_stay?.seconds else terms.lengths.value.min_stay,

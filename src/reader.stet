@@ -9,6 +9,7 @@ import ./courier
 import ./home { Home, Label, NotSubscribed }
 import ./inbox { Inbox }
 import ./output { Output }
+import ./sealed { Sealed }
 
 // A follower also looks this often, in case an importer was killed before it had delivered, or
 // the hub has been moved.
@@ -73,8 +74,9 @@ fn Reader.read_until_current(self, edit archive: Archive) {
 fn Reader.print_unread(self) -> Size {
   // No message is printed that the subscription is known never to have sent.
   claim before print_and_remove(_, _, number) {
-    Home.load_without_archive failed _
-      or (last Home.load_without_archive returned saved and number <= saved.sent)
+    Home.peek failed _
+      or Sealed.open failed _
+      or (last Sealed.open returned saved and number <= saved.sent)
   }
 
   var numbers = @inbox.unread_without_gaps()
@@ -92,7 +94,7 @@ fn Reader.print_unread(self) -> Size {
 
 // An ended or damaged subscription can't say, but its messages can still be read.
 fn last_sent(home: Home) -> Size? {
-  home.load_without_archive().sent catch e {
+  home.peek().open().sent catch e {
     if e is not NotSubscribed(_) | Broken(_) { fail e }
     none
   }

@@ -80,7 +80,7 @@ fn attempt(home: Home, edit archive: Archive, before: Pending?) -> Pending? {
 
 // Whoever holds the inbox delivers all that's live, so it may well do this importer's work.
 fn watch_holder(home: Home, archive: Archive, before: Pending?) -> Pending? {
-  subscription = home.load_without_archive()
+  subscription = home.peek().open()
   if not subscription.has_live_due(archive.catalog) { return none }
 
   match before {

@@ -42,6 +42,7 @@ fn Sealed.is_intact(self) -> Bool {
   @checksum == checksum_of(Sealed { ..self, checksum: none })
 }
 
+// This works for a broken subscription too, so long as its terms can be trusted.
 pub fn Sealed.terms(self) -> Terms {
   terms = @subscription.value.terms
   if @terms_checksum == checksum_of(terms) { terms } else { @open().terms }

@@ -8,11 +8,11 @@ import ./subscription { Backlog }
 pub type Status { unread: Size, capacity: Int, backlog: Backlog, is_staged: Bool }
 
 pub fn Status.of(home: Home, edit archive: Archive) -> Status {
-  subscription = home.load(edit archive).subscription
-  inbox = home.inbox()
+  found = home.inspect()
+  subscription = found.check_against(edit archive)
   Status {
-    is_staged: inbox.is_staged(subscription.sent),
-    unread: inbox.unread().size,  // Counted again, or a message that has just appeared is missed.
+    is_staged: found.is_staged,
+    unread: found.unread,
     capacity: subscription.terms.capacity,
     backlog: subscription.backlog(archive.catalog),
   }
