@@ -20,3 +20,11 @@ pub fn Anchor.check(self) {
   now = io.stat(@path) else fail HubMoved {}
   if not now.is_same_file(began) { fail HubMoved {} }
 }
+
+// Runs `work`. A hub that's gone can cause any failure, so it's reported in place of that one.
+pub fn Anchor.reporting_move<T, E>(self, work: fn() -> T fails E) -> T {
+  work() catch e {
+    @check()
+    fail e
+  }
+}

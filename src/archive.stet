@@ -98,7 +98,11 @@ pub fn Archive.publish(edit self, positions: [Position], anchor: Anchor) -> Size
 
   claim before io.Appender.add(_, _) { io.Appender.cut_to returned _ }
 
-  // The wait for a turn may be long, so the hub is seen to be in its place after that.
+  // The hub is seen to be in its place twice. The first time, it's so that an importer whose hub
+  // has gone doesn't read the old folder, make a log there or wait for a turn at it.
+  claim before io.Folder.open_appender(_, _) { Anchor.check returned _ }
+
+  // The second time, it's because the hub may have been moved during that wait, which can be long.
   claim before io.Appender.cut_to(_, _) {
     after io.Folder.open_appender(_, _) returned _ { Anchor.check returned _ }
   }

@@ -111,11 +111,7 @@ fn import_positions(hub: Path, file: Path?) -> Exit {
   var feed = Feed.open(file)
   io.make_folders(hub)
   anchor = Anchor(hub)
-  (imported, known) = publish_all(hub, anchor, edit feed) catch e {
-    anchor.check()  // A hub that's gone can cause any failure, and is the one to report.
-    fail e
-  }
-
+  (imported, known) = anchor.reporting_move(() => publish_all(hub, anchor, edit feed))
   anchor.check()
   Console.print("{imported} imported, {known} already known, {feed.rejected} rejected")
   if feed.rejected == 0 { :done } else { :failed }
@@ -185,7 +181,12 @@ fn read_inbox(hub: Path, label: Label, reading: Reading) -> Exit {
     return :misused
   }
 
-  reader.read_all(hub, label, destination, reading.follow)
+  if reading.follow {
+    reader.follow(hub, label, destination)
+  } else {
+    reader.read_all(hub, label, destination)
+  }
+
   :done
 }
 

@@ -15,43 +15,52 @@ import ./sealed { Sealed }
 // the hub has been moved.
 const look_interval = 5s
 
-// Only a follower has an `anchor`.
-type Reader { home: Home, inbox: Inbox, output: read Output, anchor: read Anchor? }
+// `lock` keeps other readers out. With an `anchor`, the reader stops once the hub has been moved.
+type Reader { home: Home, inbox: Inbox, lock: io.Lock, output: read Output, anchor: read Anchor? }
 
-// Returns once all that the subscription is owed has been printed, unless it `follows`.
-pub fn read_all(hub: Path, label: Label, output: Output, follows: Bool) {
-  if not follows { return read_from(hub, label, output, none) }
-
-  anchor = Anchor(hub)
-  read_from(hub, label, output, anchor) catch e {
-    anchor.check()  // A hub that's gone can cause any failure, and is the one to report.
-    fail e
-  }
+fn Reader.open(hub: Path, label: Label, output: Output, anchor: read Anchor? = none) -> Reader {
+  subscribed = Home.open(io.Folder.open_to_edit(hub), label)
+  inbox = subscribed.inbox()
+  lock = inbox.lock_for_reading()
+  inbox.sync()
+  Reader { home: subscribed, inbox, lock, output, anchor }
 }
 
-fn read_from(hub: Path, label: Label, output: Output, anchor: read Anchor?) {
-  subscribed = Home.open(io.Folder.open_to_edit(hub), label)
-  reader = Reader { inbox: subscribed.inbox(), home: subscribed, output, anchor }
-  _lock = reader.inbox.lock_for_reading()
-  reader.inbox.sync()
-  _ = reader.print_unread()  // What's already here can be read even if the archive can't.
-  var archive = Archive.load(io.Folder.open_to_read(hub))
-  if anchor is none { return reader.read_until_current(edit archive) }
+// Returns once all that the subscription is owed has been printed.
+pub fn read_all(hub: Path, label: Label, output: Output) {
+  reader = Reader.open(hub, label, output)
+  var archive = reader.print_unread_then_load(hub)
+  reader.read_until_current(edit archive, wait: forever)
+}
 
-  // The watch starts before the next listing, so no message can arrive unnoticed in between.
-  var watch = file_watch.watch_tree(home.inbox_path(hub, label), [])
-  loop {
-    reader.read_until_current(edit archive)
-    _ = tasks.limit_waits(look_interval, () => watch.next())
-  }
+// Goes on printing each message as it arrives.
+pub fn follow(hub: Path, label: Label, output: Output) {
+  anchor = Anchor(hub)
+  anchor.reporting_move(() => {
+    reader = Reader.open(hub, label, output, anchor)
+    var archive = reader.print_unread_then_load(hub)
+
+    // The watch starts before the next listing, so no message can arrive unnoticed in between.
+    var watch = file_watch.watch_tree(home.inbox_path(hub, label), [])
+    loop {
+      reader.read_until_current(edit archive, wait: look_interval)
+      _ = tasks.limit_waits(look_interval, () => watch.next())
+    }
+  })
+}
+
+// What's already in the inbox can be read even if the archive can't.
+fn Reader.print_unread_then_load(self, hub: Path) -> Archive {
+  _ = @print_unread()
+  Archive.load(io.Folder.open_to_read(hub))
 }
 
 fn Reader.check_anchor(self) {
   if @anchor is some(anchor) { anchor.check() }
 }
 
-fn Reader.read_until_current(self, edit archive: Archive) {
-  wait = if @anchor is none { forever } else { look_interval }
+// While another process has the turn, this checks the anchor and the inbox after each `wait`.
+fn Reader.read_until_current(self, edit archive: Archive, wait: Duration) {
   loop {
     @check_anchor()
     outcome = courier.take_turn(

@@ -44,9 +44,7 @@ fn set_up() {
 }
 
 fn read_into_file() {
-  with Stdout = Redirected {} {
-    read_all("hub", "ann", Output.open(allows_pipe: false), follows: false)
-  }
+  with Stdout = Redirected {} { read_all("hub", "ann", Output.open(allows_pipe: false)) }
 }
 
 fn numbers_in_file(path: Path = "ann.jsonl") -> List<Size> {
@@ -75,9 +73,8 @@ test "wherever the power fails in a read into a file, no message is lost" {
 
 test "a message whose file couldn't be synced stays in the inbox" {
   set_up()
-  ann = Home.open(io.Folder.open_to_edit("hub"), "ann")
   output = Output.open(allows_pipe: false)
-  reader = Reader { inbox: ann.inbox(), home: ann, output, anchor: none }
+  reader = Reader.open("hub", "ann", output)
   Disk.failing_syncs = 1
   with Stdout = Redirected {} { expect reader.print_unread() fails io.Error { .. } }
 
@@ -139,7 +136,7 @@ test "whatever Ann does with her file during a read, each message is in it or st
     writes_before: each(0..3),
   } {
     {
-      read_all("hub", "ann", Output.open(allows_pipe: each(true, false)), follows: false)
+      read_all("hub", "ann", Output.open(allows_pipe: each(true, false)))
       ""
     } catch e {
       "{e}"
