@@ -1,17 +1,7 @@
-// An importer's input, which may be a file or a pipe that stays open for months.
-import io
-import tasks
+// Judges the lines of an importer's input, and gathers the positions among them into batches.
+import ./input { Input, Next }
 import ./lines { byte_order_mark }
 import ./position { Position }
-import ./version { Version }
-
-// A batch is this much input, or what a pipe has brought within this time.
-const batch_bytes = 1 << 20
-const batch_time = 200ms
-
-const stdin: Path = "/dev/stdin"
-
-type Input = file(Version) | pipe(io.Reader)
 
 // `unread` is the input that has come since the last whole line.
 pub type Feed {
@@ -22,52 +12,7 @@ pub type Feed {
   pub readonly has_ended: Bool = false,
 }
 
-pub fn Feed.open(path: Path?) -> Feed {
-  Feed { input: if path is some(named) { input_from(io.open(named)) } else { standard_input() } }
-}
-
-fn input_from(take file: io.File, start: Size = 0) -> Input {
-  if file.stat().kind is :file {
-    :file(Version(file, start, batch_bytes))
-  } else {
-    :pipe(file.into_reader())
-  }
-}
-
-fn standard_input() -> Input {
-  if io.open_stdin() is some(file) { return input_from(file) }
-  if io.stat(stdin)?.kind != :file { return :pipe(io.stdin()) }
-
-  // A file that has been partly read, or is open for writing too, has to be opened afresh.
-  start = standard_input_offset()
-  while io.read_stdin_chunk() is not none {}  // Whoever shares it expects to find it used up.
-  input_from(io.open(stdin), start)
-}
-
-fn standard_input_offset() -> Size {
-  details = io.read_text("/proc/self/fdinfo/0")
-  offset = details.words().get(1)?.to_int() else panic("fdinfo begins with pos: and a number")
-  Size(offset)
-}
-
-// Adds a batch's worth of input to `bytes`, and returns whether that was the last.
-fn Input.read_batch(edit self, edit bytes: List<u8>) -> Bool {
-  match edit self {
-    :file(version) => version.read_block(edit bytes)
-    :pipe(reader) => {
-      has_ended = tasks.limit_waits(
-        batch_time,
-        () => reader.fill(batch_bytes) < batch_bytes,
-      ) catch io.Error { reason: :busy | :canceled, .. } {
-        false
-      }
-
-      bytes.extend(reader.buffered())
-      reader.skip(reader.buffered().size)
-      has_ended
-    }
-  }
-}
+pub fn Feed.new(take input: Input) -> Feed { Feed { input } }
 
 // Whether none of these is at 0,0, which is what a tag reports when it can't see the satellites.
 pub spec fn has_no_failed_fix(positions: [Position]) -> Bool {
@@ -80,11 +25,11 @@ pub fn Feed.next_batch(edit self) -> List<Position> {
   claim if succeeds { has_no_failed_fix(result) }
 
   var bytes = replace(edit @unread, [])
-  @has_ended = @input.read_batch(edit bytes)
+  @has_ended = @input.read_batch(edit bytes) is :stop
 
   var batch = List<Position>(), taken: Size = 0
   while bytes[taken..].find('\n') is some(size) {
-    if not @take_line(bytes[taken..taken + size], edit batch) {
+    if @take_line(bytes[taken..taken + size], edit batch) is :stop {
       @has_ended = true
       return batch
     }
@@ -104,9 +49,8 @@ pub fn Feed.next_batch(edit self) -> List<Position> {
   batch
 }
 
-// Returns whether the lines after this one may be read.
-fn Feed.take_line(edit self, line: [u8], edit batch: List<Position>) -> Bool {
-  claim result == position.parse never failed :other_header
+fn Feed.take_line(edit self, line: [u8], edit batch: List<Position>) -> Next {
+  claim (result is :go_on) == position.parse never failed :other_header
 
   // A line that's understood is taken unless it's a failed fix, and no other line is.
   claim if last position.parse returned some(found) and has_no_failed_fix([found]) {
@@ -126,7 +70,7 @@ fn Feed.take_line(edit self, line: [u8], edit batch: List<Position>) -> Bool {
   @line_number += 1
   parsed = position.parse(line.strip_prefix(byte_order_mark) else line) catch problem {
     @reject(problem.message)
-    if problem is :other_header { return false }
+    if problem is :other_header { return :stop }
     none
   }
 
@@ -139,7 +83,7 @@ fn Feed.take_line(edit self, line: [u8], edit batch: List<Position>) -> Bool {
     }
   }
 
-  true
+  :go_on
 }
 
 fn Feed.reject(edit self, why: LogLine) {

@@ -9,6 +9,7 @@ import ./courier
 import ./feed { Feed }
 import ./home { Home, Label, NotSubscribed }
 import ./inbox { Inbox }
+import ./input { Input }
 import ./lengths { Length, Lengths }
 import ./lines
 import ./output { Output, PipeRefused }
@@ -106,9 +107,9 @@ fn import_positions(hub: Path, file: Path?) -> Exit {
   }
 
   // No line is read after a header that names other columns.
-  claim before Feed.take_line(_, _, _) { Feed.take_line never returned false }
+  claim before Feed.take_line(_, _, _) { Feed.take_line never returned :stop }
 
-  var feed = Feed.open(file)
+  var feed = Feed(Input.open(file))
   io.make_folders(hub)
   anchor = Anchor(hub)
   (imported, known) = anchor.reporting_move(() => publish_all(hub, anchor, edit feed))

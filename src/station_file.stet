@@ -1,4 +1,5 @@
-// One version of a file that its station may write over at any time.
+// A station's file as it's being imported. The station may write over it at any time, and the
+// import must take just one version.
 //
 // The file is read twice. The first pass keeps a checksum of each block, and the second gives out a
 // block only if that still matches. So all that's given out was in the file at once, when the first
@@ -8,7 +9,7 @@ import io
 
 data Block { at: Int, size: Int, checksum: u64 }
 
-pub type Version { file: io.File, blocks_left: Deque<Block> }
+pub type StationFile { file: io.File, blocks_left: Deque<Block> }
 
 pub data InputChanged {}
 
@@ -17,7 +18,7 @@ pub InputChanged is Shown {
 }
 
 // Makes the first pass, over all that comes after `start`.
-pub fn Version.new(take file: io.File, start: Size, block_size: Size) -> Version {
+pub fn StationFile.new(take file: io.File, start: Size, block_size: Size) -> StationFile {
   require block_size > 0
 
   // This reads on past the first size, which may be that of an earlier and shorter version.
@@ -31,14 +32,15 @@ pub fn Version.new(take file: io.File, start: Size, block_size: Size) -> Version
   }
 
   if at < first_size { fail InputChanged {} }
-  Version { file, blocks_left: blocks }
+  StationFile { file, blocks_left: blocks }
 }
 
-// Adds the next block to `bytes`, and returns whether it was the last.
-pub fn Version.read_block(edit self, edit bytes: List<u8>) -> Bool {
-  block = @blocks_left.pop_front() else return true
+// Adds the next block to `bytes`.
+pub fn StationFile.read_block(edit self, edit bytes: List<u8>) {
+  block = @blocks_left.pop_front() else return
   found = @file.read_exact(block.at, block.size) else fail InputChanged {}
   if crc.crc64(0, found) != block.checksum { fail InputChanged {} }
   bytes.extend(found)
-  @blocks_left.is_empty()
 }
+
+pub fn StationFile.has_ended(self) -> Bool { @blocks_left.is_empty() }
