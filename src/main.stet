@@ -15,10 +15,12 @@ import ./lines
 import ./output { Output, PipeRefused }
 import ./position { Name }
 import ./reader
+import ./recount
 import ./rounds { Rounds }
 import ./status { Status }
 import ./subscription { Count, Terms }
 import ./visits { Account }
+import ./visits_csv { as_csv }
 
 // No command can go around the functions whose claims protect an inbox.
 claim never uses Inbox.reveal_staged except [courier.send, courier.finish_sending]
@@ -223,11 +225,11 @@ fn list_visits(files: [cli.File]) -> Exit {
     lines.for_each(io.reader(file.path()), (line, place) => account.add(line, place))
   }
 
-  io.write_stdout(visits.as_csv(account.visits()))
+  io.write_stdout(as_csv(account.visits()))
   :done
 }
 
-fn recount(hub: Path, label: Label, trial: Trial) -> Exit {
+fn print_recount(hub: Path, label: Label, trial: Trial) -> Exit {
   terms = Home.open(io.Folder.open_to_read(hub), label).peek().terms()
   archive = Archive.load(io.Folder.open_to_read(hub))
   lengths = Lengths {
@@ -235,8 +237,8 @@ fn recount(hub: Path, label: Label, trial: Trial) -> Exit {
     min_absence: trial.min_absence?.seconds else terms.lengths.value.min_absence,
   }
 
-  found = visits.recount(archive.catalog, terms.species, terms.area, lengths)
-  io.write_stdout(visits.as_csv(found))
+  found = recount.of(archive.catalog, terms.species, terms.area, lengths)
+  io.write_stdout(as_csv(found))
   :done
 }
 
@@ -249,7 +251,7 @@ fn run(command: Command) -> Exit {
     :read_(hub, label, reading) => read_inbox(hub.path(), label, reading)
     :status(hub) => print_status(hub.path())
     :visits(files) => list_visits(files)
-    :recount(hub, label, trial) => recount(hub.path(), label, trial)
+    :recount(hub, label, trial) => print_recount(hub.path(), label, trial)
   }
 }
 

@@ -3,9 +3,8 @@
 part proofs/visits
 
 import crc
-import time
 import ./area { Area }
-import ./catalog { Catalog, Entry, Flock, Track }
+import ./catalog { Entry, Flock }
 import ./crossings { Direction, View }
 import ./cut_off
 import ./lengths { Lengths }
@@ -45,7 +44,7 @@ pub spec fn is_stay(track: [Entry], area: Area, lengths: Lengths, from: Int, to:
 }
 
 // Whether every visit that began before `track[at]` has ended by then.
-spec fn is_away(track: [Entry], area: Area, lengths: Lengths, at: Int) -> Bool {
+pub spec fn is_away(track: [Entry], area: Area, lengths: Lengths, at: Int) -> Bool {
   every earlier in 0..at {
     not is_inside(track, area, earlier)
       or any end in earlier..at { ends_visit(track, area, lengths, end) }
@@ -53,126 +52,15 @@ spec fn is_away(track: [Entry], area: Area, lengths: Lengths, at: Int) -> Bool {
 }
 
 // Whether the bird goes outside at `track[first]`, for an absence that counts.
-spec fn ends_visit(track: [Entry], area: Area, lengths: Lengths, first: Int) -> Bool {
+pub spec fn ends_visit(track: [Entry], area: Area, lengths: Lengths, first: Int) -> Bool {
   is_inside(track, area, first - 1) and any last in first..track.size {
     lengths.is_absence(track[first].fix.time, track[last].fix.time)
       and every at in first..=last { not is_inside(track, area, at) }
   }
 }
 
-spec fn is_inside(track: [Entry], area: Area, at: Int) -> Bool {
+pub spec fn is_inside(track: [Entry], area: Area, at: Int) -> Bool {
   track.get(at) is some(entry) and area.contains(entry.fix)
-}
-
-pub fn as_csv(visits: [Visit]) -> Text {
-  var text = "species,bird,entered,left\n"
-  for visit in visits {
-    left = if visit.left is some(moment) { time.format(moment) } else { "" }
-    text.add("{visit.species},{visit.bird},{time.format(visit.entered)},{left}\n")
-  }
-
-  text
-}
-
-// Calculates the visits afresh, in order of species, bird and time.
-pub fn recount(catalog: Catalog, all_species: [Name], area: Area, lengths: Lengths) -> List<Visit> {
-  claim every visit: Visit {
-    result.has(visit)
-      == (all_species.has(visit.species)
-        and visit.is_real(catalog.flock(visit.species), area, lengths))
-  }
-
-  var visits = List<Visit>()
-  for done, species in all_species {
-    invariant every visit: Visit {
-      visits.has(visit)
-        == (all_species[..done].has(visit.species)
-          and visit.is_real(catalog.flock(visit.species), area, lengths))
-    }
-
-    spec earlier = visits
-    tracks = catalog.flock(species).tracks
-    for index, track in tracks {
-      invariant every visit: Visit {
-        visits.has(visit)
-          == (earlier.has(visit)
-            or (visit.species == species and any other in tracks[..index] {
-              other.bird == visit.bird and visit.is_stay_on(other.entries, area, lengths)
-            }))
-      }
-
-      visits.append(visits_along(species, track, area, lengths))
-    }
-  }
-
-  visits.sort_by(visit => (visit.species[..], visit.bird[..]))
-  visits
-}
-
-fn visits_along(species: Name, track: Track, area: Area, lengths: Lengths) -> List<Visit> {
-  proved require catalog.is_rising(track.entries)
-  claim every visit: Visit {
-    result.has(visit)
-      == (visit.species == species
-        and visit.bird == track.bird
-        and visit.is_stay_on(track.entries, area, lengths))
-  }
-
-  // A visit that's under way has its positions inside among `from..to`, the first and last
-  // included.
-  entries = track.entries
-  var visits = List<Visit>(), from = 0, to = 0
-  for at in 0..entries.size + 1 {
-    invariant 0 <= from <= to <= min(at, entries.size)
-    invariant every other in to..at { not is_inside(entries, area, other) }
-    invariant if from < to {
-      at <= entries.size
-        and is_inside(entries, area, from)
-        and is_inside(entries, area, to - 1)
-        and is_away(entries, area, lengths, from)
-        and (every other in from..to { not ends_visit(entries, area, lengths, other) })
-        and every other in to..at {
-          not lengths.is_absence(entries[to].fix.time, entries[other].fix.time)
-        }
-    } else {
-      at > entries.size or is_away(entries, area, lengths, at)
-    }
-
-    invariant every visit: Visit {
-      visits.has(visit)
-        == (visit.species == species
-          and visit.bird == track.bird
-          and any end in 0..=entries.size, start in 0..min(from, end) {
-            is_stay(entries, area, lengths, start, end)
-              and visit.entered == entries[start].fix.time
-              and visit.left == entries.get(end)?.fix.time
-          })
-    }
-
-    next = entries.get(at)
-    if next is some(entry) and area.contains(entry.fix) {
-      if from == to { from = at }
-      to = at + 1
-      continue
-    }
-
-    if from == to { continue }
-    if next is some(entry) and not lengths.is_absence(entries[to].fix.time, entry.fix.time) {
-      continue
-    }
-
-    spec end = if next is none { entries.size } else { to }
-    proof is_the_only_stay(entries, area, lengths, from, to, end)
-    entered = entries[from].fix.time
-    if lengths.is_stay(entered, entries[to - 1].fix.time) {
-      left = if next is none { none } else { entries[to].fix.time }
-      visits.push(Visit { species, bird: track.bird, entered, left })
-    }
-
-    from = to
-  }
-
-  visits
 }
 
 data BrokenEnd { text: List<u8>, place: Place }

@@ -1,10 +1,13 @@
 import format { Flat }
 import json
 import ./message { compose }
+import ./catalog { Catalog }
 import ./position { Position }
+import ./recount
 import ./samples { Minimums, Region, Sample, Species, model_visits }
 import ./sealed { Sealed }
 import ./subscription { Subscription, Terms }
+import ./visits_csv { as_csv }
 
 type Few = Int where 1 <= it <= 4
 
@@ -98,7 +101,8 @@ test "every position comes once, and the notices add up to a fresh calculation" 
   terms = wish.terms()
   expected = model_visits(published, wish.species, wish.region, wish.minimums)
   expect visits_in(world.lines) == expected
-  expect as_csv(recount(world.catalog, terms.species, terms.area, terms.lengths.value)) == expected
+  expect as_csv(recount.of(world.catalog, terms.species, terms.area, terms.lengths.value))
+    == expected
 }
 
 // One bird, so that its track is crowded. Its positions come singly or in small groups.
@@ -155,7 +159,7 @@ test "a recount finds the visits that count" (samples: List<Sample>, wish: Wish)
   var world = World.new(wish)
   world.publish(samples)
   terms = wish.terms()
-  expect as_csv(recount(world.catalog, terms.species, terms.area, terms.lengths.value))
+  expect as_csv(recount.of(world.catalog, terms.species, terms.area, terms.lengths.value))
     == model_visits(samples, wish.species, wish.region, wish.minimums)
 }
 

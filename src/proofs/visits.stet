@@ -247,31 +247,6 @@ proof fn departure_ends_a_stay(view: View, track: [Entry], area: Area, lengths: 
   }
 }
 
-// Of the visits that could begin among a whole visit's positions inside, `from..to`, just that one
-// may count.
-proof fn is_the_only_stay(
-  track: [Entry],
-  area: Area,
-  lengths: Lengths,
-  from: Size,
-  to: Size,
-  end: Size,
-) {
-  require catalog.is_rising(track) and from < to <= end <= track.size
-  require is_inside(track, area, from)
-    and is_inside(track, area, to - 1)
-    and is_away(track, area, lengths, from)
-  require every at in to..end { not is_inside(track, area, at) }
-  require every at in from..end { not ends_visit(track, area, lengths, at) }
-  require end == track.size or ends_visit(track, area, lengths, end)
-  claim every start in from..to, other_end in start..=track.size {
-    is_stay(track, area, lengths, start, other_end)
-      == (start == from
-        and other_end == end
-        and lengths.is_stay(track[from].fix.time, track[to - 1].fix.time))
-  }
-}
-
 // No visit begins or ends in the middle of another.
 proof fn stays_are_apart(track: [Entry], area: Area, lengths: Lengths, from: Size, to: Size) {
   require is_stay(track, area, lengths, from, to)
