@@ -4,6 +4,7 @@
 // Files and JSON are left out: a message goes straight from `compose` to the account.
 part proofs/journey
 
+import ./account { Account }
 import ./area { Area }
 import ./catalog { Catalog, Entry, Flock }
 import ./crossings { View }
@@ -11,7 +12,7 @@ import ./message { Message, Notice, Sighting }
 import ./position { Fix, Name, Position }
 import ./sealed { Sealed }
 import ./subscription { Subscription, Terms }
-import ./visits { Account, Visit }
+import ./visits { Visit }
 
 // These claims hold after any imports, changes and deliveries, in any order.
 pub type Journey { catalog: Catalog, subscription: Subscription, account: Account }
@@ -118,7 +119,7 @@ pub proof fn lists_the_real_visits(journey: Journey) {
       == any entered: Fix { journey.account.pairs(species, bird, entered, fix) }
   } by {
     traces_each_bird(journey, species, bird)
-    visits.pairs_are_stays(
+    account.pairs_are_stays(
       journey.account,
       species,
       bird,
@@ -189,7 +190,7 @@ pub fn Journey.change(edit self, terms: Terms) {
 
 pub fn Journey.deliver(edit self, with_history: Bool, checksum: u32) {
   // The account accepts every message.
-  claim never fails visits.Break
+  claim never fails account.Break
 
   step = @subscription.advance(@catalog, with_history) else return
   flock = @catalog.flock(step.species)

@@ -2,6 +2,7 @@
 import cli
 import format { Flat }
 import io
+import ./account { Account }
 import ./anchor { Anchor }
 import ./archive { Archive }
 import ./area { Area }
@@ -19,7 +20,6 @@ import ./recount
 import ./rounds { Rounds }
 import ./status { Status }
 import ./subscription { Count, Terms }
-import ./visits { Account }
 import ./visits_csv { as_csv }
 
 // No command can go around the functions whose claims protect an inbox.

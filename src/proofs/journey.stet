@@ -129,5 +129,5 @@ proof fn tells_of_real_visits(journey: Journey, visit: Visit) {
 
   track = journey.track(visit.species, visit.bird)
   traces_each_bird(journey, visit.species, visit.bird)
-  visits.tells_of_stays(journey.account, visit, track, terms.area, terms.lengths.value)
+  account.tells_of_stays(journey.account, visit, track, terms.area, terms.lengths.value)
 }

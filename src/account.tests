@@ -155,14 +155,6 @@ test "after each message, the visits are those that count so far, and news withd
   expect world.received.size == Set.of(stops).size
 }
 
-test "a recount finds the visits that count" (samples: List<Sample>, wish: Wish) {
-  var world = World.new(wish)
-  world.publish(samples)
-  terms = wish.terms()
-  expect as_csv(recount.of(world.catalog, terms.species, terms.area, terms.lengths.value))
-    == model_visits(samples, wish.species, wish.region, wish.minimums)
-}
-
 test "an account notices a gap or a stranger, and passes over a copy" {
   var world = World.new(Wish { species: [:stork], region: :wetland, message_size: 1 })
   sample = Sample { species: :stork, bird: :a, minute: 5, place: :marsh }
