@@ -2,26 +2,19 @@
 // so that each is a check on the other.
 part proofs/account
 
-import crc
 import ./area { Area }
 import ./catalog { Entry }
 import ./crossings { Direction }
-import ./cut_off
 import ./lengths { Lengths }
-import ./lines { Place }
 import ./message { Message, Notice, has_no_repeats }
 import ./position { Fix, Name }
 import ./visits { Visit, edge, is_stay, stays_are_apart }
 
-data BrokenEnd { text: List<u8>, place: Place }
-
-// The crossings that a subscription's messages have reported and not withdrawn. `unfinished` has
-// the broken ends of files, which the next message has to complete. `taken` has the messages that
-// have been taken in.
+// The crossings that a subscription's messages have reported and not withdrawn. `taken` has the
+// messages that have been taken in.
 pub type Account {
   checksums: List<u32>,
   crossings: Map<(Name, Name, Fix), Direction>,
-  unfinished: List<BrokenEnd> = [],
   pub readonly taken: ProofOnly<List<Message>> = proof_only([]),
 }
   // Each number is taken in once and in order, and none is skipped.
@@ -44,64 +37,18 @@ pub spec fn Account.fits(self, message: Message) -> Bool {
     }
 }
 
-pub type Break = not_a_message | missing(number: Size) | contradiction
+pub type Break = missing(number: Size) | contradiction
 
 pub Break is Shown {
   fn text(self) -> LogLine {
     match self {
-      :not_a_message => "a line isn't a whole message"
       :missing(number) => "message {number} is missing"
       :contradiction => "the messages contradict each other"
     }
   }
 }
 
-pub data Refused { place: Place, why: Break }
-
-pub Refused is Shown {
-  fn text(self) -> LogLine { "{@place}: {@why}" }
-}
-
 pub fn Account.new() -> Account { Account { checksums: [], crossings: Map() } }
-
-// Takes in the next line, with its newline. Only a file's last line may have none.
-pub fn Account.add(edit self, line: [u8], place: Place) {
-  // A line that has no message is refused, or else kept until one completes it.
-  claim if succeeds and message.last_in(line) is none {
-    not line.ends_with("\n")
-      and @unfinished == old @unfinished + [BrokenEnd { text: line, place }]
-      and @taken == old @taken
-  }
-
-  // A message is never passed over unless its number has been taken in, and other text never is
-  // unless it's only starts of that message.
-  claim if succeeds and message.last_in(line) is some((found, start)) {
-    @taken == if found.number > old @taken.size { old @taken + [found] } else { old @taken }
-      and cut_off.is_only_starts(line[..start], line[start..].trim())
-      and every end in old @unfinished { cut_off.is_only_starts(end.text, line[start..].trim()) }
-  }
-
-  // A line that's just a message, with nothing broken before it, is judged as that message.
-  claim if message.last_in(line) is some((found, 0)) and (old @unfinished).is_empty() {
-    Account.apply(_, found, _) called
-  }
-
-  (last, at) = message.last_in(line) else {
-    // Only a file's last line can be completed by the next file.
-    if line.ends_with("\n") or line.is_empty() { fail Refused { place, why: :not_a_message } }
-    @unfinished.push(BrokenEnd { text: line, place })
-    return
-  }
-
-  whole = line[at..].trim()
-  if @unfinished.first_where(end => not cut_off.is_only_starts(end.text, whole)) is some(end) {
-    fail Refused { place: end.place, why: :not_a_message }
-  }
-
-  if not cut_off.is_only_starts(line[..at], whole) { fail Refused { place, why: :not_a_message } }
-  @unfinished.clear()
-  @apply(last, crc.crc32(0, whole)) catch why { fail Refused { place, why } }
-}
 
 // An exact copy of an earlier message is passed over, since a reader that was killed may have
 // printed it twice.
@@ -134,7 +81,6 @@ pub fn Account.apply(edit self, message: Message, checksum: u32) {
   }
 
   claim if message.number == next and (old self).fits(message) { succeeds }
-  claim @unfinished == old @unfinished
 
   expected = @checksums.size + 1
   if message.number > expected { fail Break.missing(expected) }
@@ -174,9 +120,6 @@ pub fn Account.apply(edit self, message: Message, checksum: u32) {
   }
 }
 
-// Whether no broken end of a file is waiting for its message.
-pub spec fn Account.is_whole(self) -> Bool { @unfinished.is_empty() }
-
 pub spec fn Account.crossing(self, species: Name, bird: Name, fix: Fix) -> Direction? {
   @crossings.get((species, bird, fix))
 }
@@ -211,13 +154,10 @@ pub spec fn Account.alternates(self) -> Bool {
 
 // Pairs each entry with the departure after it, in the same order as `recount`.
 pub fn Account.visits(self) -> List<Visit> {
-  claim if not @is_whole() { fails Refused { why: :not_a_message, .. } }
-  claim if @is_whole() and @alternates() { succeeds }
+  claim if @alternates() { succeeds }
   claim if succeeds {
     every visit: Visit { result.has(visit) == @tells_of(visit) }
   }
-
-  if @unfinished.first() is some(end) { fail Refused { place: end.place, why: :not_a_message } }
 
   var visits = List<Visit>()
   keys = @crossings.keys().sorted()

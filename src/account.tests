@@ -1,5 +1,6 @@
 import format { Flat }
 import json
+import ./lines { Place }
 import ./message { compose }
 import ./catalog { Catalog }
 import ./position { Position }
@@ -7,6 +8,7 @@ import ./recount
 import ./samples { Minimums, Region, Sample, Species, model_visits }
 import ./sealed { Sealed }
 import ./subscription { Subscription, Terms }
+import ./transcript { NotAMessage, Refused, Transcript }
 import ./visits_csv { as_csv }
 
 type Few = Int where 1 <= it <= 4
@@ -63,12 +65,12 @@ fn World.deliver(edit self, with_history: Bool = true) -> Bool {
 }
 
 fn visits_in(all: [Text]) -> Text {
-  var account = Account.new()
+  var printed = Transcript.new()
   for index, line in all {
-    account.add(line, Place { source: "test", number: index + 1 })
+    printed.add(line, Place { source: "test", number: index + 1 })
   }
 
-  as_csv(account.visits())
+  as_csv(printed.visits())
 }
 
 test "every position comes once, and the notices add up to a fresh calculation" (
@@ -167,7 +169,7 @@ test "an account notices a gap or a stranger, and passes over a copy" {
   expect visits_in([two]) fails Refused { why: :missing(1), .. }
   expect visits_in([one, one.replace("stork", "crane")]) fails Refused { why: :contradiction, .. }
   expect visits_in([one, two.replace("stork", "crane")]) fails Refused { why: :contradiction, .. }
-  expect visits_in([one[..40]]) fails Refused { why: :not_a_message, .. }
+  expect visits_in([one[..40]]) fails NotAMessage { .. }
 }
 
 test "an account refuses a notice that stands already, and crossings that don't alternate" {

@@ -16,7 +16,7 @@ import ./visits { Visit }
 
 // These claims hold after any imports, changes and deliveries, in any order.
 pub type Journey { catalog: Catalog, subscription: Subscription, account: Account }
-  claim @account.taken.size == @subscription.sent and @account.is_whole()
+  claim @account.taken.size == @subscription.sent
   claim every species: Name {
     if @subscription.view(species) is some(view) {
       view.progress.next_live <= @catalog.count(species)

@@ -2,7 +2,6 @@
 import cli
 import format { Flat }
 import io
-import ./account { Account }
 import ./anchor { Anchor }
 import ./archive { Archive }
 import ./area { Area }
@@ -20,6 +19,7 @@ import ./recount
 import ./rounds { Rounds }
 import ./status { Status }
 import ./subscription { Count, Terms }
+import ./transcript { Transcript }
 import ./visits_csv { as_csv }
 
 // No command can go around the functions whose claims protect an inbox.
@@ -214,18 +214,18 @@ fn print_status(path: Path) -> Exit {
 
 fn list_visits(files: [cli.File]) -> Exit {
   // Nothing is listed once a line has been refused, or unless the whole account holds together.
-  claim before io.write_stdout(_) { Account.add never failed and Account.visits returned _ }
+  claim before io.write_stdout(_) { Transcript.add never failed and Transcript.visits returned _ }
 
-  var account = Account.new()
+  var printed = Transcript.new()
   if files.is_empty() {
-    lines.for_each(io.stdin(), (line, place) => account.add(line, place))
+    lines.for_each(io.stdin(), (line, place) => printed.add(line, place))
   }
 
   for file in files {
-    lines.for_each(io.reader(file.path()), (line, place) => account.add(line, place))
+    lines.for_each(io.reader(file.path()), (line, place) => printed.add(line, place))
   }
 
-  io.write_stdout(as_csv(account.visits()))
+  io.write_stdout(as_csv(printed.visits()))
   :done
 }
 
