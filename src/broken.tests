@@ -4,23 +4,12 @@ import json
 import server/scenarios {
   CommandResult, main_host, read_file, remove_file, run_command, write_file,
 }
-import ./main
 import ./samples { Region, Sample, Species, model_visits }
+import ./scenes { arrival, message_path, no_visits, subscription_path, succeed, with_tool }
 
 with scenarios
 
 const head_path = "hub/head.json"
-const subscription_path = "hub/subscriptions/ann/subscription.json"
-
-fn message_path(number: Int) -> Text { "hub/subscriptions/ann/inbox/{number.zero_pad(12)}.json" }
-
-fn with_tool(scene: fn()) { scenarios.run(main.main, autostart: false, scene) }
-
-fn succeed(arguments: Str, input: Str = "") -> Text {
-  outcome = run_command(arguments, input: input)
-  expect outcome.exit_code == 0
-  outcome.stdout
-}
 
 fn publish(samples: [Sample]) {
   _ = succeed("import hub", samples.map(sample => "{sample.position().line()}\n").join(""))
@@ -234,7 +223,7 @@ test "another archive is noticed by a subscription that has checksums, and trust
     write_archive("09:15:00.000Z,49", "09:20:00.000Z,52.5", 2430456168)
     expect_broken("it doesn't match the archive")
     expect succeed("recount hub ann")
-      == "species,bird,entered,left\n"
+      == no_visits
         + "white stork,A1,2027-03-01T09:10:00.000Z,2027-03-01T09:15:00.000Z\n"
         + "white stork,A1,2027-03-01T09:20:00.000Z,\n"
 
@@ -251,8 +240,6 @@ test "another archive is noticed by a subscription that has checksums, and trust
 
 const never_sent = "its inbox has messages that it never sent"
 
-fn arrival(bird: Str) -> Text { "white stork,{bird},2027-03-01T09:00:00.000Z,52,13\n" }
-
 // Like `tar cf`. It returns the hub's files, by their paths.
 fn back_up() -> Map<Text, List<u8>> {
   main_host().edit_disk(disk => disk.files.filter((path, _) => path.starts_with("hub/")))
@@ -265,15 +252,15 @@ fn unpack(backup: Map<Text, List<u8>>) {
 
 test "a backup that's unpacked over the hub leaves messages that are reported, and not read" {
   with_tool(() => {
-    _ = succeed("import hub", arrival("A1"))
+    _ = succeed("import hub", arrival("A1", "white stork"))
     _ = succeed(`subscribe hub ann --species "white stork" --area 50,10,55,15 --species crane`)
     first = read_file(message_path(1)) else panic("it was delivered")
     backup = back_up()
-    for bird in ["B", "C"] { _ = succeed("import hub", arrival(bird)) }
+    for bird in ["B", "C"] { _ = succeed("import hub", arrival(bird, "white stork")) }
     later = [2, 3].map(number => read_file(message_path(number)))
     unpack(backup)
 
-    expect run_command("import hub", input: arrival("D")) == CommandResult {
+    expect run_command("import hub", input: arrival("D", "white stork")) == CommandResult {
       stdout: "1 imported, 0 already known, 0 rejected\n",
       stderr: "midflight: can't deliver to ann: {never_sent}\n",
     }
@@ -283,7 +270,7 @@ test "a backup that's unpacked over the hub leaves messages that are reported, a
     expect run_command("status hub")
       == CommandResult { exit_code: 1, stdout: "ann: BROKEN, {never_sent}\n" }
     expect succeed("recount hub ann")
-      == "species,bird,entered,left\n"
+      == no_visits
         + "white stork,A1,2027-03-01T09:00:00.000Z,\nwhite stork,D,2027-03-01T09:00:00.000Z,\n"
     expect succeed("unsubscribe hub ann") == ""
     expect [2, 3].map(number => read_file(message_path(number))) == later

@@ -5,6 +5,7 @@ import ./area { Area }
 import ./position { Position }
 import ./rounds { Rounds }
 import ./samples { fix_at }
+import ./scenes { as_if_sent, message_path }
 
 with Fs, Disk, FileInfo, FileControl = FakeDisk.new()
 
@@ -31,17 +32,9 @@ fn subscribe(edit archive: Archive, unread: Size) -> Home {
     message_size: 1,
   })
 
-  // A file from before there were checksums can be told that it has sent them.
   path: Path = "hub/subscriptions/ann/subscription.json"
-  saved = io.read_text(path)
-  io.save(
-    path,
-    saved.cut_text(`,"position_checksums"`).0.replace(`"sent":0`, "\"sent\":{unread}") + "}",
-  )
-  for number in 1..=unread {
-    Fs.files["hub/subscriptions/ann/inbox/{number.zero_pad(12)}.json"] = []
-  }
-
+  io.save(path, as_if_sent(io.read_text(path), unread))
+  for number in 1..=unread { Fs.files[message_path(number)] = [] }
   ann
 }
 

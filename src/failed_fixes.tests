@@ -1,17 +1,9 @@
 // Lines at 0,0, from tags that couldn't see the satellites.
 import server/scenarios { CommandResult, read_file, run_command, write_file }
-import ./main
 import ./samples { Minimums, Region, Sample, Species, model_visits }
+import ./scenes { message_path, no_visits, ok, subscription_path, with_tool }
 
 with scenarios
-
-fn with_tool(scene: fn()) { scenarios.run(main.main, autostart: false, scene) }
-
-fn ok(arguments: Str, input: Str = "") -> Text {
-  outcome = run_command(arguments, input: input)
-  expect outcome.stderr == "" and outcome.exit_code == 0
-  outcome.stdout
-}
 
 // What an import gives if it has these counts, and rejects just these lines as failed fixes.
 fn with_failed_fixes(imported: Int, known: Int, lines: [Int]) -> CommandResult {
@@ -25,8 +17,6 @@ fn with_failed_fixes(imported: Int, known: Int, lines: [Int]) -> CommandResult {
 fn subscribe(label: Str, area: Str = "50,10,55,15") -> Text {
   "subscribe hub {label} --species \"white stork\" --area {area}"
 }
-
-const no_visits = "species,bird,entered,left\n"
 
 const day = """
   white stork,A1,2027-03-01T09:00:00Z,52.4,13.1
@@ -174,8 +164,8 @@ const old_message = `{"number":1,"via":"history","species":"white stork","area":
 fn write_old_hub() {
   write_file("hub/positions.csv", old_archive)
   write_file("hub/head.json", `{"bytes":170,"checksum":1203755794}`)
-  write_file("hub/subscriptions/ann/subscription.json", "{old_subscription}\n")
-  write_file("hub/subscriptions/ann/inbox/000000000001.json", old_message)
+  write_file(subscription_path, "{old_subscription}\n")
+  write_file(message_path(1), old_message)
 }
 
 test "a hub that already has a row at 0,0 keeps it, stays sound and gets no more" {

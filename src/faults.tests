@@ -8,10 +8,10 @@ import server/scenarios {
   becomes_true, check_all_or_nothing, check_concurrent, main_host, power_loss, read_file,
   remove_file, run_command, start_command, wait, write_file,
 }
-import ./main
 import ./message { Message }
 import ./position { Position }
 import ./samples { Minimums, Region, Sample, Species, model_visits }
+import ./scenes { message_path, succeed, succeed_or_fill, with_tool }
 
 with scenarios
 
@@ -32,7 +32,7 @@ const change_to_south = "{subscribe} --species crane --area {Region.south.box}"
 
 // Runs a scene in which the early station's positions are already in the archive.
 fn with_history(scene: fn()) {
-  scenarios.run(main.main, autostart: false, () => {
+  with_tool(() => {
     for station in Station.all {
       lines = station.samples.map(sample => "{sample.position().line()}\n")
       write_file(station.name, lines.join(""))
@@ -43,22 +43,15 @@ fn with_history(scene: fn()) {
   })
 }
 
-// Exit code 3 only says that the inbox is full.
-fn succeed(arguments: Str) -> Text {
-  outcome = run_command(arguments)
-  expect outcome.exit_code == 0 or (outcome.exit_code == 3 and arguments.starts_with("subscribe"))
-  outcome.stdout
-}
-
 // Removes the inbox's messages as a researcher would by hand, with no help from the program. It
 // also checks that the inbox is within its capacity, and that it's marked if it's full.
 fn collect() -> Text {
-  inbox = "hub/subscriptions/ann/inbox"
-  paths = List
-    .filled_by(20, number => "{inbox}/{number.zero_pad(12)}.json")
-    .filter(path => read_file(path) is not none)
+  paths =
+    List.filled_by(20, number => message_path(number)).filter(path => read_file(path) is not none)
   expect paths.size <= 2
-  if paths.size == 2 { expect read_file("{inbox}/BEHIND") is not none }
+  if paths.size == 2 {
+    expect read_file("hub/subscriptions/ann/inbox/BEHIND") is not none
+  }
 
   lines = paths.filter_map(path => read_file(path)).join("")
   for path in paths { remove_file(path) }
@@ -96,26 +89,26 @@ fn audit(
 test "a subscription that's made while two stations import gets everything once" {
   with_history(() => {
     commands = ["import hub north", subscribe_wetland, "import hub south"]
-    simulate(only: [], () => _ = tasks.map(commands, command => succeed(command)))
+    simulate(only: [], () => _ = tasks.map(commands, command => succeed_or_fill(command)))
     audit("", Station.all, [:stork], :wetland)
   })
 }
 
 test "so does one that's changed and read while they import" {
   with_history(() => {
-    _ = succeed(subscribe_wetland)
+    _ = succeed_or_fill(subscribe_wetland)
     commands = ["read hub ann --pipe", "import hub north", change_to_south, "import hub south"]
-    printed = simulate(only: [], () => tasks.map(commands, command => succeed(command)))
+    printed = simulate(only: [], () => tasks.map(commands, command => succeed_or_fill(command)))
     audit(printed[0], Station.all, [:stork, :crane], :south)
   })
 }
 
 test "and one whose lengths are changed meanwhile" {
   with_history(() => {
-    _ = succeed(subscribe_wetland)
+    _ = succeed_or_fill(subscribe_wetland)
     change = "{subscribe_wetland} --min-stay 2m --min-absence 1m"
     commands = ["read hub ann --pipe", "import hub north", change, "import hub south"]
-    printed = simulate(only: [], () => tasks.map(commands, command => succeed(command)))
+    printed = simulate(only: [], () => tasks.map(commands, command => succeed_or_fill(command)))
     audit(printed[0], Station.all, [:stork], :wetland, Minimums { stay: 2, absence: 1 })
   })
 }
@@ -130,7 +123,7 @@ test "wherever a subscription and an import meet, they leave nothing undelivered
     (_, meanwhile) = sim.pause_at_file_operation(
       operation,
       1m,
-      () => succeed(first),
+      () => succeed_or_fill(first),
       _ => { expect start_command(second).wait_for_exit(10s) == 0 },
     )
 
@@ -146,7 +139,7 @@ test "wherever a subscription and an import meet, they leave nothing undelivered
 test "wherever a command is when a station imports, a sound subscription isn't called broken" {
   with_history(() => {
     roomy = "subscribe hub ann --species stork --area {Region.wetland.box}"
-    _ = succeed(roomy)
+    _ = succeed_or_fill(roomy)
     (first, second) = each(
       ("status hub", "import hub north"),
       ("catch-up hub ann", "import hub north"),
@@ -176,7 +169,7 @@ test "nor wherever status is when it's ended and made afresh, with fewer message
   with_history(() => {
     one_each = "subscribe hub ann --species stork --area {Region.wetland.box} --message-size 1"
     (first, second) = each((one_each, subscribe_wetland), (subscribe_wetland, one_each))
-    _ = succeed(first)
+    _ = succeed_or_fill(first)
     operation = each(1..=60)
     (status, meanwhile) = sim.pause_at_file_operation(
       operation,
@@ -185,7 +178,7 @@ test "nor wherever status is when it's ended and made afresh, with fewer message
       _ => {
         _ = succeed("unsubscribe hub ann")
         _ = run_command("read hub ann --pipe")
-        _ = succeed(second)
+        _ = succeed_or_fill(second)
       },
     )
 
@@ -196,7 +189,7 @@ test "nor wherever status is when it's ended and made afresh, with fewer message
 
 test "nor if the power fails as it's made afresh, after its old messages were removed by hand" {
   with_history(() => {
-    _ = succeed(subscribe_wetland)
+    _ = succeed_or_fill(subscribe_wetland)
     _ = succeed("unsubscribe hub ann")
     main_host().run_function(
       () => for number in 1..=2 {
@@ -217,7 +210,7 @@ test "nor if the power fails as it's made afresh, after its old messages were re
 
 test "wherever a delivery is when its subscription is ended, nothing arrives after that" {
   with_history(() => {
-    _ = succeed(subscribe_wetland)
+    _ = succeed_or_fill(subscribe_wetland)
     _ = collect()
     is_live = each(true, false)
     if not is_live {
@@ -251,7 +244,7 @@ test "wherever a delivery is when its subscription is ended, nothing arrives aft
 
 test "nor if the delivery starts while the subscription is being ended" {
   with_history(() => {
-    _ = succeed(subscribe_wetland)
+    _ = succeed_or_fill(subscribe_wetland)
     _ = collect()
     operation = each(1..=30)
     (_, meanwhile) = sim.pause_at_file_operation(
@@ -280,7 +273,7 @@ test "nor if the delivery starts while the subscription is being ended" {
 
 test "wherever a read is when its subscription is ended and made afresh, the two don't mix" {
   with_history(() => {
-    _ = succeed(subscribe_wetland)
+    _ = succeed_or_fill(subscribe_wetland)
     subscribe_south = "{subscribe} --area {Region.south.box}"
     operation = each(1..=150)
     (reading, was_made) = sim.pause_at_file_operation(
@@ -295,7 +288,7 @@ test "wherever a read is when its subscription is ended and made afresh, the two
     )
 
     if operation == 150 { expect was_made is none }  // So no operation was left out.
-    if not (was_made else return) { _ = succeed(subscribe_south) }
+    if not (was_made else return) { _ = succeed_or_fill(subscribe_south) }
 
     // A read that had the old subscription's messages leaves all of the new one's to the next.
     is_old = reading.stdout.contains(Region.wetland.box)
@@ -305,7 +298,7 @@ test "wherever a read is when its subscription is ended and made afresh, the two
 
 test "whatever fails in an import, running it again delivers everything once" {
   with_history(() => {
-    _ = succeed(subscribe_wetland)
+    _ = succeed_or_fill(subscribe_wetland)
     var received = collect()
     is_done = simulate(() => run_command("import hub south")).exit_code == 0
     received += collect()
@@ -320,7 +313,7 @@ test "whatever fails in a new subscription, making it again delivers everything 
     _ = simulate(() => run_command(subscribe_wetland))
     received = collect()
     _ = succeed("import hub south")
-    _ = succeed(subscribe_wetland)
+    _ = succeed_or_fill(subscribe_wetland)
     power_loss()
     audit(received, [:early, :south], [:stork], :wetland)
   })
@@ -328,20 +321,20 @@ test "whatever fails in a new subscription, making it again delivers everything 
 
 test "whatever fails in a change, making it again delivers everything once" {
   with_history(() => {
-    _ = succeed(subscribe_wetland)
+    _ = succeed_or_fill(subscribe_wetland)
     var received = collect()
     _ = succeed("import hub north")
     received += collect()
     _ = simulate(() => run_command(change_to_south))
     received += collect()
-    _ = succeed(change_to_south)
+    _ = succeed_or_fill(change_to_south)
     audit(received, [:early, :north], [:stork, :crane], :south)
   })
 }
 
 test "whatever fails in a read, no message is lost, though one may be printed again" {
   with_history(() => {
-    _ = succeed(subscribe_wetland)
+    _ = succeed_or_fill(subscribe_wetland)
     _ = succeed("import hub south")
     printed =
       simulate(() => run_command("read hub ann --pipe")).stdout + succeed("read hub ann --pipe")
@@ -353,14 +346,14 @@ test "whatever fails in a read, no message is lost, though one may be printed ag
 
 test "whatever fails in a hub's first import, it's all or nothing" {
   with_history(() => {
-    _ = succeed("subscribe new ann --species stork --area {Region.wetland.box}")
+    _ = succeed_or_fill("subscribe new ann --species stork --area {Region.wetland.box}")
     check_all_or_nothing("import new south", reads: ["recount new ann"])
   })
 }
 
 test "whatever fails as a subscription is ended, ending it again leaves its messages" {
   with_history(() => {
-    _ = succeed(subscribe_wetland)
+    _ = succeed_or_fill(subscribe_wetland)
     _ = simulate(() => run_command("unsubscribe hub ann"))
     _ = run_command("unsubscribe hub ann")  // It fails if the first had got far enough.
     expect succeed("status hub") == ""

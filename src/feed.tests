@@ -2,7 +2,7 @@
 import server/scenarios {
   CommandResult, main_host, read_file, run_command, start_command, wait, write_file,
 }
-import ./main
+import ./scenes { with_tool }
 
 with scenarios
 
@@ -51,7 +51,7 @@ test "an import takes just the positions before the first header that names othe
     if is_stopped { break }
   }
 
-  scenarios.run(main.main, autostart: false, () => {
+  with_tool(() => {
     write_file("input", written.join(""))
     station = start_command(if source is :file { "import hub input" } else { "import hub" })
     for piece in written {
@@ -77,7 +77,7 @@ test "wherever the input is cut off, importing it and then all of it gives just 
   input = whole.replace("\n", each("\n", "\r\n"))
   cut = input[..each(0..=input.size)]
   command = each("import hub", "import hub input")
-  scenarios.run(main.main, autostart: false, () => {
+  with_tool(() => {
     write_file("input", cut)
     is_finished = cut.is_empty() or cut.ends_with("\n")
     expect run_command(command, input: cut).exit_code == if is_finished { 0 } else { 1 }

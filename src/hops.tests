@@ -1,14 +1,8 @@
 // One stork's hops over the edge, from a hub that was made before there were lengths.
 import server/scenarios { run_command, write_file }
-import ./main
+import ./scenes { message_path, no_visits, ok, subscription_path, with_tool }
 
 with scenarios
-
-fn ok(arguments: Str, input: Str = "") -> Text {
-  outcome = run_command(arguments, input: input)
-  expect outcome.stderr == "" and outcome.exit_code == 0
-  outcome.stdout
-}
 
 // The area has latitude 52, and not 49.
 data Stop { time: Str, lat: Int }
@@ -45,15 +39,15 @@ const old_subscription = `{"terms":{"species":["white stork"],"area":"50,10,55,1
 const subscribe = `subscribe hub ann --species "white stork" --area 50,10,55,15`
 
 test "new lengths withdraw the hops, and each later notice waits for its evidence" {
-  scenarios.run(main.main, autostart: false, () => {
+  with_tool(() => {
     (visit, departure) = (inside("06:00:00"), outside("06:10:00"))
     (arrival, hop, back) = (inside("08:00:00"), outside("08:20:00"), inside("09:00:00"))
     history = [visit, departure, outside("06:40:00"), arrival, hop, back]
     first = message(1, "history", [], [visit, departure, arrival, hop, back], history)
     write_file("hub/positions.csv", "species,bird,time,lat,lon\n" + as_lines(history))
     write_file("hub/head.json", `{"bytes":302,"checksum":38344689}`)
-    write_file("hub/subscriptions/ann/subscription.json", "{old_subscription}\n")
-    write_file("hub/subscriptions/ann/inbox/000000000001.json", first)
+    write_file(subscription_path, "{old_subscription}\n")
+    write_file(message_path(1), first)
     expect ok("{subscribe} --min-stay 1h --min-absence 30m") == ""
 
     (ten, two) = (outside("10:00:00"), outside("14:00:00"))
@@ -67,10 +61,9 @@ test "new lengths withdraw the hops, and each later notice waits for its evidenc
 
     late = inside("10:15:00")
     expect ok("import hub", late.line()) == "1 imported, 0 already known, 0 rejected\n"
-    heading = "species,bird,entered,left\n"
     long_visit = "white stork,A1,{arrival.when()},{two.when()}\n"
     expect ok("recount hub ann --min-stay 0")
-      == "{heading}white stork,A1,{visit.when()},{departure.when()}\n{long_visit}"
+      == "{no_visits}white stork,A1,{visit.when()},{departure.when()}\n{long_visit}"
 
     messages = ok("read hub ann --pipe")
     expect messages
@@ -79,6 +72,6 @@ test "new lengths withdraw the hops, and each later notice waits for its evidenc
         + message(3, "live", [], [], too_short)
         + message(4, "live", [], [ten], enough)
         + message(5, "live", [ten], [two], [late])
-    expect ok("visits", messages) == heading + long_visit
+    expect ok("visits", messages) == no_visits + long_visit
   })
 }

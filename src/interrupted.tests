@@ -1,11 +1,9 @@
 // What `visits` makes of the files that interrupted reads leave.
 import server/scenarios { CommandResult, run_command, write_file }
-import ./main
 import ./samples { Region, Sample, model_visits }
+import ./scenes { no_visits, with_tool }
 
 with scenarios
-
-fn with_tool(scene: fn()) { scenarios.run(main.main, autostart: false, scene) }
 
 // Runs `visits` on files that hold these bytes.
 fn visits_of(files: [[u8]]) -> CommandResult {
@@ -48,8 +46,7 @@ const two = `{"number":2,"via":"live","species":"white stork","area":"50,10,55,1
   + "]}"
 
 const listed = CommandResult {
-  stdout: "species,bird,entered,left\n"
-    + "white stork,A1,2027-03-01T09:05:00.000Z,2027-03-01T09:30:00.000Z\n",
+  stdout: no_visits + "white stork,A1,2027-03-01T09:05:00.000Z,2027-03-01T09:30:00.000Z\n",
 }
 
 // Returns a message as far as the end of the first `last` in it.

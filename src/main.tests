@@ -1,10 +1,10 @@
 // These tests run the real main on a simulated machine.
 import io
-import tasks
 import server/scenarios {
   CommandResult, becomes_true, check_concurrent, main_host, read_file, remove_file, run_command,
   start_command, wait, write_file,
 }
+import ./scenes { as_if_sent, message_path, no_visits, ok, subscription_path, while_held }
 
 with scenarios
 
@@ -20,19 +20,12 @@ const flight = """
 
 const late = "stork,A1,2027-03-01T09:05:00.000Z,52,13\n"
 
-fn with_tool(scene: fn()) {
+fn with_flight(scene: fn()) {
   scenarios.run(main, autostart: false, files: [("flight", flight), ("late", late)], scene)
 }
 
-// Runs a command that has to succeed with no warning, and returns what it prints.
-fn ok(arguments: Str, input: Str = "") -> Text {
-  outcome = run_command(arguments, input: input)
-  expect outcome.stderr == "" and outcome.exit_code == 0
-  outcome.stdout
-}
-
 test "importing the same positions again adds nothing" {
-  with_tool(() => {
+  with_flight(() => {
     expect ok("import hub flight") == "4 imported, 0 already known, 0 rejected\n"
     expect ok("import hub", flight + late + late) == "1 imported, 5 already known, 0 rejected\n"
     expect read_file("hub/positions.csv") == flight + late
@@ -40,7 +33,7 @@ test "importing the same positions again adds nothing" {
 }
 
 test "a bad line is reported, and the others are imported" {
-  with_tool(() => {
+  with_flight(() => {
     expect run_command("import hub", input: "\u{feff}{flight}stork,A1\n{late}") == CommandResult {
       exit_code: 1,
       stdout: "5 imported, 0 already known, 1 rejected\n",
@@ -50,7 +43,7 @@ test "a bad line is reported, and the others are imported" {
 }
 
 test "a header that names other columns stops the import" {
-  with_tool(() => {
+  with_flight(() => {
     _ = ok(subscribe_ann)
     header = each("species,bird,time,lon,lat", "taxon,tag,timestamp,location-long,location-lat")
     input = "{late}{header}\nstork,A1,2027-03-01T09:12:00Z,13.1,52.4\nnonsense\n"
@@ -68,7 +61,7 @@ test "a header that names other columns stops the import" {
 }
 
 test "a file with quoted names and CR LF is imported" {
-  with_tool(() => {
+  with_flight(() => {
     write_file("export", flight.replace("stork", `"stork"`).replace("\n", "\r\n"))
     expect ok("import hub export") == "4 imported, 0 already known, 0 rejected\n"
     expect read_file("hub/positions.csv") == flight
@@ -76,7 +69,7 @@ test "a file with quoted names and CR LF is imported" {
 }
 
 test "a last line needs its newline, in a file as in a pipe" {
-  with_tool(() => {
+  with_flight(() => {
     input = "Species,Bird,Time,Lat,Lon\n{late}stork,A1,2027-03-01T09:30:00Z,49.0,1"
     write_file("station.csv", input)
     expect run_command(each("import hub", "import hub station.csv"), input: input)
@@ -89,7 +82,7 @@ test "a last line needs its newline, in a file as in a pipe" {
 }
 
 test "a pipe's lines are published while it stays open" {
-  with_tool(() => {
+  with_flight(() => {
     station = start_command("import hub")
     station.type_text(flight + late[..20])
     expect becomes_true(1s, () => read_file("hub/positions.csv") == flight)
@@ -101,7 +94,7 @@ test "a pipe's lines are published while it stays open" {
 }
 
 test "what a crash leaves beyond the head is cut off" {
-  with_tool(() => {
+  with_flight(() => {
     _ = ok("import hub flight")
     write_file("hub/positions.csv", flight + "stork,A1,2027-03-01T09:40:00Z,52,1")
     _ = ok("import hub late")
@@ -110,7 +103,7 @@ test "what a crash leaves beyond the head is cut off" {
 }
 
 test "a damaged archive is refused and left alone" {
-  with_tool(() => {
+  with_flight(() => {
     _ = ok("import hub flight")
     match each(0..5) {
       0 => write_file("hub/positions.csv", flight.replace("52", "53"))
@@ -131,7 +124,7 @@ test "a damaged archive is refused and left alone" {
 }
 
 test "so is one that's edited while an importer runs" {
-  with_tool(() => {
+  with_flight(() => {
     station = start_command("import hub")
     station.type_text(flight)
     wait(1s)
@@ -148,7 +141,7 @@ test "so is one that's edited while an importer runs" {
 }
 
 test "two imports at once act as if one ran after the other" {
-  with_tool(
+  with_flight(
     () => check_concurrent("import hub flight", each("import hub flight", "import hub late"))
   )
 }
@@ -161,10 +154,8 @@ fn inbox_files(label: Str = "ann") -> Text {
   paths.filter_map(path => path.strip_prefix(folder)?.trim_chars("0")).sorted().join(" ")
 }
 
-fn message_path(number: Int) -> Text { "hub/subscriptions/ann/inbox/{number.zero_pad(12)}.json" }
-
 test "a new subscription fills in its history" {
-  with_tool(() => {
+  with_flight(() => {
     _ = ok("import hub flight")
     expect ok("{subscribe_ann} --message-size 2") == ""
     expect inbox_files() == "1.json 2.json"
@@ -177,7 +168,7 @@ test "a new subscription fills in its history" {
 }
 
 test "history stops at a full inbox, and goes on once there's room" {
-  with_tool(() => {
+  with_flight(() => {
     _ = ok("import hub flight")
     expect run_command("{subscribe_ann} --message-size 1 --capacity 2") == CommandResult {
       exit_code: 3,
@@ -194,7 +185,7 @@ test "history stops at a full inbox, and goes on once there's room" {
 }
 
 test "a wrong command line makes nothing" {
-  with_tool(() => {
+  with_flight(() => {
     arguments = each(
       "subscribe hub ann --area 50,10,55,15",
       "subscribe hub ann --species stork --area 55,10,50,15",
@@ -210,7 +201,7 @@ test "a wrong command line makes nothing" {
 }
 
 test "only --species may be given twice, even with the same value" {
-  with_tool(() => {
+  with_flight(() => {
     _ = ok("import hub flight")
     _ = ok("{subscribe_ann} --species crane --species stork")
     (command, option, first, second) = each(
@@ -236,7 +227,7 @@ test "only --species may be given twice, even with the same value" {
 const subscribe_bo = "subscribe hub bo --species stork --species crane --area 50,10,55,15"
 
 test "an importer delivers to a subscription that was made while it ran" {
-  with_tool(() => {
+  with_flight(() => {
     station = start_command("import hub")
     station.type_text(flight)
     wait(1s)
@@ -258,7 +249,7 @@ test "an importer delivers to a subscription that was made while it ran" {
 }
 
 test "a full inbox stops neither the importer nor another inbox, and is refilled when emptied" {
-  with_tool(() => {
+  with_flight(() => {
     _ = ok("{subscribe_ann} --message-size 2 --capacity 1")
     _ = ok(subscribe_bo)
     station = start_command("import hub")
@@ -281,10 +272,10 @@ test "a full inbox stops neither the importer nor another inbox, and is refilled
 }
 
 test "a broken subscription stops neither the importer nor another inbox" {
-  with_tool(() => {
+  with_flight(() => {
     _ = ok(subscribe_ann)
     _ = ok(subscribe_bo)
-    write_file("hub/subscriptions/ann/subscription.json", "[]")
+    write_file(subscription_path, "[]")
     outcome = run_command("import hub late")
     expect outcome.exit_code == 0
     expect outcome.stderr.starts_with(
@@ -299,14 +290,10 @@ test "a broken subscription stops neither the importer nor another inbox" {
 }
 
 test "nor does one whose count of messages is damaged" {
-  with_tool(() => {
+  with_flight(() => {
     _ = ok(subscribe_ann)
     _ = ok(subscribe_bo)
-    path = "hub/subscriptions/ann/subscription.json"
-
-    // Only a file from before there were checksums can get as far as a delivery.
-    (unsealed, _) = (read_file(path) else "").cut_text(`,"position_checksums"`)
-    write_file(path, unsealed.replace(`"sent":0`, "\"sent\":{1 << 56}") + "}")
+    write_file(subscription_path, as_if_sent(read_file(subscription_path) else "", 1 << 56))
     expect run_command("import hub late") == CommandResult {
       stdout: "1 imported, 0 already known, 0 rejected\n",
       stderr: "midflight: can't deliver to ann: its messages have run out of numbers\n",
@@ -317,11 +304,11 @@ test "nor does one whose count of messages is damaged" {
 }
 
 test "a changed digit in a subscription is reported as damage, and repeats nothing" {
-  with_tool(() => {
+  with_flight(() => {
     _ = ok("{subscribe_ann} --message-size 1")
     _ = ok("import hub flight")
-    path = "hub/subscriptions/ann/subscription.json"
-    write_file(path, (read_file(path) else "").replace(`"next_live":3`, `"next_live":2`))
+    saved = read_file(subscription_path) else panic("it was saved")
+    write_file(subscription_path, saved.replace(`"next_live":3`, `"next_live":2`))
 
     damaged = "subscription.json is damaged: it doesn't match its checksums\n"
     expect run_command("status hub")
@@ -335,7 +322,7 @@ test "a changed digit in a subscription is reported as damage, and repeats nothi
 }
 
 test "an importer leaves history to the subscriber" {
-  with_tool(() => {
+  with_flight(() => {
     _ = ok("import hub flight")
     expect run_command("{subscribe_ann} --message-size 1 --capacity 2").exit_code == 3
     remove_file(message_path(1))
@@ -346,22 +333,8 @@ test "an importer leaves history to the subscriber" {
   })
 }
 
-// Runs `meanwhile` while another process holds Ann's inbox for this long, and does nothing with it.
-fn while_held(time: Duration, meanwhile: concurrent fn()) {
-  _ = tasks.all(
-    () => main_host().run_function(() => {
-      _lock = io.lock("hub/subscriptions/ann/") catch e { panic("{e}") }
-      _ = tasks.sleep(time)
-    }),
-    () => {
-      wait(100ms)
-      meanwhile()
-    },
-  )
-}
-
 test "an importer waits for an inbox that's briefly held" {
-  with_tool(() => {
+  with_flight(() => {
     _ = ok(subscribe_ann)
     while_held(2s, () => _ = ok("import hub late"))
     expect inbox_files() == "1.json"
@@ -369,7 +342,7 @@ test "an importer waits for an inbox that's briefly held" {
 }
 
 test "an inbox that's held by a stuck process is marked, and left behind" {
-  with_tool(() => {
+  with_flight(() => {
     _ = ok(subscribe_ann)
     _ = ok(subscribe_bo)
     while_held(1m, () => {
@@ -385,14 +358,12 @@ test "an inbox that's held by a stuck process is marked, and left behind" {
   })
 }
 
-const no_visits = "species,bird,entered,left\n"
-
 fn stork_visit(entered: Str, left: Str) -> Text {
   "stork,A1,2027-03-01T{entered}:00.000Z,2027-03-01T{left}:00.000Z\n"
 }
 
 test "reading goes on past a full inbox, and a late position corrects the visit" {
-  with_tool(() => {
+  with_flight(() => {
     _ = ok("import hub flight")
     expect run_command("{subscribe_ann} --message-size 1 --capacity 1").exit_code == 3
     var messages = ok("read hub ann --pipe")
@@ -407,7 +378,7 @@ test "reading goes on past a full inbox, and a late position corrects the visit"
 }
 
 test "a new area corrects the visits, and repeats no position" {
-  with_tool(() => {
+  with_flight(() => {
     _ = ok("import hub flight")
     _ = ok(subscribe_ann)
     _ = ok("subscribe hub ann --species stork --area 20,0,30,20")
@@ -422,7 +393,7 @@ test "a new area corrects the visits, and repeats no position" {
 }
 
 test "a message that couldn't be printed stays in the inbox" {
-  with_tool(() => {
+  with_flight(() => {
     _ = ok("import hub flight")
     _ = ok(subscribe_ann)
     researcher = start_command("read hub ann --pipe")
@@ -435,7 +406,7 @@ test "a message that couldn't be printed stays in the inbox" {
 // A scene has no /dev/stdout, so here the output is only known not to be a terminal. See
 // test/outputs.py for real ones.
 test "a read into a pipe is refused, and takes nothing" {
-  with_tool(() => {
+  with_flight(() => {
     _ = ok("import hub flight")
     _ = ok(subscribe_ann)
     outcome = run_command(each("read hub ann", "read hub ann --follow"))
@@ -449,7 +420,7 @@ test "a read into a pipe is refused, and takes nothing" {
 }
 
 test "a subscription that doesn't exist is named as such" {
-  with_tool(() => {
+  with_flight(() => {
     _ = ok("import hub flight")
     expect run_command("{each("read --pipe", "catch-up", "recount", "unsubscribe")} hub ann")
       == CommandResult { exit_code: 1, stderr: "midflight: there's no such subscription\n" }
@@ -457,7 +428,7 @@ test "a subscription that doesn't exist is named as such" {
 }
 
 test "status says what each inbox is owed" {
-  with_tool(() => {
+  with_flight(() => {
     _ = ok("import hub flight")
     _ = ok(subscribe_bo)
     expect ok("status hub") == "bo: up to date, 2 of 1000 messages unread\n"
@@ -475,7 +446,7 @@ test "status says what each inbox is owed" {
 }
 
 test "status answers while a stuck process holds the inbox" {
-  with_tool(() => {
+  with_flight(() => {
     _ = ok(subscribe_ann)
     while_held(1m, () => {
       station = start_command("import hub late")
@@ -488,7 +459,7 @@ test "status answers while a stuck process holds the inbox" {
 }
 
 test "a follower prints each message as it arrives, and keeps other readers out" {
-  with_tool(() => {
+  with_flight(() => {
     _ = ok("import hub flight")
     _ = ok(subscribe_ann)
     follower = start_command("read hub ann --pipe --follow")
@@ -504,7 +475,7 @@ test "a follower prints each message as it arrives, and keeps other readers out"
 }
 
 test "an ended subscription gets nothing more, and its name is free once its inbox is empty" {
-  with_tool(() => {
+  with_flight(() => {
     _ = ok("import hub flight")
     _ = ok(subscribe_ann)
     _ = ok("unsubscribe hub ann")
@@ -520,7 +491,7 @@ test "an ended subscription gets nothing more, and its name is free once its inb
 }
 
 test "a subscription that's ended in the middle of an import stays ended" {
-  with_tool(() => {
+  with_flight(() => {
     _ = ok("{subscribe_ann} --message-size 1")
     write_file("many", List.filled_by(300, bird => late.replace("A1", "B{bird}")).join(""))
     station = start_command("import hub many")
@@ -534,7 +505,7 @@ test "a subscription that's ended in the middle of an import stays ended" {
 }
 
 test "an ended subscription's follower doesn't get the messages of a new one" {
-  with_tool(() => {
+  with_flight(() => {
     _ = ok("import hub flight")
     _ = ok(subscribe_ann)
     follower = start_command("read hub ann --pipe --follow")
@@ -557,9 +528,9 @@ test "an ended subscription's follower doesn't get the messages of a new one" {
 }
 
 test "a damaged subscription isn't saved over, but can be ended" {
-  with_tool(() => {
+  with_flight(() => {
     _ = ok(subscribe_ann)
-    write_file("hub/subscriptions/ann/subscription.json", "[]")
+    write_file(subscription_path, "[]")
     expect run_command(subscribe_ann).exit_code == 1
     _ = ok("unsubscribe hub ann")
     expect ok("status hub") == ""
@@ -567,7 +538,7 @@ test "a damaged subscription isn't saved over, but can be ended" {
 }
 
 test "the largest capacity and message size work" {
-  with_tool(() => {
+  with_flight(() => {
     _ = ok("import hub flight")
     _ = ok("{subscribe_ann} --capacity {Int.max_value()} --message-size {Int.max_value()}")
     _ = ok("import hub late")
@@ -576,7 +547,7 @@ test "the largest capacity and message size work" {
 }
 
 test "an import that fills the disk with messages still succeeds, and reading makes room" {
-  with_tool(() => {
+  with_flight(() => {
     _ = ok("{subscribe_ann} --message-size 1")
     main_host().edit_disk(disk => disk.free_bytes = 4000)
     lines = List.filled_by(30, bird => late.replace("A1", "B{bird}")).join("")
@@ -590,7 +561,7 @@ test "an import that fills the disk with messages still succeeds, and reading ma
 }
 
 test "a subscription whose inbox has been removed can be mended or ended" {
-  with_tool(() => {
+  with_flight(() => {
     _ = ok(subscribe_ann)
     main_host()
       .run_function(() => io.remove("hub/subscriptions/ann/inbox") catch e { panic("{e}") })
@@ -604,7 +575,7 @@ test "a subscription whose inbox has been removed can be mended or ended" {
 }
 
 test "a lower capacity removes no message, and nothing more comes until there's room" {
-  with_tool(() => {
+  with_flight(() => {
     _ = ok("import hub flight")
     _ = ok("{subscribe_ann} --message-size 1")
     expect run_command("{subscribe_ann} --capacity 2").exit_code == 3
@@ -621,7 +592,7 @@ test "a lower capacity removes no message, and nothing more comes until there's 
 }
 
 test "other files in an inbox take no room, and aren't read" {
-  with_tool(() => {
+  with_flight(() => {
     _ = ok("{subscribe_ann} --capacity 2")
     for name in ["7.json", "notes"] { write_file("hub/subscriptions/ann/inbox/{name}", "mine\n") }
     _ = ok("import hub late")
@@ -631,7 +602,7 @@ test "other files in an inbox take no room, and aren't read" {
 }
 
 test "a message that a crash left hidden is reported, and takes its place in the inbox" {
-  with_tool(() => {
+  with_flight(() => {
     _ = ok("{subscribe_ann} --capacity 1")
     _ = run_command("import hub late")
     write_file(
@@ -650,7 +621,7 @@ test "a message that a crash left hidden is reported, and takes its place in the
 }
 
 test "an importer that stays open warns once of a stuck inbox, and delivers when it's free" {
-  with_tool(() => {
+  with_flight(() => {
     _ = ok(subscribe_ann)
     station = start_command("import hub")
     while_held(20s, () => {
@@ -667,7 +638,7 @@ test "an importer that stays open warns once of a stuck inbox, and delivers when
 }
 
 test "an archive that goes back to an older head is noticed, and nothing is delivered from it" {
-  with_tool(() => {
+  with_flight(() => {
     _ = ok("import hub flight")
     older = read_file("hub/head.json") else panic("it was saved")
     _ = run_command("{subscribe_ann} --capacity 2")
@@ -686,7 +657,7 @@ test "an archive that goes back to an older head is noticed, and nothing is deli
 fn stork_at(time: Str) -> Text { "stork,A1,2027-03-01T{time}:00.000Z,52,13\n" }
 
 test "a subscription that's newer than a restored archive is broken, however long that grows" {
-  with_tool(() => {
+  with_flight(() => {
     _ = ok(subscribe_ann)
     _ = ok("import hub", stork_at("09:10"))
     older = read_file("hub/head.json") else panic("it was saved")
@@ -727,7 +698,7 @@ fn hops() -> Text {
 const open_since_eight = "stork,A1,2027-03-01T08:00:00.000Z,\n"
 
 test "a recount tries lengths, and changes nothing" {
-  with_tool(() => {
+  with_flight(() => {
     _ = ok("import hub", hops())
     _ = ok(subscribe_ann)
     every_hop = ok("recount hub ann")
@@ -755,7 +726,7 @@ fn read_headings() -> List<Text> {
 const stork_revision = `"via":"revision","species":"stork","area":"50,10,55,15"`
 
 test "messages give their lengths, and each is 0 unless it's given, also in a change" {
-  with_tool(() => {
+  with_flight(() => {
     _ = ok("import hub", hops())
     _ = ok("{subscribe_ann} --min-stay 60m --min-absence 3650d")
     expect read_headings() == [
@@ -775,7 +746,7 @@ test "messages give their lengths, and each is 0 unless it's given, also in a ch
 }
 
 test "a dropped species has no lengths, and gets the current ones when it's taken up again" {
-  with_tool(() => {
+  with_flight(() => {
     _ = ok("{subscribe_ann} --min-stay 1h")
     _ = ok("subscribe hub ann --species crane --area 50,10,55,15 --min-stay 1h")
     expect read_headings() == [`"via":"revision","species":"stork"`]
@@ -786,7 +757,7 @@ test "a dropped species has no lengths, and gets the current ones when it's take
 }
 
 test "a subscription is behind until a new length's revision has been sent" {
-  with_tool(() => {
+  with_flight(() => {
     _ = ok("import hub", hops())
     _ = ok(subscribe_ann)
     expect run_command("{subscribe_ann} --capacity 1 --min-absence 1s").exit_code == 3
@@ -801,7 +772,7 @@ test "a subscription is behind until a new length's revision has been sent" {
 }
 
 test "a recount uses each of the subscription's lengths that it isn't given" {
-  with_tool(() => {
+  with_flight(() => {
     _ = ok("import hub", hops())
     _ = ok("{subscribe_ann} --min-stay 1h --min-absence 30m")
     expect ok("recount hub ann --min-stay 0")
@@ -830,7 +801,7 @@ test "a godwit is followed over the 180th meridian, through a tie and a full inb
     stderr: "midflight: the inbox is full, and gets nothing more until it has room\n",
   }
 
-  with_tool(() => {
+  with_flight(() => {
     expect ok("import hub", track) == "4 imported, 1 already known, 0 rejected\n"
     expect run_command("{subscribe} --species godwit --capacity 1 --message-size 3") == full
     expect run_command("import hub", input: "godwit,G1,2027-03-01T12:00:00Z,55,-180\n")

@@ -1,22 +1,19 @@
 // Importers and followers whose hub is moved or replaced as they run.
 import io
 import sim
-import tasks
 import server/scenarios {
   CommandResult, HostProcess, main_host, read_file, run_command, start_command, wait,
 }
-import ./main
+import ./scenes { arrival, while_held, with_tool }
 
 with scenarios
 
 const header = "species,bird,time,lat,lon\n"
 const complaint = "midflight: the hub was moved or replaced\n"
 
-fn arrival(bird: Str) -> Text { "stork,{bird},2027-03-01T09:00:00.000Z,52,13\n" }
-
 // Runs a scene in which Ann's inbox has the arrival of stork A.
 fn with_hub(scene: fn()) {
-  scenarios.run(main.main, autostart: false, () => {
+  with_tool(() => {
     expect run_command("subscribe hub ann --species stork --area 50,10,55,15").exit_code == 0
     expect run_command("import hub", input: arrival("A")).exit_code == 0
     scene()
@@ -131,18 +128,11 @@ test "wherever a follower is when its hub is replaced, it stops or has the new h
 
 test "a follower also stops while a stuck process holds its inbox" {
   with_hub(() => {
-    _ = tasks.all(
-      () => main_host().run_function(() => {
-        _lock = io.lock("hub/subscriptions/ann/") catch e { panic("{e}") }
-        _ = tasks.sleep(1m)
-      }),
-      () => {
-        wait(100ms)
-        follower = start_command("read hub ann --pipe --follow")
-        wait(20s)
-        Swap.replaced_by_copy.apply()
-        expect ending(follower, 6s)?.stderr == complaint
-      },
-    )
+    while_held(1m, () => {
+      follower = start_command("read hub ann --pipe --follow")
+      wait(20s)
+      Swap.replaced_by_copy.apply()
+      expect ending(follower, 6s)?.stderr == complaint
+    })
   })
 }

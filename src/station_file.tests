@@ -2,7 +2,7 @@
 import sim
 import server/scenarios { CommandResult, main_host, read_file, run_command, write_file }
 import ./input { batch_bytes }
-import ./main
+import ./scenes { with_tool }
 
 with scenarios
 
@@ -34,7 +34,7 @@ test "whenever and however a file changes, an import takes whole lines, and one 
   change = each(Change.all)
   operation = each(1..=120)
   first = export("A", "52,13", 4)
-  scenarios.run(main.main, autostart: false, () => {
+  with_tool(() => {
     write_file("input", as_file(first))
     (outcome, meanwhile) = sim.pause_at_file_operation(
       operation,

@@ -1,0 +1,62 @@
+// Helpers for the tests that run the real main on a simulated machine.
+import io
+import tasks
+import server/scenarios { main_host, run_command, wait }
+import ./main
+
+pub fn with_tool(scene: fn()) { scenarios.run(main.main, autostart: false, scene) }
+
+// Runs a command that has to succeed with no warning, and returns what it prints.
+pub fn ok(arguments: Str, input: Str = "") -> Text {
+  outcome = run_command(arguments, input: input)
+  expect outcome.stderr == "" and outcome.exit_code == 0
+  outcome.stdout
+}
+
+// Like `ok`, but the command may warn.
+pub fn succeed(arguments: Str, input: Str = "") -> Text {
+  outcome = run_command(arguments, input: input)
+  expect outcome.exit_code == 0
+  outcome.stdout
+}
+
+// Like `succeed`, but a `subscribe` may also stop at a full inbox.
+pub fn succeed_or_fill(arguments: Str) -> Text {
+  outcome = run_command(arguments)
+  expect outcome.exit_code == 0 or (outcome.exit_code == 3 and arguments.starts_with("subscribe"))
+  outcome.stdout
+}
+
+pub const no_visits = "species,bird,entered,left\n"
+
+// A line that puts a bird in the marsh at 09:00.
+pub fn arrival(bird: Str, species: Str = "stork") -> Text {
+  "{species},{bird},2027-03-01T09:00:00.000Z,52,13\n"
+}
+
+pub const subscription_path = "hub/subscriptions/ann/subscription.json"
+
+pub fn message_path(number: Int) -> Text {
+  "hub/subscriptions/ann/inbox/{number.zero_pad(12)}.json"
+}
+
+// Makes a new subscription's file say that it has sent so many messages. Only one from before there
+// were checksums can be told that, so they're cut off.
+pub fn as_if_sent(saved: Str, count: Int) -> Text {
+  (unsealed, _) = saved.cut_text(`,"position_checksums"`)
+  unsealed.replace(`"sent":0`, "\"sent\":{count}") + "}"
+}
+
+// Runs `meanwhile` while another process holds Ann's inbox for this long, and does nothing with it.
+pub fn while_held(time: Duration, meanwhile: concurrent fn()) {
+  _ = tasks.all(
+    () => main_host().run_function(() => {
+      _lock = io.lock("hub/subscriptions/ann/") catch e { panic("{e}") }
+      _ = tasks.sleep(time)
+    }),
+    () => {
+      wait(100ms)
+      meanwhile()
+    },
+  )
+}
