@@ -2,7 +2,6 @@
 // Each test ends with the same audit of what the researcher received.
 import io
 import json
-import sim
 import tasks
 import server/scenarios {
   becomes_true, check_all_or_nothing, check_concurrent, main_host, power_loss, read_file,
@@ -11,7 +10,7 @@ import server/scenarios {
 import ./message { Message }
 import ./position { Position }
 import ./samples { Minimums, Region, Sample, Species, model_visits }
-import ./scenes { message_path, succeed, succeed_or_fill, with_tool }
+import ./scenes { at_each_file_operation, message_path, succeed, succeed_or_fill, with_tool }
 
 with scenarios
 
@@ -119,15 +118,13 @@ test "wherever a subscription and an import meet, they leave nothing undelivered
   with_history(() => {
     roomy = "subscribe hub ann --species stork --area {Region.wetland.box}"
     (first, second) = each(("import hub north", roomy), (roomy, "import hub north"))
-    operation = each(1..=250)
-    (_, meanwhile) = sim.pause_at_file_operation(
-      operation,
-      1m,
-      () => succeed_or_fill(first),
-      _ => { expect start_command(second).wait_for_exit(10s) == 0 },
+    (_, meanwhile) = at_each_file_operation(
+      limit: 250,
+      pause: 1m,
+      first: () => succeed_or_fill(first),
+      meanwhile: () => { expect start_command(second).wait_for_exit(10s) == 0 },
     )
 
-    if operation == 250 { expect meanwhile is none }  // So no operation was left out.
     if meanwhile is none { return }
     expect succeed("status hub").starts_with("ann: up to date")
     expect read_file("hub/subscriptions/ann/inbox/BEHIND") is none
@@ -147,18 +144,16 @@ test "wherever a command is when a station imports, a sound subscription isn't c
       ("import hub north", "status hub"),
       ("import hub north", "read hub ann --pipe"),
     )
-    operation = each(1..=150)
 
     // A read may wait for the suspended command, whose file operation times out after 30 s.
     pause = if second.starts_with("read") { 10s } else { 1m }
-    (paused, meanwhile) = sim.pause_at_file_operation(
-      operation,
-      pause,
-      () => run_command(first),
-      _ => run_command(second),
+    (paused, meanwhile) = at_each_file_operation(
+      limit: 150,
+      pause: pause,
+      first: () => run_command(first),
+      meanwhile: () => run_command(second),
     )
 
-    if operation == 150 { expect meanwhile is none }  // So no operation was left out.
     for outcome in [paused, meanwhile else return] {
       expect outcome.exit_code is 0 | 3 and not outcome.stderr.contains("can't deliver")
     }
@@ -170,19 +165,17 @@ test "nor wherever status is when it's ended and made afresh, with fewer message
     one_each = "subscribe hub ann --species stork --area {Region.wetland.box} --message-size 1"
     (first, second) = each((one_each, subscribe_wetland), (subscribe_wetland, one_each))
     _ = succeed_or_fill(first)
-    operation = each(1..=60)
-    (status, meanwhile) = sim.pause_at_file_operation(
-      operation,
-      1m,
-      () => run_command("status hub"),
-      _ => {
+    (status, _) = at_each_file_operation(
+      limit: 60,
+      pause: 1m,
+      first: () => run_command("status hub"),
+      meanwhile: () => {
         _ = succeed("unsubscribe hub ann")
         _ = run_command("read hub ann --pipe")
         _ = succeed_or_fill(second)
       },
     )
 
-    if operation == 60 { expect meanwhile is none }  // So no operation was left out.
     expect status.exit_code is 0 | 3
   })
 }
@@ -219,12 +212,11 @@ test "wherever a delivery is when its subscription is ended, nothing arrives aft
       _ = collect()
     }
 
-    operation = each(1..=150)
-    (_, meanwhile) = sim.pause_at_file_operation(
-      operation,
-      1m,
-      () => run_command(if is_live { "import hub south" } else { "catch-up hub ann" }),
-      _ => {
+    (_, meanwhile) = at_each_file_operation(
+      limit: 150,
+      pause: 1m,
+      first: () => run_command(if is_live { "import hub south" } else { "catch-up hub ann" }),
+      meanwhile: () => {
         // It may have to wait for the suspended command. If it doesn't, that can add nothing.
         ending = start_command("unsubscribe hub ann")
         has_returned = becomes_true(1s, () => ending.exit_code() is not none)
@@ -233,7 +225,6 @@ test "wherever a delivery is when its subscription is ended, nothing arrives aft
       },
     )
 
-    if operation == 150 { expect meanwhile is none }  // So no operation was left out.
     (ending, has_returned) = meanwhile else return
     expect ending.wait_for_exit(10s) == 0
     if not has_returned { _ = collect() }
@@ -246,12 +237,11 @@ test "nor if the delivery starts while the subscription is being ended" {
   with_history(() => {
     _ = succeed_or_fill(subscribe_wetland)
     _ = collect()
-    operation = each(1..=30)
-    (_, meanwhile) = sim.pause_at_file_operation(
-      operation,
-      1m,
-      () => succeed("unsubscribe hub ann"),
-      _ => {
+    (_, meanwhile) = at_each_file_operation(
+      limit: 30,
+      pause: 1m,
+      first: () => succeed("unsubscribe hub ann"),
+      meanwhile: () => {
         station = start_command("import hub south")
 
         // If the importer isn't kept out, this leaves it in the middle of sending a message.
@@ -264,7 +254,6 @@ test "nor if the delivery starts while the subscription is being ended" {
       },
     )
 
-    if operation == 30 { expect meanwhile is none }  // So no operation was left out.
     _ = collect()
     expect (meanwhile else return).wait_for_exit(10s) == 0
     expect collect() == "" and succeed("status hub") == ""
@@ -275,19 +264,17 @@ test "wherever a read is when its subscription is ended and made afresh, the two
   with_history(() => {
     _ = succeed_or_fill(subscribe_wetland)
     subscribe_south = "{subscribe} --area {Region.south.box}"
-    operation = each(1..=150)
-    (reading, was_made) = sim.pause_at_file_operation(
-      operation,
-      2s,
-      () => run_command("read hub ann --pipe"),
-      _ => {
+    (reading, was_made) = at_each_file_operation(
+      limit: 150,
+      pause: 2s,
+      first: () => run_command("read hub ann --pipe"),
+      meanwhile: () => {
         _ = succeed("unsubscribe hub ann")
         _ = collect()
         run_command(subscribe_south).exit_code != 1
       },
     )
 
-    if operation == 150 { expect was_made is none }  // So no operation was left out.
     if not (was_made else return) { _ = succeed_or_fill(subscribe_south) }
 
     // A read that had the old subscription's messages leaves all of the new one's to the next.

@@ -1,10 +1,9 @@
 // Importers and followers whose hub is moved or replaced as they run.
 import io
-import sim
 import server/scenarios {
   CommandResult, HostProcess, main_host, read_file, run_command, start_command, wait,
 }
-import ./scenes { arrival, while_held, with_tool }
+import ./scenes { arrival, at_each_file_operation, while_held, with_tool }
 
 with scenarios
 
@@ -75,15 +74,13 @@ test "a follower stops within about 5 s" {
 test "wherever an import is when its hub is replaced, success means that the hub has its positions" {
   with_hub(() => {
     swap = each(Swap.replaced_by_copy, Swap.deleted_for_copy)
-    operation = each(1..=200)
-    (outcome, meanwhile) = sim.pause_at_file_operation(
-      operation,
-      10s,
-      () => run_command("import hub", input: arrival("B")),
-      _ => swap.apply(),
+    (outcome, _) = at_each_file_operation(
+      limit: 200,
+      pause: 10s,
+      first: () => run_command("import hub", input: arrival("B")),
+      meanwhile: () => swap.apply(),
     )
 
-    if operation == 200 { expect meanwhile is none }  // So no operation was left out.
     if outcome.exit_code == 0 {
       expect run_command("import hub", input: arrival("B")).stdout
         == "0 imported, 1 already known, 0 rejected\n"
@@ -96,22 +93,20 @@ test "wherever an import is when its hub is replaced, success means that the hub
 test "wherever a follower is when its hub is replaced, it stops or has the new hub's messages" {
   with_hub(() => {
     swap = each(Swap.replaced_by_copy, Swap.deleted_for_copy)
-    operation = each(1..=150)
-    (follower, meanwhile) = sim.pause_at_file_operation(
-      operation,
-      10s,
-      () => {
+    (follower, meanwhile) = at_each_file_operation(
+      limit: 150,
+      pause: 10s,
+      first: () => {
         started = start_command("read hub ann --pipe --follow")
         wait(1s)
         started
       },
-      _ => {
+      meanwhile: () => {
         swap.apply()
         if swap is :replaced_by_copy { _ = run_command("import old", input: arrival("stray")) }
       },
     )
 
-    if operation == 150 { expect meanwhile is none }  // So no operation was left out.
     if meanwhile is none { return follower.signal(:kill) }
     expect run_command("import hub", input: arrival("B")).exit_code == 0
     var received = ""

@@ -1,5 +1,6 @@
 // Helpers for the tests that run the real main on a simulated machine.
 import io
+import sim
 import tasks
 import server/scenarios { main_host, run_command, wait }
 import ./main
@@ -59,4 +60,20 @@ pub fn while_held(time: Duration, meanwhile: concurrent fn()) {
       meanwhile()
     },
   )
+}
+
+// Runs the test once for each file operation of `first`, which is suspended there while `meanwhile`
+// runs, for `pause` at the longest. Returns both results. The second is none in the runs where
+// `first` had already ended. The test fails unless it has fewer than `limit` operations, so that
+// none is left out.
+pub fn at_each_file_operation<A, B>(
+  limit: Int,
+  pause: Duration,
+  first: concurrent fn() -> A,
+  meanwhile: concurrent fn() -> B,
+) -> (A, B?) {
+  operation = each(1..=limit)
+  results = sim.pause_at_file_operation(operation, pause, first, _ => meanwhile())
+  if operation == limit { expect results.1 is none }
+  results
 }

@@ -1,8 +1,7 @@
 // A station's file that changes while it's being imported.
-import sim
 import server/scenarios { CommandResult, main_host, read_file, run_command, write_file }
 import ./input { batch_bytes }
-import ./scenes { with_tool }
+import ./scenes { at_each_file_operation, with_tool }
 
 with scenarios
 
@@ -32,22 +31,20 @@ table Change | is_in_place: Bool | is_harmless: Bool | lines: List<Text> {
 test "whenever and however a file changes, an import takes whole lines, and one version or fails" {
   set_time_limit(120s)
   change = each(Change.all)
-  operation = each(1..=120)
   first = export("A", "52,13", 4)
   with_tool(() => {
     write_file("input", as_file(first))
-    (outcome, meanwhile) = sim.pause_at_file_operation(
-      operation,
-      1m,
-      () => run_command("import hub input"),
-      _ => {
+    (outcome, _) = at_each_file_operation(
+      limit: 120,
+      pause: 1m,
+      first: () => run_command("import hub input"),
+      meanwhile: () => {
         if change.is_in_place { return write_file("input", as_file(change.lines)) }
         main_host()
           .run_function(() => io.save("input", as_file(change.lines)) catch e { panic("{e}") })
       },
     )
 
-    if operation == 120 { expect meanwhile is none }  // So no operation was left out.
     archived = read_file("hub/positions.csv") else ""
     rows = archived.lines().filter(row => row != "species,bird,time,lat,lon")
     versions = [first, change.lines]
