@@ -1,10 +1,71 @@
-// What an import takes from its input, compared with what each line is known to mean.
+// What an import takes from its input: its lines, its headers and its end.
 import server/scenarios {
-  CommandResult, main_host, read_file, run_command, start_command, wait, write_file,
+  CommandResult, becomes_true, read_file, run_command, start_command, wait, write_file,
 }
-import ./scenes { with_tool }
+import ./scenes { flight, inbox_files, late, ok, subscribe_ann, with_flight, with_tool }
 
 with scenarios
+
+test "a bad line is reported, and the others are imported" {
+  with_flight(() => {
+    expect run_command("import hub", input: "\u{feff}{flight}stork,A1\n{late}") == CommandResult {
+      exit_code: 1,
+      stdout: "5 imported, 0 already known, 1 rejected\n",
+      stderr: "midflight: line 6: expected species,bird,time,lat,lon\n",
+    }
+  })
+}
+
+test "a file with quoted names and CR LF is imported" {
+  with_flight(() => {
+    write_file("export", flight.replace("stork", `"stork"`).replace("\n", "\r\n"))
+    expect ok("import hub export") == "4 imported, 0 already known, 0 rejected\n"
+    expect read_file("hub/positions.csv") == flight
+  })
+}
+
+test "a last line needs its newline, in a file as in a pipe" {
+  with_flight(() => {
+    input = "Species,Bird,Time,Lat,Lon\n{late}stork,A1,2027-03-01T09:30:00Z,49.0,1"
+    write_file("station.csv", input)
+    expect run_command(each("import hub", "import hub station.csv"), input: input)
+      == CommandResult {
+        exit_code: 1,
+        stdout: "1 imported, 0 already known, 1 rejected\n",
+        stderr: "midflight: line 3: the input ended in the middle of a line\n",
+      }
+  })
+}
+
+test "a pipe's lines are published while it stays open" {
+  with_flight(() => {
+    station = start_command("import hub")
+    station.type_text(flight + late[..20])
+    expect becomes_true(1s, () => read_file("hub/positions.csv") == flight)
+    station.type_text(late[20..])
+    expect becomes_true(1s, () => read_file("hub/positions.csv") == flight + late)
+    station.close_input()
+    expect station.wait_for_exit(1s) == 0
+  })
+}
+
+test "a header that names other columns stops the import" {
+  with_flight(() => {
+    _ = ok(subscribe_ann)
+    header = each("species,bird,time,lon,lat", "taxon,tag,timestamp,location-long,location-lat")
+    input = "{late}{header}\nstork,A1,2027-03-01T09:12:00Z,13.1,52.4\nnonsense\n"
+    write_file("swapped", input)
+    expect run_command(each("import hub", "import hub swapped"), input: input) == CommandResult {
+      exit_code: 1,
+      stdout: "1 imported, 0 already known, 1 rejected\n",
+      stderr: "midflight: line 2: expected the header species,bird,time,lat,lon, "
+        + "so the import stops here\n",
+    }
+
+    expect read_file("hub/positions.csv") == "species,bird,time,lat,lon\n{late}"
+    expect inbox_files() == "1.json"
+  })
+}
 
 type Meaning = position | skipped | rejected | stops
 

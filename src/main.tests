@@ -1,158 +1,15 @@
 // These tests run the real main on a simulated machine.
 import io
 import server/scenarios {
-  CommandResult, becomes_true, check_concurrent, main_host, read_file, remove_file, run_command,
-  start_command, wait, write_file,
+  CommandResult, becomes_true, main_host, read_file, remove_file, run_command, start_command, wait,
+  write_file,
 }
-import ./scenes { as_if_sent, message_path, no_visits, ok, subscription_path, while_held }
+import ./scenes {
+  as_if_sent, flight, inbox_files, late, message_path, no_visits, ok, stork_at, stork_visit,
+  subscribe_ann, subscribe_bo, subscription_path, while_held, with_flight,
+}
 
 with scenarios
-
-// Stork A1 is in the marsh from 09:10 until it's seen outside at 09:30.
-const flight = """
-  species,bird,time,lat,lon
-  stork,A1,2027-03-01T09:00:00.000Z,25,10
-  stork,A1,2027-03-01T09:10:00.000Z,52,13
-  crane,C1,2027-03-01T09:15:00.000Z,52,13
-  stork,A1,2027-03-01T09:30:00.000Z,25,10
-
-  """
-
-const late = "stork,A1,2027-03-01T09:05:00.000Z,52,13\n"
-
-fn with_flight(scene: fn()) {
-  scenarios.run(main, autostart: false, files: [("flight", flight), ("late", late)], scene)
-}
-
-test "importing the same positions again adds nothing" {
-  with_flight(() => {
-    expect ok("import hub flight") == "4 imported, 0 already known, 0 rejected\n"
-    expect ok("import hub", flight + late + late) == "1 imported, 5 already known, 0 rejected\n"
-    expect read_file("hub/positions.csv") == flight + late
-  })
-}
-
-test "a bad line is reported, and the others are imported" {
-  with_flight(() => {
-    expect run_command("import hub", input: "\u{feff}{flight}stork,A1\n{late}") == CommandResult {
-      exit_code: 1,
-      stdout: "5 imported, 0 already known, 1 rejected\n",
-      stderr: "midflight: line 6: expected species,bird,time,lat,lon\n",
-    }
-  })
-}
-
-test "a header that names other columns stops the import" {
-  with_flight(() => {
-    _ = ok(subscribe_ann)
-    header = each("species,bird,time,lon,lat", "taxon,tag,timestamp,location-long,location-lat")
-    input = "{late}{header}\nstork,A1,2027-03-01T09:12:00Z,13.1,52.4\nnonsense\n"
-    write_file("swapped", input)
-    expect run_command(each("import hub", "import hub swapped"), input: input) == CommandResult {
-      exit_code: 1,
-      stdout: "1 imported, 0 already known, 1 rejected\n",
-      stderr: "midflight: line 2: expected the header species,bird,time,lat,lon, "
-        + "so the import stops here\n",
-    }
-
-    expect read_file("hub/positions.csv") == "species,bird,time,lat,lon\n{late}"
-    expect inbox_files() == "1.json"
-  })
-}
-
-test "a file with quoted names and CR LF is imported" {
-  with_flight(() => {
-    write_file("export", flight.replace("stork", `"stork"`).replace("\n", "\r\n"))
-    expect ok("import hub export") == "4 imported, 0 already known, 0 rejected\n"
-    expect read_file("hub/positions.csv") == flight
-  })
-}
-
-test "a last line needs its newline, in a file as in a pipe" {
-  with_flight(() => {
-    input = "Species,Bird,Time,Lat,Lon\n{late}stork,A1,2027-03-01T09:30:00Z,49.0,1"
-    write_file("station.csv", input)
-    expect run_command(each("import hub", "import hub station.csv"), input: input)
-      == CommandResult {
-        exit_code: 1,
-        stdout: "1 imported, 0 already known, 1 rejected\n",
-        stderr: "midflight: line 3: the input ended in the middle of a line\n",
-      }
-  })
-}
-
-test "a pipe's lines are published while it stays open" {
-  with_flight(() => {
-    station = start_command("import hub")
-    station.type_text(flight + late[..20])
-    expect becomes_true(1s, () => read_file("hub/positions.csv") == flight)
-    station.type_text(late[20..])
-    expect becomes_true(1s, () => read_file("hub/positions.csv") == flight + late)
-    station.close_input()
-    expect station.wait_for_exit(1s) == 0
-  })
-}
-
-test "what a crash leaves beyond the head is cut off" {
-  with_flight(() => {
-    _ = ok("import hub flight")
-    write_file("hub/positions.csv", flight + "stork,A1,2027-03-01T09:40:00Z,52,1")
-    _ = ok("import hub late")
-    expect read_file("hub/positions.csv") == flight + late
-  })
-}
-
-test "a damaged archive is refused and left alone" {
-  with_flight(() => {
-    _ = ok("import hub flight")
-    match each(0..5) {
-      0 => write_file("hub/positions.csv", flight.replace("52", "53"))
-      1 => write_file("hub/positions.csv", flight[..50])
-      2 => write_file("hub/head.json", "")
-      3 => remove_file("hub/positions.csv")
-      else => remove_file("hub/head.json")
-    }
-
-    before = read_file("hub/positions.csv")
-    expect run_command("import hub late") == CommandResult {
-      exit_code: 1,
-      stderr: "midflight: the archive is damaged: positions.csv doesn't match head.json\n",
-    }
-
-    expect read_file("hub/positions.csv") == before
-  })
-}
-
-test "so is one that's edited while an importer runs" {
-  with_flight(() => {
-    station = start_command("import hub")
-    station.type_text(flight)
-    wait(1s)
-    edited = flight.replace("stork", "white stork")
-    write_file("hub/positions.csv", edited)
-
-    station.type_text(late)
-    station.close_input()
-    expect station.wait_for_exit(1s) == 1
-    expect station.stderr()
-      == "midflight: the archive is damaged: positions.csv doesn't match head.json\n"
-    expect read_file("hub/positions.csv") == edited
-  })
-}
-
-test "two imports at once act as if one ran after the other" {
-  with_flight(
-    () => check_concurrent("import hub flight", each("import hub flight", "import hub late"))
-  )
-}
-
-const subscribe_ann = "subscribe hub ann --species stork --area 50,10,55,15"
-
-fn inbox_files(label: Str = "ann") -> Text {
-  folder = "hub/subscriptions/{label}/inbox/"
-  paths = main_host().edit_disk(disk => disk.files.keys())
-  paths.filter_map(path => path.strip_prefix(folder)?.trim_chars("0")).sorted().join(" ")
-}
 
 test "a new subscription fills in its history" {
   with_flight(() => {
@@ -223,8 +80,6 @@ test "only --species may be given twice, even with the same value" {
     expect ok("read hub ann --pipe --pipe").lines().size == 2
   })
 }
-
-const subscribe_bo = "subscribe hub bo --species stork --species crane --area 50,10,55,15"
 
 test "an importer delivers to a subscription that was made while it ran" {
   with_flight(() => {
@@ -356,10 +211,6 @@ test "an inbox that's held by a stuck process is marked, and left behind" {
     _ = ok("catch-up hub ann")
     expect inbox_files() == "1.json"
   })
-}
-
-fn stork_visit(entered: Str, left: Str) -> Text {
-  "stork,A1,2027-03-01T{entered}:00.000Z,2027-03-01T{left}:00.000Z\n"
 }
 
 test "reading goes on past a full inbox, and a late position corrects the visit" {
@@ -636,25 +487,6 @@ test "an importer that stays open warns once of a stuck inbox, and delivers when
     expect station.stderr() == "midflight: ann's inbox is held by a stuck process\n"
   })
 }
-
-test "an archive that goes back to an older head is noticed, and nothing is delivered from it" {
-  with_flight(() => {
-    _ = ok("import hub flight")
-    older = read_file("hub/head.json") else panic("it was saved")
-    _ = run_command("{subscribe_ann} --capacity 2")
-    station = start_command("import hub")
-    station.type_text(late)
-    wait(1s)
-
-    write_file("hub/head.json", older)
-    expect station.wait_for_exit(1s) == 1
-    expect station.stderr().ends_with("positions.csv doesn't match head.json\n")
-    expect run_command("catch-up hub ann")
-      == CommandResult { exit_code: 1, stderr: "midflight: it doesn't match the archive\n" }
-  })
-}
-
-fn stork_at(time: Str) -> Text { "stork,A1,2027-03-01T{time}:00.000Z,52,13\n" }
 
 test "a subscription that's newer than a restored archive is broken, however long that grows" {
   with_flight(() => {

@@ -7,6 +7,23 @@ import ./main
 
 pub fn with_tool(scene: fn()) { scenarios.run(main.main, autostart: false, scene) }
 
+// Stork A1 is in the marsh from 09:10 until it's seen outside at 09:30.
+pub const flight = """
+  species,bird,time,lat,lon
+  stork,A1,2027-03-01T09:00:00.000Z,25,10
+  stork,A1,2027-03-01T09:10:00.000Z,52,13
+  crane,C1,2027-03-01T09:15:00.000Z,52,13
+  stork,A1,2027-03-01T09:30:00.000Z,25,10
+
+  """
+
+pub const late = "stork,A1,2027-03-01T09:05:00.000Z,52,13\n"
+
+// Like `with_tool`, with those two in files of the same names.
+pub fn with_flight(scene: fn()) {
+  scenarios.run(main.main, autostart: false, files: [("flight", flight), ("late", late)], scene)
+}
+
 // Runs a command that has to succeed with no warning, and returns what it prints.
 pub fn ok(arguments: Str, input: Str = "") -> Text {
   outcome = run_command(arguments, input: input)
@@ -28,7 +45,16 @@ pub fn succeed_or_fill(arguments: Str) -> Text {
   outcome.stdout
 }
 
+pub const subscribe_ann = "subscribe hub ann --species stork --area 50,10,55,15"
+pub const subscribe_bo = "subscribe hub bo --species stork --species crane --area 50,10,55,15"
+
 pub const no_visits = "species,bird,entered,left\n"
+
+pub fn stork_visit(entered: Str, left: Str) -> Text {
+  "stork,A1,2027-03-01T{entered}:00.000Z,2027-03-01T{left}:00.000Z\n"
+}
+
+pub fn stork_at(time: Str) -> Text { "stork,A1,2027-03-01T{time}:00.000Z,52,13\n" }
 
 // A line that puts a bird in the marsh at 09:00.
 pub fn arrival(bird: Str, species: Str = "stork") -> Text {
@@ -39,6 +65,13 @@ pub const subscription_path = "hub/subscriptions/ann/subscription.json"
 
 pub fn message_path(number: Int) -> Text {
   "hub/subscriptions/ann/inbox/{number.zero_pad(12)}.json"
+}
+
+// The names in an inbox, without their leading zeros.
+pub fn inbox_files(label: Str = "ann") -> Text {
+  folder = "hub/subscriptions/{label}/inbox/"
+  paths = main_host().edit_disk(disk => disk.files.keys())
+  paths.filter_map(path => path.strip_prefix(folder)?.trim_chars("0")).sorted().join(" ")
 }
 
 // Makes a new subscription's file say that it has sent so many messages. Only one from before there
