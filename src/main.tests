@@ -1,45 +1,11 @@
 // These tests run the real main on a simulated machine.
-import io
-import server/scenarios {
-  CommandResult, becomes_true, main_host, read_file, remove_file, run_command, start_command, wait,
-  write_file,
-}
+import server/scenarios { CommandResult, main_host, read_file, run_command, write_file }
 import ./scenes {
-  as_if_sent, flight, inbox_files, late, message_path, no_visits, ok, stork_at, stork_visit,
-  subscribe_ann, subscribe_bo, subscription_path, while_held, with_flight,
+  as_if_sent, inbox_files, no_visits, ok, stork_at, stork_visit, subscribe_ann, subscribe_bo,
+  subscription_path, with_flight,
 }
 
 with scenarios
-
-test "a new subscription fills in its history" {
-  with_flight(() => {
-    _ = ok("import hub flight")
-    expect ok("{subscribe_ann} --message-size 2") == ""
-    expect inbox_files() == "1.json 2.json"
-
-    at = `{"bird":"A1","time":"2027-03-01T09:30:00.000Z","lat":25.0000000,"lon":10.0000000}`
-    expect read_file(message_path(2))
-      == `{"number":2,"via":"history","species":"stork","area":"50,10,55,15","withdrawn":[],`
-        + "\"notices\":[\{\"event\":\"left\",\"at\":{at}}],\"positions\":[{at}]}\n"
-  })
-}
-
-test "history stops at a full inbox, and goes on once there's room" {
-  with_flight(() => {
-    _ = ok("import hub flight")
-    expect run_command("{subscribe_ann} --message-size 1 --capacity 2") == CommandResult {
-      exit_code: 3,
-      stderr: "midflight: the inbox is full, and gets nothing more until it has room\n",
-    }
-
-    expect inbox_files() == "1.json 2.json BEHIND"
-
-    remove_file(message_path(1))
-    remove_file(message_path(2))
-    _ = ok("catch-up hub ann")
-    expect inbox_files() == "3.json"
-  })
-}
 
 test "a wrong command line makes nothing" {
   with_flight(() => {
@@ -78,51 +44,6 @@ test "only --species may be given twice, even with the same value" {
     expect outcome.stderr.contains("{option} was given twice")
     expect main_host().edit_disk(disk => disk.files) == before
     expect ok("read hub ann --pipe --pipe").lines().size == 2
-  })
-}
-
-test "an importer delivers to a subscription that was made while it ran" {
-  with_flight(() => {
-    station = start_command("import hub")
-    station.type_text(flight)
-    wait(1s)
-    _ = ok(subscribe_ann)
-    station.type_text(late)
-    wait(1s)
-
-    expect inbox_files() == "1.json 2.json"
-    expect (read_file(message_path(1)) else "").contains(`"via":"history"`)
-    correction = read_file(message_path(2)) else ""
-    expect correction.contains(`"via":"live"`)
-    expect correction.contains(
-      `"withdrawn":[{"event":"entered","at":{"bird":"A1","time":"2027-03-01T09:10:00.000Z"`
-    )
-    expect correction.contains(
-      `"notices":[{"event":"entered","at":{"bird":"A1","time":"2027-03-01T09:05:00.000Z"`
-    )
-  })
-}
-
-test "a full inbox stops neither the importer nor another inbox, and is refilled when emptied" {
-  with_flight(() => {
-    _ = ok("{subscribe_ann} --message-size 2 --capacity 1")
-    _ = ok(subscribe_bo)
-    station = start_command("import hub")
-    station.type_text(flight)
-    wait(1s)
-    station.type_text(late)
-    wait(1s)
-    expect read_file("hub/positions.csv") == flight + late
-    expect inbox_files("ann") == "1.json BEHIND" and inbox_files("bo") == "1.json 2.json 3.json"
-
-    remove_file(message_path(1))
-    expect becomes_true(1s, () => inbox_files() == "2.json BEHIND")
-    remove_file(message_path(2))
-    expect becomes_true(1s, () => inbox_files() == "")
-
-    station.close_input()
-    expect station.wait_for_exit(1s) == 0
-    expect station.stderr() == "midflight: ann's inbox is full\n"
   })
 }
 
@@ -176,205 +97,11 @@ test "a changed digit in a subscription is reported as damage, and repeats nothi
   })
 }
 
-test "an importer leaves history to the subscriber" {
-  with_flight(() => {
-    _ = ok("import hub flight")
-    expect run_command("{subscribe_ann} --message-size 1 --capacity 2").exit_code == 3
-    remove_file(message_path(1))
-    remove_file(message_path(2))
-    _ = ok("import hub late")
-    expect inbox_files() == "3.json BEHIND"
-    expect (read_file(message_path(3)) else "").contains(`"via":"live"`)
-  })
-}
-
-test "an importer waits for an inbox that's briefly held" {
-  with_flight(() => {
-    _ = ok(subscribe_ann)
-    while_held(2s, () => _ = ok("import hub late"))
-    expect inbox_files() == "1.json"
-  })
-}
-
-test "an inbox that's held by a stuck process is marked, and left behind" {
-  with_flight(() => {
-    _ = ok(subscribe_ann)
-    _ = ok(subscribe_bo)
-    while_held(1m, () => {
-      station = start_command("import hub late")
-      expect becomes_true(1s, () => inbox_files("bo") == "1.json")
-      expect station.wait_for_exit(6s) == 0
-      expect station.stderr() == "midflight: ann's inbox is held by a stuck process\n"
-    })
-
-    expect inbox_files() == "BEHIND"
-    _ = ok("catch-up hub ann")
-    expect inbox_files() == "1.json"
-  })
-}
-
-test "reading goes on past a full inbox, and a late position corrects the visit" {
-  with_flight(() => {
-    _ = ok("import hub flight")
-    expect run_command("{subscribe_ann} --message-size 1 --capacity 1").exit_code == 3
-    var messages = ok("read hub ann --pipe")
-    expect inbox_files() == "" and ok("read hub ann --pipe") == ""
-    expect ok("visits", messages) == no_visits + stork_visit("09:10", "09:30")
-
-    expect run_command("import hub late").exit_code == 0
-    messages += ok("read hub ann --pipe")
-    expect ok("visits", messages) == no_visits + stork_visit("09:05", "09:30")
-    expect ok("recount hub ann") == ok("visits", messages)
-  })
-}
-
-test "a new area corrects the visits, and repeats no position" {
-  with_flight(() => {
-    _ = ok("import hub flight")
-    _ = ok(subscribe_ann)
-    _ = ok("subscribe hub ann --species stork --area 20,0,30,20")
-    expect (read_file(message_path(2)) else "").ends_with("\"positions\":[]}\n")
-    expect ok("visits {message_path(1)} {message_path(2)}")
-      == no_visits + stork_visit("09:00", "09:10") + "stork,A1,2027-03-01T09:30:00.000Z,\n"
-    expect run_command("visits {message_path(2)}") == CommandResult {
-      exit_code: 1,
-      stderr: "midflight: {message_path(2)}, line 1: message 1 is missing\n",
-    }
-  })
-}
-
-test "a message that couldn't be printed stays in the inbox" {
-  with_flight(() => {
-    _ = ok("import hub flight")
-    _ = ok(subscribe_ann)
-    researcher = start_command("read hub ann --pipe")
-    researcher.close_output()
-    expect researcher.wait_for_exit(1m) == 1
-    expect inbox_files() == "1.json"
-  })
-}
-
-// A scene has no /dev/stdout, so here the output is only known not to be a terminal. See
-// test/outputs.py for real ones.
-test "a read into a pipe is refused, and takes nothing" {
-  with_flight(() => {
-    _ = ok("import hub flight")
-    _ = ok(subscribe_ann)
-    outcome = run_command(each("read hub ann", "read hub ann --follow"))
-    expect outcome.exit_code == 2 and outcome.stdout == ""
-    expect outcome.stderr.contains("into a file, or give --pipe")
-    expect inbox_files() == "1.json"
-
-    expect run_command("read hub ann", has_terminal: true).exit_code == 0
-    expect inbox_files() == ""
-  })
-}
-
 test "a subscription that doesn't exist is named as such" {
   with_flight(() => {
     _ = ok("import hub flight")
     expect run_command("{each("read --pipe", "catch-up", "recount", "unsubscribe")} hub ann")
       == CommandResult { exit_code: 1, stderr: "midflight: there's no such subscription\n" }
-  })
-}
-
-test "status says what each inbox is owed" {
-  with_flight(() => {
-    _ = ok("import hub flight")
-    _ = ok(subscribe_bo)
-    expect ok("status hub") == "bo: up to date, 2 of 1000 messages unread\n"
-
-    _ = run_command("{subscribe_ann} --message-size 1 --capacity 1")
-    _ = run_command("import hub late")
-    _ = run_command("subscribe hub ann --species stork --area 0,0,1,1 --capacity 1")
-    _ = run_command("import hub", input: late.replace("A1", "A2"))
-    expect run_command("status hub") == CommandResult {
-      exit_code: 3,
-      stdout: "ann: BEHIND, inbox full, 1 of 1 messages unread, 3 positions of history waiting, "
-        + "1 live position waiting, 1 revision waiting\nbo: up to date, 4 of 1000 messages unread\n",
-    }
-  })
-}
-
-test "status answers while a stuck process holds the inbox" {
-  with_flight(() => {
-    _ = ok(subscribe_ann)
-    while_held(1m, () => {
-      station = start_command("import hub late")
-      wait(1s)
-      station.signal(:kill)
-      expect run_command("status hub").stdout
-        == "ann: BEHIND, 0 of 1000 messages unread, 1 live position waiting\n"
-    })
-  })
-}
-
-test "a follower prints each message as it arrives, and keeps other readers out" {
-  with_flight(() => {
-    _ = ok("import hub flight")
-    _ = ok(subscribe_ann)
-    follower = start_command("read hub ann --pipe --follow")
-    expect becomes_true(1s, () => follower.stdout().lines().size == 1)
-
-    _ = ok("import hub late")
-    expect becomes_true(1s, () => follower.stdout().lines().size == 2)
-    expect ok("visits", follower.stdout()) == no_visits + stork_visit("09:05", "09:30")
-    expect run_command("read hub ann --pipe").stderr
-      == "midflight: another process is reading this inbox\n"
-    follower.signal(:term)
-  })
-}
-
-test "an ended subscription gets nothing more, and its name is free once its inbox is empty" {
-  with_flight(() => {
-    _ = ok("import hub flight")
-    _ = ok(subscribe_ann)
-    _ = ok("unsubscribe hub ann")
-    _ = ok("import hub late")
-    expect inbox_files() == "1.json" and ok("status hub") == ""
-    expect run_command(subscribe_ann).stderr
-      == "midflight: the inbox still has messages from an earlier subscription\n"
-
-    remove_file(message_path(1))
-    _ = ok(subscribe_ann)
-    expect ok("visits {message_path(1)}") == no_visits + stork_visit("09:05", "09:30")
-  })
-}
-
-test "a subscription that's ended in the middle of an import stays ended" {
-  with_flight(() => {
-    _ = ok("{subscribe_ann} --message-size 1")
-    write_file("many", List.filled_by(300, bird => late.replace("A1", "B{bird}")).join(""))
-    station = start_command("import hub many")
-    while read_file(message_path(1)) is none { wait(1ms) }
-    _ = ok("unsubscribe hub ann")
-    when_ended = inbox_files()
-
-    expect station.wait_for_exit(1m) == 0
-    expect inbox_files() == when_ended and ok("status hub") == ""
-  })
-}
-
-test "an ended subscription's follower doesn't get the messages of a new one" {
-  with_flight(() => {
-    _ = ok("import hub flight")
-    _ = ok(subscribe_ann)
-    follower = start_command("read hub ann --pipe --follow")
-    wait(1s)
-    _ = ok("unsubscribe hub ann")
-
-    subscribe_anew = "subscribe hub ann --species stork --area 20,0,30,20"
-    too_soon = run_command(subscribe_anew)
-    wait(10s)
-    expect ok("visits", follower.stdout()) == no_visits + stork_visit("09:10", "09:30")
-    expect follower.exit_code() == 1
-    expect too_soon == CommandResult {
-      exit_code: 1,
-      stderr: "midflight: another process is reading this inbox\n",
-    }
-
-    _ = ok(subscribe_anew)
-    expect ok("visits", ok("read hub ann --pipe")) == ok("recount hub ann")
   })
 }
 
@@ -385,106 +112,6 @@ test "a damaged subscription isn't saved over, but can be ended" {
     expect run_command(subscribe_ann).exit_code == 1
     _ = ok("unsubscribe hub ann")
     expect ok("status hub") == ""
-  })
-}
-
-test "the largest capacity and message size work" {
-  with_flight(() => {
-    _ = ok("import hub flight")
-    _ = ok("{subscribe_ann} --capacity {Int.max_value()} --message-size {Int.max_value()}")
-    _ = ok("import hub late")
-    expect inbox_files() == "1.json 2.json"
-  })
-}
-
-test "an import that fills the disk with messages still succeeds, and reading makes room" {
-  with_flight(() => {
-    _ = ok("{subscribe_ann} --message-size 1")
-    main_host().edit_disk(disk => disk.free_bytes = 4000)
-    lines = List.filled_by(30, bird => late.replace("A1", "B{bird}")).join("")
-    outcome = run_command("import hub", input: lines)
-    expect outcome.exit_code == 0 and outcome.stderr.contains("can't deliver to ann")
-    expect inbox_files().contains("BEHIND") and run_command("status hub").exit_code == 3
-
-    expect ok("read hub ann --pipe").lines().size == 30
-    expect inbox_files() == ""
-  })
-}
-
-test "a subscription whose inbox has been removed can be mended or ended" {
-  with_flight(() => {
-    _ = ok(subscribe_ann)
-    main_host()
-      .run_function(() => io.remove("hub/subscriptions/ann/inbox") catch e { panic("{e}") })
-    outcome = run_command("import hub late")
-    expect outcome.exit_code == 0 and outcome.stderr.contains("can't deliver to ann")
-
-    is_mended = each(true, false)
-    _ = ok(if is_mended { subscribe_ann } else { "unsubscribe hub ann" })
-    expect inbox_files() == if is_mended { "1.json" } else { "" }
-  })
-}
-
-test "a lower capacity removes no message, and nothing more comes until there's room" {
-  with_flight(() => {
-    _ = ok("import hub flight")
-    _ = ok("{subscribe_ann} --message-size 1")
-    expect run_command("{subscribe_ann} --capacity 2").exit_code == 3
-    expect inbox_files() == "1.json 2.json 3.json BEHIND"
-
-    remove_file(message_path(1))
-    expect run_command("import hub late").stderr == "midflight: ann's inbox is full\n"
-    expect inbox_files() == "2.json 3.json BEHIND"
-
-    remove_file(message_path(2))
-    expect run_command("catch-up hub ann").exit_code == 3
-    expect inbox_files() == "3.json 4.json BEHIND"
-  })
-}
-
-test "other files in an inbox take no room, and aren't read" {
-  with_flight(() => {
-    _ = ok("{subscribe_ann} --capacity 2")
-    for name in ["7.json", "notes"] { write_file("hub/subscriptions/ann/inbox/{name}", "mine\n") }
-    _ = ok("import hub late")
-    expect ok("read hub ann --pipe").lines().size == 1
-    expect inbox_files() == "7.json notes"
-  })
-}
-
-test "a message that a crash left hidden is reported, and takes its place in the inbox" {
-  with_flight(() => {
-    _ = ok("{subscribe_ann} --capacity 1")
-    _ = run_command("import hub late")
-    write_file(
-      "hub/subscriptions/ann/inbox/.000000000001.staged",
-      read_file(message_path(1)) else panic("it was delivered"),
-    )
-    remove_file(message_path(1))
-    expect run_command("status hub") == CommandResult {
-      exit_code: 3,
-      stdout: "ann: BEHIND, 0 of 1 messages unread, a message on its way\n",
-    }
-
-    expect run_command("import hub flight").stderr == "midflight: ann's inbox is full\n"
-    expect inbox_files() == "1.json BEHIND"
-  })
-}
-
-test "an importer that stays open warns once of a stuck inbox, and delivers when it's free" {
-  with_flight(() => {
-    _ = ok(subscribe_ann)
-    station = start_command("import hub")
-    while_held(20s, () => {
-      station.type_text(late)
-      wait(15s)
-      expect inbox_files() == "BEHIND"
-    })
-
-    expect becomes_true(1s, () => inbox_files() == "1.json")
-    station.close_input()
-    expect station.wait_for_exit(1s) == 0
-    expect station.stderr() == "midflight: ann's inbox is held by a stuck process\n"
   })
 }
 

@@ -1,12 +1,74 @@
-// A read into a file that loses its name, or on a disk that loses power or fails. A scene can't
-// redirect standard output.
+// What `read` prints, and when it removes a message.
 import file_details
 import system { FakeDisk }
+import server/scenarios { becomes_true, run_command, start_command }
 import ./area { Area }
 import ./message
 import ./position { Position }
 import ./samples { fix_at }
+import ./scenes { inbox_files, no_visits, ok, stork_visit, subscribe_ann, with_flight }
 import ./subscription { Terms }
+
+test "reading goes on past a full inbox, and a late position corrects the visit" with scenarios {
+  with_flight(() => {
+    _ = ok("import hub flight")
+    expect run_command("{subscribe_ann} --message-size 1 --capacity 1").exit_code == 3
+    var messages = ok("read hub ann --pipe")
+    expect inbox_files() == "" and ok("read hub ann --pipe") == ""
+    expect ok("visits", messages) == no_visits + stork_visit("09:10", "09:30")
+
+    expect run_command("import hub late").exit_code == 0
+    messages += ok("read hub ann --pipe")
+    expect ok("visits", messages) == no_visits + stork_visit("09:05", "09:30")
+    expect ok("recount hub ann") == ok("visits", messages)
+  })
+}
+
+test "a follower prints each message as it arrives, and keeps other readers out" with scenarios {
+  with_flight(() => {
+    _ = ok("import hub flight")
+    _ = ok(subscribe_ann)
+    follower = start_command("read hub ann --pipe --follow")
+    expect becomes_true(1s, () => follower.stdout().lines().size == 1)
+
+    _ = ok("import hub late")
+    expect becomes_true(1s, () => follower.stdout().lines().size == 2)
+    expect ok("visits", follower.stdout()) == no_visits + stork_visit("09:05", "09:30")
+    expect run_command("read hub ann --pipe").stderr
+      == "midflight: another process is reading this inbox\n"
+    follower.signal(:term)
+  })
+}
+
+test "a message that couldn't be printed stays in the inbox" with scenarios {
+  with_flight(() => {
+    _ = ok("import hub flight")
+    _ = ok(subscribe_ann)
+    researcher = start_command("read hub ann --pipe")
+    researcher.close_output()
+    expect researcher.wait_for_exit(1m) == 1
+    expect inbox_files() == "1.json"
+  })
+}
+
+// A scene has no /dev/stdout, so here the output is only known not to be a terminal. See
+// test/outputs.py for real ones.
+test "a read into a pipe is refused, and takes nothing" with scenarios {
+  with_flight(() => {
+    _ = ok("import hub flight")
+    _ = ok(subscribe_ann)
+    outcome = run_command(each("read hub ann", "read hub ann --follow"))
+    expect outcome.exit_code == 2 and outcome.stdout == ""
+    expect outcome.stderr.contains("into a file, or give --pipe")
+    expect inbox_files() == "1.json"
+
+    expect run_command("read hub ann", has_terminal: true).exit_code == 0
+    expect inbox_files() == ""
+  })
+}
+
+// The other tests read into a file that loses its name, or on a disk that loses power or fails. A
+// scene can't redirect standard output, so they call the reader itself.
 
 // Does what the shell's `>> ann.jsonl` does, which syncs nothing.
 data Redirected {}
@@ -20,8 +82,6 @@ Redirected is Stdout {
     :done
   }
 }
-
-with Fs, Disk, FileInfo, FileControl = FakeDisk.new()
 
 // Gives Ann three messages, of which her inbox has room for two.
 fn set_up() {
@@ -53,7 +113,8 @@ fn numbers_in_file(path: Path = "ann.jsonl") -> List<Size> {
   numbers
 }
 
-test "wherever the power fails in a read into a file, no message is lost" {
+test "wherever the power fails in a read into a file, no message is lost"
+    with Fs, Disk, FileInfo, FileControl = FakeDisk.new() {
   set_up()
   changes = each(0..=40)
   Disk.power_loss_after = changes
@@ -71,7 +132,8 @@ test "wherever the power fails in a read into a file, no message is lost" {
   expect numbers_in_file() == [1, 2, 3]
 }
 
-test "a message whose file couldn't be synced stays in the inbox" {
+test "a message whose file couldn't be synced stays in the inbox"
+    with Fs, Disk, FileInfo, FileControl = FakeDisk.new() {
   set_up()
   output = Output.open(allows_pipe: false)
   reader = Reader.open("hub", "ann", output)
@@ -127,7 +189,8 @@ Handled is Stdout {
   }
 }
 
-test "whatever Ann does with her file during a read, each message is in it or still to come" {
+test "whatever Ann does with her file during a read, each message is in it or still to come"
+    with Fs, Disk, FileInfo, FileControl = FakeDisk.new() {
   set_up()
   handling = each(Handling.all)
   complaint = with Stdout = Handled {
