@@ -5,7 +5,10 @@ import server/scenarios {
   CommandResult, main_host, read_file, remove_file, run_command, write_file,
 }
 import ./samples { Region, Sample, Species, model_visits }
-import ./scenes { arrival, message_path, no_visits, subscription_path, succeed, with_tool }
+import ./scenes {
+  arrival, as_if_sent, inbox_files, message_path, no_visits, ok, stork_at, stork_visit,
+  subscribe_ann, subscribe_bo, subscription_path, succeed, with_flight, with_tool,
+}
 
 with scenarios
 
@@ -40,6 +43,91 @@ fn expect_broken(why: Str) {
 
   status = run_command("status hub")
   expect status.exit_code == 1 and status.stdout.starts_with("ann: BROKEN, {why}")
+}
+
+const stork = "white stork,A1,2027-03-01T09:10:00.000Z,52.4,13.1\n"
+
+// Ann has had `stork`. The first was saved before there were checksums.
+const unsealed = `{"terms":{"species":["white stork"],"area":"50,10,55,15","capacity":1000,`
+  + `"message_size":1000},"sent":1,"views":{"white stork":{"area":"50,10,55,15",`
+  + `"progress":{"next_live":1,"owed_history":[]}}}}`
+
+const sealed = unsealed[..unsealed.size - 1]
+  + `,"position_checksums":{"white stork":2293280533}`
+  + `,"terms_checksum":2142124098,"checksum":92156431}`
+
+// Makes a hub with this line in its archive, and this file as Ann's.
+fn make_hub(line: Str, saved: Str) {
+  _ = succeed(subscribe([:stork]))
+  _ = succeed("import hub", line)
+  write_file(subscription_path, saved)
+}
+
+test "a broken subscription stops neither the importer nor another inbox" {
+  with_flight(() => {
+    _ = ok(subscribe_ann)
+    _ = ok(subscribe_bo)
+    write_file(subscription_path, "[]")
+    outcome = run_command("import hub late")
+    expect outcome.exit_code == 0
+    expect outcome.stderr.starts_with(
+      "midflight: can't deliver to ann: subscription.json is damaged"
+    )
+    expect inbox_files("ann") == "BEHIND" and inbox_files("bo") == "1.json"
+
+    status = run_command("status hub")
+    expect status.exit_code == 1 and status.stdout.starts_with("ann: BROKEN, subscription.json is")
+    expect status.stdout.ends_with("\nbo: up to date, 1 of 1000 messages unread\n")
+  })
+}
+
+test "nor does one whose count of messages is damaged" {
+  with_flight(() => {
+    _ = ok(subscribe_ann)
+    _ = ok(subscribe_bo)
+    write_file(subscription_path, as_if_sent(read_file(subscription_path) else "", 1 << 56))
+    expect run_command("import hub late") == CommandResult {
+      stdout: "1 imported, 0 already known, 0 rejected\n",
+      stderr: "midflight: can't deliver to ann: its messages have run out of numbers\n",
+    }
+
+    expect inbox_files("ann") == "BEHIND" and inbox_files("bo") == "1.json"
+  })
+}
+
+test "a damaged subscription isn't saved over, but can be ended" {
+  with_flight(() => {
+    _ = ok(subscribe_ann)
+    write_file(subscription_path, "[]")
+    expect run_command(subscribe_ann).exit_code == 1
+    _ = ok("unsubscribe hub ann")
+    expect ok("status hub") == ""
+  })
+}
+
+test "a subscription that's newer than a restored archive is broken, however long that grows" {
+  with_flight(() => {
+    _ = ok(subscribe_ann)
+    _ = ok("import hub", stork_at("09:10"))
+    older = read_file("hub/head.json") else panic("it was saved")
+    _ = ok("import hub", stork_at("09:20"))
+    write_file("hub/head.json", older)
+
+    for time in ["09:15", "09:20", "09:25"] {
+      expect run_command("import hub", input: stork_at(time)) == CommandResult {
+        stdout: "1 imported, 0 already known, 0 rejected\n",
+        stderr: "midflight: can't deliver to ann: it doesn't match the archive\n",
+      }
+
+      expect run_command("status hub")
+        == CommandResult { exit_code: 1, stdout: "ann: BROKEN, it doesn't match the archive\n" }
+      expect inbox_files() == "1.json 2.json BEHIND"
+    }
+
+    expect ok("recount hub ann") == no_visits + "stork,A1,2027-03-01T09:10:00.000Z,\n"
+    _ = ok("unsubscribe hub ann")
+    expect ok("status hub") == ""
+  })
 }
 
 // A species' positions, in the order that they were first imported.
@@ -85,24 +173,6 @@ test "after a restore, a subscription is broken just if its species' positions h
     _ = succeed("unsubscribe hub ann")
     expect run_command("status hub") == CommandResult {}
   })
-}
-
-const stork = "white stork,A1,2027-03-01T09:10:00.000Z,52.4,13.1\n"
-
-// Ann has had `stork`. The first was saved before there were checksums.
-const unsealed = `{"terms":{"species":["white stork"],"area":"50,10,55,15","capacity":1000,`
-  + `"message_size":1000},"sent":1,"views":{"white stork":{"area":"50,10,55,15",`
-  + `"progress":{"next_live":1,"owed_history":[]}}}}`
-
-const sealed = unsealed[..unsealed.size - 1]
-  + `,"position_checksums":{"white stork":2293280533}`
-  + `,"terms_checksum":2142124098,"checksum":92156431}`
-
-// Makes a hub with this line in its archive, and this file as Ann's.
-fn make_hub(line: Str, saved: Str) {
-  _ = succeed(subscribe([:stork]))
-  _ = succeed("import hub", line)
-  write_file(subscription_path, saved)
 }
 
 test "a subscription that either release saved is sound, and has checksums after its next save" {
@@ -152,6 +222,24 @@ test "ending a sound subscription shows its hidden message, even if the archive 
     if each(true, false) { write_file(head_path, "") }
     _ = succeed("unsubscribe hub ann")
     expect read_file(message_path(1)) == "message 1\n"
+  })
+}
+
+test "a changed digit in a subscription is reported as damage, and repeats nothing" {
+  with_flight(() => {
+    _ = ok("{subscribe_ann} --message-size 1")
+    _ = ok("import hub flight")
+    saved = read_file(subscription_path) else panic("it was saved")
+    write_file(subscription_path, saved.replace(`"next_live":3`, `"next_live":2`))
+
+    damaged = "subscription.json is damaged: it doesn't match its checksums\n"
+    expect run_command("status hub")
+      == CommandResult { exit_code: 1, stdout: "ann: BROKEN, {damaged}" }
+    expect run_command("import hub late").stderr == "midflight: can't deliver to ann: {damaged}"
+    expect inbox_files() == "1.json 2.json 3.json BEHIND"
+    expect ok("recount hub ann") == no_visits + stork_visit("09:05", "09:30")
+    _ = ok("unsubscribe hub ann")
+    expect ok("status hub") == ""
   })
 }
 
