@@ -52,7 +52,7 @@ test "a damaged archive is refused and left alone" with scenarios {
   })
 }
 
-test "so is one that's edited while an importer runs" with scenarios {
+test "an archive that's edited while an importer runs is refused and left alone" with scenarios {
   with_flight(() => {
     station = start_command("import hub")
     station.type_text(flight)

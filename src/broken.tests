@@ -81,7 +81,7 @@ test "a broken subscription stops neither the importer nor another inbox" {
   })
 }
 
-test "nor does one whose count of messages is damaged" {
+test "a subscription that has run out of numbers stops neither the importer nor another inbox" {
   with_flight(() => {
     _ = ok(subscribe_ann)
     _ = ok(subscribe_bo)
@@ -184,7 +184,7 @@ test "a subscription that either release saved is sound, and has checksums after
   })
 }
 
-test "a delivery protects an old subscription too" {
+test "a delivery gives an old subscription the checksums that show a restored archive" {
   with_tool(() => {
     make_hub(stork, unsealed)
     older = read_file(head_path) else panic("it was saved")

@@ -72,7 +72,7 @@ test "a departure waits until the absence is long enough" {
     == [Change { at: 3, was: none, now: :left }]
 }
 
-test "a visit that's too short has no departure either" {
+test "a visit that's too short has no entry and no departure" {
   expect changes_by_newest([(:marsh, 0), (:desert, 1), (:desert, 2), (:desert, 3)]) == []
 }
 
@@ -106,7 +106,7 @@ test "a stay's evidence is found beyond any length of history that's still owed"
     == [Change { at: 0, was: none, now: :entered }]
 }
 
-test "and so is its start, before that history" {
+test "a stay's start is found before any length of history that's still owed" {
   last = each(2, 63, 64, 65, 127, 128, 129, 300)
   track = track_of(List.filled_by(last + 1, at => (Place.marsh, at)))
   before = view_of_first(1, lengths: two_minutes)
@@ -117,7 +117,7 @@ test "and so is its start, before that history" {
     == [Change { at: 0, was: none, now: :entered }]
 }
 
-test "and in the midst of it, if it was imported early" {
+test "a stay's evidence is found in the midst of owed history, if it was imported early" {
   early = each(2, 63, 64, 65, 127, 128, 299)
   stops: List<(Place, Size)> = List.filled_by(
     300,

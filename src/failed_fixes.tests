@@ -190,7 +190,7 @@ test "a hub that already has a row at 0,0 keeps it, stays sound and gets no more
   })
 }
 
-test "importing its archive into a new hub leaves those rows behind" {
+test "importing an old hub's archive into a new hub leaves its rows at 0,0 behind" {
   with_tool(() => {
     write_old_hub()
     expect run_command("import clean hub/positions.csv")

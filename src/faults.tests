@@ -93,7 +93,7 @@ test "a subscription that's made while two stations import gets everything once"
   })
 }
 
-test "so does one that's changed and read while they import" {
+test "a subscription that's changed and read while two stations import gets everything once" {
   with_history(() => {
     _ = succeed_or_fill(subscribe_wetland)
     commands = ["read hub ann --pipe", "import hub north", change_to_south, "import hub south"]
@@ -102,7 +102,7 @@ test "so does one that's changed and read while they import" {
   })
 }
 
-test "and one whose lengths are changed meanwhile" {
+test "a subscription whose lengths are changed while two stations import gets everything once" {
   with_history(() => {
     _ = succeed_or_fill(subscribe_wetland)
     change = "{subscribe_wetland} --min-stay 2m --min-absence 1m"
@@ -160,7 +160,7 @@ test "wherever a command is when a station imports, a sound subscription isn't c
   })
 }
 
-test "nor wherever status is when it's ended and made afresh, with fewer messages or more" {
+test "wherever status is when a subscription is ended and made afresh, it isn't called broken" {
   with_history(() => {
     one_each = "subscribe hub ann --species stork --area {Region.wetland.box} --message-size 1"
     (first, second) = each((one_each, subscribe_wetland), (subscribe_wetland, one_each))
@@ -180,7 +180,7 @@ test "nor wherever status is when it's ended and made afresh, with fewer message
   })
 }
 
-test "nor if the power fails as it's made afresh, after its old messages were removed by hand" {
+test "a subscription that's made afresh in an inbox emptied by hand is sound after a power cut" {
   with_history(() => {
     _ = succeed_or_fill(subscribe_wetland)
     _ = succeed("unsubscribe hub ann")
@@ -233,7 +233,7 @@ test "wherever a delivery is when its subscription is ended, nothing arrives aft
   })
 }
 
-test "nor if the delivery starts while the subscription is being ended" {
+test "wherever unsubscribe is when a delivery starts, nothing arrives once it has returned" {
   with_history(() => {
     _ = succeed_or_fill(subscribe_wetland)
     _ = collect()

@@ -63,7 +63,7 @@ test "a cut-off start is passed over when its message comes next" {
   })
 }
 
-test "so are several in a row, and the start of a copy" {
+test "several cut-off starts in a row are passed over, and so is the start of a copy" {
   input = "{one}\n{cut(one, `"area":"`)}{one}\n\{{cut(two, `"notices"`)}{cut(two, "num")}{two}\n"
   with_tool(() => { expect run_command("visits", input: input) == listed })
 }
@@ -156,7 +156,7 @@ test "wherever reads are stopped, and however often, a finished one gives the ri
   })
 }
 
-test "a cut may fall at any byte, and so may the next one" {
+test "a message that's cut off at any byte, once or several times, is mended by its next print" {
   with_tool(() => {
     sample = Sample { species: :stork, bird: :a, minute: 1, place: :marsh }
     ([line], expected) = account_of([sample, Sample { ..sample, bird: :b }])

@@ -46,7 +46,7 @@ fn ending(process: HostProcess, patience: Duration) -> CommandResult? {
   CommandResult { exit_code, stdout: process.stdout(), stderr: process.stderr() }
 }
 
-test "a connected station's importer stops at its next batch, or at the end of its input" {
+test "an importer whose hub is moved stops at its next batch, or at the end of its input" {
   with_hub(() => {
     station = start_command("import hub")
     station.type_text(arrival("B"))
@@ -61,7 +61,7 @@ test "a connected station's importer stops at its next batch, or at the end of i
   })
 }
 
-test "a follower stops within about 5 s" {
+test "a follower whose hub is moved stops within about 5 s" {
   with_hub(() => {
     follower = start_command("read hub ann --pipe --follow")
     wait(1s)
@@ -121,7 +121,7 @@ test "wherever a follower is when its hub is replaced, it stops or has the new h
   })
 }
 
-test "a follower also stops while a stuck process holds its inbox" {
+test "a follower whose hub is replaced stops, even while a stuck process holds its inbox" {
   with_hub(() => {
     while_held(1m, () => {
       follower = start_command("read hub ann --pipe --follow")

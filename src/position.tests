@@ -32,7 +32,7 @@ test "blank lines and headers hold no position" {
   expect parse(line) is none
 }
 
-test "each mistake is named" {
+test "each mistake in a station's line is named" {
   expect parse([0xff]) fails :not_utf8
   expect parse("stork,A1,2027-03-01T09:00:00Z,52") fails :bad_columns
   expect parse(`"stork,A1,2027-03-01T09:00:00Z,52,13`) fails :bad_columns

@@ -71,7 +71,7 @@ test "a change of lengths is one revision for each subscribed species, with or w
   expect subscription.drain(catalog) == ""
 }
 
-test "species take turns" {
+test "a subscription's species take turns at its messages" {
   var catalog = Catalog.new()
   var subscription = Subscription.new(Terms { ..storks, species: ["stork", "crane"] }, catalog)
   catalog.grow("stork", 4)
