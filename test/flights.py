@@ -5,6 +5,9 @@ from itertools import groupby
 
 PROGRAM = os.environ["PROGRAM"]
 
+# Two areas that the birds of `fly` wander in and out of.
+WETLAND, MEADOW = "51.5,12.5,52.5,13.5", "52,11,54,13"
+
 
 def fly(birds, fixes_each, seed):
     """Returns positions in order of time, for birds that wander around 52 N, 13 E."""

@@ -4,9 +4,8 @@
 import os, random, resource, select, signal, subprocess, sys, time
 
 sys.dont_write_bytecode = True
-from flights import PROGRAM, fly, run, visits, write_csv
+from flights import PROGRAM, WETLAND, fly, run, visits, write_csv
 
-WETLAND = "51.5,12.5,52.5,13.5"
 READ = [PROGRAM, "read", "hub", "ann"]
 signal.signal(signal.SIGINT, signal.default_int_handler)  # A background job would ignore it.
 rng = random.Random(1)

@@ -4,9 +4,8 @@
 import random, sys, time
 
 sys.dont_write_bytecode = True
-from flights import audit, fly, run, write_csv
+from flights import MEADOW, WETLAND, audit, fly, run, write_csv
 
-WETLAND, MEADOW = "51.5,12.5,52.5,13.5", "52,11,54,13"
 positions = fly(birds=200, fixes_each=5000, seed=1)
 older, newer = positions[:500_000], positions[500_000:]
 older += [(species, bird, when, 0, 0) for species, bird, when, _, _ in positions[::101]]

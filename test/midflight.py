@@ -5,9 +5,8 @@ import os, random, subprocess, sys, time
 from concurrent.futures import ThreadPoolExecutor
 
 sys.dont_write_bytecode = True
-from flights import PROGRAM, audit, fly, run
+from flights import MEADOW, PROGRAM, WETLAND, audit, fly, run
 
-WETLAND, MEADOW = "51.5,12.5,52.5,13.5", "52,11,54,13"
 positions = fly(birds=20, fixes_each=1000, seed=1)
 random.Random(2).shuffle(positions)
 

@@ -4,9 +4,8 @@
 import itertools, os, pty, socket, subprocess, sys, time, tty
 
 sys.dont_write_bytecode = True
-from flights import PROGRAM, audit, fly, run, write_csv
+from flights import PROGRAM, WETLAND, audit, fly, run, write_csv
 
-WETLAND = "51.5,12.5,52.5,13.5"
 positions = fly(birds=1, fixes_each=3, seed=1)
 write_csv("history", positions)
 run("import", "hub", "history")

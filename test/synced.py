@@ -3,9 +3,8 @@
 import os, re, shutil, socket, subprocess, sys, tempfile
 
 sys.dont_write_bytecode = True
-from flights import PROGRAM, audit, fly, run, write_csv
+from flights import PROGRAM, WETLAND, audit, fly, run, write_csv
 
-WETLAND = "51.5,12.5,52.5,13.5"
 positions = fly(birds=1, fixes_each=3, seed=1)
 write_csv("history", positions)
 run("import", "hub", "history")
