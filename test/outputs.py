@@ -1,7 +1,7 @@
 #!/usr/bin/env python3
 # A real read with each kind of standard output and each choice of options. Only a file or a device
 # gets a message unless --pipe is given.
-import itertools, os, pty, socket, subprocess, sys, time, tty
+import itertools, os, pty, socket, subprocess, sys, tempfile, time, tty
 
 sys.dont_write_bytecode = True
 from flights import PROGRAM, WETLAND, audit, fly, run, write_csv
@@ -11,10 +11,20 @@ write_csv("history", positions)
 run("import", "hub", "history")
 
 
-# Each of these returns a descriptor to read from, and one for the program to write to.
+# Each of these returns a descriptor to read from, if there can be one, and one for the program
+# to write to.
 def file(name):
     into = os.open(name, os.O_WRONLY | os.O_CREAT)
     return os.open(name, os.O_RDONLY), into
+
+
+def unnamed_file(_):
+    with tempfile.TemporaryFile(dir=".") as temporary:
+        return os.open(f"/proc/self/fd/{temporary.fileno()}", os.O_RDONLY), os.dup(temporary.fileno())
+
+
+def null(_):
+    return None, os.open(os.devnull, os.O_RDWR)
 
 
 def terminal(_):
@@ -53,7 +63,8 @@ def drain(out, into):
     return written[:-1].decode()
 
 
-kinds = [file, terminal, pipe, named_pipe, unix_socket, tcp_socket]
+always_allowed = [file, unnamed_file, null, terminal]
+kinds = always_allowed + [pipe, named_pipe, unix_socket, tcp_socket]
 for kind, options in itertools.product(kinds, [[], ["--follow"], ["--pipe"], ["--pipe", "--follow"]]):
     name = kind.__name__ + "".join(options)
     run("subscribe", "hub", name, "--species", "stork", "--area", WETLAND, "--message-size", "1")
@@ -71,11 +82,12 @@ for kind, options in itertools.product(kinds, [[], ["--follow"], ["--pipe"], ["-
             reader.kill()
         error = reader.stderr.read()
 
-    written = drain(out, into)
-    if kind in (file, terminal) or "--pipe" in options:
+    written = None if kind is null else drain(out, into)
+    if kind in always_allowed or "--pipe" in options:
         assert (exit_code, error) == (None if "--follow" in options else 0, ""), (name, exit_code, error)
         assert os.listdir(inbox) == [], name
-        audit(name, written, positions, ["stork"], WETLAND)
+        if kind is not null:
+            audit(name, written, positions, ["stork"], WETLAND)
     else:
         assert (exit_code, written, len(os.listdir(inbox))) == (2, "", 3), (name, exit_code)
         assert "into a file, or give --pipe" in error, (name, error)
