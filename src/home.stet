@@ -76,7 +76,7 @@ pub type Inspection {
   pub readonly is_staged: Bool,  // whether that counts as sent, but hasn't appeared yet
   pub readonly unread: Size,     // how many messages the inbox shows
 }
-  claim @sent == @sealed.open().sent
+  claim @sent == @sealed.sent()
 
 // Makes the checks that need no archive, which is slow to load.
 pub fn Home.inspect(self) -> Inspection {

@@ -48,6 +48,9 @@ pub fn Sealed.terms(self) -> Terms {
   if @terms_checksum == checksum_of(terms) { terms } else { @open().terms }
 }
 
+// The number of the subscription's last message, if the file can be trusted.
+pub spec fn Sealed.sent(self) -> Size { @subscription.value.sent }
+
 pub fn Sealed.open(self) -> Subscription {
   if not @is_intact() { fail Broken.altered }
   @subscription.value
